@@ -1,0 +1,54 @@
+// A crowd of lookalikes, which is the only thing that's ever published.
+import json { Json }
+import ./blur { Level, Profile, is_true_of }
+import ./report { Age, Area, Move }
+
+pub type MinPeople = Int where it >= 2
+
+pub type Group {
+  pub readonly min_people: MinPeople,
+  pub readonly profile: Profile,
+  pub readonly members: List<Move>,
+  pub readonly people: Size,
+}
+  claim @people == different_people(@members) and @people >= @min_people
+  claim every move in @members { is_true_of(@profile, move) }
+
+pub spec fn different_people(moves: [Move]) -> Int { Set.of(moves.map(move => move.person)).size }
+
+// Returns none unless the moves all look alike at this level, and enough people made them.
+pub fn Group.form(min_people: MinPeople, level: Level, take members: List<Move>) -> Group? {
+  claim if result is some(group) {
+    group.members == old members and group.min_people == min_people
+  }
+
+  profile = level.profile(try members.first())
+  if not members.all(move => level.profile(move) == profile) { return none }
+  people = Set.of(members.map(move => move.person)).size
+  if people < min_people { return none }
+  Group { min_people, profile, members, people }
+}
+
+// A group as the public sees it.
+pub data Release is Json {
+  id: Text,
+  people: Size,
+  moves: Size,
+  min_age: Age,
+  max_age: Age,
+  origin: Area,
+  destination: Area,
+}
+
+pub fn Group.release(self, id: Str) -> Release {
+  claim result.id == id and result.moves == @members.size
+  claim result.people == different_people(@members) and result.people >= @min_people
+  claim every move in @members {
+    result.min_age <= move.age <= result.max_age
+      and result.origin.is_prefix_of(move.origin)
+      and result.destination.is_prefix_of(move.destination)
+  }
+
+  Profile { min_age, max_age, origin, destination } = @profile
+  Release { id, people: @people, moves: @members.size, min_age, max_age, origin, destination }
+}
