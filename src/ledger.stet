@@ -1,0 +1,193 @@
+// Where each report is: resolving, waiting for company, in a group that's on its way out, published
+// or withheld. The ledger decides nothing about timing, but no report moves except through it.
+import json { Json }
+import ./blur { Level }
+import ./group { Group, MinPeople, Release }
+import ./report { Id, Move }
+
+pub type Reason = invalid | unknown_address | lookup_failed | no_company | stopped
+
+// How many reports were withheld for each reason.
+pub data Withheld is Json {
+  invalid: Size = 0,
+  unknown_address: Size = 0,
+  lookup_failed: Size = 0,
+  no_company: Size = 0,
+  stopped: Size = 0,
+}
+
+pub fn Withheld.total(self) -> Int {
+  @invalid + @unknown_address + @lookup_failed + @no_company + @stopped
+}
+
+fn Withheld.add(edit self, reason: Reason) {
+  match reason {
+    :invalid => @invalid += 1
+    :unknown_address => @unknown_address += 1
+    :lookup_failed => @lookup_failed += 1
+    :no_company => @no_company += 1
+    :stopped => @stopped += 1
+  }
+}
+
+pub type Ledger {
+  pub readonly min_people: MinPeople,
+  pub readonly received: Size = 0,
+  pub readonly resolving: Set<Id> = Set(),
+  pub readonly waiting: Map<Id, Move> = Map(),
+  // The groups that haven't been acknowledged, oldest first. Only the first may have been sent.
+  pub readonly outbox: Deque<Group> = Deque(),
+  // The public id of the first group in the outbox, once it has been sent.
+  sent_as: Text? = none,
+  pub readonly published: Size = 0,
+  pub readonly withheld: Withheld = Withheld {},
+  published_ids: ProofOnly<List<Id>> = proof_only([]),
+  withheld_ids: ProofOnly<List<Id>> = proof_only([]),
+}
+  // Each report that was received is in exactly one place.
+  claim every id: Id {
+    Int(@resolving.has(id))
+        + Int(@waiting.has(id))
+        + times_in(@outbox.items(), id)
+        + @published_ids.count_of(id)
+        + @withheld_ids.count_of(id)
+      == Int(id < @received)
+  }
+  claim @published == @published_ids.size and @withheld.total() == @withheld_ids.size
+  claim @received
+    == @resolving.size + @waiting.size + moves_in(@outbox.items()) + @published + @withheld.total()
+  claim every group in @outbox { group.min_people == @min_people }
+  claim every id, move in @waiting { move.id == id }
+  claim @sent_as is none or @outbox.size > 0
+
+spec fn ids_of(moves: [Move]) -> [Id] { moves.map(move => move.id) }
+
+spec fn times_in(groups: [Group], id: Id) -> Int {
+  groups.sum(group => ids_of(group.members).count_of(id))
+}
+
+spec fn moves_in(groups: [Group]) -> Int { groups.sum(group => group.members.size) }
+
+pub fn Ledger.new(min_people: MinPeople) -> Ledger { Ledger { min_people } }
+
+pub fn Ledger.admit(edit self) -> Id {
+  claim result == old @received and @received == result + 1 and @resolving.has(result)
+
+  id = @received
+  @resolving.add(id)
+  @received += 1
+  id
+}
+
+pub fn Ledger.resolve(edit self, take move: Move) {
+  require @resolving.has(move.id)
+  claim @waiting.get(old move.id) == old move
+
+  @resolving.swap_remove(move.id)
+  @waiting[move.id] = move
+}
+
+pub fn Ledger.withhold(edit self, id: Id, reason: Reason) {
+  require @resolving.has(id) or @waiting.has(id)
+  claim @withheld_ids == old @withheld_ids + [id]
+
+  @resolving.swap_remove(id)
+  @waiting.swap_remove(id)
+  @withheld.add(reason)
+  @withheld_ids = proof_only(@withheld_ids + [id])
+}
+
+// Moves waiting reports to the outbox, as one group. It panics sooner than accept a bad group.
+pub fn Ledger.gather(edit self, level: Level, ids: [Id]) {
+  claim @outbox.size == old @outbox.size + 1
+  claim every move in @outbox[@outbox.size - 1].members { (old @waiting).get(move.id) == move }
+
+  members = take_out(edit @waiting, ids)
+  @outbox.push_back(Group.form(@min_people, level, members) else panic("the group isn't a crowd"))
+}
+
+fn take_out(edit waiting: Map<Id, Move>, ids: [Id]) -> List<Move> {
+  proved require every id, move in waiting { move.id == id }
+  claim result.size + waiting.size == old waiting.size
+  claim every id, move in waiting { (old waiting).get(id) == move }
+  claim every move in result { (old waiting).get(move.id) == move }
+  claim every id: Id {
+    ids_of(result).count_of(id) + Int(waiting.has(id)) == Int((old waiting).has(id))
+  }
+
+  var moves = List<Move>()
+  for id in ids {
+    moves.push(waiting.swap_remove(id) else panic("a member isn't waiting"))
+  }
+
+  moves
+}
+
+// Returns the oldest group that hasn't been acknowledged. It's named `new_id` the first time.
+pub fn Ledger.send(edit self, new_id: Str) -> Release? {
+  claim (result is none) == (@outbox.size == 0)
+  claim if result is some(release) {
+    release == @outbox[0].release(old @sent_as else new_id) and release.people >= @min_people
+  }
+
+  group = try @outbox.first()
+  id: Text = @sent_as else new_id
+  @sent_as = id
+  group.release(id)
+}
+
+// Counts the group that was sent as published, if this is its id.
+pub fn Ledger.acknowledge(edit self, id: Str) -> Bool {
+  claim result == (old @sent_as == id)
+  claim if not result { identical(self, old self) }
+  claim if result {
+    @published_ids == old @published_ids + ids_of((old @outbox)[0].members)
+  }
+
+  if @sent_as != id { return false }
+  group = @outbox.pop_front() else panic("a group was sent")
+  @sent_as = none
+  @published += group.members.size
+  @published_ids = proof_only(@published_ids + ids_of(group.members))
+  true
+}
+
+// What became of a run's reports. `unconfirmed` is a group that was sent and never acknowledged.
+pub data Tally is Json {
+  received: Size,
+  published: Size,
+  withheld: Int,
+  withheld_because: Withheld,
+  unconfirmed: Release?,
+}
+
+// The tally for a run that ends now, which withholds every report that hasn't been sent.
+pub fn Ledger.final_tally(self) -> Tally {
+  claim result.received == @received and result.published == @published
+  claim result.received == result.published + result.withheld + (result.unconfirmed?.moves else 0)
+  claim (result.unconfirmed is none) == (@sent_as is none)
+
+  unconfirmed = @sent_as.map(id => @outbox[0].release(id))
+  unsent = @resolving.size + @waiting.size + @moves_in_outbox() - (unconfirmed?.moves else 0)
+  withheld = Withheld { ..@withheld, stopped: @withheld.stopped + unsent }
+  Tally {
+    received: @received,
+    published: @published,
+    withheld: withheld.total(),
+    withheld_because: withheld,
+    unconfirmed,
+  }
+}
+
+pub fn Ledger.moves_in_outbox(self) -> Int {
+  claim result == moves_in(@outbox.items())
+
+  var total = 0
+  for at, group in @outbox {
+    invariant total == moves_in(@outbox.items()[..at])
+
+    total += group.members.size
+  }
+
+  total
+}
