@@ -1,3 +1,4 @@
+import random
 import ./report { Age, Area }
 
 const start = MonotonicTime.distant_past()
@@ -72,4 +73,113 @@ test "when there's no room, the oldest move gives up detail early" {
   var planner = planner_for(2, max_waiting: 2)
   for id, age in [20, 90, 35] { planner.arrive(0s, id, person: id, age: age) }
   expect planner.take_decisions() == [:gather(:county_20, [0, 2])]
+}
+
+// A plain version, which keeps one list and searches all of it at every turn.
+type Model { policy: Policy, held: List<Held> = [], decisions: List<Decision> = [] }
+data Held { move: Move, arrived: Duration }
+
+// The years in an age range, and the names in an area, at each level.
+const rungs: List<(Int, Size)> = [
+  (5, 3),
+  (5, 2),
+  (10, 2),
+  (10, 1),
+  (20, 1),
+  (40, 1),
+  (999, 1),
+  (999, 0),
+]
+
+fn look_alike(a: Move, b: Move, rung: Int) -> Bool {
+  (years, names) = rungs[rung]
+  a.age / years == b.age / years
+    and a.origin[..names] == b.origin[..names]
+    and a.destination[..names] == b.destination[..names]
+}
+
+fn count_people(held: [Held]) -> Int { Set.of(held.map(each => each.move.person)).size }
+
+fn Model.has_reached(self, held: Held, rung: Int, now: Duration) -> Bool {
+  (now - held.arrived) * 8 >= @policy.deadline * rung
+}
+
+fn Model.gather(edit self, move: Move, rung: Int, now: Duration) -> Bool {
+  var members = List<Held>()
+  for held in @held.filter(each => look_alike(each.move, move, rung)) {
+    if @has_reached(held, rung, now) or count_people(members) < @policy.min_people {
+      members.push(held)
+    }
+  }
+
+  if count_people(members) < @policy.min_people { return false }
+  @held.retain(held => not members.has(held))
+  @decisions.push(:gather(Level.all[rung], members.map(held => held.move.id)))
+  true
+}
+
+fn Model.withhold_oldest(edit self) { @decisions.push(:withhold(@held.remove(0).move.id)) }
+
+fn Model.settle(edit self, now: Duration) {
+  for rung in 0..rungs.size {
+    for held in copy @held {
+      if @held.has(held) and @has_reached(held, rung, now) { _ = @gather(held.move, rung, now) }
+    }
+  }
+
+  while @held.first() is some(held) and now - held.arrived >= @policy.deadline {
+    @withhold_oldest()
+  }
+}
+
+fn Model.add(edit self, held: Held, now: Duration) {
+  @settle(now)
+  @held.push(held)
+  @held.sort_by(each => each.move.id)
+  @settle(now)
+  if @held.size <= @policy.max_waiting { return }
+
+  oldest = copy @held[0].move
+  for rung in 0..rungs.size {
+    if @gather(oldest, rung, now) { return }
+  }
+
+  @withhold_oldest()
+}
+
+// Runs random arrivals, resolved out of order, through both. Some waits end exactly on a level, and
+// some sleep through several.
+test "the planner agrees with a plain list" (seed: u32) {
+  var rng = random.new(seed)
+  policy = Policy { min_people: rng.between(2, 4), deadline: 80s, max_waiting: rng.between(4, 12) }
+  var planner = Planner.new(policy), model = Model { policy }
+  var now = 0s, resolving = List<Held>()
+  population = rng.between(2, 12)
+  places = [luthagen, gottsunda, linero, ["Uppsala län", "Enköping", "Boglösa"]]
+  for id in 0..40 {
+    (origin, destination) = (places[rng.below(4)], places[rng.between(1, 2)])
+    move = Move { id, person: rng.below(population), age: rng.between(28, 48), origin, destination }
+    resolving.push(Held { move, arrived: now })
+    if rng.chance(0.4) {
+      now += 5s * rng.below(if rng.chance(0.1) { 20 } else { 3 })
+    }
+
+    while not resolving.is_empty() and rng.chance(0.6) {
+      held = resolving.remove(rng.below(resolving.size))
+      planner.add(held.move, start + held.arrived, start + now)
+      model.add(held, now)
+      expect planner.waiting.size <= policy.max_waiting
+    }
+
+    // The planner is only woken when it asked to be.
+    if planner.next_due() is some(due) and due <= start + now { planner.advance(start + now) }
+    model.settle(now)
+    expect planner.take_decisions() == replace(edit model.decisions, [])
+    expect planner.waiting.values().all(waiting => start + now - waiting.arrived < 80s)
+  }
+
+  planner.drain(start + now)
+  model.settle(now + 80s)
+  expect planner.take_decisions() == model.decisions
+  expect planner.waiting.is_empty() and planner.layers.all(layer => layer.crowds.is_empty())
 }
