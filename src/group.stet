@@ -52,3 +52,6 @@ pub fn Group.release(self, id: Str) -> Release {
   Profile { min_age, max_age, origin, destination } = @profile
   Release { id, people: @people, moves: @members.size, min_age, max_age, origin, destination }
 }
+
+// A publisher's answer to a release, which names its id.
+pub data Acknowledgment is Json { ack: Text }

@@ -1,6 +1,7 @@
 // The command line.
 import cli
 import io
+import ./stand_ins/publisher
 import ./stand_ins/register
 import ./stand_ins/resolver
 
@@ -8,6 +9,7 @@ import ./stand_ins/resolver
 type Command =
   | sample(register.Options)   // print made-up reports
   | resolve(resolver.Options)  // be a resolver for the made-up addresses
+  | publish(file: cli.File)    // be a publisher that adds each group to a file
 
 Command is cli.Cli
 
@@ -15,6 +17,7 @@ fn run(command: Command) -> u8 {
   match command {
     :sample(options) => register.run(options)
     :resolve(options) => resolver.run(options)
+    :publish(file) => publisher.run(file.path())
   }
 
   0

@@ -1,5 +1,5 @@
 // These tests run the real main on a simulated machine.
-import server/scenarios { CommandResult, run_command }
+import server/scenarios { CommandResult, power_loss, read_file, run_command, write_file }
 import ./report
 
 fn with_tool(scene: fn()) { scenarios.run(main, autostart: false, scene) }
@@ -21,5 +21,41 @@ test "the stand-in resolver answers each question in turn" with scenarios {
       `{"address":"Atlantis","areas":[]}`,
     ]
     expect run_command("resolve", input: "nonsense").exit_code == 1
+  })
+}
+
+fn release_line(id: Str) -> Text {
+  `{"id":"`
+    + id
+    + `","people":2,"moves":2,"min_age":0,"max_age":4,"origin":[],"destination":[]}`
+    + "\n"
+}
+
+test "the stand-in publisher keeps each group once, and drops a torn line" with scenarios {
+  with_tool(() => {
+    (a, b) = (release_line("a"), release_line("b"))
+    write_file("feed", a + b[..20])
+    acks = run_command("publish feed", input: b + a + b).stdout
+    expect acks.lines() == [`{"ack":"b"}`, `{"ack":"a"}`, `{"ack":"b"}`]
+    expect read_file("feed") == a + b
+  })
+}
+
+test "the stand-in publisher leaves a file that isn't a feed alone" with scenarios {
+  with_tool(() => {
+    text = each("a letter\n", "a letter", `{"to":"Ann"}`)
+    write_file("letter", text)
+    expect run_command("publish letter", input: release_line("a")).exit_code == 1
+    expect read_file("letter") == text
+  })
+}
+
+test "a group that the stand-in publisher acknowledged outlasts a power cut" with scenarios {
+  with_tool(() => {
+    first_try = simulate(() => run_command("publish feed", input: release_line("a")))
+    power_loss()
+    if first_try.stdout.contains("ack") { expect read_file("feed") == release_line("a") }
+    expect run_command("publish feed", input: release_line("a")).exit_code == 0
+    expect read_file("feed") == release_line("a")
   })
 }
