@@ -1,20 +1,73 @@
 // The command line.
 import cli
 import io
+import json
+import ./group { MinPeople }
+import ./helper
+import ./intake
+import ./planner { Policy }
 import ./stand_ins/publisher
 import ./stand_ins/register
 import ./stand_ins/resolver
+import ./worker
 
 // Publishes household moves in groups of lookalikes.
 type Command =
+  | run(RunOptions)            // publish the reports on standard input
   | sample(register.Options)   // print made-up reports
   | resolve(resolver.Options)  // be a resolver for the made-up addresses
   | publish(file: cli.File)    // be a publisher that adds each group to a file
 
 Command is cli.Cli
 
+type Period = Duration where it > 0s, "must be more than 0s"
+type Count = Int where 1 <= it <= Size.max_items()
+
+data RunOptions {
+  resolver: cli.Setting,        // the shell command that resolves addresses
+  publisher: cli.Setting,       // the shell command that publishes groups
+  min_people: MinPeople = 5,    // the fewest different people in a group
+  deadline: Period = 1m,        // how long a report may wait for company
+  max_waiting: Count = 10_000,  // how many reports may wait for company at once
+  resolvers: Count = 8,         // how many copies of the resolver to run
+  timeout: Period = 10s,        // how long a helper may take to answer before it's restarted
+  patience: Period = 5m,        // how long to keep sending a group before giving up
+} where max_waiting >= min_people, "--max-waiting is below --min-people"
+
+RunOptions is cli.Cli {
+  resolver as "--resolver COMMAND"
+  publisher as "--publisher COMMAND"
+  deadline as "--deadline DURATION"
+  timeout as "--timeout DURATION"
+  patience as "--patience DURATION"
+}
+
+fn RunOptions.settings(self) -> worker.Settings {
+  worker.Settings {
+    policy: Policy { min_people: @min_people, deadline: @deadline, max_waiting: @max_waiting },
+    intake: intake.Settings {
+      resolver: helper.Settings { name: "resolver", command: @resolver.text(), timeout: @timeout },
+      resolvers: @resolvers,
+      deadline: @deadline,
+    },
+    publisher: helper.Settings { name: "publisher", command: @publisher.text(), timeout: @timeout },
+    patience: @patience,
+  }
+}
+
+fn run_worker(options: RunOptions) -> u8 {
+  worker.Outcome { tally, was_input_readable } = worker.run(options.settings())
+  io.write_stdout("{json.encode(tally)}\n")
+
+  // Having no company or no known address is ordinary. The other reasons mean trouble.
+  because = tally.withheld_because
+  lost = because.invalid + because.lookup_failed + because.stopped
+  if was_input_readable and lost == 0 and tally.unconfirmed is none { 0 } else { 1 }
+}
+
 fn run(command: Command) -> u8 {
   match command {
+    :run(options) => return run_worker(options)
     :sample(options) => register.run(options)
     :resolve(options) => resolver.run(options)
     :publish(file) => publisher.run(file.path())

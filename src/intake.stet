@@ -1,0 +1,101 @@
+// Reads reports, and has several resolvers look up their addresses at once.
+import json
+import queue
+import streams
+import system
+import tasks
+import ./desk { Desk }
+import ./helper { Helper }
+import ./lookup { Answer, Question }
+import ./report { Area, Id, Move, Report }
+
+pub data Settings { resolver: helper.Settings, resolvers: Size, deadline: Duration }
+
+data Job { id: Id, report: Report, arrived: MonotonicTime }
+
+const chunk_bytes = 4096
+
+// Returns once every report that was read is resolved, unless it's canceled. The result says
+// whether the input could be read.
+pub fn run(settings: Settings) -> Bool {
+  // A report's time starts when it's queued, so a long queue would use it up.
+  queue.Queue<Job>.new(1).with_handle(jobs => {
+    (was_readable, _) = tasks.all(
+      () => {
+        was_read = read_reports(job => { _ = queue.put(jobs, job) })
+        queue.close(jobs)
+        was_read
+      },
+      () => tasks.each_index(settings.resolvers, _ => {
+        var resolver = Helper.new(settings.resolver)
+        while queue.pop(jobs) is :ok(job) { resolve(edit resolver, job, settings.deadline) }
+        resolver.finish()
+      }),
+    )
+    was_readable
+  })
+}
+
+// Every line that's taken from the input goes in the ledger, even after a cancel.
+fn read_reports(enqueue: fn(Job)) -> Bool {
+  var lines = streams.LineReader.new(system.no_limit)
+  var read = read_chunk()
+  while read is :ok(chunk) {
+    var bytes = copy chunk
+    while lines.next_from_buffer(edit bytes, false) { admit(lines.line(), lines.number, enqueue) }
+    read = read_chunk()
+  }
+
+  var nothing = List<u8>()
+  if lines.next_from_buffer(edit nothing, true) {
+    if read is :closed {
+      admit(lines.line(), lines.number, enqueue)
+    } else {
+      Desk.withhold(Desk.admit(), :stopped)
+    }
+  }
+
+  if read is :failed(cause) { Log.line("moves: the input can't be read: {cause}") }
+  read is not :failed(_) | :malformed
+}
+
+fn read_chunk() -> Stdin.read {
+  _ = desk.changed.wait_until(forever, () => not Desk.is_backed_up())
+  Stdin.read(chunk_bytes)
+}
+
+fn admit(line: [u8], line_number: Int, enqueue: fn(Job)) {
+  if line.trim().is_empty() { return }
+  id = Desk.admit()
+  parsed = report.parse(line) catch e {
+    Log.line("moves: line {line_number} is withheld: {e}")
+    return Desk.withhold(id, :invalid)
+  }
+
+  enqueue(Job { id, report: parsed, arrived: Clock.monotonic() })
+}
+
+fn resolve(edit resolver: Helper, job: Job, deadline: Duration) {
+  Report { person, age, origin, destination } = job.report
+  time_left = job.arrived + deadline - Clock.monotonic()
+  areas = tasks.limit_waits(time_left, () => look_up_both(edit resolver, origin, destination))
+  match areas {
+    none => Desk.withhold(job.id, if tasks.is_canceled() { :stopped } else { :lookup_failed })
+    some((from, to)) if from.is_empty() or to.is_empty() => Desk.withhold(job.id, :unknown_address)
+    some((from, to)) => {
+      move = Move { id: job.id, person, age, origin: from, destination: to }
+      Desk.resolve(move, job.arrived, Clock.monotonic())
+    }
+  }
+}
+
+fn look_up_both(edit resolver: Helper, origin: Str, destination: Str) -> (Area, Area)? {
+  (try look_up(edit resolver, origin), try look_up(edit resolver, destination))
+}
+
+fn look_up(edit resolver: Helper, address: Str) -> Area? {
+  resolver.ask(json.encode(Question { address }), line => {
+    answer = try json.try_decode<Answer>(try line.utf8())
+    if answer.address == address { answer.areas } else { none }
+  })
+}

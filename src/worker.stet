@@ -1,0 +1,76 @@
+// The worker does three things at once: it takes reports in, watches their deadlines, and publishes
+// groups.
+import json
+import tasks
+import uuid
+import ./desk { Desk }
+import ./group { Acknowledgment, Release }
+import ./helper { Helper }
+import ./intake
+import ./ledger { Tally }
+import ./planner { Policy }
+
+pub data Settings {
+  policy: Policy,
+  intake: intake.Settings,
+  publisher: helper.Settings,
+  patience: Duration,
+}
+
+pub data Outcome { tally: Tally, was_input_readable: Bool }
+
+// The publisher went too long without acknowledging a group. Failing cancels the other tasks.
+data PublisherDown {}
+
+pub fn run(settings: Settings) -> Outcome {
+  with Desk = desk.State.new(settings.policy) {
+    var was_input_readable = true
+    _ = tasks.all(
+      () => {
+        was_input_readable = intake.run(settings.intake)
+        Desk.drain(Clock.monotonic())
+      },
+      watch_deadlines,
+      () => publish_groups(settings.publisher, settings.patience),
+    ) catch PublisherDown(_) {
+      Log.line("moves: giving up, since a group wasn't acknowledged in {settings.patience}")
+    }
+
+    Outcome { tally: Desk.final_tally(), was_input_readable }
+  }
+}
+
+fn watch_deadlines() {
+  while not Desk.is_drained() and not tasks.is_canceled() {
+    due = Desk.next_due()
+    time_left = due.map(time => time - Clock.monotonic()) else forever
+    _ = desk.changed.wait_until(time_left, () => Desk.is_drained() or Desk.next_due() != due)
+    Desk.advance(Clock.monotonic())
+  }
+}
+
+fn publish_groups(settings: helper.Settings, patience: Duration) {
+  var publisher = Helper.new(settings)
+  while desk.changed.wait_until(forever, () => Desk.has_groups() or Desk.is_drained()) {
+    if tasks.is_canceled() { break }
+
+    // A random id can't collide with another run's, and says nothing about the order of arrival.
+    release = Desk.send("{uuid.v4(Random.bytes(16))}") else break
+    ack = tasks.limit_waits(patience, () => deliver(edit publisher, release))
+    if ack is some(id) {
+      if not Desk.acknowledge(id) { panic("only this task sends groups") }
+    } else if not tasks.is_canceled() {
+      fail PublisherDown {}
+    }
+  }
+
+  publisher.finish()
+}
+
+// Returns the id that the publisher acknowledged.
+fn deliver(edit publisher: Helper, release: Release) -> Text? {
+  publisher.ask(json.encode(release), line => {
+    Acknowledgment { ack } = try json.try_decode<Acknowledgment>(try line.utf8())
+    if ack == release.id { ack } else { none }
+  })
+}

@@ -1,0 +1,164 @@
+// These tests run the real main on a simulated machine, with fake helpers as its children.
+import io
+import server/scenarios {
+  CommandResult, HostProcess, becomes_true, run_command, start_command, wait,
+}
+import ./lookup { Answer, Question }
+import ./ledger { Withheld }
+import ./main
+import ./report { Age, Person, Report }
+
+// The planners' side of things.
+shared port Feed = FakeFeed { receive, groups, deliveries }
+
+type FakeFeed { by_id: Map<Text, Release> = Map(), delivery_count: Int = 0 }
+
+fn FakeFeed.receive(edit self, release: Release) {
+  expect release.people >= 2
+  if @by_id.get(release.id) is some(earlier) { expect release == earlier }
+  @by_id[release.id] = release
+  @delivery_count += 1
+}
+
+fn FakeFeed.groups(self) -> List<Release> { @by_id.values() }
+
+fn FakeFeed.deliveries(self) -> Int { @delivery_count }
+
+with scenarios, Feed = FakeFeed {}
+
+// Plays the shell. A helper's command is the name of one of these behaviors.
+fn fake_helper(_program: Str) -> u8 {
+  [_, command] = Env.args() else panic("the shell gets -c and a line")
+  io.each_stdin_line(line => {
+    answer = match "{command}" {
+      "atlas" => look_up(line)
+      "feed" => keep(line)
+      else => panic("there's no such helper")
+    }
+
+    io.write_stdout("{answer}\n")
+  }) catch _ {
+    return 1
+  }
+
+  0
+}
+
+// An address is its areas and then a street, as in "C/Uppsala/Vaksala/Storgatan". Each takes 1 s.
+fn look_up(line: [u8]) -> Text {
+  Question { address } = json.decode<Question>(line)
+  _ = tasks.sleep(1s)
+  var areas: List<Text> = address.split('/').map(name => "{name}")
+  _ = areas.pop()
+  json.encode(Answer { address, areas })
+}
+
+fn keep(line: [u8]) -> Text {
+  release = json.decode<Release>(line)
+  Feed.receive(release)
+  json.encode(Acknowledgment { ack: release.id })
+}
+
+fn with_helpers(scene: fn()) {
+  scenarios.run(main.main, autostart: false, other_programs: fake_helper, scene)
+}
+
+// With this deadline, a report reaches another level every 10 s.
+fn command_line(options: Str = "", resolver: Str = "atlas", publisher: Str = "feed") -> Text {
+  "run --resolver {resolver} --publisher {publisher} --min-people 2 --deadline 80s {options}"
+}
+
+const vaksala = "C/Uppsala/Vaksala/Storgatan"
+const gottsunda = "C/Uppsala/Gottsunda/Storgatan"
+const dalby = "M/Lund/Dalby/Skolgatan"
+
+fn line_for(person: Person, age: Age, origin: Str = vaksala) -> Text {
+  json.encode(Report { person, age, origin, destination: dalby }) + "\n"
+}
+
+// Reports that pair off at once.
+fn lookalikes(count: Size) -> Text {
+  List.filled_by(count, person => line_for(person, 30)).join("")
+}
+
+fn tally_in(stdout: Str) -> Tally { json.decode<Tally>(stdout) }
+
+fn summaries() -> List<Text> {
+  Feed.groups().map(group => {
+    "{group.people} aged {group.min_age}-{group.max_age} from {group.origin.last() else "Sweden"}"
+  })
+}
+
+test "each report is published or counted, and the end of the input drains the rest" {
+  with_helpers(() => {
+    input = line_for(1, 30)
+      + line_for(2, 31)
+      + "\n"
+      + line_for(3, 52)
+      + line_for(4, 57, gottsunda)
+      + line_for(5, 90)
+      + line_for(6, 30, "Atlantis").trim()
+    expect run_command(command_line(), input: input) == CommandResult {
+      stdout: `{"received":6,"published":4,"withheld":2,"withheld_because":{"invalid":0,`
+        + `"unknown_address":1,"lookup_failed":0,"no_company":1,"stopped":0}}`
+        + "\n",
+    }
+
+    expect summaries() == ["2 aged 30-34 from Vaksala", "2 aged 50-59 from Uppsala"]
+  })
+}
+
+test "while the input is quiet, reports blur on time, and are withheld at their deadline" {
+  with_helpers(() => {
+    worker = start_command(command_line())
+    worker.type_text(line_for(1, 52) + line_for(2, 57) + line_for(3, 90))
+    wait(19s)
+    expect summaries() == []
+    wait(2s)
+    expect summaries() == ["2 aged 50-59 from Uppsala"]
+
+    wait(60s)
+    worker.type_text(line_for(4, 90))
+    worker.close_input()
+    expect worker.wait_for_exit(5s) == 0
+    expect tally_in(worker.stdout()).withheld_because == Withheld { no_company: 2 }
+  })
+}
+
+test "addresses are looked up side by side" {
+  with_helpers(() => {
+    worker = start_command(command_line("--resolvers 10"), piped_input: lookalikes(20).bytes)
+    expect worker.wait_for_exit(6s) == 0 and Feed.groups().size == 10
+  })
+}
+
+test "a long input waits its turn at a slow resolver, and doesn't expire there" {
+  with_helpers(() => {
+    result = run_command(command_line("--resolvers 1"), input: lookalikes(60))
+    expect tally_in(result.stdout).published == 60
+  })
+}
+
+test "a bad line is counted, and logged without its contents" {
+  with_helpers(() => {
+    bad_line = each(
+      `{"person":19850101,"age":985,"origin":"Hemliga","destination":"Hemliga"}`,
+      `{"person":"Hemliga","age":3,"origin":"a","destination":"b"}`,
+      `{"person":-19850101,"age":3,"origin":"a","destination":"b"}`,
+      `{"Hemliga":[19850101`,
+      "Hemliga 19850101",
+    )
+    result = run_command(command_line(), input: "{bad_line}\n{lookalikes(2)}")
+    expect result.exit_code == 1 and result.stderr.starts_with("moves: line 1 is withheld")
+    expect not result.stderr.contains("Hemliga") and not result.stderr.contains("985")
+    expect tally_in(result.stdout).withheld_because == Withheld { invalid: 1 }
+    expect Feed.groups().size == 1
+  })
+}
+
+test "options that would defeat the purpose are refused" {
+  with_helpers(() => {
+    options = each("--min-people 1", "--max-waiting 4", "--resolvers 0", "--deadline 0s")
+    expect run_command("run --resolver atlas --publisher feed {options}").exit_code == 2
+  })
+}
