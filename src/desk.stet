@@ -17,17 +17,21 @@ pub shared port Desk = State {
   withhold,
   resolve,
   advance,
+  stop_reading,
   drain,
   send,
   acknowledge,
   next_due,
   is_backed_up,
   has_groups,
+  is_reading,
   is_drained,
   final_tally,
 }
 
-pub type State { ledger: Ledger, planner: Planner, was_drained: Bool = false }
+pub type State { ledger: Ledger, planner: Planner, phase: Phase = :reading }
+
+type Phase = reading | stopping | drained
 
 pub fn State.new(policy: Policy) -> State {
   State { ledger: Ledger.new(policy.min_people), planner: Planner.new(policy) }
@@ -53,10 +57,15 @@ fn State.advance(edit self, now: MonotonicTime) {
   @enter_decisions()
 }
 
+fn State.stop_reading(edit self) {
+  if @phase is :reading { @phase = :stopping }
+  changed.wake_all()
+}
+
 // Call it once no more moves will come.
 fn State.drain(edit self, now: MonotonicTime) {
   @planner.drain(now)
-  @was_drained = true
+  @phase = :drained
   @enter_decisions()
 }
 
@@ -84,6 +93,8 @@ fn State.is_backed_up(self) -> Bool { @ledger.outbox.size >= max_backlog }
 
 fn State.has_groups(self) -> Bool { not @ledger.outbox.is_empty() }
 
-fn State.is_drained(self) -> Bool { @was_drained }
+fn State.is_reading(self) -> Bool { @phase is :reading }
+
+fn State.is_drained(self) -> Bool { @phase is :drained }
 
 fn State.final_tally(self) -> Tally { @ledger.final_tally() }

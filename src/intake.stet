@@ -9,15 +9,34 @@ import ./helper { Helper }
 import ./lookup { Answer, Question }
 import ./report { Area, Id, Move, Report }
 
-pub data Settings { resolver: helper.Settings, resolvers: Size, deadline: Duration }
+pub data Settings {
+  resolver: helper.Settings,
+  resolvers: Size,
+  deadline: Duration,
+  time_to_stop: Duration,
+}
 
 data Job { id: Id, report: Report, arrived: MonotonicTime }
 
 const chunk_bytes = 4096
 
-// Returns once every report that was read is resolved, unless it's canceled. The result says
-// whether the input could be read.
+// Returns once every report that was read is resolved, or `time_to_stop` after the desk says to
+// stop reading. The result says whether the input could be read.
 pub fn run(settings: Settings) -> Bool {
+  tasks.cancel_when(
+    () => read_and_resolve(settings),
+    () => {
+      wait_for_stop()
+      _ = tasks.sleep(settings.time_to_stop)
+    },
+  )
+}
+
+fn wait_for_stop() {
+  _ = desk.changed.wait_until(forever, () => not Desk.is_reading())
+}
+
+fn read_and_resolve(settings: Settings) -> Bool {
   // A report's time starts when it's queued, so a long queue would use it up.
   queue.Queue<Job>.new(1).with_handle(jobs => {
     (was_readable, _) = tasks.all(
@@ -46,6 +65,7 @@ fn read_reports(enqueue: fn(Job)) -> Bool {
     read = read_chunk()
   }
 
+  // The last line may have no line ending, or a stop may have cut it in two.
   var nothing = List<u8>()
   if lines.next_from_buffer(edit nothing, true) {
     if read is :closed {
@@ -60,8 +80,9 @@ fn read_reports(enqueue: fn(Job)) -> Bool {
 }
 
 fn read_chunk() -> Stdin.read {
-  _ = desk.changed.wait_until(forever, () => not Desk.is_backed_up())
-  Stdin.read(chunk_bytes)
+  _ = desk.changed.wait_until(forever, () => not Desk.is_backed_up() or not Desk.is_reading())
+  if not Desk.is_reading() { return :canceled }
+  tasks.cancel_when(() => Stdin.read(chunk_bytes), wait_for_stop)
 }
 
 fn admit(line: [u8], line_number: Int, enqueue: fn(Job)) {

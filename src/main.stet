@@ -32,6 +32,7 @@ data RunOptions {
   resolvers: Count = 8,         // how many copies of the resolver to run
   timeout: Period = 10s,        // how long a helper may take to answer before it's restarted
   patience: Period = 5m,        // how long to keep sending a group before giving up
+  grace: Period = 30s,          // how long to drain after a signal
 } where max_waiting >= min_people, "--max-waiting is below --min-people"
 
 RunOptions is cli.Cli {
@@ -40,6 +41,7 @@ RunOptions is cli.Cli {
   deadline as "--deadline DURATION"
   timeout as "--timeout DURATION"
   patience as "--patience DURATION"
+  grace as "--grace DURATION"
 }
 
 fn RunOptions.settings(self) -> worker.Settings {
@@ -49,9 +51,11 @@ fn RunOptions.settings(self) -> worker.Settings {
       resolver: helper.Settings { name: "resolver", command: @resolver.text(), timeout: @timeout },
       resolvers: @resolvers,
       deadline: @deadline,
+      time_to_stop: @grace / 2,  // The other half is kept for publishing.
     },
     publisher: helper.Settings { name: "publisher", command: @publisher.text(), timeout: @timeout },
     patience: @patience,
+    grace: @grace,
   }
 }
 

@@ -1,6 +1,7 @@
 // The worker does three things at once: it takes reports in, watches their deadlines, and publishes
 // groups.
 import json
+import sockets
 import tasks
 import uuid
 import ./desk { Desk }
@@ -15,6 +16,7 @@ pub data Settings {
   intake: intake.Settings,
   publisher: helper.Settings,
   patience: Duration,
+  grace: Duration,
 }
 
 pub data Outcome { tally: Tally, was_input_readable: Bool }
@@ -24,20 +26,37 @@ data PublisherDown {}
 
 pub fn run(settings: Settings) -> Outcome {
   with Desk = desk.State.new(settings.policy) {
-    var was_input_readable = true
-    _ = tasks.all(
-      () => {
-        was_input_readable = intake.run(settings.intake)
-        Desk.drain(Clock.monotonic())
-      },
-      watch_deadlines,
-      () => publish_groups(settings.publisher, settings.patience),
-    ) catch PublisherDown(_) {
-      Log.line("moves: giving up, since a group wasn't acknowledged in {settings.patience}")
-    }
+    was_input_readable = sockets.receive_signals([:int, :term, :hup], signals => {
+      tasks.cancel_when(() => work(settings), () => stop_on_signal(signals, settings.grace))
+    })
 
     Outcome { tally: Desk.final_tally(), was_input_readable }
   }
+}
+
+// Returns whether the input could be read.
+fn work(settings: Settings) -> Bool {
+  var was_input_readable = true
+  _ = tasks.all(
+    () => {
+      was_input_readable = intake.run(settings.intake)
+      Desk.drain(Clock.monotonic())
+    },
+    watch_deadlines,
+    () => publish_groups(settings.publisher, settings.patience),
+  ) catch PublisherDown(_) {
+    Log.line("moves: giving up, since a group wasn't acknowledged in {settings.patience}")
+  }
+
+  was_input_readable
+}
+
+// The first signal starts the drain. This returns when it's time to cut the drain short.
+fn stop_on_signal(signals: sockets.SignalQueue, grace: Duration) {
+  if signals.next() is none { return }
+  Log.line("moves: draining for up to {grace}; another signal stops at once")
+  Desk.stop_reading()
+  _ = signals.next(wait: grace)
 }
 
 fn watch_deadlines() {

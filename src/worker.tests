@@ -33,6 +33,7 @@ fn fake_helper(_program: Str) -> u8 {
     answer = match "{command}" {
       "atlas" => look_up(line)
       "feed" => keep(line)
+      "silent" => return
       else => panic("there's no such helper")
     }
 
@@ -160,5 +161,46 @@ test "options that would defeat the purpose are refused" {
   with_helpers(() => {
     options = each("--min-people 1", "--max-waiting 4", "--resolvers 0", "--deadline 0s")
     expect run_command("run --resolver atlas --publisher feed {options}").exit_code == 2
+  })
+}
+
+test "a signal drains all that was read, and still publishes no small group" {
+  with_helpers(() => {
+    worker = start_command(command_line("--resolvers 1"))
+    worker.type_text(
+      line_for(1, 52) + line_for(2, 57) + line_for(3, 5, dalby) + line_for(3, 5, dalby)
+    )
+    wait(1s)
+    worker.signal(each(:term, :int, :hup))
+    expect worker.wait_for_exit(10s) == 0
+    expect summaries() == ["2 aged 50-59 from Uppsala"]
+    expect tally_in(worker.stdout()).withheld_because == Withheld { no_company: 2 }
+  })
+}
+
+test "after a signal, lookups that take too long leave time to publish the rest" {
+  with_helpers(() => {
+    worker = start_command(command_line("--resolvers 1 --grace 10s"))
+    worker.type_text(line_for(1, 52) + line_for(2, 57) + lookalikes(10) + `{"person":`)
+    wait(500ms)
+    worker.signal(:term)
+    expect worker.wait_for_exit(6s) == 1
+    expect summaries() == ["2 aged 50-59 from Uppsala"]
+    expect tally_in(worker.stdout()).withheld_because == Withheld { stopped: 11 }
+  })
+}
+
+test "a second signal, or the end of the grace period, cuts the drain short with a full tally" {
+  with_helpers(() => {
+    worker = start_command(command_line(publisher: "silent"))
+    worker.type_text(lookalikes(6))
+    wait(5s)
+    worker.signal(:term)
+    expect worker.wait_for_exit(5s) is none
+    if each(true, false) { worker.signal(:int) } else { wait(25s) }
+    expect worker.wait_for_exit(1s) == 1
+    tally = tally_in(worker.stdout())
+    expect tally.published == 0 and tally.unconfirmed?.moves == 2
+    expect tally.withheld_because == Withheld { stopped: 4 }
   })
 }
