@@ -21,18 +21,20 @@ type Command =
 Command is cli.Cli
 
 type Period = Duration where it > 0s, "must be more than 0s"
-type Count = Int where 1 <= it <= Size.max_items()
+
+// Each one takes three descriptors, and a process is often allowed only 1,024.
+type Resolvers = Int where 1 <= it <= 256
 
 data RunOptions {
-  resolver: cli.Setting,        // the shell command that resolves addresses
-  publisher: cli.Setting,       // the shell command that publishes groups
-  min_people: MinPeople = 5,    // the fewest different people in a group
-  deadline: Period = 1m,        // how long a report may wait for company
-  max_waiting: Count = 10_000,  // how many reports may wait for company at once
-  resolvers: Count = 8,         // how many copies of the resolver to run
-  timeout: Period = 10s,        // how long a helper may take to answer before it's restarted
-  patience: Period = 5m,        // how long to keep sending a group before giving up
-  grace: Period = 30s,          // how long to drain after a signal
+  resolver: cli.Setting,       // the shell command that resolves addresses
+  publisher: cli.Setting,      // the shell command that publishes groups
+  min_people: MinPeople = 5,   // the fewest different people in a group
+  deadline: Period = 1m,       // how long a report may wait for company
+  max_waiting: Size = 10_000,  // how many reports may wait for company at once
+  resolvers: Resolvers = 8,    // how many copies of the resolver to run
+  timeout: Period = 10s,       // how long a helper may take to answer before it's restarted
+  patience: Period = 5m,       // how long to keep sending a group before giving up
+  grace: Period = 30s,         // how long to drain after a signal
 } where max_waiting >= min_people, "--max-waiting is below --min-people"
 
 RunOptions is cli.Cli {

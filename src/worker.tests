@@ -1,5 +1,7 @@
 // These tests run the real main on a simulated machine, with fake helpers as its children.
+import error
 import io
+import random
 import server/scenarios {
   CommandResult, HostProcess, becomes_true, run_command, start_command, wait,
 }
@@ -34,6 +36,16 @@ fn fake_helper(_program: Str) -> u8 {
       "atlas" => look_up(line)
       "feed" => keep(line)
       "silent" => return
+      "stuck" => look_up(`{"address":"M/Lund/Dalby/Skolgatan"}`)
+      "forgetful" => {
+        ack = keep(line)
+        match Feed.deliveries() % 4 {
+          1 => fail error.other("it crashes")
+          2 => return
+          3 => `{"ack":"another group"}`
+          else => ack
+        }
+      }
       else => panic("there's no such helper")
     }
 
@@ -159,7 +171,13 @@ test "a bad line is counted, and logged without its contents" {
 
 test "options that would defeat the purpose are refused" {
   with_helpers(() => {
-    options = each("--min-people 1", "--max-waiting 4", "--resolvers 0", "--deadline 0s")
+    options = each(
+      "--min-people 1",
+      "--max-waiting 4",
+      "--resolvers 0",
+      "--resolvers 999999",
+      "--deadline 0s",
+    )
     expect run_command("run --resolver atlas --publisher feed {options}").exit_code == 2
   })
 }
@@ -202,5 +220,95 @@ test "a second signal, or the end of the grace period, cuts the drain short with
     tally = tally_in(worker.stdout())
     expect tally.published == 0 and tally.unconfirmed?.moves == 2
     expect tally.withheld_because == Withheld { stopped: 4 }
+  })
+}
+
+test "a group whose acknowledgment is lost or wrong is sent again unchanged" {
+  with_helpers(() => {
+    result = run_command(command_line(publisher: "forgetful"), input: lookalikes(4))
+    expect result.exit_code == 0 and tally_in(result.stdout).published == 4
+    expect Feed.groups().size == 2 and Feed.deliveries() == 8
+  })
+}
+
+test "an answer about another address is never used" {
+  with_helpers(() => {
+    result = run_command(command_line(resolver: each("stuck", "silent")), input: lookalikes(2))
+    expect result.exit_code == 1 and Feed.groups().is_empty()
+    expect tally_in(result.stdout).withheld_because == Withheld { lookup_failed: 2 }
+    expect result.stderr.contains("resolver failed") and not result.stderr.contains("Storgatan")
+  })
+}
+
+test "a publisher that's down stops the reading, and in the end the worker" {
+  set_time_limit(120s)
+  with_helpers(() => {
+    result = run_command(command_line(publisher: "silent"), input: lookalikes(600))
+    tally = tally_in(result.stdout)
+    expect result.exit_code == 1 and result.stderr.contains("giving up")
+    expect desk.max_backlog * 2 <= tally.received < 300
+    expect tally.unconfirmed?.moves == 2 and tally.withheld == tally.received - 2
+  })
+}
+
+test "whatever fails, the tally agrees with the feed" {
+  set_time_limit(120s)
+  with_helpers(() => {
+    input = lookalikes(3) + line_for(7, 57, gottsunda) + line_for(8, 90)
+    result = simulate(() => run_command(command_line("--resolvers 2"), input: input))
+    in_feed = Feed.groups().sum(group => group.moves)
+    expect in_feed <= 5
+
+    // A worker that was killed prints nothing.
+    if result.stdout.is_empty() {
+      expect result.exit_code != 0
+      return
+    }
+
+    tally = tally_in(result.stdout)
+    in_doubt = tally.unconfirmed?.moves else 0
+    expect tally.published + tally.withheld + in_doubt == tally.received
+    expect in_feed == tally.published or in_feed == tally.published + in_doubt
+  })
+}
+
+fn could_be_in(move: Report, group: Release) -> Bool {
+  group.min_age <= move.age <= group.max_age
+    and move.origin.starts_with(group.origin.join("/"))
+    and move.destination.starts_with(group.destination.join("/"))
+}
+
+// This looks only at what goes in and what comes out.
+test "the feed can be explained by the input, using no report twice" (seed: u32) {
+  set_time_limit(120s)
+  with_helpers(() => {
+    var rng = random.new(seed), reports = List<Report>()
+    worker = start_command(command_line("--resolvers 3 --max-waiting {rng.between(2, 9)}"))
+    places = [vaksala, gottsunda, dalby]
+    for _ in 0..rng.below(16) {
+      (origin, destination) = (places[rng.below(3)], places[rng.below(2)])
+      move = Report { person: rng.below(5), age: rng.between(30, 45), origin, destination }
+      worker.type_text("{json.encode(move)}\n")
+      reports.push(move)
+      if rng.chance(0.3) { wait(1s * rng.below(30)) }
+    }
+
+    worker.close_input()
+    expect worker.wait_for_exit(1m) == 0
+    tally = tally_in(worker.stdout())
+    expect tally.received == reports.size
+
+    // Ranges nest, so giving the sharpest groups first pick never starves a wider one.
+    groups = Feed.groups().sorted_by(group => (group.max_age - group.min_age, -group.origin.size))
+    var unused = copy reports
+    for group in groups {
+      people = reports.filter(move => could_be_in(move, group)).map(move => move.person)
+      expect Set.of(people).size >= group.people
+      for _ in 0..group.moves {
+        unused.remove(unused.find_where(move => could_be_in(move, group)) else panic("none fits"))
+      }
+    }
+
+    expect unused.size == tally.withheld
   })
 }
