@@ -26,12 +26,15 @@ pub shared port Desk = State {
   has_groups,
   is_reading,
   is_drained,
+  progress,
   final_tally,
 }
 
 pub type State { ledger: Ledger, planner: Planner, phase: Phase = :reading }
 
 type Phase = reading | stopping | drained
+
+pub data Progress { received: Size, published: Size, withheld: Int }
 
 pub fn State.new(policy: Policy) -> State {
   State { ledger: Ledger.new(policy.min_people), planner: Planner.new(policy) }
@@ -96,5 +99,13 @@ fn State.has_groups(self) -> Bool { not @ledger.outbox.is_empty() }
 fn State.is_reading(self) -> Bool { @phase is :reading }
 
 fn State.is_drained(self) -> Bool { @phase is :drained }
+
+fn State.progress(self) -> Progress {
+  Progress {
+    received: @ledger.received,
+    published: @ledger.published,
+    withheld: @ledger.withheld.total(),
+  }
+}
 
 fn State.final_tally(self) -> Tally { @ledger.final_tally() }

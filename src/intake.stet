@@ -61,13 +61,16 @@ fn read_reports(enqueue: fn(Job)) -> Bool {
   var read = read_chunk()
   while read is :ok(chunk) {
     var bytes = copy chunk
-    while lines.next_from_buffer(edit bytes, false) { admit(lines.line(), lines.number, enqueue) }
+    while next_line(edit lines, edit bytes, ended: false) {
+      admit(lines.line(), lines.number, enqueue)
+    }
+
     read = read_chunk()
   }
 
   // The last line may have no line ending, or a stop may have cut it in two.
   var nothing = List<u8>()
-  if lines.next_from_buffer(edit nothing, true) {
+  if next_line(edit lines, edit nothing, ended: true) {
     if read is :closed {
       admit(lines.line(), lines.number, enqueue)
     } else {
@@ -77,6 +80,10 @@ fn read_reports(enqueue: fn(Job)) -> Bool {
 
   if read is :failed(cause) { Log.line("moves: the input can't be read: {cause}") }
   read is not :failed(_) | :malformed
+}
+
+fn next_line(edit lines: streams.LineReader, edit bytes: List<u8>, ended: Bool) -> Bool {
+  lines.next_from_buffer(edit bytes, ended) catch _ { panic("lines have no limit") }
 }
 
 fn read_chunk() -> Stdin.read {

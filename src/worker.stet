@@ -26,8 +26,8 @@ data PublisherDown {}
 
 pub fn run(settings: Settings) -> Outcome {
   with Desk = desk.State.new(settings.policy) {
-    was_input_readable = sockets.receive_signals([:int, :term, :hup], signals => {
-      tasks.cancel_when(() => work(settings), () => stop_on_signal(signals, settings.grace))
+    (was_input_readable, _, _) = sockets.receive_signals([:int, :term, :hup], signals => {
+      tasks.race(() => work(settings), () => stop_on_signal(signals, settings.grace), log_progress)
     })
 
     Outcome { tally: Desk.final_tally(), was_input_readable }
@@ -59,6 +59,13 @@ fn stop_on_signal(signals: sockets.SignalQueue, grace: Duration) {
   _ = signals.next(wait: grace)
 }
 
+fn log_progress() {
+  while tasks.sleep(1m) is :woke {
+    desk.Progress { received, published, withheld } = Desk.progress()
+    Log.line("moves: {received} received, {published} published, {withheld} withheld")
+  }
+}
+
 fn watch_deadlines() {
   while not Desk.is_drained() and not tasks.is_canceled() {
     due = Desk.next_due()
@@ -69,6 +76,10 @@ fn watch_deadlines() {
 }
 
 fn publish_groups(settings: helper.Settings, patience: Duration) {
+  // Only the ledger's groups are sent, and none counts as published before it's acknowledged.
+  claim before deliver(_, outgoing) { last Desk.send returned some(outgoing) }
+  claim before Desk.acknowledge(acknowledged) { last deliver returned some(acknowledged) }
+
   var publisher = Helper.new(settings)
   while desk.changed.wait_until(forever, () => Desk.has_groups() or Desk.is_drained()) {
     if tasks.is_canceled() { break }

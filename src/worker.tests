@@ -130,7 +130,11 @@ test "while the input is quiet, reports blur on time, and are withheld at their 
     wait(2s)
     expect summaries() == ["2 aged 50-59 from Uppsala"]
 
-    wait(60s)
+    wait(100s)
+    expect worker.stderr().lines() == [
+      "moves: 3 received, 2 published, 0 withheld",
+      "moves: 3 received, 2 published, 1 withheld",
+    ]
     worker.type_text(line_for(4, 90))
     worker.close_input()
     expect worker.wait_for_exit(5s) == 0
