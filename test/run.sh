@@ -1,6 +1,55 @@
 #!/bin/sh
-# Runs the built program, $PROGRAM, in an empty folder.
+# Runs the built program, $PROGRAM, with real helpers, pipes and signals, in an empty folder.
 set -eu
+export PROGRAM
 
-"$PROGRAM" sample --count 500 > reports.jsonl
-test "$(wc -l < reports.jsonl)" -eq 500
+resolver='"$PROGRAM" resolve --delay 0s'
+
+# count NAME FILE: adds up a field over the lines of a file.
+count() { grep -o "\"$1\":[0-9]*" "$2" | cut -d: -f2 | awk '{ sum += $1 } END { print sum + 0 }'; }
+
+# check_run FEED RECEIVED: the tally adds up, and agrees with a feed that has no small group.
+check_run() {
+  cat tally
+  test "$(count received tally)" -eq "$2"
+  test "$(($(count published tally) + $(count withheld tally)))" -eq "$2"
+  test "$(count moves "$1")" -eq "$(count published tally)"
+  if grep -E '"people":[0-4],|gatan|vägen|person' "$1"; then exit 1; fi
+}
+
+echo "a long input, with little room to wait"
+"$PROGRAM" sample --count 20000 > reports
+"$PROGRAM" run --resolver "$resolver" --publisher '"$PROGRAM" publish long' --max-waiting 500 \
+  < reports > tally
+check_run long 20000
+test "$(count published tally)" -gt 19500
+
+echo "a publisher that keeps every fourth group without saying so"
+head -n 100 reports | "$PROGRAM" run --resolver "$resolver" --timeout 1s --publisher \
+  'sed -u 4q | "$PROGRAM" publish lossy | sed -u 4d' > tally
+check_run lossy 100
+
+echo "a publisher that doesn't exist"
+code=0
+"$PROGRAM" run --resolver "$resolver" --publisher ./missing --patience 1s < reports > tally || code=$?
+test "$code" -eq 1
+test "$(count published tally)" -eq 0
+test "$(($(count withheld tally) + $(count moves tally)))" -eq "$(count received tally)"
+
+echo "groups go out while the input stays open, and SIGTERM drains the rest"
+mkfifo input
+"$PROGRAM" run --resolver "$resolver" --publisher '"$PROGRAM" publish live' --deadline 5s \
+  < input > tally &
+worker=$!
+trap 'kill $worker 2> /dev/null || true' EXIT
+exec 3> input
+head -n 20 reports >&3
+for _ in $(seq 300); do
+  if test -s live; then break; fi
+  sleep 0.1
+done
+test -s live
+kill -TERM $worker
+wait $worker
+trap - EXIT
+check_run live 20
