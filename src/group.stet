@@ -30,7 +30,7 @@ pub fn Group.form(min_people: MinPeople, level: Level, take members: List<Move>)
 }
 
 // A group as the public sees it.
-pub data Release is Json {
+pub data Release {
   id: Text,
   people: Size,
   moves: Size,
@@ -39,6 +39,8 @@ pub data Release is Json {
   origin: Area,
   destination: Area,
 }
+
+pub Release is Json { is_saved = true }
 
 pub fn Group.release(self, id: Str) -> Release {
   claim result.id == id and result.moves == @members.size

@@ -54,8 +54,14 @@ pub type Ledger {
       == Int(id < @received)
   }
   claim @published == @published_ids.size and @withheld.total() == @withheld_ids.size
+  // What's published or withheld stays so.
+  claim every method {
+    (old @published_ids).is_prefix_of(@published_ids)
+      and (old @withheld_ids).is_prefix_of(@withheld_ids)
+  }
   claim @received
     == @resolving.size + @waiting.size + moves_in(@outbox.items()) + @published + @withheld.total()
+  claim every method { @min_people == old @min_people }
   claim every group in @outbox { group.min_people == @min_people }
   claim every id, move in @waiting { move.id == id }
   claim @sent_as is none or @outbox.size > 0
@@ -68,7 +74,11 @@ spec fn times_in(groups: [Group], id: Id) -> Int {
 
 spec fn moves_in(groups: [Group]) -> Int { groups.sum(group => group.members.size) }
 
-pub fn Ledger.new(min_people: MinPeople) -> Ledger { Ledger { min_people } }
+pub fn Ledger.new(min_people: MinPeople) -> Ledger {
+  claim result.min_people == min_people and result.received == 0
+
+  Ledger { min_people }
+}
 
 pub fn Ledger.admit(edit self) -> Id {
   claim result == old @received and @received == result + 1 and @resolving.has(result)
