@@ -16,7 +16,7 @@ pub data Settings {
   time_to_stop: Duration,
 }
 
-data Job { id: Id, report: Report, arrived: MonotonicTime }
+data Job { id: Id, report: Report }
 
 const chunk_bytes = 4096
 
@@ -37,7 +37,7 @@ fn wait_for_stop() {
 }
 
 fn read_and_resolve(settings: Settings) -> Bool {
-  // A report's time starts when it's queued, so a long queue would use it up.
+  // The queue is short, so that input which can't be resolved yet waits in its pipe.
   queue.Queue<Job>.new(1).with_handle(jobs => {
     (was_readable, _) = tasks.all(
       () => {
@@ -100,19 +100,21 @@ fn admit(line: [u8], line_number: Int, enqueue: fn(Job)) {
     return Desk.withhold(id, :invalid)
   }
 
-  enqueue(Job { id, report: parsed, arrived: Clock.monotonic() })
+  enqueue(Job { id, report: parsed })
 }
 
 fn resolve(edit resolver: Helper, job: Job, deadline: Duration) {
   Report { person, age, origin, destination } = job.report
-  time_left = job.arrived + deadline - Clock.monotonic()
-  areas = tasks.limit_waits(time_left, () => look_up_both(edit resolver, origin, destination))
+
+  // The report's time starts here, so that a stuck lookup can't use up that of the ones behind it.
+  arrived = Clock.monotonic()
+  areas = tasks.limit_waits(deadline, () => look_up_both(edit resolver, origin, destination))
   match areas {
     none => Desk.withhold(job.id, if tasks.is_canceled() { :stopped } else { :lookup_failed })
     some((from, to)) if from.is_empty() or to.is_empty() => Desk.withhold(job.id, :unknown_address)
     some((from, to)) => {
       move = Move { id: job.id, person, age, origin: from, destination: to }
-      Desk.resolve(move, job.arrived, Clock.monotonic())
+      Desk.resolve(move, arrived, Clock.monotonic())
     }
   }
 }

@@ -34,6 +34,7 @@ fn fake_helper(_program: Str) -> u8 {
   io.each_stdin_line(line => {
     answer = match "{command}" {
       "atlas" => look_up(line)
+      "picky" => if line.contains("Atlantis") { return } else { look_up(line) }
       "feed" => keep(line)
       "silent" => return
       "stuck" => look_up(`{"address":"M/Lund/Dalby/Skolgatan"}`)
@@ -241,6 +242,15 @@ test "an answer about another address is never used" {
     expect result.exit_code == 1 and Feed.groups().is_empty()
     expect tally_in(result.stdout).withheld_because == Withheld { lookup_failed: 2 }
     expect result.stderr.contains("resolver failed") and not result.stderr.contains("Storgatan")
+  })
+}
+
+test "an address that hangs the resolver doesn't use up the time of the reports behind it" {
+  with_helpers(() => {
+    input = line_for(9, 30, "Atlantis") + lookalikes(4)
+    result = run_command(command_line("--resolvers 1", resolver: "picky"), input: input)
+    expect tally_in(result.stdout).withheld_because == Withheld { lookup_failed: 1 }
+    expect Feed.groups().size == 2
   })
 }
 
