@@ -19,3 +19,24 @@
    under the same id.
 5. Nobody's number or address appears in a group or a log.
 6. No report waits for company past its deadline, and no more reports wait than the limit allows.
+
+## Other rules
+- A report's deadline counts from when a resolver takes it up, and includes the lookup. Input is read
+  only as fast as it's resolved, and not at all while 100 groups are unacknowledged.
+- A group takes every lookalike that has reached its level. If that's too few people, it adds younger
+  reports, oldest first, which then lose detail sooner than they would have.
+- The drain tries every level from the sharpest, as if all deadlines had come at once.
+- All of one person's moves may be in one group, where `moves` is then above `people`.
+- Blank lines and unknown fields are skipped. Any other bad line is withheld as `invalid`, and logged
+  by its number.
+- A report is withheld as `unknown_address` if either address is unknown, since it may be abroad.
+- A resolver may give fewer than three areas. Any below the third are never published.
+- A failed lookup is retried until the report's deadline, and then it's withheld as `lookup_failed`.
+  Retries pause for 100 ms at first, and for at most 5 s.
+- Groups are published one at a time, oldest first. If one goes unacknowledged for `--patience`, the
+  worker stops, and the groups that weren't sent are withheld as `stopped`.
+- After a signal no more input is read. Lookups get half of `--grace`, and publishing gets all of it.
+  A second signal ends both. What's unfinished is withheld as `stopped`, as is a half-read line.
+- Withholding for `no_company` or `unknown_address` is ordinary, and leaves the exit code at 0.
+- The running counts are logged once a minute.
+- `moves publish` drops a torn last line from its file, and refuses a file that isn't a feed.
