@@ -193,11 +193,7 @@ pub fn Ledger.moves_in_outbox(self) -> Int {
   claim result == moves_in(@outbox.items())
 
   var total = 0
-  for at, group in @outbox {
-    invariant total == moves_in(@outbox.items()[..at])
-
-    total += group.members.size
-  }
+  for group in @outbox { total += group.members.size }
 
   total
 }
