@@ -78,8 +78,14 @@ fn with_helpers(scene: fn()) {
 }
 
 // With this deadline, a report reaches another level every 10 s.
-fn command_line(options: Str = "", resolver: Str = "atlas", publisher: Str = "feed") -> Text {
-  "run --resolver {resolver} --publisher {publisher} --min-people 2 --deadline 80s {options}"
+fn command_line(
+  options: Str = "",
+  resolver: Str = "atlas",
+  publisher: Str = "feed",
+  min_people: Int = 2,
+) -> Text {
+  helpers = "--resolver {resolver} --publisher {publisher}"
+  "run {helpers} --min-people {min_people} --deadline 80s {options}"
 }
 
 const vaksala = "C/Uppsala/Vaksala/Storgatan"
@@ -146,7 +152,8 @@ test "while the input is quiet, reports blur on time, and are withheld at their 
 test "addresses are looked up side by side" {
   with_helpers(() => {
     worker = start_command(command_line("--resolvers 10"), piped_input: lookalikes(20).bytes)
-    expect worker.wait_for_exit(6s) == 0 and Feed.groups().size == 10
+    expect worker.wait_for_exit(3s) is none  // Each resolver has two reports, of 2 s each.
+    expect worker.wait_for_exit(3s) == 0 and Feed.groups().size == 10
   })
 }
 
@@ -184,6 +191,90 @@ test "options that would defeat the purpose are refused" {
       "--deadline 0s",
     )
     expect run_command("run --resolver atlas --publisher feed {options}").exit_code == 2
+  })
+}
+
+test "--min-people sets the size of a crowd, in the drain too" {
+  with_helpers(() => {
+    min_people = each(3, 6, 10)
+    result =
+      run_command(command_line(min_people: min_people), input: lookalikes(min_people * 2 - 1))
+    expect summaries() == ["{min_people} aged 30-34 from Vaksala"]
+    expect tally_in(result.stdout).withheld_because == Withheld { no_company: min_people - 1 }
+  })
+}
+
+test "without options, a crowd is five people, and a report waits for a minute" {
+  with_helpers(() => {
+    worker = start_command("run --resolver atlas --publisher feed")
+    worker.type_text(lookalikes(4) + line_for(9, 90, dalby))
+    wait(52s)  // The last level is reached at 52.5 s.
+    expect summaries() == []
+    wait(1s)
+    expect summaries() == ["5 aged 0-130 from Sweden"]
+  })
+}
+
+test "--max-waiting reports may wait, and one more makes the oldest go out at once" {
+  with_helpers(() => {
+    max_waiting = each(2, 7)
+    worker = start_command(command_line("--max-waiting {max_waiting}"))
+    worker.type_text(line_for(1, 30).repeat(max_waiting))
+    wait(5s)
+    worker.type_text(line_for(1, 30))  // The oldest has no company, so it's withheld.
+    wait(5s)
+    worker.type_text(line_for(2, 90))  // The oldest now has company, at a level that isn't due.
+    wait(5s)
+    expect summaries() == ["2 aged 0-130 from C"]
+    expect Feed.groups()[0].moves == max_waiting + 1
+
+    worker.close_input()
+    expect worker.wait_for_exit(5s) == 0
+    expect tally_in(worker.stdout()).withheld_because == Withheld { no_company: 1 }
+  })
+}
+
+test "--timeout is how long either helper may take to answer" {
+  with_helpers(() => {
+    timeout = each(3s, 25s)
+    options = "--timeout {timeout}"
+
+    // The publisher is first asked once the lookups are done.
+    (name, line, asked_at) = each(
+      ("resolver", command_line(options, resolver: "silent"), 0s),
+      ("publisher", command_line(options, publisher: "silent"), 2s),
+    )
+    worker = start_command(line)
+    worker.type_text(lookalikes(2))
+    wait(asked_at + timeout - 500ms)
+    expect worker.stderr() == ""
+    wait(1s)
+    expect worker.stderr().starts_with("moves: the {name} failed")
+  })
+}
+
+test "the worker gives up on a lookup at --deadline, and on the publisher at --patience" {
+  with_helpers(() => {
+    (line, gives_up_at) = each(
+      (command_line(resolver: "silent"), 80s),
+      (command_line("--patience 45s", publisher: "silent"), 47s),
+      (command_line(publisher: "silent"), 5m + 2s),
+    )
+    worker = start_command(line, piped_input: lookalikes(2).bytes)
+    expect worker.wait_for_exit(gives_up_at - 500ms) is none
+    expect worker.wait_for_exit(1s) == 1
+  })
+}
+
+test "--grace is how long the publisher gets after a signal" {
+  with_helpers(() => {
+    grace = each(4s, 50s)
+    worker = start_command(command_line("--grace {grace}", publisher: "silent"))
+    worker.type_text(lookalikes(2))
+    wait(5s)
+    worker.signal(:term)
+    expect worker.wait_for_exit(grace - 500ms) is none
+    expect worker.wait_for_exit(1s) == 1
   })
 }
 
