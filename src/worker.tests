@@ -92,8 +92,8 @@ const vaksala = "C/Uppsala/Vaksala/Storgatan"
 const gottsunda = "C/Uppsala/Gottsunda/Storgatan"
 const dalby = "M/Lund/Dalby/Skolgatan"
 
-fn line_for(person: Person, age: Age, origin: Str = vaksala) -> Text {
-  json.encode(Report { person, age, origin, destination: dalby }) + "\n"
+fn line_for(person: Person, age: Age, origin: Str = vaksala, destination: Str = dalby) -> Text {
+  json.encode(Report { person, age, origin, destination }) + "\n"
 }
 
 // Reports that pair off at once.
@@ -171,6 +171,9 @@ test "a bad line is counted, and logged without its contents" {
       `{"person":"Hemliga","age":3,"origin":"a","destination":"b"}`,
       `{"person":-19850101,"age":3,"origin":"a","destination":"b"}`,
       `{"Hemliga":[19850101`,
+      `{"19850101":{"Hemliga":tru}}`,
+      `{"person":19850101,"person":19850101,"age":3,"origin":"a","destination":"b"}`,
+      `{"person":1,"age":3,"origin":{"Hemliga":19850101},"destination":"b"}`,
       "Hemliga 19850101",
     )
     result = run_command(command_line(), input: "{bad_line}\n{lookalikes(2)}")
@@ -178,6 +181,27 @@ test "a bad line is counted, and logged without its contents" {
     expect not result.stderr.contains("Hemliga") and not result.stderr.contains("985")
     expect tally_in(result.stdout).withheld_because == Withheld { invalid: 1 }
     expect Feed.groups().size == 1
+  })
+}
+
+test "a move from or to an unknown address is withheld, though it has company" {
+  with_helpers(() => {
+    (origin, destination) = each(("Atlantis", dalby), (vaksala, "Atlantis"), ("Mu", "Atlantis"))
+    input = line_for(1, 30, origin, destination) + line_for(2, 30, origin, destination)
+    result = run_command(command_line(), input: input)
+    expect result.exit_code == 0 and Feed.groups().is_empty()
+    expect tally_in(result.stdout).withheld_because == Withheld { unknown_address: 2 }
+  })
+}
+
+test "a group has the resolver's areas, if it gives few, and only the first three if it gives more" {
+  with_helpers(() => {
+    (short, long) = ("I/Visborgsgatan", "C/Uppsala/Vaksala/Block 4/Storgatan")
+    outward = line_for(1, 30, long, short) + line_for(2, 30, long, short)
+    homeward = line_for(3, 30, short, long) + line_for(4, 30, short, long)
+    expect run_command(command_line("--resolvers 1"), input: outward + homeward).exit_code == 0
+    routes = Feed.groups().map(group => "{group.origin.join("/")} to {group.destination.join("/")}")
+    expect routes == ["C/Uppsala/Vaksala to I", "I to C/Uppsala/Vaksala"]
   })
 }
 
@@ -324,6 +348,24 @@ test "a group whose acknowledgment is lost or wrong is sent again unchanged" {
     result = run_command(command_line(publisher: "forgetful"), input: lookalikes(4))
     expect result.exit_code == 0 and tally_in(result.stdout).published == 4
     expect Feed.groups().size == 2 and Feed.deliveries() == 8
+  })
+}
+
+test "no two groups have the same id, even in different runs into one feed" {
+  with_helpers(() => {
+    for _ in 0..2 {
+      expect tally_in(run_command(command_line(), input: lookalikes(4)).stdout).published == 4
+    }
+
+    expect Feed.groups().size == 4
+  })
+}
+
+test "a run that ends with only an unconfirmed group exits with 1" {
+  with_helpers(() => {
+    result = run_command(command_line(publisher: "silent"), input: lookalikes(2))
+    tally = tally_in(result.stdout)
+    expect result.exit_code == 1 and tally.withheld == 0 and tally.unconfirmed?.moves == 2
   })
 }
 

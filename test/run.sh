@@ -24,6 +24,18 @@ echo "a long input, with little room to wait"
 check_run long 20000
 test "$(count published tally)" -gt 19500
 
+echo "a second run into the same feed adds all of its groups"
+earlier=$(count moves long)
+head -n 100 reports | "$PROGRAM" run --resolver "$resolver" --publisher '"$PROGRAM" publish long' > tally
+test "$(count published tally)" -gt 90
+test "$(count moves long)" -eq "$((earlier + $(count published tally)))"
+
+echo "input that can't be read"
+code=0
+"$PROGRAM" run --resolver "$resolver" --publisher '"$PROGRAM" publish none' < . > tally || code=$?
+test "$code" -eq 1
+test "$(count received tally)" -eq 0
+
 echo "a publisher that keeps every fourth group without saying so"
 head -n 100 reports | "$PROGRAM" run --resolver "$resolver" --timeout 1s --publisher \
   'sed -u 4q | "$PROGRAM" publish lossy | sed -u 4d' > tally

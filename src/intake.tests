@@ -1,0 +1,24 @@
+import exec { FakeExec, FakeStreams, Script, Scripts }
+import system { FakeLog, FakeStdin }
+import ./planner { Policy }
+
+with Exec, Scripts = FakeExec.new(), Net = FakeStreams.new(), Log = FakeLog.new()
+with Stdin = FakeStdin.new([])
+with Desk = desk.State.new(Policy { min_people: 2, deadline: 1m, max_waiting: 10 })
+
+const line = `{"person":1,"age":30,"origin":"a","destination":"b"}`
+
+test "input that fails isn't taken for input that has ended, and its torn line is counted" {
+  Stdin.read.answer_next(:ok(copy "{line}\n{line}".bytes))
+  Stdin.read.answer_next(each(:failed(:other), :malformed))
+  var queued = 0
+  expect not read_reports(_ => queued += 1)
+  expect queued == 1 and Desk.progress() == desk.Progress { received: 2, published: 0, withheld: 1 }
+}
+
+test "input that ends may leave off its last line ending" {
+  Stdin.read.answer_next(:ok(copy "{line}\n{line}".bytes))
+  var queued = 0
+  expect read_reports(_ => queued += 1)
+  expect queued == 2
+}
