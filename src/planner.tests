@@ -75,6 +75,21 @@ test "when there's no room, the oldest move gives up detail early" {
   expect planner.take_decisions() == [:gather(:county_20, [0, 2])]
 }
 
+test "a move that's only known to its county looks like no district, until the county level" {
+  var planner = planner_for(2)
+  planner.arrive(0s, 0, person: 1, age: 30, origin: ["Uppsala län"])
+  planner.arrive(0s, 1, person: 2, age: 30)
+  expect planner.decisions_at(29999ms) == []
+  expect planner.decisions_at(30s) == [:gather(:county_10, [0, 1])]
+}
+
+test "names below the district don't keep lookalikes apart" {
+  var planner = planner_for(2)
+  planner.arrive(0s, 0, person: 1, age: 30, origin: luthagen + ["Block 4"])
+  planner.arrive(0s, 1, person: 2, age: 30)
+  expect planner.take_decisions() == [:gather(:district_5, [0, 1])]
+}
+
 // A plain version, which keeps one list and searches all of it at every turn.
 type Model { policy: Policy, held: List<Held> = [], decisions: List<Decision> = [] }
 data Held { move: Move, arrived: Duration }
@@ -93,9 +108,9 @@ const rungs: List<(Int, Size)> = [
 
 fn look_alike(a: Move, b: Move, rung: Int) -> Bool {
   (years, names) = rungs[rung]
-  a.age / years == b.age / years
-    and a.origin[..names] == b.origin[..names]
-    and a.destination[..names] == b.destination[..names]
+  a.age / years == b.age / years and every at in 0..names {
+    a.origin.get(at) == b.origin.get(at) and a.destination.get(at) == b.destination.get(at)
+  }
 }
 
 fn count_people(held: [Held]) -> Int { Set.of(held.map(each => each.move.person)).size }
@@ -147,6 +162,19 @@ fn Model.add(edit self, held: Held, now: Duration) {
   @withhold_oldest()
 }
 
+// A resolver may give any number of names, and two areas may end in the same ones.
+const places: List<Area> = [
+  luthagen,
+  gottsunda,
+  linero,
+  ["Uppsala län", "Enköping", "Boglösa"],
+  ["Uppsala län"],
+  ["Uppsala län", "Uppsala"],
+  ["Uppsala län", "Uppsala", "Luthagen", "Block 4"],
+  ["Uppsala län", "Uppsala", "Luthagen", "Block 5", "Stair B"],
+  ["Skåne län", "Uppsala", "Luthagen"],
+]
+
 // Runs random arrivals, resolved out of order, through both. Some waits end exactly on a level, and
 // some sleep through several.
 test "the planner agrees with a plain list" (seed: u32) {
@@ -155,10 +183,20 @@ test "the planner agrees with a plain list" (seed: u32) {
   var planner = Planner.new(policy), model = Model { policy }
   var now = 0s, resolving = List<Held>()
   population = rng.between(2, 12)
-  places = [luthagen, gottsunda, linero, ["Uppsala län", "Enköping", "Boglösa"]]
+
+  // Each run keeps to a few places and ages, so that it has lookalikes at the sharp levels too.
+  origins = List.filled_by(4, _ => places[rng.below(places.size)])
+  destinations = List.filled_by(2, _ => places[rng.below(places.size)])
+  youngest = [0, 28, 68, 110][rng.below(4)]
   for id in 0..40 {
-    (origin, destination) = (places[rng.below(4)], places[rng.between(1, 2)])
-    move = Move { id, person: rng.below(population), age: rng.between(28, 48), origin, destination }
+    move = Move {
+      id,
+      person: rng.below(population),
+      age: youngest + rng.between(0, 20),
+      origin: origins[rng.below(4)],
+      destination: destinations[rng.below(2)],
+    }
+
     resolving.push(Held { move, arrived: now })
     if rng.chance(0.4) {
       now += 5s * rng.below(if rng.chance(0.1) { 20 } else { 3 })
