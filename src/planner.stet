@@ -3,10 +3,11 @@
 //
 // A move reaches the levels of blur at even intervals between its arrival and its deadline. As soon
 // as it has enough lookalikes at a level that it has reached, they form a group.
-import sorted { SortedMap, SortedSet }
+import sorted { SortedMap }
 import ./blur { Level, Profile }
+import ./crowd { Crowd, Member }
 import ./group { MinPeople }
-import ./report { Id, Move, Person }
+import ./report { Id, Move }
 
 pub data Policy { min_people: MinPeople, deadline: Duration, max_waiting: Size }
 
@@ -26,8 +27,6 @@ type Waiting { move: Move, arrived: MonotonicTime }
 // have already reached that level and looked for company there.
 type Layer { crowds: Map<Profile, Crowd> = Map(), next_to_reach: Id = 0 }
 
-type Crowd { ids: SortedSet<Id> = SortedSet.new(), moves_by_person: Map<Person, Int> = Map() }
-
 pub fn Planner.new(policy: Policy) -> Planner {
   Planner { policy, layers: Level.all.map(_ => Layer {}) }
 }
@@ -40,8 +39,10 @@ pub fn Planner.add(edit self, move: Move, arrived: MonotonicTime, now: Monotonic
   // This move may be the one that an older lookalike was waiting for.
   for level in Level.all {
     profile = level.profile(move)
-    oldest = @crowd(level, profile).ids.first() else panic("the move is in its crowd")
-    if now >= @reaches(oldest, level) and @try_to_gather(level, profile, now) { break }
+    oldest = @crowd(level, profile).oldest() else panic("the move is in its crowd")
+    if now >= oldest.arrived + @time_to_reach(level) and @try_to_gather(level, profile, now) {
+      break
+    }
   }
 
   @advance(now)
@@ -88,19 +89,9 @@ fn Planner.hurry_oldest(edit self, now: MonotonicTime) {
   @withhold(id)
 }
 
-// The group takes every lookalike that has reached the level. It takes younger ones, oldest first,
-// only while it's short of people, since those may yet go out with more detail.
 fn Planner.try_to_gather(edit self, level: Level, profile: Profile, now: MonotonicTime) -> Bool {
   crowd = @crowd(level, profile)
-  if crowd.moves_by_person.size < @policy.min_people { return false }
-
-  var ids = List<Id>(), people = Set<Person>()
-  for id in crowd.ids.iter() {
-    if people.size >= @policy.min_people and now < @reaches(id, level) { break }
-    ids.push(id)
-    people.add(@entry(id).move.person)
-  }
-
+  ids = crowd.choose(@policy.min_people, @time_to_reach(level), now) else return false
   for id in ids { @unfile(id) }
   @decisions.push(:gather(level, ids))
   true
@@ -114,9 +105,8 @@ fn Planner.withhold(edit self, id: Id) {
 fn Planner.file(edit self, move: Move, arrived: MonotonicTime) {
   _ = @waiting.put(move.id, Waiting { move, arrived })
   for level in Level.all {
-    edit crowd = @layers[Int(level)].crowds.get_or_insert(level.profile(move), Crowd {})
-    _ = crowd.ids.add(move.id)
-    crowd.moves_by_person.increment(move.person)
+    edit crowd = @layers[Int(level)].crowds.get_or_insert(level.profile(move), Crowd.new())
+    crowd.add(move.id, Member { person: move.person, arrived })
   }
 }
 
@@ -126,15 +116,17 @@ fn Planner.unfile(edit self, id: Id) {
     profile = level.profile(move)
     edit crowds = @layers[Int(level)].crowds
     edit crowd = crowds.get(profile) else panic("a waiting move is filed at every level")
-    _ = crowd.ids.remove(id)
-    crowd.moves_by_person[move.person] -= 1
-    if crowd.moves_by_person[move.person] == 0 { crowd.moves_by_person.swap_remove(move.person) }
-    if crowd.ids.is_empty() { crowds.swap_remove(profile) }
+    crowd.remove(id)
+    if crowd.oldest() is none { crowds.swap_remove(profile) }
   }
 }
 
 fn Planner.reaches(self, id: Id, level: Level) -> MonotonicTime {
-  @entry(id).arrived + @policy.deadline / Level.all.size * Int(level)
+  @entry(id).arrived + @time_to_reach(level)
+}
+
+fn Planner.time_to_reach(self, level: Level) -> Duration {
+  @policy.deadline / Level.all.size * Int(level)
 }
 
 fn Planner.expires(self, id: Id) -> MonotonicTime { @entry(id).arrived + @policy.deadline }

@@ -1,5 +1,5 @@
 import random
-import ./report { Age, Area }
+import ./report { Age, Area, Person }
 
 const start = MonotonicTime.distant_past()
 const luthagen: Area = ["Uppsala län", "Uppsala", "Luthagen"]
