@@ -31,20 +31,22 @@ pub fn Crowd.new() -> Crowd {
 }
 
 pub fn Crowd.add(edit self, id: Id, member: Member) {
+  proved require @member(id) is none
   claim every other: Id {
     @member(other) == if other == id { some(member) } else { (old self).member(other) }
   }
 
-  if @members.put(id, member) is not none { panic("the move is already in its crowd") }
+  _ = @members.put(id, member)
   @moves_by_person.increment(member.person)
 }
 
 pub fn Crowd.remove(edit self, id: Id) {
+  proved require @member(id) is not none
   claim every other: Id {
     @member(other) == if other == id { none } else { (old self).member(other) }
   }
 
-  Member { person, .. } = @members.remove(id) else panic("the move is in its crowd")
+  Member { person, .. } = @members.remove(id) else never
   @moves_by_person[person] -= 1
   if @moves_by_person[person] == 0 { @moves_by_person.swap_remove(person) }
 }

@@ -206,18 +206,20 @@ test "the planner agrees with a plain list" (seed: u32) {
       held = resolving.remove(rng.below(resolving.size))
       planner.add(held.move, start + held.arrived, start + now)
       model.add(held, now)
-      expect planner.waiting.size <= policy.max_waiting
+      expect planner.room.size() <= policy.max_waiting
     }
 
     // The planner is only woken when it asked to be.
     if planner.next_due() is some(due) and due <= start + now { planner.advance(start + now) }
     model.settle(now)
     expect planner.take_decisions() == replace(edit model.decisions, [])
-    expect planner.waiting.values().all(waiting => start + now - waiting.arrived < 80s)
+    expect every each in 0..=id {
+      if planner.room.get(each) is some(waiting) { start + now - waiting.arrived < 80s }
+    }
   }
 
   planner.drain(start + now)
   model.settle(now + 80s)
   expect planner.take_decisions() == model.decisions
-  expect planner.waiting.is_empty() and planner.layers.all(layer => layer.crowds.is_empty())
+  expect planner.room.size() == 0
 }

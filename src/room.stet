@@ -1,0 +1,149 @@
+// The moves that are waiting for company, each filed with its lookalikes at every level.
+must only panic explicitly
+
+import sorted { SortedMap }
+import ./blur { Level, Profile }
+import ./crowd { Crowd, Member }
+import ./report { Id, Move }
+
+pub data Waiting { move: Move, arrived: MonotonicTime }
+
+pub type Room {
+  waiting: SortedMap<Id, Waiting>,
+  layers: List<Layer>,  // One for each level.
+}
+  claim @waiting.is_valid() and @layers.size == Level.all.size
+  claim every id: Id {
+    if @waiting.value_of(id) is some(waiting) { waiting.move.id == id }
+  }
+  // Each crowd has all of the waiting moves that have its profile, and no others.
+  claim every level: Level { @layers[Int(level)].is_index_of(@waiting, level) }
+
+// The crowds at one level.
+type Layer { crowds: Map<Profile, Crowd> = Map() }
+  // A crowd that has gone takes no memory.
+  claim every _, crowd in @crowds { crowd.oldest() is not none }
+
+spec fn Layer.member(self, profile: Profile, id: Id) -> Member? {
+  if @crowds.get(profile) is some(crowd) { crowd.member(id) } else { none }
+}
+
+spec fn Layer.is_index_of(self, all: SortedMap<Id, Waiting>, level: Level) -> Bool {
+  every profile: Profile {
+    every id: Id {
+      if all.value_of(id) is some(waiting) and level.profile(waiting.move) == profile {
+        @member(profile, id) == Member { person: waiting.move.person, arrived: waiting.arrived }
+      } else {
+        @member(profile, id) is none
+      }
+    }
+  }
+}
+
+fn Layer.add(edit self, profile: Profile, id: Id, member: Member) {
+  proved require @member(profile, id) is none
+  claim every other_profile: Profile {
+    every other: Id {
+      @member(other_profile, other)
+        == if other_profile == profile and other == id {
+          some(member)
+        } else {
+          (old self).member(other_profile, other)
+        }
+    }
+  }
+
+  @crowds.get_or_insert(profile, Crowd.new()).add(id, member)
+}
+
+fn Layer.remove(edit self, profile: Profile, id: Id) {
+  proved require @member(profile, id) is not none
+  claim every other_profile: Profile {
+    every other: Id {
+      @member(other_profile, other)
+        == if other_profile == profile and other == id {
+          none
+        } else {
+          (old self).member(other_profile, other)
+        }
+    }
+  }
+
+  edit crowd = @crowds.get(profile) else never
+  crowd.remove(id)
+  if crowd.oldest() is none { @crowds.swap_remove(profile) }
+}
+
+pub fn Room.new() -> Room {
+  claim result.size() == 0 and every id: Id { result.get(id) is none }
+
+  Room { waiting: SortedMap.new(), layers: List.filled(Level.all.size, Layer {}) }
+}
+
+pub fn Room.size(self) -> Size { @waiting.size }
+
+pub fn Room.get(self, id: Id) -> read Waiting? { @waiting.get(id) }
+
+// The waiting move with the lowest id from `start` on.
+pub fn Room.first_from(self, start: Id) -> read Waiting? {
+  claim if result is some(first) { @get(first.move.id) == first and first.move.id >= start }
+  claim every id: Id {
+    if id >= start and @get(id) is not none { result is some(first) and first.move.id <= id }
+  }
+
+  @waiting.iter().at_least(start).first()?.value
+}
+
+pub fn Room.add(edit self, waiting: Waiting) {
+  require @get(waiting.move.id) is none
+  claim @size() == old @size() + 1
+  claim every id: Id {
+    @get(id) == if id == waiting.move.id { some(waiting) } else { (old self).get(id) }
+  }
+
+  Waiting { move, arrived } = waiting
+  _ = @waiting.put(move.id, waiting)
+  for at, level in Level.all {
+    invariant @layers.size == Level.all.size
+    invariant every each: Level {
+      @layers[Int(each)].is_index_of(if Int(each) < at { @waiting } else { old @waiting }, each)
+    }
+
+    @layers[Int(level)].add(level.profile(move), move.id, Member { person: move.person, arrived })
+  }
+}
+
+pub fn Room.remove(edit self, id: Id) {
+  require @get(id) is not none
+  claim @size() == old @size() - 1
+  claim every other: Id {
+    @get(other) == if other == id { none } else { (old self).get(other) }
+  }
+
+  Waiting { move, .. } = @waiting.remove(id) else never
+  for at, level in Level.all {
+    invariant @layers.size == Level.all.size
+    invariant every each: Level {
+      @layers[Int(each)].is_index_of(if Int(each) < at { @waiting } else { old @waiting }, each)
+    }
+
+    @layers[Int(level)].remove(level.profile(move), id)
+  }
+}
+
+// A waiting move and its lookalikes.
+pub fn Room.crowd_of(self, id: Id, level: Level) -> read Crowd {
+  require @get(id) is not none
+  claim result.member(id) is not none
+  claim every other: Id {
+    if result.member(other) is some(member) {
+      @get(other) is some(lookalike)
+        and lookalike.move.person == member.person
+        and @get(id) is some(own)
+        and level.profile(lookalike.move) == level.profile(own.move)
+    }
+  }
+
+  waiting = @waiting.get(id) else never
+  @layers[Int(level)].crowds.get(level.profile(waiting.move)) else never
+}

@@ -1,0 +1,13 @@
+test "a move is filed with its lookalikes, and leaves nothing behind" {
+  var room = Room.new()
+  for id, age in [30, 35, 90] {
+    move = Move { id, person: id, age, origin: ["Gotlands län"], destination: ["Skåne län"] }
+    room.add(Waiting { move, arrived: Clock.monotonic() })
+  }
+
+  groups = Level.all.map(level => room.crowd_of(1, level).choose(1, 0s, Clock.monotonic()) else [])
+  expect groups == [[1], [1], [0, 1], [0, 1], [0, 1], [0, 1], [0, 1, 2], [0, 1, 2]]
+
+  for id in [1, 2, 0] { room.remove(id) }
+  expect room.size() == 0 and room.layers.all(layer => layer.crowds.is_empty())
+}
