@@ -14,17 +14,29 @@ pub type Group {
   claim @people == different_people(@members) and @people >= @min_people
   claim every move in @members { is_true_of(@profile, move) }
 
-pub spec fn different_people(moves: [Move]) -> Int { Set.of(moves.map(move => move.person)).size }
+pub spec fn different_people(moves: [Move]) -> Int {
+  SpecSet.of(moves.map(move => move.person)).size()
+}
 
-// Returns none unless the moves all look alike at this level, and enough people made them.
+// The moves all look alike at this level, and enough people made them.
+pub spec fn is_crowd(min_people: MinPeople, level: Level, moves: [Move]) -> Bool {
+  different_people(moves) >= min_people
+    and every move in moves { level.profile(move) == level.profile(moves[0]) }
+}
+
 pub fn Group.form(min_people: MinPeople, level: Level, take members: List<Move>) -> Group? {
+  claim (result is not none) == is_crowd(min_people, level, old members)
   claim if result is some(group) {
     group.members == old members and group.min_people == min_people
   }
 
   profile = level.profile(try members.first())
   if not members.all(move => level.profile(move) == profile) { return none }
-  people = Set.of(members.map(move => move.person)).size
+  persons = Set.of(members.map(move => move.person))
+  spec distinct = SpecSet.of(members.map(move => move.person)).keys()
+  proof pigeonhole(distinct, person => person, persons.keys())
+  proof pigeonhole(persons.keys(), person => person, distinct)
+  people = persons.size
   if people < min_people { return none }
   Group { min_people, profile, members, people }
 }

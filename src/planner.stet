@@ -3,8 +3,10 @@
 //
 // A move reaches the levels of blur at even intervals between its arrival and its deadline. As soon
 // as it has enough lookalikes at a level that it has reached, they form a group.
+must only panic explicitly
+
 import ./blur { Level }
-import ./group { MinPeople }
+import ./group { MinPeople, is_crowd }
 import ./report { Id, Move }
 import ./room { Room, Waiting }
 
@@ -12,25 +14,66 @@ pub data Policy { min_people: MinPeople, deadline: Duration, max_waiting: Size }
 
 pub type Decision = gather(Level, List<Id>) | withhold(Id)
 
-pub type Planner {
-  policy: Policy,
-  // A move with a lower id never arrived later, so the order of ids is oldest first.
-  room: Room = Room.new(),
-  // For each level, the moves with lower ids have already reached it and looked for company there.
-  next_ids: List<Id> = List.filled(Level.all.size, 0),
-  decisions: List<Decision> = [],
+// The decision names just these moves, and if it gathers them, they're a crowd.
+pub spec fn Decision.is_sound(self, min_people: MinPeople, moves: [Move]) -> Bool {
+  match self {
+    :gather(level, ids) => ids == moves.map(move => move.id) and is_crowd(min_people, level, moves)
+    :withhold(id) => moves.size == 1 and moves[0].id == id
+  }
 }
 
-pub fn Planner.new(policy: Policy) -> Planner { Planner { policy } }
+pub type Planner {
+  pub readonly policy: Policy,
+  // A move with a lower id never arrived later, so the order of ids is oldest first.
+  pub readonly room: Room = Room.new(),
+  // For each level, the moves up to this id have already reached it and looked for company there.
+  last_to_reach: List<Id?> = List.filled(Level.all.size, none),
+  pub readonly decisions: List<Decision> = [],
+  // The moves that each decision is about.
+  pub readonly decided: ProofOnly<List<List<Move>>> = proof_only([]),
+}
+  claim @last_to_reach.size == Level.all.size and @decided.size == @decisions.size
+  // It never proposes a bad group.
+  claim every at, decision in @decisions { decision.is_sound(@policy.min_people, @decided[at]) }
+  // Only `add` brings a move in, and only `take_decisions` lets one out.
+  claim every method except [add, take_decisions] {
+    every move: Move { @times_held(move) == (old self).times_held(move) }
+  }
+  claim every method {
+    @policy.min_people == old @policy.min_people and @policy.max_waiting == old @policy.max_waiting
+  }
+
+// How often the planner has this move, either waiting or in a decision.
+pub spec fn Planner.times_held(self, move: Move) -> Int {
+  Int(@room.move(move.id) == move) + times_in(@decided, move)
+}
+
+pub spec fn times_in(lists: [List<Move>], move: Move) -> Int {
+  lists.sum(moves => moves.count_of(move))
+}
+
+pub fn Planner.new(policy: Policy) -> Planner {
+  claim result.policy == policy and result.decisions.is_empty()
+  claim result.room.size() == 0 and every id: Id { result.room.get(id) is none }
+
+  Planner { policy }
+}
 
 // Moves may be added out of order, since some addresses take longer to resolve.
 pub fn Planner.add(edit self, move: Move, arrived: MonotonicTime, now: MonotonicTime) {
+  require @room.get(move.id) is none
+  claim every other: Move {
+    @times_held(other) == (old self).times_held(other) + Int(other == move)
+  }
+
+  claim if old @room.size() <= @policy.max_waiting { @room.size() <= @policy.max_waiting }
+
   @advance(now)
   @room.add(Waiting { move, arrived })
 
   // This move may be the one that an older lookalike was waiting for.
   for level in Level.all {
-    oldest = @room.crowd_of(move.id, level).oldest() else panic("the move is in its crowd")
+    oldest = @room.crowd_of(move.id, level).oldest() else never
     if now >= @reaches(oldest.arrived, level) and @try_to_gather(move.id, level, now) { break }
   }
 
@@ -40,15 +83,23 @@ pub fn Planner.add(edit self, move: Move, arrived: MonotonicTime, now: Monotonic
 
 // Does all that has come due. Sharper levels go first, so that a late call loses no detail.
 pub fn Planner.advance(edit self, now: MonotonicTime) {
+  claim @room.is_part_of(old @room)
+
   for level in Level.all {
+    invariant @room.is_part_of(old @room)
+
     while @next_to_reach(level) is some(next) and now >= @reaches(next.arrived, level) {
+      invariant @room.is_part_of(old @room)
+
       id = next.move.id
-      @next_ids[Int(level)] = id + 1
+      @last_to_reach[Int(level)] = id
       _ = @try_to_gather(id, level, now)
     }
   }
 
-  while @oldest() is some(oldest) and now >= @expires(oldest.arrived) {
+  while @room.first() is some(oldest) and now >= @expires(oldest.arrived) {
+    invariant @room.is_part_of(old @room)
+
     id = oldest.move.id
     @withhold(id)
   }
@@ -56,13 +107,15 @@ pub fn Planner.advance(edit self, now: MonotonicTime) {
 
 // Brings every deadline forward to now, which leaves nothing waiting.
 pub fn Planner.drain(edit self, now: MonotonicTime) {
+  claim @room.is_part_of(old @room)
+
   @policy.deadline = 0s
   @advance(now)
 }
 
 // When `advance` next has something to do, or none if nothing is waiting.
 pub fn Planner.next_due(self) -> MonotonicTime? {
-  var due = @expires((try @oldest()).arrived)
+  var due = @expires((try @room.first()).arrived)
   for level in Level.all {
     if @next_to_reach(level) is some(next) { due = min(due, @reaches(next.arrived, level)) }
   }
@@ -70,11 +123,19 @@ pub fn Planner.next_due(self) -> MonotonicTime? {
   due
 }
 
-pub fn Planner.take_decisions(edit self) -> List<Decision> { replace(edit @decisions, []) }
+pub fn Planner.take_decisions(edit self) -> List<Decision> {
+  claim result == old @decisions and @decisions.is_empty() and identical(@room, old @room)
+
+  @decided = proof_only([])
+  replace(edit @decisions, [])
+}
 
 // Makes room, by giving the oldest move its last chance at every level now.
 fn Planner.hurry_oldest(edit self, now: MonotonicTime) {
-  id = @oldest()?.move.id else panic("too many moves are waiting")
+  require @room.size() > 0
+  claim @room.size() < old @room.size()
+
+  id = @room.first()?.move.id else never
   for level in Level.all {
     if @try_to_gather(id, level, now) { return }
   }
@@ -84,14 +145,40 @@ fn Planner.hurry_oldest(edit self, now: MonotonicTime) {
 
 // Forms a group from the crowd that this move is in, if it has enough people.
 fn Planner.try_to_gather(edit self, id: Id, level: Level, now: MonotonicTime) -> Bool {
+  require @room.get(id) is not none
+  claim if result { @room.size() < old @room.size() } else { identical(self, old self) }
+  claim @room.is_part_of(old @room)
+
   crowd = @room.crowd_of(id, level)
   members = crowd.choose(@policy.min_people, @time_to_reach(level), now) else return false
-  for member in members { @room.remove(member) }
+  spec moves = @room.moves(members)
+  prove moves.map(move => move.person) == crowd.people_among(members)
+  prove moves.map(move => move.id) == members
+  prove is_crowd(@policy.min_people, level, moves)
+  for at, member in members {
+    invariant @room.size() == old @room.size() - at
+    invariant every other: Id {
+      @room.get(other) == if members[..at].has(other) { none } else { (old @room).get(other) }
+    }
+
+    invariant every move: Move {
+      Int(@room.move(move.id) == move) + moves[..at].count_of(move)
+        == Int((old @room).move(move.id) == move)
+    }
+
+    @room.remove(member)
+  }
+
+  @decided = proof_only(@decided + [moves])
   @decisions.push(:gather(level, members))
   true
 }
 
 fn Planner.withhold(edit self, id: Id) {
+  require @room.get(id) is not none
+  claim @room.size() < old @room.size() and @room.is_part_of(old @room)
+
+  @decided = proof_only(@decided + [@room.moves([id])])
   @room.remove(id)
   @decisions.push(:withhold(id))
 }
@@ -106,8 +193,6 @@ fn Planner.reaches(self, arrived: MonotonicTime, level: Level) -> MonotonicTime 
 
 fn Planner.expires(self, arrived: MonotonicTime) -> MonotonicTime { arrived + @policy.deadline }
 
-fn Planner.oldest(self) -> read Waiting? { @room.first_from(0) }
-
 fn Planner.next_to_reach(self, level: Level) -> read Waiting? {
-  @room.first_from(@next_ids[Int(level)])
+  if @last_to_reach[Int(level)] is some(id) { @room.first_after(id) } else { @room.first() }
 }

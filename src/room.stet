@@ -84,14 +84,33 @@ pub fn Room.size(self) -> Size { @waiting.size }
 
 pub fn Room.get(self, id: Id) -> read Waiting? { @waiting.get(id) }
 
-// The waiting move with the lowest id from `start` on.
-pub fn Room.first_from(self, start: Id) -> read Waiting? {
-  claim if result is some(first) { @get(first.move.id) == first and first.move.id >= start }
+pub spec fn Room.move(self, id: Id) -> Move? { @get(id)?.move }
+
+// The moves with these ids, which only means something if they're all waiting.
+pub spec fn Room.moves(self, ids: [Id]) -> [Move] {
+  ids.map(id => @move(id) else Move { id, person: 0, age: 0, origin: [], destination: [] })
+}
+
+// Moves may have left since `earlier`, but none has come or changed.
+pub spec fn Room.is_part_of(self, earlier: Room) -> Bool {
+  @size() <= earlier.size() and every id: Id { @get(id) is none or @get(id) == earlier.get(id) }
+}
+
+// The waiting move with the lowest id.
+pub fn Room.first(self) -> read Waiting? {
+  claim (result is none) == (@size() == 0)
+  claim if result is some(first) { @get(first.move.id) == first }
   claim every id: Id {
-    if id >= start and @get(id) is not none { result is some(first) and first.move.id <= id }
+    if @get(id) is not none { result is some(first) and first.move.id <= id }
   }
 
-  @waiting.iter().at_least(start).first()?.value
+  @waiting.first()?.value
+}
+
+pub fn Room.first_after(self, id: Id) -> read Waiting? {
+  claim if result is some(first) { @get(first.move.id) == first and first.move.id > id }
+
+  @waiting.iter().greater_than(id).first()?.value
 }
 
 pub fn Room.add(edit self, waiting: Waiting) {
