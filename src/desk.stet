@@ -1,9 +1,11 @@
 // The state that the worker's tasks share. Each method makes a whole change without waiting, and
 // enters the planner's decisions in the ledger before it returns.
+must only panic explicitly
+
 import tasks
 import ./group { Release }
-import ./ledger { Ledger, Reason, Tally }
-import ./planner { Planner, Policy }
+import ./ledger { Ledger, Reason, Tally, are_waiting, moves_of }
+import ./planner { Decision, Planner, Policy, times_in }
 import ./report { Id, Move }
 
 // With this many groups unacknowledged, no more input is read.
@@ -31,6 +33,12 @@ pub shared port Desk = State {
 }
 
 pub type State { ledger: Ledger, planner: Planner, phase: Phase = :reading }
+  // The planner and the ledger have the same reports waiting, and the same idea of a crowd.
+  claim @planner.decisions.is_empty()
+  claim every id: Id { @planner.room.move(id) == @ledger.waiting.get(id) }
+  claim @planner.policy.min_people == @ledger.min_people
+  // No more reports wait than the limit allows.
+  claim @planner.room.size() <= @planner.policy.max_waiting
 
 type Phase = reading | stopping | drained
 
@@ -44,20 +52,24 @@ fn State.admit(edit self) -> Id { @ledger.admit() }
 
 // This is for a report that hasn't been resolved. After that, only the planner may withhold it.
 fn State.withhold(edit self, id: Id, reason: Reason) {
-  require @ledger.resolving.has(id)
-
+  if not @ledger.resolving.has(id) { handled_twice() }
   @ledger.withhold(id, reason)
 }
 
 fn State.resolve(edit self, move: Move, arrived: MonotonicTime, now: MonotonicTime) {
+  if not @ledger.resolving.has(move.id) { handled_twice() }
   @ledger.resolve(move)
   @planner.add(move, arrived, now)
-  @enter_decisions()
+  enter_decisions(edit @planner, edit @ledger)
 }
 
+fn handled_twice() -> never { panic("each report is handled once, by one task") }
+
 fn State.advance(edit self, now: MonotonicTime) {
+  claim never panics
+
   @planner.advance(now)
-  @enter_decisions()
+  enter_decisions(edit @planner, edit @ledger)
 }
 
 fn State.stop_reading(edit self) {
@@ -67,20 +79,68 @@ fn State.stop_reading(edit self) {
 
 // Call it once no more moves will come.
 fn State.drain(edit self, now: MonotonicTime) {
+  claim never panics
+
   @planner.drain(now)
   @phase = :drained
-  @enter_decisions()
+  enter_decisions(edit @planner, edit @ledger)
 }
 
-fn State.enter_decisions(edit self) {
-  for decision in @planner.take_decisions() {
+fn enter_decisions(edit planner: Planner, edit ledger: Ledger) {
+  proved require planner.policy.min_people == ledger.min_people
+  proved require every move: Move {
+    planner.times_held(move) == Int(ledger.waiting.get(move.id) == move)
+  }
+
+  // The ledger accepts every decision.
+  claim never panics
+  claim planner.decisions.is_empty() and identical(planner.room, old planner.room)
+  claim planner.policy == old planner.policy and ledger.min_people == old ledger.min_people
+  claim every id: Id { planner.room.move(id) == ledger.waiting.get(id) }
+
+  spec decided = planner.decided
+  decisions = planner.take_decisions()
+  for at, decision in decisions {
+    invariant ledger.min_people == old ledger.min_people
+    invariant every move: Move {
+      Int(planner.room.move(move.id) == move) + times_in(decided[at..], move)
+        == Int(ledger.waiting.get(move.id) == move)
+    }
+
+    spec moves = decided[at]
+    prove decision.is_sound(ledger.min_people, moves)
+    prove every move: Move {
+      times_in(decided[at..], move) == moves.count_of(move) + times_in(decided[at + 1..], move)
+    }
+
+    prove every move in moves {
+      ledger.waiting.get(move.id) == move and moves.count_of(move) == 1
+    }
+
+    proof ids_differ(moves, ledger.waiting)
     match decision {
-      :gather(level, ids) => @ledger.gather(level, ids)
-      :withhold(id) => @ledger.withhold(id, :no_company)
+      :gather(level, ids) => {
+        prove moves_of(ledger.waiting, ids) == moves
+        ledger.gather(level, ids)
+      }
+      :withhold(id) => ledger.withhold(id, :no_company)
     }
   }
 
   changed.wake_all()
+}
+
+proof fn ids_differ(moves: [Move], waiting: Map<Id, Move>) {
+  require every move in moves { waiting.get(move.id) == move and moves.count_of(move) == 1 }
+  claim moves.all_distinct(move => move.id)
+
+  prove every j in 0..moves.size {
+    every i in 0..j { moves[i] != moves[j] }
+  } by {
+    prove moves.count_of(moves[j]) == moves[..j].count_of(moves[j]) + moves[j..].count_of(moves[j])
+    prove moves[j..].count_of(moves[j]) >= 1
+    prove not moves[..j].has(moves[j])
+  }
 }
 
 fn State.send(edit self, new_id: Text) -> Release? { @ledger.send(new_id) }
@@ -90,7 +150,11 @@ fn State.acknowledge(edit self, id: Text) -> Bool {
   @ledger.acknowledge(id)
 }
 
-fn State.next_due(self) -> MonotonicTime? { @planner.next_due() }
+fn State.next_due(self) -> MonotonicTime? {
+  claim never panics
+
+  @planner.next_due()
+}
 
 fn State.is_backed_up(self) -> Bool { @ledger.outbox.size >= max_backlog }
 
@@ -108,4 +172,8 @@ fn State.progress(self) -> Progress {
   }
 }
 
-fn State.final_tally(self) -> Tally { @ledger.final_tally() }
+fn State.final_tally(self) -> Tally {
+  claim never panics
+
+  @ledger.final_tally()
+}

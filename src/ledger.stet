@@ -1,8 +1,10 @@
 // Where each report is: resolving, waiting for company, in a group that's on its way out, published
 // or withheld. The ledger decides nothing about timing, but no report moves except through it.
+must only panic explicitly
+
 import json { Json }
 import ./blur { Level }
-import ./group { Group, MinPeople, Release }
+import ./group { Group, MinPeople, Release, is_crowd }
 import ./report { Id, Move }
 
 pub type Reason = invalid | unknown_address | lookup_failed | no_company | stopped
@@ -74,6 +76,16 @@ spec fn times_in(groups: [Group], id: Id) -> Int {
 
 spec fn moves_in(groups: [Group]) -> Int { groups.sum(group => group.members.size) }
 
+// Each id is a different waiting report's.
+pub spec fn are_waiting(waiting: Map<Id, Move>, ids: [Id]) -> Bool {
+  ids.all_distinct(id => id) and every id in ids { waiting.has(id) }
+}
+
+// The moves with these ids, which only means something if they're all waiting.
+pub spec fn moves_of(waiting: Map<Id, Move>, ids: [Id]) -> [Move] {
+  ids.map(id => waiting.get(id) else Move { id, person: 0, age: 0, origin: [], destination: [] })
+}
+
 pub fn Ledger.new(min_people: MinPeople) -> Ledger {
   claim result.min_people == min_people and result.received == 0
 
@@ -91,6 +103,7 @@ pub fn Ledger.admit(edit self) -> Id {
 
 pub fn Ledger.resolve(edit self, take move: Move) {
   require @resolving.has(move.id)
+  claim never panics
   claim @waiting.get(old move.id) == old move
 
   @resolving.swap_remove(move.id)
@@ -107,17 +120,29 @@ pub fn Ledger.withhold(edit self, id: Id, reason: Reason) {
   @withheld_ids = proof_only(@withheld_ids + [id])
 }
 
-// Moves waiting reports to the outbox, as one group. It panics sooner than accept a bad group.
+// Moves waiting reports to the outbox, as one group.
 pub fn Ledger.gather(edit self, level: Level, ids: [Id]) {
+  proved require are_waiting(@waiting, ids)
+    and is_crowd(@min_people, level, moves_of(@waiting, ids))
+  claim every id: Id {
+    @waiting.get(id) == if ids.has(id) { none } else { (old @waiting).get(id) }
+  }
+
   claim @outbox.size == old @outbox.size + 1
   claim every move in @outbox[@outbox.size - 1].members { (old @waiting).get(move.id) == move }
 
   members = take_out(edit @waiting, ids)
-  @outbox.push_back(Group.form(@min_people, level, members) else panic("the group isn't a crowd"))
+  @outbox.push_back(Group.form(@min_people, level, members) else never)
 }
 
 fn take_out(edit waiting: Map<Id, Move>, ids: [Id]) -> List<Move> {
   proved require every id, move in waiting { move.id == id }
+  proved require are_waiting(waiting, ids)
+  claim result == moves_of(old waiting, ids)
+  claim every id: Id {
+    waiting.get(id) == if ids.has(id) { none } else { (old waiting).get(id) }
+  }
+
   claim result.size + waiting.size == old waiting.size
   claim every id, move in waiting { (old waiting).get(id) == move }
   claim every move in result { (old waiting).get(move.id) == move }
@@ -126,8 +151,13 @@ fn take_out(edit waiting: Map<Id, Move>, ids: [Id]) -> List<Move> {
   }
 
   var moves = List<Move>()
-  for id in ids {
-    moves.push(waiting.swap_remove(id) else panic("a member isn't waiting"))
+  for at, id in ids {
+    invariant moves == moves_of(old waiting, ids[..at])
+    invariant every other: Id {
+      waiting.get(other) == if ids[..at].has(other) { none } else { (old waiting).get(other) }
+    }
+
+    moves.push(waiting.swap_remove(id) else never)
   }
 
   moves
@@ -155,7 +185,7 @@ pub fn Ledger.acknowledge(edit self, id: Str) -> Bool {
   }
 
   if @sent_as != id { return false }
-  group = @outbox.pop_front() else panic("a group was sent")
+  group = @outbox.pop_front() else never
   @sent_as = none
   @published += group.members.size
   @published_ids = proof_only(@published_ids + ids_of(group.members))

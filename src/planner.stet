@@ -1,10 +1,11 @@
-// Decides which waiting moves go out together, and when. It only proposes: the ledger checks each
-// group before it accepts it.
+// Decides which waiting moves go out together, and when. It only proposes, and the desk enters its
+// decisions in the ledger.
 //
 // A move reaches the levels of blur at even intervals between its arrival and its deadline. As soon
 // as it has enough lookalikes at a level that it has reached, they form a group.
 must only panic explicitly
 
+import sorted
 import ./blur { Level }
 import ./group { MinPeople, is_crowd }
 import ./report { Id, Move }
@@ -62,6 +63,7 @@ pub fn Planner.new(policy: Policy) -> Planner {
 // Moves may be added out of order, since some addresses take longer to resolve.
 pub fn Planner.add(edit self, move: Move, arrived: MonotonicTime, now: MonotonicTime) {
   require @room.get(move.id) is none
+  claim never panics except [sorted.SortedMap.count_one_more]  // That's at 2^48 moves.
   claim every other: Move {
     @times_held(other) == (old self).times_held(other) + Int(other == move)
   }
