@@ -39,12 +39,19 @@ pub type State { ledger: Ledger, planner: Planner, phase: Phase = :reading }
   claim @planner.policy.min_people == @ledger.min_people
   // No more reports wait than the limit allows.
   claim @planner.room.size() <= @planner.policy.max_waiting
+  claim every method {
+    @ledger.min_people == old @ledger.min_people
+      and @planner.policy.max_waiting == old @planner.policy.max_waiting
+  }
+  claim every method except [drain] { @planner.policy.deadline == old @planner.policy.deadline }
 
 type Phase = reading | stopping | drained
 
 pub data Progress { received: Size, published: Size, withheld: Int }
 
 pub fn State.new(policy: Policy) -> State {
+  claim result.planner.policy == policy and result.ledger.min_people == policy.min_people
+
   State { ledger: Ledger.new(policy.min_people), planner: Planner.new(policy) }
 }
 
@@ -143,7 +150,11 @@ proof fn ids_differ(moves: [Move], waiting: Map<Id, Move>) {
   }
 }
 
-fn State.send(edit self, new_id: Text) -> Release? { @ledger.send(new_id) }
+fn State.send(edit self, new_id: Text) -> Release? {
+  claim if result is some(release) { release.people >= @ledger.min_people }
+
+  @ledger.send(new_id)
+}
 
 fn State.acknowledge(edit self, id: Text) -> Bool {
   changed.wake_all()

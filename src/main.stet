@@ -2,6 +2,7 @@
 import cli
 import io
 import json
+import ./desk
 import ./group { MinPeople }
 import ./helper
 import ./intake
@@ -62,6 +63,22 @@ fn RunOptions.settings(self) -> worker.Settings {
 }
 
 fn run_worker(options: RunOptions) -> u8 {
+  // Each option reaches the code that acts on it, unchanged.
+  claim before desk.State.new(policy) {
+    policy.min_people == options.min_people
+      and policy.deadline == options.deadline
+      and policy.max_waiting == options.max_waiting
+  }
+
+  claim before helper.Helper.new(settings) { settings.timeout == options.timeout }
+  claim before intake.run(settings) {
+    settings.resolvers == options.resolvers and settings.time_to_stop == options.grace / 2
+  }
+
+  claim before intake.resolve(_, _, deadline) { deadline == options.deadline }
+  claim before worker.publish_groups(_, patience) { patience == options.patience }
+  claim before worker.stop_on_signal(_, grace) { grace == options.grace }
+
   worker.Outcome { tally, was_input_readable } = worker.run(options.settings())
   io.write_stdout("{json.encode(tally)}\n")
 
@@ -83,6 +100,10 @@ fn run(command: Command) -> u8 {
 }
 
 fn main() -> u8 {
+  claim before run_worker(options) {
+    any cli.read<Command>(_, _, _, _, _) returned :run(given) { identical(options, given) }
+  }
+
   command = cli.read<Command>("moves") catch e { return cli.report(e) }
   run(command) catch e { io.report(1, "moves: {e}") }
 }

@@ -43,6 +43,7 @@ pub type Planner {
   claim every method {
     @policy.min_people == old @policy.min_people and @policy.max_waiting == old @policy.max_waiting
   }
+  claim every method except [drain] { @policy.deadline == old @policy.deadline }
 
 // How often the planner has this move, either waiting or in a decision.
 pub spec fn Planner.times_held(self, move: Move) -> Int {
