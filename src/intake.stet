@@ -104,6 +104,19 @@ fn admit(line: [u8], line_number: Int, enqueue: fn(Job)) {
 }
 
 fn resolve(edit resolver: Helper, job: Job, deadline: Duration) {
+  // The report is either resolved or withheld, once.
+  claim Desk.resolve.calls.size + Desk.withhold.calls.size == 1
+  claim before Desk.withhold(id, _) { id == job.id }
+
+  // A move has its own report's person and age, and known areas for both of its own addresses.
+  claim before Desk.resolve(move, _, _) {
+    move.id == job.id
+      and move.person == job.report.person
+      and move.age == job.report.age
+      and was_found(job.report.origin, move.origin)
+      and was_found(job.report.destination, move.destination)
+  }
+
   Report { person, age, origin, destination } = job.report
 
   // The report's time starts here, so that a stuck lookup can't use up that of the ones behind it.
@@ -116,6 +129,13 @@ fn resolve(edit resolver: Helper, job: Job, deadline: Duration) {
       move = Move { id: job.id, person, age, origin: from, destination: to }
       Desk.resolve(move, arrived, Clock.monotonic())
     }
+  }
+}
+
+// The resolver has answered that the address is known, and is in this area.
+spec fn was_found(address: Str, area: Area) -> Bool {
+  not area.is_empty() and any json.try_decode<Answer>(_) returned some(answer) {
+    answer.address == address and answer.areas == area
   }
 }
 

@@ -67,6 +67,14 @@ pub type Ledger {
   claim every group in @outbox { group.min_people == @min_people }
   claim every id, move in @waiting { move.id == id }
   claim @sent_as is none or @outbox.size > 0
+  // Until a group is acknowledged, it isn't counted as published, and it keeps its place and its
+  // id.
+  claim every method except [acknowledge] {
+    @published == old @published
+      and if old @sent_as is not none {
+        @sent_as == old @sent_as and @outbox[0] == (old @outbox)[0]
+      }
+  }
 
 spec fn ids_of(moves: [Move]) -> [Id] { moves.map(move => move.id) }
 
@@ -165,7 +173,7 @@ fn take_out(edit waiting: Map<Id, Move>, ids: [Id]) -> List<Move> {
 
 // Returns the oldest group that hasn't been acknowledged. It's named `new_id` the first time.
 pub fn Ledger.send(edit self, new_id: Str) -> Release? {
-  claim (result is none) == (@outbox.size == 0)
+  claim (result is none) == (@outbox.size == 0) and @sent_as == result?.id
   claim if result is some(release) {
     release == @outbox[0].release(old @sent_as else new_id) and release.people >= @min_people
   }
@@ -180,6 +188,9 @@ pub fn Ledger.send(edit self, new_id: Str) -> Release? {
 pub fn Ledger.acknowledge(edit self, id: Str) -> Bool {
   claim result == (old @sent_as == id)
   claim if not result { identical(self, old self) }
+
+  // The next group gets an id of its own.
+  claim if result { @sent_as is none }
   claim if result {
     @published_ids == old @published_ids + ids_of((old @outbox)[0].members)
   }
@@ -206,6 +217,13 @@ pub fn Ledger.final_tally(self) -> Tally {
   claim result.received == @received and result.published == @published
   claim result.received == result.published + result.withheld + (result.unconfirmed?.moves else 0)
   claim (result.unconfirmed is none) == (@sent_as is none)
+  claim if @sent_as is some(id) { result.unconfirmed == @outbox[0].release(id) }
+  claim result.withheld
+    == result.withheld_because.invalid
+      + result.withheld_because.unknown_address
+      + result.withheld_because.lookup_failed
+      + result.withheld_because.no_company
+      + result.withheld_because.stopped
 
   unconfirmed = @sent_as.map(id => @outbox[0].release(id))
   unsent = @resolving.size + @waiting.size + @moves_in_outbox() - (unconfirmed?.moves else 0)

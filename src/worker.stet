@@ -99,6 +99,12 @@ fn publish_groups(settings: helper.Settings, patience: Duration) {
 
 // Returns the id that the publisher acknowledged.
 fn deliver(edit publisher: Helper, release: Release) -> Text? {
+  claim before Helper.ask<Text>(_, question, _) { question == json.encode(release) }
+  claim if result is some(id) {
+    id == release.id
+      and any json.try_decode<Acknowledgment>(_) returned some(answer) { answer.ack == id }
+  }
+
   publisher.ask(json.encode(release), line => {
     Acknowledgment { ack } = try json.try_decode<Acknowledgment>(try line.utf8())
     if ack == release.id { ack } else { none }
