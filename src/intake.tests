@@ -22,3 +22,19 @@ test "input that ends may leave off its last line ending" {
   expect read_reports(_ => queued += 1)
   expect queued == 2
 }
+
+// The planner's claims about deadlines suppose this.
+test "however the resolvers take turns, a later report never has an earlier arrival" {
+  answer = `{"address":"a","areas":["A"]}` + "\n" + `{"address":"b","areas":["B"]}` + "\n"
+  Exec.register("sh", Script { steps: [:stdout(answer.repeat(8)), :read_to_end] })
+  Exec.register_once("sh", Script { steps: [:sleep(3s), :stdout(answer.repeat(8)), :read_to_end] })
+  Stdin.after(1s, "{line}\n".repeat(4))
+  Stdin.after(2s, "{line}\n".repeat(4))
+  resolver = helper.Settings { name: "resolver", command: "atlas", timeout: 10s }
+  settings = Settings { resolver, resolvers: 3, deadline: 1m, time_to_stop: 1s }
+  expect simulate(only: [], () => run(settings))
+
+  arrivals = Desk.resolve.calls.map(call => (call.args.move.id, call.args.arrived))
+  expect arrivals.size == 8 and not arrivals.is_sorted()
+  expect arrivals.sorted().map(((_, arrived)) => arrived).is_sorted()
+}

@@ -88,11 +88,22 @@ pub fn Planner.add(edit self, move: Move, arrived: MonotonicTime, now: Monotonic
 pub fn Planner.advance(edit self, now: MonotonicTime) {
   claim @room.is_part_of(old @room)
 
+  // No move is left waiting past its deadline.
+  claim if @room.is_oldest_first() {
+    every id: Id {
+      if @room.get(id) is some(waiting) { now - waiting.arrived < @policy.deadline }
+    }
+  }
+
+  claim if @room.first() is some(oldest) { now - oldest.arrived < @policy.deadline }
+  claim terminates
+
   for level in Level.all {
     invariant @room.is_part_of(old @room)
 
     while @next_to_reach(level) is some(next) and now >= @reaches(next.arrived, level) {
       invariant @room.is_part_of(old @room)
+      decreases Int.max_value() - (@last_to_reach[Int(level)].map(last => last + 1) else 0)
 
       id = next.move.id
       @last_to_reach[Int(level)] = id
@@ -102,6 +113,7 @@ pub fn Planner.advance(edit self, now: MonotonicTime) {
 
   while @room.first() is some(oldest) and now >= @expires(oldest.arrived) {
     invariant @room.is_part_of(old @room)
+    decreases @room.size()
 
     id = oldest.move.id
     @withhold(id)
@@ -111,6 +123,7 @@ pub fn Planner.advance(edit self, now: MonotonicTime) {
 // Brings every deadline forward to now, which leaves nothing waiting.
 pub fn Planner.drain(edit self, now: MonotonicTime) {
   claim @room.is_part_of(old @room)
+  claim if (old @room).has_arrived_by(now) { @room.size() == 0 }
 
   @policy.deadline = 0s
   @advance(now)
@@ -118,8 +131,20 @@ pub fn Planner.drain(edit self, now: MonotonicTime) {
 
 // When `advance` next has something to do, or none if nothing is waiting.
 pub fn Planner.next_due(self) -> MonotonicTime? {
-  var due = @expires((try @room.first()).arrived)
+  // It's never after a deadline.
+  claim if @room.is_oldest_first() {
+    every id: Id {
+      if @room.get(id) is some(waiting) {
+        result is some(due) and due <= waiting.arrived + @policy.deadline
+      }
+    }
+  }
+
+  oldest = try @room.first()
+  var due = @expires(oldest.arrived)
   for level in Level.all {
+    invariant due <= oldest.arrived + @policy.deadline
+
     if @next_to_reach(level) is some(next) { due = min(due, @reaches(next.arrived, level)) }
   }
 

@@ -96,6 +96,23 @@ pub spec fn Room.is_part_of(self, earlier: Room) -> Bool {
   @size() <= earlier.size() and every id: Id { @get(id) is none or @get(id) == earlier.get(id) }
 }
 
+// A move with a lower id never arrived later.
+pub spec fn Room.is_oldest_first(self) -> Bool {
+  every low: Id {
+    every high: Id {
+      if low <= high and @get(low) is some(older) and @get(high) is some(younger) {
+        older.arrived <= younger.arrived
+      }
+    }
+  }
+}
+
+pub spec fn Room.has_arrived_by(self, time: MonotonicTime) -> Bool {
+  every id: Id {
+    if @get(id) is some(waiting) { waiting.arrived <= time }
+  }
+}
+
 // The waiting move with the lowest id.
 pub fn Room.first(self) -> read Waiting? {
   claim (result is none) == (@size() == 0)
