@@ -27,8 +27,18 @@ pub spec fn is_true_of(profile: Profile, move: Move) -> Bool {
     and profile.destination.is_prefix_of(move.destination)
 }
 
+// The profile names nothing below a district, and no age more closely than the five years from
+// a multiple of five. The last of those ranges is cut off at the highest age.
+pub spec fn is_blurred(profile: Profile) -> Bool {
+  profile.origin.size <= 3
+    and profile.destination.size <= 3
+    and profile.min_age % 5 == 0
+    and (profile.max_age % 5 == 4 or profile.max_age == max_age)
+}
+
 pub fn Level.profile(self, move: Move) -> Profile {
   claim is_true_of(result, move)
+  claim is_blurred(result)
 
   min_age = move.age - move.age % @years
   Profile {
@@ -37,4 +47,9 @@ pub fn Level.profile(self, move: Move) -> Profile {
     origin: move.origin.first_items(@depth),
     destination: move.destination.first_items(@depth),
   }
+}
+
+pub proof fn profile_ignores_who_moved(level: Level, a: Move, b: Move) {
+  require a.age == b.age and a.origin == b.origin and a.destination == b.destination
+  claim level.profile(a) == level.profile(b)
 }

@@ -1,6 +1,6 @@
 // A crowd of lookalikes, which is the only thing that's ever published.
 import json { Json }
-import ./blur { Level, Profile, is_true_of }
+import ./blur { Level, Profile, is_blurred, is_true_of }
 import ./report { Age, Area, Move }
 
 pub type MinPeople = Int where it >= 2
@@ -13,6 +13,11 @@ pub type Group {
 }
   claim @people == different_people(@members) and @people >= @min_people
   claim every move in @members { is_true_of(@profile, move) }
+  // The profile is what each member would get alone, so it tells nothing about any one of them.
+  claim any level: Level {
+    every move in @members { level.profile(move) == @profile }
+  }
+  claim is_blurred(@profile)
 
 pub spec fn different_people(moves: [Move]) -> Int {
   SpecSet.of(moves.map(move => move.person)).size()
@@ -56,6 +61,8 @@ pub Release is Json { is_saved = true }
 
 pub fn Group.release(self, id: Str) -> Release {
   claim result.id == id and result.moves == @members.size
+  claim result.min_age == @profile.min_age and result.max_age == @profile.max_age
+  claim result.origin == @profile.origin and result.destination == @profile.destination
   claim result.people == different_people(@members) and result.people >= @min_people
   claim every move in @members {
     result.min_age <= move.age <= result.max_age

@@ -184,6 +184,24 @@ test "a bad line is counted, and logged without its contents" {
   })
 }
 
+test "whoever moved, and from whichever street, the feed, the tally and the log are the same" {
+  with_helpers(() => {
+    (resolver, publisher) = each(("atlas", "feed"), ("atlas", "forgetful"), ("stuck", "feed"))
+    runs = [(19850101, "Hemliga"), (20020202, "Annorst")].map(((person, street)) => {
+      earlier = Feed.groups().size
+      origin = "C/Uppsala/Vaksala/{street}"
+      input = line_for(person, 30, origin)
+        + line_for(person + 1, 31, origin)
+        + line_for(person + 2, 90, origin)
+        + line_for(person + 3, 30, street)
+      result = run_command(command_line("--resolvers 1", resolver, publisher), input: input)
+      (result, Feed.groups()[earlier..].map(group => Release { ..group, id: "" }))
+    })
+
+    expect runs[0] == runs[1] and tally_in(runs[0].0.stdout).received == 4
+  })
+}
+
 test "a move from or to an unknown address is withheld, though it has company" {
   with_helpers(() => {
     (origin, destination) = each(("Atlantis", dalby), (vaksala, "Atlantis"), ("Mu", "Atlantis"))
