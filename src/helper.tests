@@ -38,3 +38,11 @@ test "the caller's deadline ends the retries" {
   expect tasks.limit_waits(1m, () => helper.ask_for_number()) is none
   expect 10 <= Exec.calls.size <= 20
 }
+
+test "an answer that comes after the caller's deadline isn't taken for the next question's" {
+  Exec.register("sh", Script { steps: [:stdout("42\n"), :read_to_end] })
+  Exec.register_once("sh", Script { steps: [:sleep(500ms), :stdout("5\n"), :read_to_end] })
+  var helper = oracle()
+  expect tasks.limit_waits(200ms, () => helper.ask_for_number()) is none
+  expect helper.ask_for_number() == 42
+}

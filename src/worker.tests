@@ -202,6 +202,14 @@ test "whoever moved, and from whichever street, the feed, the tally and the log 
   })
 }
 
+test "the youngest and the oldest are published in their own ranges" {
+  with_helpers(() => {
+    input = line_for(0, 0) + line_for(1, 4) + line_for(2, 130) + line_for(Int.max_value(), 130)
+    expect run_command(command_line("--resolvers 1"), input: input).exit_code == 0
+    expect summaries() == ["2 aged 0-4 from Vaksala", "2 aged 130-130 from Vaksala"]
+  })
+}
+
 test "a move from or to an unknown address is withheld, though it has company" {
   with_helpers(() => {
     (origin, destination) = each(("Atlantis", dalby), (vaksala, "Atlantis"), ("Mu", "Atlantis"))
@@ -257,6 +265,20 @@ test "without options, a crowd is five people, and a report waits for a minute" 
   })
 }
 
+test "without options, a helper gets 10 s to answer, and 10,000 reports may wait" {
+  with_helpers(() => {
+    worker = start_command(command_line(resolver: "silent"), piped_input: lookalikes(1).bytes)
+    wait(9500ms)
+    expect worker.stderr() == ""
+    wait(1s)
+    expect worker.stderr().starts_with("moves: the resolver failed")
+
+    // A crowd has to fit in the room.
+    expect run_command(command_line(min_people: 10_000)).exit_code == 0
+    expect run_command(command_line(min_people: 10_001)).exit_code == 2
+  })
+}
+
 test "--max-waiting reports may wait, and one more makes the oldest go out at once" {
   with_helpers(() => {
     max_waiting = each(2, 7)
@@ -299,7 +321,10 @@ test "the worker gives up on a lookup at --deadline, and on the publisher at --p
   with_helpers(() => {
     (line, gives_up_at) = each(
       (command_line(resolver: "silent"), 80s),
+      ("run --resolver silent --publisher feed --deadline 7s", 7s),
+      ("run --resolver silent --publisher feed --deadline 7m", 7m),
       (command_line("--patience 45s", publisher: "silent"), 47s),
+      (command_line("--patience 7m", publisher: "silent"), 7m + 2s),
       (command_line(publisher: "silent"), 5m + 2s),
     )
     worker = start_command(line, piped_input: lookalikes(2).bytes)
@@ -331,6 +356,18 @@ test "a signal drains all that was read, and still publishes no small group" {
     expect worker.wait_for_exit(10s) == 0
     expect summaries() == ["2 aged 50-59 from Uppsala"]
     expect tally_in(worker.stdout()).withheld_because == Withheld { no_company: 2 }
+  })
+}
+
+test "input that comes after a signal isn't read" {
+  with_helpers(() => {
+    worker = start_command(command_line("--resolvers 1"))
+    worker.type_text(lookalikes(4))
+    wait(500ms)
+    worker.signal(:term)
+    wait(500ms)
+    worker.type_text(lookalikes(2))
+    expect worker.wait_for_exit(10s) == 0 and tally_in(worker.stdout()).received == 4
   })
 }
 
