@@ -143,10 +143,6 @@ proof fn ids_differ(moves: [Move], waiting: Map<Id, Move>) {
 
   prove every j in 0..moves.size {
     every i in 0..j { moves[i] != moves[j] }
-  } by {
-    prove moves.count_of(moves[j]) == moves[..j].count_of(moves[j]) + moves[j..].count_of(moves[j])
-    prove moves[j..].count_of(moves[j]) >= 1
-    prove not moves[..j].has(moves[j])
   }
 }
 

@@ -160,7 +160,6 @@ fn take_out(edit waiting: Map<Id, Move>, ids: [Id]) -> List<Move> {
 
   var moves = List<Move>()
   for at, id in ids {
-    invariant moves == moves_of(old waiting, ids[..at])
     invariant every other: Id {
       waiting.get(other) == if ids[..at].has(other) { none } else { (old waiting).get(other) }
     }

@@ -102,7 +102,6 @@ pub fn Planner.advance(edit self, now: MonotonicTime) {
     invariant @room.is_part_of(old @room)
 
     while @next_to_reach(level) is some(next) and now >= @reaches(next.arrived, level) {
-      invariant @room.is_part_of(old @room)
       decreases Int.max_value() - (@last_to_reach[Int(level)].map(last => last + 1) else 0)
 
       id = next.move.id
@@ -112,7 +111,6 @@ pub fn Planner.advance(edit self, now: MonotonicTime) {
   }
 
   while @room.first() is some(oldest) and now >= @expires(oldest.arrived) {
-    invariant @room.is_part_of(old @room)
     decreases @room.size()
 
     id = oldest.move.id
@@ -143,8 +141,6 @@ pub fn Planner.next_due(self) -> MonotonicTime? {
   oldest = try @room.first()
   var due = @expires(oldest.arrived)
   for level in Level.all {
-    invariant due <= oldest.arrived + @policy.deadline
-
     if @next_to_reach(level) is some(next) { due = min(due, @reaches(next.arrived, level)) }
   }
 
