@@ -43,6 +43,7 @@ pub type State { ledger: Ledger, planner: Planner, phase: Phase = :reading }
     @ledger.min_people == old @ledger.min_people
       and @planner.policy.max_waiting == old @planner.policy.max_waiting
   }
+  claim every method except [acknowledge] { @ledger.published == old @ledger.published }
   claim every method except [drain] { @planner.policy.deadline == old @planner.policy.deadline }
 
 type Phase = reading | stopping | drained
@@ -64,6 +65,8 @@ fn State.withhold(edit self, id: Id, reason: Reason) {
 }
 
 fn State.resolve(edit self, move: Move, arrived: MonotonicTime, now: MonotonicTime) {
+  claim before Ledger.resolve(_, entered) { entered == move }
+
   if not @ledger.resolving.has(move.id) { handled_twice() }
   @ledger.resolve(move)
   @planner.add(move, arrived, now)
@@ -103,12 +106,14 @@ fn enter_decisions(edit planner: Planner, edit ledger: Ledger) {
   claim never panics
   claim planner.decisions.is_empty() and identical(planner.room, old planner.room)
   claim planner.policy == old planner.policy and ledger.min_people == old ledger.min_people
+  claim ledger.published == old ledger.published
   claim every id: Id { planner.room.move(id) == ledger.waiting.get(id) }
 
   spec decided = planner.decided
   decisions = planner.take_decisions()
   for at, decision in decisions {
     invariant ledger.min_people == old ledger.min_people
+      and ledger.published == old ledger.published
     invariant every move: Move {
       Int(planner.room.move(move.id) == move) + times_in(decided[at..], move)
         == Int(ledger.waiting.get(move.id) == move)
@@ -147,12 +152,16 @@ proof fn ids_differ(moves: [Move], waiting: Map<Id, Move>) {
 }
 
 fn State.send(edit self, new_id: Text) -> Release? {
-  claim if result is some(release) { release.people >= @ledger.min_people }
+  claim if result is some(release) {
+    release == (old @ledger).outbox[0].release(release.id) and release.people >= @ledger.min_people
+  }
 
   @ledger.send(new_id)
 }
 
 fn State.acknowledge(edit self, id: Text) -> Bool {
+  claim before Ledger.acknowledge(_, entered) { entered == id }
+
   changed.wake_all()
   @ledger.acknowledge(id)
 }
@@ -181,6 +190,7 @@ fn State.progress(self) -> Progress {
 
 fn State.final_tally(self) -> Tally {
   claim never panics
+  claim result == @ledger.final_tally()
 
   @ledger.final_tally()
 }

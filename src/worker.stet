@@ -25,6 +25,12 @@ pub data Outcome { tally: Tally, was_input_readable: Bool }
 data PublisherDown {}
 
 pub fn run(settings: Settings) -> Outcome {
+  // The claims of these functions can't be gone around.
+  claim never uses Helper.ask except [deliver, intake.look_up]
+  claim never uses deliver except [publish_groups]
+  claim never uses Desk.acknowledge except [publish_groups]
+  claim never uses Desk.resolve except [intake.resolve]
+
   with Desk = desk.State.new(settings.policy) {
     (was_input_readable, _, _) = sockets.receive_signals([:int, :term, :hup], signals => {
       tasks.race(() => work(settings), () => stop_on_signal(signals, settings.grace), log_progress)
