@@ -16,7 +16,7 @@
 2. A group's age range and areas contain the true age, origin and destination of each of its moves.
 3. Each report is published in one group or counted as withheld: never both, twice or neither.
 4. A group counts as published only once it's acknowledged. Until then it's sent again unchanged,
-   under the same id.
+   under the same id. No other group has that id, even in another run.
 5. Nobody's number or address appears in a group or a log.
 6. No report waits for company past its deadline, and no more reports wait than the limit allows.
 
@@ -30,13 +30,16 @@
 - Blank lines and unknown fields are skipped. Any other bad line is withheld as `invalid`, and logged
   by its number.
 - A report is withheld as `unknown_address` if either address is unknown, since it may be abroad.
-- A resolver may give fewer than three areas. Any below the third are never published.
+- A resolver may give fewer than three areas. Any below the third are never published. A move with
+  fewer only looks like one with more once the level has dropped the extra names.
 - A failed lookup is retried until the report's deadline, and then it's withheld as `lookup_failed`.
   Retries pause for 100 ms at first, and for at most 5 s.
 - Groups are published one at a time, oldest first. If one goes unacknowledged for `--patience`, the
   worker stops, and the groups that weren't sent are withheld as `stopped`.
 - After a signal no more input is read. Lookups get half of `--grace`, and publishing gets all of it.
   A second signal ends both. What's unfinished is withheld as `stopped`, as is a half-read line.
+- If the input can't be read, what was read is drained, a half-read line is withheld as `stopped`, and
+  the exit code is 1.
 - Withholding for `no_company` or `unknown_address` is ordinary, and leaves the exit code at 0.
 - The running counts are logged once a minute.
 - `moves publish` drops a torn last line from its file, and refuses a file that isn't a feed.

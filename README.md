@@ -24,7 +24,7 @@ soon as `--min-people` (5) different people look alike at a level that it has re
 | Areas | district | municipality | municipality | county | county | county | county | country |
 
 When more than `--max-waiting` (10,000) reports wait, the oldest goes out at once at the sharpest level
-that has a crowd, or is withheld. A waiting report takes about 2.5 KB.
+that has a crowd, or is withheld. A waiting report takes 1.5 to 3 KB.
 
 ## Formats
 Everything is JSON, one value to a line. A report on standard input has a number for the person, and an
@@ -51,20 +51,41 @@ the publisher again to settle it.
 
 ## What's proved, and what isn't
 **Proved**
-- The ledger hands out no group with fewer different people than its minimum, or whose age range or areas
-  miss a member's. That holds because each group is checked as it's formed, in the drain as at any other
-  time. A failed check would crash the worker, and it's only tested that the planner never causes one.
-- Blurring a move, at any level, gives ranges that contain its age and its areas.
+- Every group that's handed to the publishing task has at least `--min-people` different people, in the
+  drain as at any other time. Its age range and areas contain each member's.
+- A group gives its id, two counts, and the ranges that each member would get alone. Those don't depend on
+  who moved, and are never sharper than a district or a fixed range of five years (130 is a range by itself).
+- The planner proposes only such groups, and the ledger accepts all that it proposes. Planning can't
+  crash the worker, short of running out of memory.
 - Each report in the ledger is in exactly one place: resolving, waiting, one outgoing group, published or
   withheld. The last two are final. The tally's published, withheld and unconfirmed add up to its received.
-- The publishing task sends only the ledger's groups. The ledger counts one as published only when it's
-  given the id that the group was sent under.
+- Once a resolver has taken a report up, it goes on with its own person and age, and with the areas from
+  answers that name its two addresses, or else it's withheld. Neither address was unknown.
+- Only the ledger's groups are sent. A group and its id stay the same, and it doesn't count as published,
+  until an answer names that id.
+- No more than `--max-waiting` reports wait for company.
+- The planner asks to be woken no later than the next deadline, and then leaves no report waiting past its
+  own. Its drain leaves none at all. That supposes that the reports' times are in the order of the input,
+  and not in the future.
+- `--deadline`, `--timeout`, `--patience`, `--grace` and `--resolvers` reach the functions that act on them.
+
+The proofs stop at the lines that are read and written. They cover calls that return, and don't say that
+anything is ever published. They assume Stet's library, and that one task uses the shared state at a time.
+
+**Checked at run time**
+- That no task resolves or withholds a report twice, and that the group that's acknowledged is still the one
+  that was sent. A failed check would crash the worker, with no tally.
 
 **Only tested**
-- That each line reaches the ledger with its own age and the resolver's areas, that the options reach it,
-  and that the helpers' answers are read correctly. The resolver is trusted to tell the truth.
-- Which reports are grouped and when, the deadlines and `--max-waiting`, against a plain model.
-- Retries, signals, and that no person or address is in a group or the worker's log.
+- That each line of input is counted and reaches a resolver unchanged, and that the helpers' lines are read
+  and written correctly. The resolver is trusted to tell the truth, and the publisher to keep what it
+  acknowledges.
+- Which reports are grouped or withheld, at which level and when. That's against a plain model, with areas
+  of one to five names.
+- That the reports' times are in order, that the worker wakes the planner on time and drains at the end, and
+  that the options above have their effects.
+- That no two groups get the same id, even in different runs.
+- Retries, signals, exit codes, input that can't be read, and that no person or address is in the worker's log.
 
 A crowd isn't full anonymity. Someone who knows of a move may learn where it went, since all of its group
 went to the same area, and the time at which a group appears says something about its newest member.
