@@ -398,6 +398,20 @@ test "a second signal, or the end of the grace period, cuts the drain short with
   })
 }
 
+// The shell passes its own SIGHUP on, and the system sends another when the shell exits.
+test "closing the terminal drains what's waiting" {
+  with_helpers(() => {
+    worker = start_command(command_line())
+    worker.type_text(line_for(1, 52) + line_for(2, 57))
+    wait(1s)
+    worker.signal(:hup)
+    wait(1ms)
+    worker.signal(:hup)
+    expect worker.wait_for_exit(10s) == 0
+    expect summaries() == ["2 aged 50-59 from Uppsala"]
+  })
+}
+
 test "a group whose acknowledgment is lost or wrong is sent again unchanged" {
   with_helpers(() => {
     result = run_command(command_line(publisher: "forgetful"), input: lookalikes(4))
