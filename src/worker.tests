@@ -5,6 +5,7 @@ import random
 import server/scenarios {
   CommandResult, HostProcess, becomes_true, run_command, start_command, wait,
 }
+import unix
 import ./lookup { Answer, Question }
 import ./ledger { Withheld }
 import ./main
@@ -409,6 +410,31 @@ test "closing the terminal drains what's waiting" {
     worker.signal(:hup)
     expect worker.wait_for_exit(10s) == 0
     expect summaries() == ["2 aged 50-59 from Uppsala"]
+  })
+}
+
+test "only a deliberate second signal costs a report, and no signal prolongs the drain" {
+  set_time_limit(120s)
+  with_helpers(() => {
+    gap = each(0s, 1ms, 400ms, 600ms, 3s)
+    publisher = each("feed", "silent")
+    worker = start_command(command_line("--resolvers 1 --grace 20s", publisher: publisher))
+    worker.type_text(lookalikes(4))  // These take 8 s to look up.
+    wait(100ms)
+    worker.signal(each(:term, :int, :hup))
+    wait(gap)
+    second = each<unix.SignalKind>(:term, :int, :hup)
+    is_deliberate = second is not :hup and gap > 500ms
+    for _ in 0..2 { worker.signal(second) }  // It may be repeated too.
+
+    if is_deliberate {
+      expect worker.wait_for_exit(100ms) == 1
+    } else if publisher == "feed" {
+      expect worker.wait_for_exit(10s) == 0 and tally_in(worker.stdout()).published == 4
+    } else {
+      expect worker.wait_for_exit(19900ms - gap) is none
+      expect worker.wait_for_exit(200ms) == 1
+    }
   })
 }
 
