@@ -24,6 +24,9 @@ pub data Outcome { tally: Tally, was_input_readable: Bool }
 // The publisher went too long without acknowledging a group. Failing cancels the other tasks.
 data PublisherDown {}
 
+// One request to stop may come as several signals, if a shell or a wrapper passes it on.
+const echo_time = 500ms
+
 pub fn run(settings: Settings) -> Outcome {
   // The claims of these functions can't be gone around.
   claim never uses Helper.ask except [deliver, intake.look_up]
@@ -60,9 +63,15 @@ fn work(settings: Settings) -> Bool {
 // The first signal starts the drain. This returns when it's time to cut the drain short.
 fn stop_on_signal(signals: sockets.SignalQueue, grace: Duration) {
   if signals.next() is none { return }
-  Log.line("moves: draining for up to {grace}; another signal stops at once")
+  asked_at = Clock.monotonic()
+  Log.line("moves: draining for up to {grace}; another Ctrl-C or SIGTERM stops at once")
   Desk.stop_reading()
-  _ = signals.next(wait: grace)
+  tasks.limit_waits(grace, () => {
+    while signals.next() is some(signal) {
+      // A hangup says that the terminal is gone, and not that anyone is in a hurry.
+      if signal is not :hup and Clock.monotonic() - asked_at > echo_time { break }
+    }
+  })
 }
 
 fn log_progress() {

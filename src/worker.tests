@@ -390,6 +390,7 @@ test "a second signal, or the end of the grace period, cuts the drain short with
     worker.type_text(lookalikes(6))
     wait(5s)
     worker.signal(:term)
+    worker.signal(:hup)
     expect worker.wait_for_exit(5s) is none
     if each(true, false) { worker.signal(:int) } else { wait(25s) }
     expect worker.wait_for_exit(1s) == 1
