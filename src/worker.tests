@@ -39,6 +39,10 @@ fn fake_helper(_program: Str) -> u8 {
       "feed" => keep(line)
       "silent" => return
       "stuck" => look_up(`{"address":"M/Lund/Dalby/Skolgatan"}`)
+      "crashing" => {
+        io.print_error("KeyError: {line.utf8_lossy()}")
+        fail error.other("it crashes")
+      }
       "forgetful" => {
         ack = keep(line)
         match Feed.deliveries() % 4 {
@@ -182,6 +186,13 @@ test "a bad line is counted, and logged without its contents" {
     expect not result.stderr.contains("Hemliga") and not result.stderr.contains("985")
     expect tally_in(result.stdout).withheld_because == Withheld { invalid: 1 }
     expect Feed.groups().size == 1
+  })
+}
+
+test "a resolver's crash doesn't put the address in the log" {
+  with_helpers(() => {
+    result = run_command(command_line(resolver: "crashing"), input: lookalikes(1))
+    expect result.stderr.contains("resolver failed") and not result.stderr.contains("Storgatan")
   })
 }
 
