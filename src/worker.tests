@@ -29,15 +29,18 @@ fn FakeFeed.deliveries(self) -> Int { @delivery_count }
 
 with scenarios, Feed = FakeFeed {}
 
-// Plays the shell. A helper's command is the name of one of these behaviors.
+// Plays the shell. A helper's command is the name of one of these behaviors. After "verbose-", it
+// also prints all that it's asked to standard error.
 fn fake_helper(_program: Str) -> u8 {
   [_, command] = Env.args() else panic("the shell gets -c and a line")
   io.each_stdin_line(line => {
-    answer = match "{command}" {
+    if command.starts_with("verbose-") { io.print_error(line.utf8_lossy()) }
+    answer = match "{command}".trim_prefix("verbose-") {
       "atlas" => look_up(line)
       "picky" => if line.contains("Atlantis") { return } else { look_up(line) }
       "feed" => keep(line)
       "silent" => return
+      "garbled" => "no luck with {line.utf8_lossy()}"
       "stuck" => look_up(`{"address":"M/Lund/Dalby/Skolgatan"}`)
       "crashing" => {
         io.print_error("KeyError: {line.utf8_lossy()}")
@@ -196,9 +199,18 @@ test "a resolver's crash doesn't put the address in the log" {
   })
 }
 
+test "the publisher's own errors are in the log, since it only sees what's public" {
+  with_helpers(() => {
+    result = run_command(command_line(publisher: "crashing"), input: lookalikes(2))
+    expect result.stderr.starts_with("KeyError")
+  })
+}
+
 test "whoever moved, and from whichever street, the feed, the tally and the log are the same" {
   with_helpers(() => {
-    (resolver, publisher) = each(("atlas", "feed"), ("atlas", "forgetful"), ("stuck", "feed"))
+    verbosity = each("", "verbose-")
+    resolver = verbosity + each("atlas", "stuck", "silent", "garbled", "crashing")
+    publisher = each("feed", "forgetful")
     runs = [(19850101, "Hemliga"), (20020202, "Annorst")].map(((person, street)) => {
       earlier = Feed.groups().size
       origin = "C/Uppsala/Vaksala/{street}"
