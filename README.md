@@ -33,7 +33,9 @@ age from 0 to 130:
     {"person":1042,"age":34,"origin":"Storgatan 1, 754 00 Uppsala","destination":"Skolgatan 2, 247 00 Lund"}
 
 The two helpers are shell commands that answer each line of their input with one line, and flush it. One
-that quits, stalls or gives an answer that doesn't fit is restarted and asked again.
+that quits, stalls or gives an answer that doesn't fit is restarted and asked again. The publisher's errors
+go in the worker's log. The resolver's are discarded, since they may name addresses. To see them, end its
+command with `2>> FILE`.
 
 The **resolver** repeats the address, and adds its county, municipality and district, or `[]` if it's unknown:
 

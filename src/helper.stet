@@ -8,8 +8,13 @@ import streams
 import system
 import tasks
 
-// `command` is a shell line from the operator. No data is ever put in it.
-pub data Settings { name: Text, command: Text, timeout: Duration }
+pub data Settings {
+  name: Text,
+  command: Text,  // A shell line from the operator. No data is ever put in it.
+  timeout: Duration,
+  // Its errors may repeat what it was asked, so they're only logged if that's public.
+  sees_only_public_data: Bool = false,
+}
 
 pub type Helper { settings: Settings, running: Running? = none }
 
@@ -43,7 +48,7 @@ pub fn Helper.ask<T: Owned>(edit self, question: Str, accept: fn([u8]) -> T?) ->
 }
 
 fn Helper.ask_once<T: Owned>(edit self, question: Str, accept: fn([u8]) -> T?) -> T {
-  if @running is none { @running = start(@settings.command) }
+  if @running is none { @running = start(@settings) }
   edit running = @running else panic("it was just started")
   running.input.add("{question}\n")
   error.check(running.output.next_line(edit running.lines), "it quit without an answer")
@@ -57,10 +62,12 @@ pub fn Helper.finish(take self) {
   _ = tasks.limit_waits(time_to_exit, () => exec.wait_for_end(running.child))
 }
 
-fn start(command: Str) -> Running {
+fn start(settings: Settings) -> Running {
+  errors: exec.Stdio = if settings.sees_only_public_data { :inherit } else { :discard }
+
   // In a tree of its own, it doesn't get the terminal's Ctrl-C, and so can help with the drain.
-  options = exec.Start { input: :pipe, output: :pipe, error: :inherit, group: :tree(0s) }
-  child = match exec.start(exec.any_program("sh", ["-c", command]), options) {
+  options = exec.Start { input: :pipe, output: :pipe, error: errors, group: :tree(0s) }
+  child = match exec.start(exec.any_program("sh", ["-c", settings.command]), options) {
     :started(started) => started
     :not_runnable => fail error.other("the shell can't be run")
     :failed(cause) => fail error.other("it didn't start: {cause}")

@@ -56,7 +56,12 @@ fn RunOptions.settings(self) -> worker.Settings {
       deadline: @deadline,
       time_to_stop: @grace / 2,  // The other half is kept for publishing.
     },
-    publisher: helper.Settings { name: "publisher", command: @publisher.text(), timeout: @timeout },
+    publisher: helper.Settings {
+      name: "publisher",
+      command: @publisher.text(),
+      timeout: @timeout,
+      sees_only_public_data: true,
+    },
     patience: @patience,
     grace: @grace,
   }
