@@ -43,10 +43,19 @@ test "the stand-in publisher keeps each group once, and drops a torn line" with 
 
 test "the stand-in publisher leaves a file that isn't a feed alone" with scenarios {
   with_tool(() => {
-    text = each("a letter\n", "a letter", `{"to":"Ann"}`)
+    text = each("a letter\n", "a letter", `{"to":"Ann"}`, `{"id":"17","name":"Ann"}`, "\0\0\0 ftyp")
     write_file("letter", text)
     expect run_command("publish letter", input: release_line("a")).exit_code == 1
     expect read_file("letter") == text
+  })
+}
+
+test "the stand-in publisher keeps a last group that has no line ending" with scenarios {
+  with_tool(() => {
+    (a, b) = (release_line("a"), release_line("b"))
+    write_file("feed", a.trim())
+    expect run_command("publish feed", input: b).exit_code == 0
+    expect read_file("feed") == a + b
   })
 }
 
