@@ -1,5 +1,7 @@
 // These tests run the real main on a simulated machine.
-import server/scenarios { CommandResult, power_loss, read_file, run_command, write_file }
+import server/scenarios {
+  CommandResult, power_loss, read_file, read_file_bytes, run_command, write_file,
+}
 import ./report
 
 fn with_tool(scene: fn()) { scenarios.run(main, autostart: false, scene) }
@@ -56,6 +58,36 @@ test "the stand-in publisher keeps a last group that has no line ending" with sc
     write_file("feed", a.trim())
     expect run_command("publish feed", input: b).exit_code == 0
     expect read_file("feed") == a + b
+  })
+}
+
+test "the stand-in publisher leaves other data alone, however like a group it starts" (
+  id: u32,
+  noise: List<u8>,
+) with scenarios {
+  with_tool(() => {
+    start = `{"id":"` + "{id}"
+    contents = each(
+      concat([start, each(`"}`, `","name":"Ann"}`, `","people":2}`, `","people":["Ann"]}`), noise]),
+      concat([each("", start), "\0\0x", noise]),
+    )
+    write_file("other", contents)
+    expect run_command("publish other", input: release_line("a")).exit_code == 1
+    expect read_file_bytes("other") == contents
+  })
+}
+
+test "wherever a feed is cut off, the stand-in publisher keeps just its whole groups"
+    with scenarios {
+  with_tool(() => {
+    earlier = each("", release_line("a"))
+    (last, next) = (release_line("5f0c-b1"), release_line("c"))
+    for size in 0..=last.size {
+      write_file("feed", earlier + last[..size])
+      expect run_command("publish feed", input: next).exit_code == 0
+      kept = if last[..size].contains("}") { last } else { "" }
+      expect read_file("feed") == earlier + kept + next
+    }
   })
 }
 
