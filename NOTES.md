@@ -43,4 +43,6 @@
   the exit code is 1.
 - Withholding for `no_company` or `unknown_address` is ordinary, and leaves the exit code at 0.
 - The running counts are logged once a minute.
-- `moves publish` drops a torn last line from its file, and refuses a file that isn't a feed.
+- `moves publish` drops a torn last line from its file, but keeps a whole group that only lacks its line
+  ending. It refuses a file that isn't a feed. One that has only zeros, or only the start of a JSON object
+  with an `id`, passes for a feed whose first line is torn.
