@@ -91,6 +91,15 @@ test "wherever a feed is cut off, the stand-in publisher keeps just its whole gr
   })
 }
 
+test "the stand-in publisher drops a last line whose start was lost in a power cut" with scenarios {
+  with_tool(() => {
+    (a, b) = (release_line("a"), release_line("b"))
+    write_file("feed", a + "\0".repeat(20) + b[20..])
+    expect run_command("publish feed", input: b).exit_code == 0
+    expect read_file("feed") == a + b
+  })
+}
+
 test "a group that the stand-in publisher acknowledged outlasts a power cut" with scenarios {
   with_tool(() => {
     first_try = simulate(() => run_command("publish feed", input: release_line("a")))
