@@ -100,6 +100,15 @@ test "the stand-in publisher drops a last line whose start was lost in a power c
   })
 }
 
+test "the stand-in publisher refuses a feed that's damaged before its last line" with scenarios {
+  with_tool(() => {
+    damaged = release_line("a") + "\0\0" + release_line("b")[2..] + release_line("c")
+    write_file("feed", damaged)
+    expect run_command("publish feed", input: release_line("d")).exit_code == 1
+    expect read_file("feed") == damaged
+  })
+}
+
 test "a group that the stand-in publisher acknowledged outlasts a power cut" with scenarios {
   with_tool(() => {
     first_try = simulate(() => run_command("publish feed", input: release_line("a")))

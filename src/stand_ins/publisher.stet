@@ -24,7 +24,7 @@ pub fn run(path: Path) {
 // Returns the ids of the feed's groups, and leaves it ending in a whole line.
 fn read_and_mend(edit feed: io.Appender) -> Set<Text> {
   contents = feed.file.read_all()
-  end_of_lines = (contents.find_last('\n') else -1) + 1
+  end_of_lines = end_of_whole_lines(contents)
   var ids = Set<Text>()
   for line in contents[..end_of_lines].split('\n') {
     if not line.is_empty() { ids.add(json.decode<Release>(line).id) }
@@ -33,8 +33,7 @@ fn read_and_mend(edit feed: io.Appender) -> Set<Text> {
   tail = contents[end_of_lines..]
   if tail.is_empty() { return ids }
 
-  // A crash may leave zeros in a line. If there's more after them, only a group before them can
-  // show that this is a feed.
+  // If there's more after the zeros, only an earlier group can show that this is a feed.
   written = tail[..tail.find_or_end(0)]
   error.check(not ids.is_empty() or tail[written.size..].all(byte => byte == 0), not_a_feed)
   if id_in(written) is some(id) {
@@ -49,6 +48,13 @@ fn read_and_mend(edit feed: io.Appender) -> Set<Text> {
   }
 
   ids
+}
+
+// A crash may cut the last line short, or leave zeros in any part of it.
+fn end_of_whole_lines(contents: [u8]) -> Int {
+  last_start = ((contents.strip_suffix("\n") else contents).find_last('\n') else -1) + 1
+  is_whole = contents.ends_with("\n") and not contents[last_start..].has(0)
+  if is_whole { contents.size } else { last_start }
 }
 
 fn id_in(line: [u8]) -> Text? { json.try_decode<Release>(try line.utf8())?.id }
