@@ -2,13 +2,23 @@
 
 ## Open questions
 - **Is a household company for itself?** SPEC.md asks for different *people*, and a report names no
-  household. So five members of one family, in one age range, can make up a group of five.
+  household. So a family of five can be a group by itself, whatever their ages, as in "0-39, from
+  Norrbottens län to Skåne län". Counting people with the same two addresses as one would stop that, and
+  would cost detail and time.
+- **Should a group hide more than who is in it?** Someone who knows of a move may learn where it went.
+  A group's time says something about its newest member, `moves` above `people` shows that someone moved
+  twice, and the range 130-130 is an exact age. SPEC.md asks only for a crowd, so none of these is hidden.
 - **What if a group is sent and never acknowledged?** Nobody can tell whether it was published.
   Calling it either published or withheld could be false, so the final tally lists it apart, as
   unconfirmed, with the exact line to deliver again. There is at most one such group in a run.
 - **Should waiting reports survive a crash?** SPEC.md speaks of memory only, so no report is written
   to disk. After SIGKILL or a power cut they are gone, and there is no final tally. Feeding a report
   in a second time publishes it a second time.
+- **Should a signal drain the input's pipe too?** Reports that are still in the pipe aren't read, so
+  they're in no tally. Reading on to the end would count them, but a busy input may have no end.
+- **May two workers share one feed file?** `moves publish` locks its file for as long as it runs, and a
+  second one waits. So a second worker gives up after `--patience`, and withholds all that it holds.
+  Locking for each group would let them share it.
 
 ## Rules that must always hold
 1. Every published group has at least the required number of different people, even in the final

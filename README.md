@@ -49,7 +49,8 @@ safely kept. It has to keep each id only once, since a group is sent again if it
     {"ack":"afeaf8da-…"}
 
 If the worker stops while a group is unacknowledged, the tally has that group as `unconfirmed`. Give it to
-the publisher again to settle it.
+the publisher again to settle it. `moves publish` waits while another one has its file, so do that before
+you start the next worker.
 
 ## What's proved, and what isn't
 **Proved**
@@ -88,6 +89,8 @@ anything is ever published. They assume Stet's library, and that one task uses t
   that the options above have their effects.
 - That no two groups get the same id, even in different runs.
 - Retries, signals, exit codes, input that can't be read, and that no person or address is in the worker's log.
+- That `moves publish` keeps each group once, even across a power cut, and leaves other files alone.
 
 A crowd isn't full anonymity. Someone who knows of a move may learn where it went, since all of its group
-went to the same area, and the time at which a group appears says something about its newest member.
+went to the same area, and the time at which a group appears says something about its newest member. The
+people in a group may all be one household.
