@@ -100,8 +100,13 @@ const vaksala = "C/Uppsala/Vaksala/Storgatan"
 const gottsunda = "C/Uppsala/Gottsunda/Storgatan"
 const dalby = "M/Lund/Dalby/Skolgatan"
 
-fn line_for(person: Person, age: Age, origin: Str = vaksala, destination: Str = dalby) -> Text {
+fn exact_line(person: Person, age: Age, origin: Str, destination: Str) -> Text {
   json.encode(Report { person, age, origin, destination }) + "\n"
+}
+
+// A report of someone who lives alone, in a house of their own on the street `origin`.
+fn line_for(person: Person, age: Age, origin: Str = vaksala, destination: Str = dalby) -> Text {
+  exact_line(person, age, "{origin} {person}", destination)
 }
 
 // Reports that pair off at once.
@@ -372,9 +377,8 @@ test "--grace is how long the publisher gets after a signal" {
 test "a signal drains all that was read, and still publishes no small group" {
   with_helpers(() => {
     worker = start_command(command_line("--resolvers 1"))
-    worker.type_text(
-      line_for(1, 52) + line_for(2, 57) + line_for(3, 5, dalby) + line_for(3, 5, dalby)
-    )
+    twice = line_for(3, 5, dalby) + line_for(3, 5, "M/Lund/Dalby/Kyrkogatan")
+    worker.type_text(line_for(1, 52) + line_for(2, 57) + twice)
     wait(1s)
     worker.signal(each(:term, :int, :hup))
     expect worker.wait_for_exit(10s) == 0
