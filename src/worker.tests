@@ -283,6 +283,21 @@ test "--min-people sets the size of a crowd, in the drain too" {
   })
 }
 
+const kiruna = "BD/Kiruna/Jukkasjärvi/Storgatan"
+
+fn family() -> Text {
+  ages: List<Age> = [38, 36, 9, 7, 3]
+  List.filled_by(ages.size, at => exact_line(at + 1, ages[at], "{kiruna} 1", dalby)).join("")
+}
+
+test "a family is no crowd" {
+  with_helpers(() => {
+    result = run_command(command_line(min_people: 5), input: family())
+    expect summaries() == [] and result.exit_code == 0
+    expect tally_in(result.stdout).withheld_because == Withheld { no_company: 5 }
+  })
+}
+
 test "without options, a crowd is five people, and a report waits for a minute" {
   with_helpers(() => {
     worker = start_command("run --resolver atlas --publisher feed")
