@@ -1,8 +1,17 @@
+import ./report { Household }
+
 const luthagen: Area = ["Uppsala län", "Uppsala", "Luthagen"]
 const majorna: Area = ["Västra Götalands län", "Göteborg", "Majorna"]
 
 fn move_at(age: Age) -> Move {
-  Move { id: 0, person: 1, age, origin: luthagen, destination: majorna }
+  Move {
+    id: 0,
+    person: 1,
+    household: Household("a", "b"),
+    age,
+    origin: luthagen,
+    destination: majorna,
+  }
 }
 
 fn Profile.summary(self) -> Text {

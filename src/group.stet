@@ -12,6 +12,7 @@ pub type Group {
   pub readonly people: Size,
 }
   claim @people == different_people(@members) and @people >= @min_people
+  claim different_households(@members) >= @min_people
   claim every move in @members { is_true_of(@profile, move) }
   // The profile is what each member would get alone, so it tells nothing about any one of them.
   claim any level: Level {
@@ -21,6 +22,10 @@ pub type Group {
 
 pub spec fn different_people(moves: [Move]) -> Int {
   SpecSet.of(moves.map(move => move.person)).size()
+}
+
+pub spec fn different_households(moves: [Move]) -> Int {
+  SpecSet.of(moves.map(move => move.household)).size()
 }
 
 // The moves all look alike at this level, and enough people made them.

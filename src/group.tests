@@ -1,9 +1,10 @@
-import ./report { Person }
+import ./report { Household, Person }
 
-fn move_by(person: Person, age: Age = 31, district: Str = "Luthagen") -> Move {
+fn move_by(person: Person, age: Age = 31, district: Str = "Luthagen", house: Int? = none) -> Move {
   Move {
     id: 0,
     person,
+    household: Household("Storgatan {house else person}", "Skolgatan 1"),
     age,
     origin: ["Uppsala län", "Uppsala", district],
     destination: ["Skåne län", "Lund", "Linero"],
@@ -19,9 +20,16 @@ test "a release has counts and ranges, and nothing about any one member" {
 }
 
 test "one person's many moves aren't a crowd" {
-  expect Group.form(3, :country, [move_by(1), move_by(2), move_by(1), move_by(1)]) is none
+  moves: List<Move> = [move_by(1), move_by(2), move_by(1, house: 3), move_by(1, house: 4)]
+  expect Group.form(3, :country, moves) is none
   expect Group.form(3, :country, [move_by(1), move_by(2), move_by(3)]) is not none
   expect Group.form(2, :country, []) is none
+}
+
+test "one household's many people aren't a crowd" {
+  family: List<Move> = [move_by(1), move_by(2, house: 1), move_by(3, house: 1)]
+  expect Group.form(3, :country, family + [move_by(4)]) is none
+  expect Group.form(3, :country, family + [move_by(4), move_by(5)])?.people == 5
 }
 
 test "moves that differ at the level aren't a group" {

@@ -7,7 +7,7 @@ import tasks
 import ./desk { Desk }
 import ./helper { Helper }
 import ./lookup { Answer, Question }
-import ./report { Area, Id, Move, Report }
+import ./report { Area, Household, Id, Move, Report }
 
 pub data Settings {
   resolver: helper.Settings,
@@ -108,10 +108,12 @@ fn resolve(edit resolver: Helper, job: Job, deadline: Duration) {
   claim Desk.resolve.calls.size + Desk.withhold.calls.size == 1
   claim before Desk.withhold(id, _) { id == job.id }
 
-  // A move has its own report's person and age, and known areas for both of its own addresses.
+  // A move has its own report's person, household and age, and known areas for both of its own
+  // addresses.
   claim before Desk.resolve(move, _, _) {
     move.id == job.id
       and move.person == job.report.person
+      and move.household == Household(job.report.origin, job.report.destination)
       and move.age == job.report.age
       and was_found(job.report.origin, move.origin)
       and was_found(job.report.destination, move.destination)
@@ -126,7 +128,8 @@ fn resolve(edit resolver: Helper, job: Job, deadline: Duration) {
     none => Desk.withhold(job.id, if tasks.is_canceled() { :stopped } else { :lookup_failed })
     some((from, to)) if from.is_empty() or to.is_empty() => Desk.withhold(job.id, :unknown_address)
     some((from, to)) => {
-      move = Move { id: job.id, person, age, origin: from, destination: to }
+      household = Household(origin, destination)
+      move = Move { id: job.id, person, household, age, origin: from, destination: to }
       Desk.resolve(move, arrived, Clock.monotonic())
     }
   }

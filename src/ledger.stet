@@ -91,7 +91,7 @@ pub spec fn are_waiting(waiting: Map<Id, Move>, ids: [Id]) -> Bool {
 
 // The moves with these ids, which only means something if they're all waiting.
 pub spec fn moves_of(waiting: Map<Id, Move>, ids: [Id]) -> [Move] {
-  ids.map(id => waiting.get(id) else Move { id, person: 0, age: 0, origin: [], destination: [] })
+  ids.map(id => waiting.get(id) else report.placeholder(id))
 }
 
 pub fn Ledger.new(min_people: MinPeople) -> Ledger {

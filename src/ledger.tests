@@ -1,8 +1,11 @@
+import ./report { Household }
+
 // Two groups of two are in the outbox, one report is waiting and one is resolving.
 fn busy_ledger() -> Ledger {
   var ledger = Ledger.new(2)
   for person in 0..5 {
-    ledger.resolve(Move { id: ledger.admit(), person, age: 30, origin: [], destination: [] })
+    (id, household) = (ledger.admit(), Household("a {person}", "b"))
+    ledger.resolve(Move { id, person, household, age: 30, origin: [], destination: [] })
   }
 
   _ = ledger.admit()

@@ -1,5 +1,5 @@
 import random
-import ./report { Age, Area, Person }
+import ./report { Age, Area, Household, Person }
 
 const start = MonotonicTime.distant_past()
 const luthagen: Area = ["Uppsala län", "Uppsala", "Luthagen"]
@@ -18,8 +18,10 @@ fn Planner.arrive(
   person: Person,
   age: Age,
   origin: Area = luthagen,
+  house: Int? = none,
 ) {
-  @add(Move { id, person, age, origin, destination: linero }, start + at, start + at)
+  household = Household("Storgatan {house else id}", "Skolgatan 1")
+  @add(Move { id, person, household, age, origin, destination: linero }, start + at, start + at)
 }
 
 fn Planner.decisions_at(edit self, at: Duration) -> List<Decision> {
@@ -50,6 +52,18 @@ test "an old move borrows no more young ones than it needs" {
   planner.arrive(68s, 1, person: 2, age: 10)
   planner.arrive(69s, 2, person: 3, age: 50)
   expect planner.decisions_at(70s) == [:gather(:country, [0, 1])]
+}
+
+test "a group that's short of households borrows young moves, oldest first, until it isn't" {
+  var planner = planner_for(2)
+  for id in 0..2 {
+    planner.arrive(0s, id, person: id, age: 90, origin: linero, house: 0)
+  }
+
+  planner.arrive(67s, 2, person: 2, age: 90, origin: linero, house: 0)
+  planner.arrive(68s, 3, person: 3, age: 10)
+  planner.arrive(69s, 4, person: 4, age: 50)
+  expect planner.decisions_at(70s) == [:gather(:country, [0, 1, 2, 3])]
 }
 
 test "one person's moves are no company for each other, even in the drain" {
@@ -113,7 +127,10 @@ fn look_alike(a: Move, b: Move, rung: Int) -> Bool {
   }
 }
 
-fn count_people(held: [Held]) -> Int { Set.of(held.map(each => each.move.person)).size }
+fn Model.is_short(self, held: [Held]) -> Bool {
+  Set.of(held.map(each => each.move.person)).size < @policy.min_people
+    or Set.of(held.map(each => each.move.household)).size < @policy.min_people
+}
 
 fn Model.has_reached(self, held: Held, rung: Int, now: Duration) -> Bool {
   (now - held.arrived) * 8 >= @policy.deadline * rung
@@ -122,12 +139,10 @@ fn Model.has_reached(self, held: Held, rung: Int, now: Duration) -> Bool {
 fn Model.gather(edit self, move: Move, rung: Int, now: Duration) -> Bool {
   var members = List<Held>()
   for held in @held.filter(each => look_alike(each.move, move, rung)) {
-    if @has_reached(held, rung, now) or count_people(members) < @policy.min_people {
-      members.push(held)
-    }
+    if @has_reached(held, rung, now) or @is_short(members) { members.push(held) }
   }
 
-  if count_people(members) < @policy.min_people { return false }
+  if @is_short(members) { return false }
   @held.retain(held => not members.has(held))
   @decisions.push(:gather(Level.all[rung], members.map(held => held.move.id)))
   true
@@ -183,6 +198,7 @@ test "the planner agrees with a plain list" (seed: u32) {
   var planner = Planner.new(policy), model = Model { policy }
   var now = 0s, resolving = List<Held>()
   population = rng.between(2, 12)
+  houses = [2, 3, 5, 1000][rng.below(4)]
 
   // Each run keeps to a few places and ages, so that it has lookalikes at the sharp levels too.
   origins = List.filled_by(4, _ => places[rng.below(places.size)])
@@ -192,6 +208,7 @@ test "the planner agrees with a plain list" (seed: u32) {
     move = Move {
       id,
       person: rng.below(population),
+      household: Household("Storgatan {rng.below(houses)}", "Skolgatan 1"),
       age: youngest + rng.between(0, 20),
       origin: origins[rng.below(4)],
       destination: destinations[rng.below(2)],

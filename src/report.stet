@@ -13,6 +13,20 @@ pub type Address = Text where not it.is_blank(), "can't be blank"
 // One line of input.
 pub data Report is Json { person: Person, age: Age, origin: Address, destination: Address }
 
+// Reports with exactly the same origin and destination are one household. Other modules can tell
+// households apart, but can't read their addresses. Copies share the text, since a waiting move is
+// filed at every level.
+pub type Household { addresses: Frozen<(Text, Text)> }
+
+pub fn Household.new(origin: Str, destination: Str) -> Household {
+  Household { addresses: Frozen.of((origin, destination)) }
+}
+
+pub proof fn both_addresses_make_a_household(a: Report, b: Report) {
+  claim (Household(a.origin, a.destination) == Household(b.origin, b.destination))
+    == (a.origin == b.origin and a.destination == b.destination)
+}
+
 // The names of nested areas, from the outside in: county, municipality, district. With no names,
 // it's the whole country.
 pub type Area = List<Text>
@@ -20,6 +34,18 @@ pub type Area = List<Text>
 // Reports are numbered from 0, in the order of their arrival.
 pub type Id = Size
 
-pub data Move { id: Id, person: Person, age: Age, origin: Area, destination: Area }
+pub data Move {
+  id: Id,
+  person: Person,
+  household: Household,
+  age: Age,
+  origin: Area,
+  destination: Area,
+}
+
+// What a spec function gives for an id that it can't find.
+pub spec fn placeholder(id: Id) -> Move {
+  Move { id, person: 0, household: Household("", ""), age: 0, origin: [], destination: [] }
+}
 
 pub fn parse(line: [u8]) -> Report { json.decode<Report>(line) }

@@ -88,7 +88,7 @@ pub spec fn Room.move(self, id: Id) -> Move? { @get(id)?.move }
 
 // The moves with these ids, which only means something if they're all waiting.
 pub spec fn Room.moves(self, ids: [Id]) -> [Move] {
-  ids.map(id => @move(id) else Move { id, person: 0, age: 0, origin: [], destination: [] })
+  ids.map(id => @move(id) else report.placeholder(id))
 }
 
 // Moves may have left since `earlier`, but none has come or changed.

@@ -1,7 +1,18 @@
+import ./report { Household }
+
 test "a move is filed with its lookalikes, and leaves nothing behind" {
   var room = Room.new()
   for id, age in [30, 35, 90] {
-    move = Move { id, person: id, age, origin: ["Gotlands län"], destination: ["Skåne län"] }
+    household = Household("a {id}", "b")
+    move = Move {
+      id,
+      person: id,
+      household,
+      age,
+      origin: ["Gotlands län"],
+      destination: ["Skåne län"],
+    }
+
     room.add(Waiting { move, arrived: Clock.monotonic() })
   }
 

@@ -571,7 +571,8 @@ test "the feed can be explained by the input, using no report twice" (seed: u32)
     worker = start_command(command_line("--resolvers 3 --max-waiting {rng.between(2, 9)}"))
     places = [vaksala, gottsunda, dalby]
     for _ in 0..rng.below(16) {
-      (origin, destination) = (places[rng.below(3)], places[rng.below(2)])
+      origin = "{places[rng.below(3)]} {rng.below(2)}"
+      destination = places[rng.below(2)]
       move = Report { person: rng.below(5), age: rng.between(30, 45), origin, destination }
       worker.type_text("{json.encode(move)}\n")
       reports.push(move)
@@ -587,8 +588,9 @@ test "the feed can be explained by the input, using no report twice" (seed: u32)
     groups = Feed.groups().sorted_by(group => (group.max_age - group.min_age, -group.origin.size))
     var unused = copy reports
     for group in groups {
-      people = reports.filter(move => could_be_in(move, group)).map(move => move.person)
-      expect Set.of(people).size >= group.people
+      candidates = reports.filter(move => could_be_in(move, group))
+      expect Set.of(candidates.map(move => move.person)).size >= group.people
+      expect Set.of(candidates.map(move => "{move.origin} to {move.destination}")).size >= 2
       for _ in 0..group.moves {
         unused.remove(unused.find_where(move => could_be_in(move, group)) else panic("none fits"))
       }
