@@ -1,10 +1,6 @@
 # Notes
 
 ## Open questions
-- **Is a household company for itself?** SPEC.md asks for different *people*, and a report names no
-  household. So a family of five can be a group by itself, whatever their ages, as in "0-39, from
-  Norrbottens län to Skåne län". Counting people with the same two addresses as one would stop that, and
-  would cost detail and time.
 - **Should a group hide more than who is in it?** Someone who knows of a move may learn where it went.
   A group's time says something about its newest member, `moves` above `people` shows that someone moved
   twice, and the range 130-130 is an exact age. SPEC.md asks only for a crowd, so none of these is hidden.
@@ -21,8 +17,9 @@
   Locking for each group would let them share it.
 
 ## Rules that must always hold
-1. Every published group has at least the required number of different people, even in the final
-   drain. Several moves by one person count as one person.
+1. Every published group has at least the required number of different people, and of different
+   households, even in the final drain. Several moves by one person count as one person, and reports
+   with exactly the same origin and destination as one household.
 2. A group's age range and areas contain the true age, origin and destination of each of its moves.
 3. Each report is published in one group or counted as withheld: never both, twice or neither.
 4. A group counts as published only once it's acknowledged. Until then it's sent again unchanged,
@@ -33,8 +30,8 @@
 ## Other rules
 - A report's deadline counts from when a resolver takes it up, and includes the lookup. Input is read
   only as fast as it's resolved, and not at all while 100 groups are unacknowledged.
-- A group takes every lookalike that has reached its level. If that's too few people, it adds younger
-  reports, oldest first, which then lose detail sooner than they would have.
+- A group takes every lookalike that has reached its level. While it's short of people or of
+  households, it adds younger reports, oldest first, which then lose detail sooner than they would have.
 - The drain tries every level from the sharpest, as if all deadlines had come at once.
 - All of one person's moves may be in one group, where `moves` is then above `people`.
 - Blank lines and unknown fields are skipped. Any other bad line is withheld as `invalid`, and logged

@@ -16,7 +16,8 @@ any report, or with 2 for a wrong option. `./moves run --help` lists the options
 
 ## Detail, time and memory
 A report reaches these levels at even intervals before its `--deadline` (1 minute). It's published as
-soon as `--min-people` (5) different people look alike at a level that it has reached.
+soon as `--min-people` (5) different people, from at least that many different households, look alike at
+a level that it has reached.
 
 | Eighths of the deadline | 0 | 1 | 2 | 3 | 4 | 5 | 6 | 7 |
 |-|-|-|-|-|-|-|-|-|
@@ -24,7 +25,12 @@ soon as `--min-people` (5) different people look alike at a level that it has re
 | Areas | district | municipality | municipality | county | county | county | county | country |
 
 When more than `--max-waiting` (10,000) reports wait, the oldest goes out at once at the sharpest level
-that has a crowd, or is withheld. A waiting report takes 1.5 to 3 KB.
+that has a crowd, or is withheld. A waiting report takes 2 to 4 KB.
+
+Reports with the same origin and the same destination are one household. Addresses are compared as exact
+text, once the JSON is decoded, so a household that's spelled in two ways, or that moves twice, counts as
+two. Its members may share a group or go to different ones, and some may be withheld while others are
+published. A group doesn't say how many households it has.
 
 ## Formats
 Everything is JSON, one value to a line. A report on standard input has a number for the person, and an
@@ -54,16 +60,17 @@ you start the next worker.
 
 ## What's proved, and what isn't
 **Proved**
-- Every group that's handed to the publishing task has at least `--min-people` different people, in the
-  drain as at any other time. Its age range and areas contain each member's.
+- Every group that's handed to the publishing task has at least `--min-people` different people, and that
+  many different households, in the drain as at any other time. Its age range and areas contain each member's.
 - A group gives its id, two counts, and the ranges that each member would get alone. Those don't depend on
   who moved, and are never sharper than a district or a fixed range of five years (130 is a range by itself).
 - The planner proposes only such groups, and the ledger accepts all that it proposes. Planning can't
   crash the worker, short of running out of memory.
 - Each report in the ledger is in exactly one place: resolving, waiting, one outgoing group, published or
   withheld. The last two are final. The tally's published, withheld and unconfirmed add up to its received.
-- Once a resolver has taken a report up, it goes on with its own person and age, and with the areas from
-  answers that name its two addresses, or else it's withheld. Neither address was unknown.
+- Once a resolver has taken a report up, it goes on with its own person, household and age, and with the
+  areas from answers that name its two addresses, or else it's withheld. Neither address was unknown. Two
+  reports are one household just if both of their addresses are the same.
 - Only the ledger's groups are sent. A group and its id stay the same, and it doesn't count as published,
   until an answer names that id.
 - No more than `--max-waiting` reports wait for company.
@@ -92,5 +99,4 @@ anything is ever published. They assume Stet's library, and that one task uses t
 - That `moves publish` keeps each group once, even across a power cut, and leaves other files alone.
 
 A crowd isn't full anonymity. Someone who knows of a move may learn where it went, since all of its group
-went to the same area, and the time at which a group appears says something about its newest member. The
-people in a group may all be one household.
+went to the same area, and the time at which a group appears says something about its newest member.

@@ -28,9 +28,10 @@ pub spec fn different_households(moves: [Move]) -> Int {
   SpecSet.of(moves.map(move => move.household)).size()
 }
 
-// The moves all look alike at this level, and enough people made them.
+// The moves all look alike at this level, and enough people and households made them.
 pub spec fn is_crowd(min_people: MinPeople, level: Level, moves: [Move]) -> Bool {
   different_people(moves) >= min_people
+    and different_households(moves) >= min_people
     and every move in moves { level.profile(move) == level.profile(moves[0]) }
 }
 
@@ -42,13 +43,20 @@ pub fn Group.form(min_people: MinPeople, level: Level, take members: List<Move>)
 
   profile = level.profile(try members.first())
   if not members.all(move => level.profile(move) == profile) { return none }
-  persons = Set.of(members.map(move => move.person))
-  spec distinct = SpecSet.of(members.map(move => move.person)).keys()
-  proof pigeonhole(distinct, person => person, persons.keys())
-  proof pigeonhole(persons.keys(), person => person, distinct)
-  people = persons.size
-  if people < min_people { return none }
+  people = count_different(members.map(move => move.person))
+  households = count_different(members.map(move => move.household))
+  if people < min_people or households < min_people { return none }
   Group { min_people, profile, members, people }
+}
+
+fn count_different<T: Key + Copy + Owned>(items: [T]) -> Size {
+  claim result == SpecSet.of(items).size()
+
+  set = Set.of(items)
+  spec distinct = SpecSet.of(items).keys()
+  proof pigeonhole(distinct, item => item, set.keys())
+  proof pigeonhole(set.keys(), item => item, distinct)
+  set.size
 }
 
 // A group as the public sees it.

@@ -29,7 +29,7 @@ type Resolvers = Int where 1 <= it <= 256
 data RunOptions {
   resolver: cli.Setting,       // the shell command that resolves addresses
   publisher: cli.Setting,      // the shell command that publishes groups
-  min_people: MinPeople = 5,   // the fewest different people in a group
+  min_people: MinPeople = 5,   // the fewest different people, and households, in a group
   deadline: Period = 1m,       // how long a report may wait for company
   max_waiting: Size = 10_000,  // how many reports may wait for company at once
   resolvers: Resolvers = 8,    // how many copies of the resolver to run

@@ -167,7 +167,7 @@ fn Planner.hurry_oldest(edit self, now: MonotonicTime) {
   @withhold(id)
 }
 
-// Forms a group from the crowd that this move is in, if it has enough people.
+// Forms a group from the crowd that this move is in, if it has enough people and households.
 fn Planner.try_to_gather(edit self, id: Id, level: Level, now: MonotonicTime) -> Bool {
   require @room.get(id) is not none
   claim if result { @room.size() < old @room.size() } else { identical(self, old self) }
@@ -177,6 +177,7 @@ fn Planner.try_to_gather(edit self, id: Id, level: Level, now: MonotonicTime) ->
   members = crowd.choose(@policy.min_people, @time_to_reach(level), now) else return false
   spec moves = @room.moves(members)
   prove moves.map(move => move.person) == crowd.people_among(members)
+  prove moves.map(move => move.household) == crowd.households_among(members)
   prove moves.map(move => move.id) == members
   prove is_crowd(@policy.min_people, level, moves)
   for at, member in members {

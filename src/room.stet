@@ -8,6 +8,10 @@ import ./report { Id, Move }
 
 pub data Waiting { move: Move, arrived: MonotonicTime }
 
+fn Waiting.member(self) -> Member {
+  Member { person: @move.person, household: @move.household, arrived: @arrived }
+}
+
 pub type Room {
   waiting: SortedMap<Id, Waiting>,
   layers: List<Layer>,  // One for each level.
@@ -32,7 +36,7 @@ spec fn Layer.is_index_of(self, all: SortedMap<Id, Waiting>, level: Level) -> Bo
   every profile: Profile {
     every id: Id {
       if all.value_of(id) is some(waiting) and level.profile(waiting.move) == profile {
-        @member(profile, id) == Member { person: waiting.move.person, arrived: waiting.arrived }
+        @member(profile, id) == waiting.member()
       } else {
         @member(profile, id) is none
       }
@@ -137,7 +141,7 @@ pub fn Room.add(edit self, waiting: Waiting) {
     @get(id) == if id == waiting.move.id { some(waiting) } else { (old self).get(id) }
   }
 
-  Waiting { move, arrived } = waiting
+  move = waiting.move
   _ = @waiting.put(move.id, waiting)
   for at, level in Level.all {
     invariant @layers.size == Level.all.size
@@ -145,7 +149,7 @@ pub fn Room.add(edit self, waiting: Waiting) {
       @layers[Int(each)].is_index_of(if Int(each) < at { @waiting } else { old @waiting }, each)
     }
 
-    @layers[Int(level)].add(level.profile(move), move.id, Member { person: move.person, arrived })
+    @layers[Int(level)].add(level.profile(move), move.id, waiting.member())
   }
 }
 
@@ -175,6 +179,7 @@ pub fn Room.crowd_of(self, id: Id, level: Level) -> read Crowd {
     if result.member(other) is some(member) {
       @get(other) is some(lookalike)
         and lookalike.move.person == member.person
+        and lookalike.move.household == member.household
         and @get(id) is some(own)
         and level.profile(lookalike.move) == level.profile(own.move)
     }
