@@ -298,6 +298,85 @@ test "a family is no crowd" {
   })
 }
 
+// Runs the reports in order, and gives each group's counts and ages, and how many found no company.
+fn outcome_of(input: Str, min_people: Int, options: Str = "") -> (List<Text>, Int) {
+  helpers = "--resolver atlas --publisher feed --resolvers 1"
+  line = "run {helpers} --deadline 1h --min-people {min_people} {options}"
+  result = run_command(line, input: input)
+  tally = tally_in(result.stdout)
+  expect result.exit_code == 0 and tally.received == input.lines().size
+  expect tally.published == Feed.groups().sum(group => group.moves)
+  expect tally.withheld == tally.withheld_because.no_company
+  groups = Feed.groups().map(group => {
+    "{group.people} people, {group.moves} moves, {group.min_age}-{group.max_age}"
+  })
+
+  (groups, tally.withheld)
+}
+
+fn neighbors(ages: [Age]) -> Text {
+  List.filled_by(ages.size, at => line_for(10 + at, ages[at], kiruna)).join("")
+}
+
+test "a family and three other households are no crowd of five" {
+  with_helpers(() => {
+    expect outcome_of(family() + neighbors([25, 31, 33]), 5) == ([], 8)
+  })
+}
+
+test "a family goes out whole with four other households" {
+  with_helpers(() => {
+    input = family() + neighbors([19, 25, 31, 33])
+    expect outcome_of(input, 5) == (["9 people, 9 moves, 0-39"], 0)
+  })
+}
+
+test "parents may be published while their children are withheld" {
+  with_helpers(() => {
+    input = family() + neighbors([22, 25, 31, 33])
+    expect outcome_of(input, 5) == (["6 people, 6 moves, 20-39"], 3)
+  })
+}
+
+// Someone moves between two houses on one street.
+fn local_move(person: Person, from: Int, to: Int) -> Text {
+  exact_line(person, 29 + person, "{dalby} {from}", "{dalby} {to}")
+}
+
+test "sharing one address, or moving the opposite way, makes another household" {
+  with_helpers(() => {
+    input = local_move(1, 1, 2) + local_move(2, 1, 3) + local_move(3, 4, 2) + local_move(4, 2, 1)
+    expect outcome_of(input, 4) == (["4 people, 4 moves, 30-34"], 0)
+  })
+}
+
+test "enough households don't make up for too few people" {
+  with_helpers(() => {
+    input = local_move(1, 1, 2) + local_move(1, 2, 3) + local_move(1, 3, 4) + local_move(2, 5, 6)
+    expect outcome_of(input, 3) == ([], 4)
+  })
+}
+
+test "addresses are compared as exact text, once the JSON is decoded" {
+  with_helpers(() => {
+    (spelling, expected) = each<(Str, (List<Text>, Int))>(
+      (`\u00c4ngsv\u00e4gen`, ([], 2)),
+      ("ängsvägen", (["2 people, 2 moves, 30-34"], 0)),
+      ("Ängsvägen ", (["2 people, 2 moves, 30-34"], 0)),
+    )
+    origin = "C/Uppsala/Vaksala/Ängsvägen"
+    second = exact_line(2, 31, origin, dalby).replace("Ängsvägen", spelling)
+    expect outcome_of(exact_line(1, 30, origin, dalby) + second, 2) == expected
+  })
+}
+
+test "a report that --max-waiting hurries needs other households too" {
+  with_helpers(() => {
+    input = local_move(1, 1, 2) + local_move(2, 1, 2) + local_move(3, 1, 2) + local_move(4, 3, 4)
+    expect outcome_of(input, 2, "--max-waiting 2") == (["3 people, 3 moves, 30-34"], 1)
+  })
+}
+
 test "without options, a crowd is five people, and a report waits for a minute" {
   with_helpers(() => {
     worker = start_command("run --resolver atlas --publisher feed")

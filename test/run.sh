@@ -30,6 +30,11 @@ head -n 100 reports | "$PROGRAM" run --resolver "$resolver" --publisher '"$PROGR
 test "$(count published tally)" -gt 90
 test "$(count moves long)" -eq "$((earlier + $(count published tally)))"
 
+echo "one huge household fills the room, and is withheld"
+seq 50000 | sed 's/.*/{"person":&,"age":30,"origin":"A 1, 247 00 Lund","destination":"B 1, 247 00 Lund"}/' |
+  "$PROGRAM" run --resolver "$resolver" --publisher '"$PROGRAM" publish none' > tally
+test "$(count no_company tally)" -eq 50000
+
 echo "input that can't be read"
 code=0
 "$PROGRAM" run --resolver "$resolver" --publisher '"$PROGRAM" publish none' < . > tally || code=$?
