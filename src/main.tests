@@ -1,6 +1,7 @@
 // These tests run the real main on a simulated machine.
 import server/scenarios {
-  CommandResult, power_loss, read_file, read_file_bytes, run_command, write_file,
+  CommandResult, becomes_true, power_loss, read_file, read_file_bytes, run_command, start_command,
+  write_file,
 }
 import ./report
 
@@ -116,5 +117,19 @@ test "a group that the stand-in publisher acknowledged outlasts a power cut" wit
     if first_try.stdout.contains("ack") { expect read_file("feed") == release_line("a") }
     expect run_command("publish feed", input: release_line("a")).exit_code == 0
     expect read_file("feed") == release_line("a")
+  })
+}
+
+fn ack_line(id: Str) -> Text { `{"ack":"` + id + `"}` + "\n" }
+
+test "a second publisher adds its group while the first is still running" with scenarios {
+  with_tool(() => {
+    first = start_command("publish feed")
+    first.type_text(release_line("a"))
+    expect becomes_true(1s, () => first.stdout() == ack_line("a"))
+
+    second = start_command("publish feed", piped_input: release_line("b").bytes)
+    expect second.wait_for_exit(5s) == 0 and second.stdout() == ack_line("b")
+    expect read_file("feed") == release_line("a") + release_line("b")
   })
 }
