@@ -1,7 +1,9 @@
 // These tests run the real main on a simulated machine.
+import sim
+import tasks
 import server/scenarios {
-  CommandResult, becomes_true, power_loss, read_file, read_file_bytes, run_command, start_command,
-  write_file,
+  CommandResult, HostProcess, becomes_true, check_concurrent, wait, power_loss, read_file,
+  read_file_bytes, run_command, start_command, write_file,
 }
 import ./report
 
@@ -131,5 +133,144 @@ test "a second publisher adds its group while the first is still running" with s
     second = start_command("publish feed", piped_input: release_line("b").bytes)
     expect second.wait_for_exit(5s) == 0 and second.stdout() == ack_line("b")
     expect read_file("feed") == release_line("a") + release_line("b")
+  })
+}
+
+// Gives a group to a running publisher, which has to acknowledge it at once.
+fn give(running: HostProcess, id: Str) {
+  expected = running.stdout() + ack_line(id)
+  running.type_text(release_line(id))
+  expect becomes_true(1s, () => running.stdout() == expected)
+}
+
+fn lines_for(ids: [Text]) -> Text { ids.map(id => release_line(id)).join("") }
+
+type Sharer = first | second | third
+
+type SharingStep =
+  | give(Sharer, id: u8)
+  | kill(Sharer, id: u8, bytes_written: u8)  // It's killed in mid-line, and another is started.
+  | rotate
+
+test "publishers that take turns keep each group once, and outlive each other" (
+  steps: List<SharingStep>,
+) with scenarios {
+  set_time_limit(120s)
+  with_tool(() => {
+    var running = List.filled_by(3, _ => start_command("publish feed")), kept = List<Text>()
+    for step in steps {
+      match step {
+        :give(who, id) => {
+          give(running[Int(who)], "{id % 8}")
+          kept.push_unique("{id % 8}")
+          expect read_file("feed") == lines_for(kept)
+        }
+        :kill(who, id, bytes_written) => {
+          running[Int(who)].signal(:kill)
+          running[Int(who)] = start_command("publish feed")
+          wait(100ms)
+          torn = release_line("{id % 8}").trim_suffix("}\n").first_bytes(bytes_written)
+          write_file("feed", lines_for(kept) + torn)
+        }
+        :rotate => {
+          write_file("feed", "")
+          kept.clear()
+        }
+      }
+    }
+  })
+}
+
+test "two publishers that are given the same group at once both acknowledge one line"
+    with scenarios {
+  with_tool(() => {
+    write_file("feed", release_line("a") + each("", release_line("b")[..20]))
+    check_concurrent(
+      "publish feed",
+      "publish feed",
+      first_input: release_line("b"),
+      second_input: lines_for(["b", "c"]),
+    )
+  })
+}
+
+test "wherever a publisher is killed, one that's running goes on" with scenarios {
+  with_tool(() => {
+    (survivor, victim) = (start_command("publish feed"), start_command("publish feed"))
+    give(survivor, "a")
+    operation = each(1..=40)
+    (_, killed) = sim.pause_at_file_operation(
+      operation,
+      1m,
+      () => {
+        victim.type_text(release_line("b"))
+        wait(1s)
+      },
+      caller => sim.kill(caller),
+    )
+
+    if operation == 40 { expect killed is none }  // So no operation was left out.
+    if victim.stdout() != "" { expect read_file("feed") == lines_for(["a", "b"]) }
+    for id in ["b", "c"] { give(survivor, id) }
+    power_loss()
+    expect read_file("feed") == lines_for(["a", "b", "c"])
+  })
+}
+
+test "whatever fails while three publishers run, each acknowledged group is in the feed once"
+    with scenarios {
+  set_time_limit(120s)
+  with_tool(() => {
+    acks = simulate(() => {
+      inputs = [lines_for(["a", "b"]), lines_for(["b", "c"]), lines_for(["c", "a"])]
+      tasks.map(inputs, input => run_command("publish feed", input: input).stdout).join("")
+    })
+
+    power_loss()
+    expect run_command("publish feed").exit_code == 0
+    feed = read_file("feed") else ""
+    kept = ["a", "b", "c"].filter(id => feed.contains(release_line(id)))
+    expect feed.size == kept.size * release_line("a").size
+    expect every ack in acks.lines() { kept.any(id => ack_line(id).trim() == ack) }
+  })
+}
+
+test "a running publisher refuses a feed that has become something else" with scenarios {
+  with_tool(() => {
+    running = start_command("publish feed")
+    give(running, "a")
+    a = release_line("a")
+    text = each("a letter\n", "x".repeat(a.size), a + "a letter\n", a + "a letter")
+    write_file("feed", text)
+    running.type_text(release_line(each("a", "b")))
+    expect running.wait_for_exit(1s) == 1 and running.stdout() == ack_line("a")
+    expect read_file("feed") == text
+  })
+}
+
+test "the stand-in publisher refuses another kind of file before it's given a group"
+    with scenarios {
+  with_tool(() => {
+    write_file("letter", "a letter\n")
+    expect start_command("publish letter").wait_for_exit(1s) == 1
+  })
+}
+
+test "adding a group reads no more of a long shared feed than of a short one" with scenarios {
+  set_time_limit(120s)
+  with_tool(() => {
+    costs = [1, 10_000].map(length => {
+      write_file("feed", lines_for(List.filled_by(length, id => "{id}")))
+      pair = List.filled_by(2, _ => start_command("publish feed"))
+      for id, running in pair { give(running, "early {id}") }
+      earlier = Disk.read_at.calls.size
+      for id in 0..4 { give(pair[id % 2], "late {id}") }
+      cost =
+        Disk.read_at.calls[earlier..].sum(call => if call.result is :ok(size) { size } else { 0 })
+      for running in pair { running.close_input() }
+      cost
+    })
+
+    expect 0 < costs[1] <= costs[0]
   })
 }

@@ -70,3 +70,29 @@ kill -TERM $worker
 wait $worker
 trap - EXIT
 check_run live 20
+
+echo "two workers share a feed with a publisher that stays open"
+mkfifo by_hand
+"$PROGRAM" publish shared < by_hand > acks &
+exec 4> by_hand
+share() {
+  "$PROGRAM" sample --count 2000 --seed "$1" |
+    "$PROGRAM" run --resolver "$resolver" --publisher '"$PROGRAM" publish shared' --patience 30s
+}
+share 1 > tally1 &
+worker=$!
+share 2 > tally2
+wait $worker
+cat tally1 tally2 > tally
+check_run shared 4000
+
+echo "the open publisher and three more are given the same groups at once"
+cp shared earlier
+sed 's/"id":"/&again-/' earlier > again
+cat earlier again > groups
+for n in 1 2 3; do "$PROGRAM" publish shared < groups > "acks$n" 4>&- & done
+cat groups >&4
+exec 4>&-
+wait
+cmp shared groups
+for file in acks acks1 acks2 acks3; do test "$(wc -l < $file)" -eq "$(wc -l < groups)"; done
