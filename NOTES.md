@@ -12,9 +12,6 @@
   in a second time publishes it a second time.
 - **Should a signal drain the input's pipe too?** Reports that are still in the pipe aren't read, so
   they're in no tally. Reading on to the end would count them, but a busy input may have no end.
-- **May two workers share one feed file?** `moves publish` locks its file for as long as it runs, and a
-  second one waits. So a second worker gives up after `--patience`, and withholds all that it holds.
-  Locking for each group would let them share it.
 
 ## Rules that must always hold
 1. Every published group has at least the required number of different people, and of different
@@ -26,6 +23,7 @@
    under the same id. No other group has that id, even in another run.
 5. Nobody's number or address appears in a group or a log.
 6. No report waits for company past its deadline, and no more reports wait than the limit allows.
+7. Every acknowledged group is in the feed exactly once, however many publishers share it.
 
 ## Other rules
 - A report's deadline counts from when a resolver takes it up, and includes the lookup. Input is read
@@ -53,3 +51,5 @@
 - `moves publish` drops a torn last line from its file, but keeps a whole group that only lacks its line
   ending. It refuses a file that isn't a feed. One that has only zeros, or only the start of a JSON object
   with an `id`, passes for a feed whose first line is torn.
+- If the feed is moved away or replaced, a running `moves publish` goes on with the file that now has its
+  name, and only knows the ids in that one.

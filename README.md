@@ -55,8 +55,14 @@ safely kept. It has to keep each id only once, since a group is sent again if it
     {"ack":"afeaf8da-…"}
 
 If the worker stops while a group is unacknowledged, the tally has that group as `unconfirmed`. Give it to
-the publisher again to settle it. `moves publish` waits while another one has its file, so do that before
-you start the next worker.
+the publisher again to settle it, which you can do while the next worker runs.
+
+Any number of `moves publish` may add to one file at once. They lock it for one group at a time, keep each
+id once between them, and drop a line that a killed one left unfinished. Each reads the whole feed when it
+starts, which holds the others up for about a second per million groups. After that it reads only what's
+new, so a long feed is as quick to add to as a short one. That relies on a checksum in one of the file's
+extended attributes. After a kill or another program's write, or on a disk with no such attributes, the
+checksum is worked out again, at about 25 ms per 100 MB.
 
 ## What's proved, and what isn't
 **Proved**
@@ -96,7 +102,8 @@ anything is ever published. They assume Stet's library, and that one task uses t
   that the options above have their effects.
 - That no two groups get the same id, even in different runs.
 - Retries, signals, exit codes, input that can't be read, and that no person or address is in the worker's log.
-- That `moves publish` keeps each group once, even across a power cut, and leaves other files alone.
+- That `moves publish` keeps each group once, even when several share a file, one is killed or the power is
+  cut, and that it leaves other files alone.
 
 A crowd isn't full anonymity. Someone who knows of a move may learn where it went, since all of its group
 went to the same area, and the time at which a group appears says something about its newest member.

@@ -1,4 +1,5 @@
-// A stand-in for the planners' feed, which keeps each group once, as a line in a file.
+// A stand-in for the planners' feed, which keeps each group once, as a line in a file. Any number
+// of publishers may share the file, by taking turns.
 import error
 import io
 import json
@@ -7,47 +8,65 @@ import ../group { Acknowledgment, Release }
 const line_start = `{"id":"`
 const not_a_feed = "the file isn't a feed of groups"
 
+// The feed as this publisher's last turn left it. Others may have added to it since.
+type Feed { ids: Set<Text> = Set(), size: Size = 0, bookmark: io.Bookmark? = none }
+
 pub fn run(path: Path) {
-  // The file stays locked, so a publisher that replaces this one waits until it's gone.
-  var feed = io.open_appender(path)
-  var ids = read_and_mend(edit feed)
+  var feed = Feed {}
+  feed.take_turn(path, none)  // A wrong file is refused at once.
   io.each_stdin_line(line => {
     id = json.decode<Release>(line).id
-    if ids.add(id) { feed.add(concat([line, "\n"])) }
-
-    // A repeat is synced too, since the run that wrote it may have been killed before its sync.
-    feed.sync()
+    feed.take_turn(path, (id, line))
     io.write_stdout("{json.encode(Acknowledgment { ack: id })}\n")
   })
 }
 
-// Returns the ids of the feed's groups, and leaves it ending in a whole line.
-fn read_and_mend(edit feed: io.Appender) -> Set<Text> {
-  contents = feed.file.read_all()
-  end_of_lines = end_of_whole_lines(contents)
-  var ids = Set<Text>()
-  for line in contents[..end_of_lines].split('\n') {
-    if not line.is_empty() { ids.add(json.decode<Release>(line).id) }
+// Catches up with the file, and adds the group if it's new. Other publishers wait meanwhile, so
+// this mustn't wait for input or output.
+fn Feed.take_turn(edit self, path: Path, group: (Str, [u8])?) {
+  var log = io.open_appender(path, @bookmark.take())
+  if log.change is :other { self = Feed {} }
+  if log.size > @size {
+    @read_and_mend(edit log)
+
+    // The last writer may have been killed before its sync. Its group has to be safe before it's
+    // acknowledged, and before a line follows it, since only a last line can be mended.
+    log.sync()
   }
 
-  tail = contents[end_of_lines..]
-  if tail.is_empty() { return ids }
+  if group is some((id, line)) and @ids.add(id) {
+    log.add(concat([line, "\n"]))
+    log.sync()
+  }
+
+  @size = log.size
+  @bookmark = log.into_bookmark()
+}
+
+// Notes the ids of the groups that are new since the last turn, and leaves the file ending in a
+// whole line.
+fn Feed.read_and_mend(edit self, edit log: io.Appender) {
+  news = log.file.read_exact(@size, log.size - @size) else fail log.file.error(:changed)
+  end_of_lines = end_of_whole_lines(news)
+  for line in news[..end_of_lines].split('\n') {
+    if not line.is_empty() { @ids.add(json.decode<Release>(line).id) }
+  }
+
+  tail = news[end_of_lines..]
+  if tail.is_empty() { return }
 
   // If there's more after the zeros, only an earlier group can show that this is a feed.
   written = tail[..tail.find_or_end(0)]
-  error.check(not ids.is_empty() or tail[written.size..].all(byte => byte == 0), not_a_feed)
+  error.check(not @ids.is_empty() or tail[written.size..].all(byte => byte == 0), not_a_feed)
   if id_in(written) is some(id) {
     // This group may have been acknowledged, and have lost its line ending since.
-    ids.add(id)
-    feed.cut_to(end_of_lines + written.size)
-    feed.add("\n")
-    feed.sync()
+    @ids.add(id)
+    log.cut_to(@size + end_of_lines + written.size)
+    log.add("\n")
   } else {
     error.check(is_unfinished_release(written), not_a_feed)
-    feed.cut_to(end_of_lines)
+    log.cut_to(@size + end_of_lines)
   }
-
-  ids
 }
 
 // A crash may cut the last line short, or leave zeros in any part of it.
