@@ -274,3 +274,14 @@ test "adding a group reads no more of a long shared feed than of a short one" wi
     expect 0 < costs[1] <= costs[0]
   })
 }
+
+test "a publisher goes on after another was killed in a line that was written by hand"
+    with scenarios {
+  with_tool(() => {
+    running = start_command("publish feed")
+    give(running, "a")
+    write_file("feed", release_line("a") + `{"id": "b", "peop`)
+    give(running, "c")
+    expect read_file("feed") == lines_for(["a", "c"])
+  })
+}
