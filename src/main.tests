@@ -1,9 +1,10 @@
 // These tests run the real main on a simulated machine.
+import io
 import sim
 import tasks
 import server/scenarios {
-  CommandResult, HostProcess, becomes_true, check_concurrent, wait, power_loss, read_file,
-  read_file_bytes, run_command, start_command, write_file,
+  CommandResult, HostProcess, becomes_true, check_concurrent, main_host, wait, power_loss,
+  read_file, read_file_bytes, run_command, start_command, write_file,
 }
 import ./report
 
@@ -145,6 +146,11 @@ fn give(running: HostProcess, id: Str) {
 
 fn lines_for(ids: [Text]) -> Text { ids.map(id => release_line(id)).join("") }
 
+// Unlike `write_file`, this leaves it the same file, as a publisher that's killed in mid-line does.
+fn add_to_feed(bytes: [u8]) {
+  main_host().run_function(() => io.open_to_write("feed").add(bytes))
+}
+
 type Sharer = first | second | third
 
 type SharingStep =
@@ -169,8 +175,7 @@ test "publishers that take turns keep each group once, and outlive each other" (
           running[Int(who)].signal(:kill)
           running[Int(who)] = start_command("publish feed")
           wait(100ms)
-          torn = release_line("{id % 8}").trim_suffix("}\n").first_bytes(bytes_written)
-          write_file("feed", lines_for(kept) + torn)
+          add_to_feed(release_line("{id % 8}").trim_suffix("}\n").first_bytes(bytes_written))
         }
         :rotate => {
           write_file("feed", "")
@@ -280,8 +285,38 @@ test "a publisher goes on after another was killed in a line that was written by
   with_tool(() => {
     running = start_command("publish feed")
     give(running, "a")
-    write_file("feed", release_line("a") + `{"id": "b", "peop`)
+    add_to_feed(`{"id": "b", "peop`)
     give(running, "c")
     expect read_file("feed") == lines_for(["a", "c"])
+  })
+}
+
+test "whatever line a publisher accepts, it can be killed at any byte of it" with scenarios {
+  set_time_limit(120s)
+  with_tool(() => {
+    fields = `"people":2,"moves":2,"min_age":0,"max_age":4,"origin":["Å"],"destination":[]`
+    line = each(
+      `{"id": "b", ` + fields + " }",
+      `{` + fields + `,"id":"b"}`,
+      `{"id":"b}\"}\\",` + fields + `,"note":{"by":{}}}`,
+      ` {"id":"b",` + fields + "}",
+    )
+    expect run_command("publish whole", input: line).exit_code == 0
+    written = read_file_bytes("whole") else panic("it was just published")
+    expect written.trim() == line.bytes.trim()
+
+    // The feed is either known to a running publisher, or shown to be one by an earlier group.
+    is_running = each(true, false)
+    earlier = if is_running { "" } else { release_line("a") }
+    for size in 0..written.trim_end().size {
+      write_file("feed", earlier)
+      if not is_running { add_to_feed(written[..size]) }
+      next = start_command("publish feed")
+      wait(100ms)
+      if is_running { add_to_feed(written[..size]) }
+      give(next, "c")
+      next.close_input()
+      expect read_file("feed") == earlier + release_line("c")
+    }
   })
 }
