@@ -50,6 +50,8 @@
 - The running counts are logged once a minute.
 - `moves publish` drops a torn last line from its file, but keeps a whole group that only lacks its line
   ending. It refuses a file that isn't a feed. One that has only zeros, or only the start of a JSON object
-  with an `id`, passes for a feed whose first line is torn.
+  with an `id`, passes for a feed whose first line is torn. Any other unfinished JSON object only counts
+  as torn if a group comes before it, or if the publisher was already running.
+- `moves publish` keeps a group's line as it's given, from its opening brace on.
 - If the feed is moved away or replaced, a running `moves publish` goes on with the file that now has its
   name, and only knows the ids in that one.

@@ -5,7 +5,7 @@ import io
 import json
 import ../group { Acknowledgment, Release }
 
-const line_start = `{"id":"`
+const usual_start = `{"id":"`  // A group that's given by hand may start in other ways.
 const not_a_feed = "the file isn't a feed of groups"
 
 // The feed as this publisher's last turn left it. Others may have added to it since.
@@ -27,7 +27,7 @@ fn Feed.take_turn(edit self, path: Path, group: (Str, [u8])?) {
   var log = io.open_appender(path, @bookmark.take())
   if log.change is :other { self = Feed {} }
   if log.size > @size {
-    @read_and_mend(edit log)
+    @read_and_mend(edit log, is_first_turn: group is none)
 
     // The last writer may have been killed before its sync. Its group has to be safe before it's
     // acknowledged, and before a line follows it, since only a last line can be mended.
@@ -35,7 +35,8 @@ fn Feed.take_turn(edit self, path: Path, group: (Str, [u8])?) {
   }
 
   if group is some((id, line)) and @ids.add(id) {
-    log.add(concat([line, "\n"]))
+    // It has to start with its brace, to be recognized if it's torn.
+    log.add(concat([line[line.find_or_end('{')..], "\n"]))
     log.sync()
   }
 
@@ -45,7 +46,7 @@ fn Feed.take_turn(edit self, path: Path, group: (Str, [u8])?) {
 
 // Notes the ids of the groups that are new since the last turn, and leaves the file ending in a
 // whole line.
-fn Feed.read_and_mend(edit self, edit log: io.Appender) {
+fn Feed.read_and_mend(edit self, edit log: io.Appender, is_first_turn: Bool) {
   news = log.file.read_exact(@size, log.size - @size) else fail log.file.error(:changed)
   end_of_lines = end_of_whole_lines(news)
   for line in news[..end_of_lines].split('\n') {
@@ -64,7 +65,9 @@ fn Feed.read_and_mend(edit self, edit log: io.Appender) {
     log.cut_to(@size + end_of_lines + written.size)
     log.add("\n")
   } else {
-    error.check(is_unfinished_release(written), not_a_feed)
+    is_known_feed = not is_first_turn or not @ids.is_empty()
+    start = if is_known_feed { "\{" } else { usual_start }
+    error.check(is_unfinished_object(written, start), not_a_feed)
     log.cut_to(@size + end_of_lines)
   }
 }
@@ -78,6 +81,21 @@ fn end_of_whole_lines(contents: [u8]) -> Int {
 
 fn id_in(line: [u8]) -> Text? { json.try_decode<Release>(try line.utf8())?.id }
 
-fn is_unfinished_release(text: [u8]) -> Bool {
-  (text.starts_with(line_start) or line_start.bytes.starts_with(text)) and not text.has('}')
+// The text agrees with `start` as far as they both go, and never closes its first brace.
+fn is_unfinished_object(text: [u8], start: [u8]) -> Bool {
+  var depth = 0, is_quoted = false, is_escaped = false
+  for byte in text {
+    match byte {
+      _ if is_escaped => is_escaped = false
+      '\\' => is_escaped = is_quoted
+      '"' => is_quoted = not is_quoted
+      '{' if not is_quoted => depth += 1
+      '}' if not is_quoted => depth -= 1
+      else => {}
+    }
+
+    if depth == 0 { return false }
+  }
+
+  text.starts_with(start) or start.starts_with(text)
 }
