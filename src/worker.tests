@@ -493,6 +493,17 @@ test "input that comes after a signal isn't read" {
   })
 }
 
+test "a blank line that a signal cuts in two isn't received" {
+  with_helpers(() => {
+    worker = start_command(command_line())
+    worker.type_text(lookalikes(2) + "\r")
+    wait(5s)
+    worker.signal(:term)
+    expect worker.wait_for_exit(10s) is not none and tally_in(worker.stdout()).received == 2
+    expect worker.exit_code() == 0
+  })
+}
+
 test "after a signal, lookups that take too long leave time to publish the rest" {
   with_helpers(() => {
     worker = start_command(command_line("--resolvers 1 --grace 10s"))
