@@ -38,3 +38,13 @@ test "however the resolvers take turns, a later report never has an earlier arri
   expect arrivals.size == 8 and not arrivals.is_sorted()
   expect arrivals.sorted().map(((_, arrived)) => arrived).is_sorted()
 }
+
+// README.md has an operator skip this many lines, not counting blank ones, to go on after a stop.
+test "wherever the input is stopped, each line that has shown more than blanks is received" {
+  input = ["", line, " \t\r", "nonsense\r", "\r", "  {line}", line].join("\n")
+  was_read = input[..each(1..=input.size)]
+  Stdin.read.answer_next(:ok(copy was_read.bytes))
+  Stdin.read.answer_next(each(:canceled, :failed(:other), :closed))
+  _ = read_reports(_ => {})
+  expect Desk.progress().received == was_read.lines().count(text => not text.is_blank())
+}
