@@ -43,7 +43,7 @@
   worker stops, and the groups that weren't sent are withheld as `stopped`.
 - After a signal no more input is read. Lookups get half of `--grace`, and publishing gets all of it.
   Another Ctrl-C or SIGTERM ends both, unless it's within half a second of the first signal. SIGHUP
-  never does. What's unfinished is withheld as `stopped`, as is a half-read line.
+  never does. What's unfinished is withheld as `stopped`, as is a half-read line that isn't blank so far.
 - If the input can't be read, what was read is drained, a half-read line is withheld as `stopped`, and
   the exit code is 1.
 - Withholding for `no_company` or `unknown_address` is ordinary, and leaves the exit code at 0.

@@ -73,7 +73,7 @@ fn read_reports(enqueue: fn(Job)) -> Bool {
   if next_line(edit lines, edit nothing, ended: true) {
     if read is :closed {
       admit(lines.line(), lines.number, enqueue)
-    } else {
+    } else if not is_blank(lines.line()) {
       Desk.withhold(Desk.admit(), :stopped)
     }
   }
@@ -92,8 +92,10 @@ fn read_chunk() -> Stdin.read {
   tasks.cancel_when(() => Stdin.read(chunk_bytes), wait_for_stop)
 }
 
+fn is_blank(line: [u8]) -> Bool { line.trim().is_empty() }
+
 fn admit(line: [u8], line_number: Int, enqueue: fn(Job)) {
-  if line.trim().is_empty() { return }
+  if is_blank(line) { return }
   id = Desk.admit()
   parsed = report.parse(line) catch e {
     Log.line("moves: line {line_number} is withheld: {e}")
