@@ -1,17 +1,7 @@
 # Notes
 
 ## Open questions
-- **Should a group hide more than who is in it?** Someone who knows of a move may learn where it went.
-  A group's time says something about its newest member, `moves` above `people` shows that someone moved
-  twice, and the range 130-130 is an exact age. SPEC.md asks only for a crowd, so none of these is hidden.
-- **What if a group is sent and never acknowledged?** Nobody can tell whether it was published.
-  Calling it either published or withheld could be false, so the final tally lists it apart, as
-  unconfirmed, with the exact line to deliver again. There is at most one such group in a run.
-- **Should waiting reports survive a crash?** SPEC.md speaks of memory only, so no report is written
-  to disk. After SIGKILL or a power cut they are gone, and there is no final tally. Feeding a report
-  in a second time publishes it a second time.
-- **Should a signal drain the input's pipe too?** Reports that are still in the pipe aren't read, so
-  they're in no tally. Reading on to the end would count them, but a busy input may have no end.
+None.
 
 ## Rules that must always hold
 1. Every published group has at least the required number of different people, and of different

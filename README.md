@@ -54,15 +54,33 @@ safely kept. It has to keep each id only once, since a group is sent again if it
     {"id":"afeaf8da-…","people":5,"moves":5,"min_age":30,"max_age":39,"origin":["Uppsala län"],"destination":["Skåne län"]}
     {"ack":"afeaf8da-…"}
 
-If the worker stops while a group is unacknowledged, the tally has that group as `unconfirmed`. Give it to
-the publisher again to settle it, which you can do while the next worker runs.
-
 Any number of `moves publish` may add to one file at once. They lock it for one group at a time, keep each
 id once between them, and drop a line that a killed one left unfinished. Each reads the whole feed when it
 starts, which holds the others up for about a second per million groups. After that it reads only what's
 new, so a long feed is as quick to add to as a short one. That relies on a checksum in one of the file's
 extended attributes. After a kill or another program's write, or on a disk with no such attributes, the
 checksum is worked out again, at about 25 ms per 100 MB.
+
+## Limits
+**A group hides only who is in it.** Someone who knows of a move may learn where it went, since all of its
+group went to the same area. The time at which a group appears says something about its newest member,
+`moves` above `people` shows that someone moved twice, and the range 130-130 is an exact age.
+
+**A group that's never acknowledged stays `unconfirmed`.** Nobody can tell whether it was published, so the
+tally lists it apart, as neither published nor withheld. A run has at most one. Give it to the publisher
+again to settle it, which you can do while the next worker runs.
+
+**Waiting reports are kept in memory only.** After SIGKILL or a power cut they're gone, and there's no
+tally. A report that's fed in a second time can be published a second time.
+
+**After a signal, input that wasn't read isn't received,** so it's in no tally. `received` counts the lines
+that were read, in order, including invalid ones and leaving out blank ones. To go on, skip that many lines
+that aren't blank. If `received` was 1234:
+
+    LC_ALL=C grep -a '[^[:space:]]' reports.jsonl | tail -n +1235 | ./moves run …
+
+Go on from your own copy of the input, and not from what's left in its pipe, since the last line that was
+received may be only half read. That one is withheld as `stopped`, and the exit code is then 1.
 
 ## What's proved, and what isn't
 **Proved**
@@ -104,6 +122,3 @@ anything is ever published. They assume Stet's library, and that one task uses t
 - Retries, signals, exit codes, input that can't be read, and that no person or address is in the worker's log.
 - That `moves publish` keeps each group once, even when several share a file, one is killed or the power is
   cut, and that it leaves other files alone.
-
-A crowd isn't full anonymity. Someone who knows of a move may learn where it went, since all of its group
-went to the same area, and the time at which a group appears says something about its newest member.

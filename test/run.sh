@@ -96,3 +96,21 @@ exec 4>&-
 wait
 cmp shared groups
 for file in acks acks1 acks2 acks3; do test "$(wc -l < $file)" -eq "$(wc -l < groups)"; done
+
+echo "after a signal, the tally says where to go on"
+sed G reports > spaced
+"$PROGRAM" run --resolver '"$PROGRAM" resolve' --publisher '"$PROGRAM" publish resumed' \
+  < spaced > tally1 &
+worker=$!
+for _ in $(seq 300); do
+  if test -s resumed; then break; fi
+  sleep 0.1
+done
+kill -TERM $worker
+wait $worker || test "$(count stopped tally1)" -eq 1  # A line may be half read.
+received=$(count received tally1)
+test "$received" -lt 20000
+LC_ALL=C grep -a '[^[:space:]]' spaced | tail -n "+$((received + 1))" |
+  "$PROGRAM" run --resolver "$resolver" --publisher '"$PROGRAM" publish resumed' > tally2
+cat tally1 tally2 > tally
+check_run resumed 20000
