@@ -52,11 +52,7 @@ pub fn Group.form(min_people: MinPeople, level: Level, take members: List<Move>)
 fn count_different<T: Key + Copy + Owned>(items: [T]) -> Size {
   claim result == SpecSet.of(items).size()
 
-  set = Set.of(items)
-  spec distinct = SpecSet.of(items).keys()
-  proof pigeonhole(distinct, item => item, set.keys())
-  proof pigeonhole(set.keys(), item => item, distinct)
-  set.size
+  Set.of(items).size
 }
 
 // A group as the public sees it.
