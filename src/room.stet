@@ -8,10 +8,6 @@ import ./report { Id, Move }
 
 pub data Waiting { move: Move, arrived: MonotonicTime }
 
-fn Waiting.member(self) -> Member {
-  Member { person: @move.person, household: @move.household, arrived: @arrived }
-}
-
 pub type Room {
   waiting: SortedMap<Id, Waiting>,
   layers: List<Layer>,  // One for each level.
@@ -36,7 +32,11 @@ spec fn Layer.is_index_of(self, all: SortedMap<Id, Waiting>, level: Level) -> Bo
   every profile: Profile {
     every id: Id {
       if all.value_of(id) is some(waiting) and level.profile(waiting.move) == profile {
-        @member(profile, id) == waiting.member()
+        @member(profile, id) == Member {
+          person: waiting.move.person,
+          household: waiting.move.household,
+          arrived: waiting.arrived,
+        }
       } else {
         @member(profile, id) is none
       }
@@ -141,7 +141,8 @@ pub fn Room.add(edit self, waiting: Waiting) {
     @get(id) == if id == waiting.move.id { some(waiting) } else { (old self).get(id) }
   }
 
-  move = waiting.move
+  Waiting { move, arrived } = waiting
+  member = Member { person: move.person, household: move.household, arrived }
   _ = @waiting.put(move.id, waiting)
   for at, level in Level.all {
     invariant @layers.size == Level.all.size
@@ -149,7 +150,7 @@ pub fn Room.add(edit self, waiting: Waiting) {
       @layers[Int(each)].is_index_of(if Int(each) < at { @waiting } else { old @waiting }, each)
     }
 
-    @layers[Int(level)].add(level.profile(move), move.id, waiting.member())
+    @layers[Int(level)].add(level.profile(move), move.id, member)
   }
 }
 
