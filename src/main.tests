@@ -222,22 +222,30 @@ test "wherever a publisher is killed, one that's running goes on" with scenarios
   })
 }
 
+fn check_three_publishers(replay: Str = "") {
+  acks = simulate(replay: replay, () => {
+    inputs = [lines_for(["a", "b"]), lines_for(["b", "c"]), lines_for(["c", "a"])]
+    tasks.map(inputs, input => run_command("publish feed", input: input).stdout).join("")
+  })
+
+  power_loss()
+  expect run_command("publish feed").exit_code == 0
+  feed = read_file("feed") else ""
+  kept = ["a", "b", "c"].filter(id => feed.contains(release_line(id)))
+  expect feed.size == kept.size * release_line("a").size
+  expect every ack in acks.lines() { kept.any(id => ack_line(id).trim() == ack) }
+}
+
 test "whatever fails while three publishers run, each acknowledged group is in the feed once"
     with scenarios {
   set_time_limit(120s)
-  with_tool(() => {
-    acks = simulate(() => {
-      inputs = [lines_for(["a", "b"]), lines_for(["b", "c"]), lines_for(["c", "a"])]
-      tasks.map(inputs, input => run_command("publish feed", input: input).stdout).join("")
-    })
+  with_tool(() => check_three_publishers())
+}
 
-    power_loss()
-    expect run_command("publish feed").exit_code == 0
-    feed = read_file("feed") else ""
-    kept = ["a", "b", "c"].filter(id => feed.contains(release_line(id)))
-    expect feed.size == kept.size * release_line("a").size
-    expect every ack in acks.lines() { kept.any(id => ack_line(id).trim() == ack) }
-  })
+test "a line whose sync failed isn't left for others to trust, though the disk fails again"
+    with scenarios {
+  faults = "error(Disk.sync_yielding, 1, failed(other)), error(Disk.size, 1, failed(other))"
+  with_tool(() => check_three_publishers(faults))
 }
 
 test "a running publisher refuses a feed that has become something else" with scenarios {
