@@ -73,6 +73,11 @@ again to settle it, which you can do while the next worker runs.
 **Waiting reports are kept in memory only.** After SIGKILL or a power cut they're gone, and there's no
 tally. A report that's fed in a second time can be published a second time.
 
+**The feed needs a disk that works.** If a sync fails, its publisher takes its line back and exits. If the
+disk refuses that too, or the line's publisher was killed, the others can't tell that the line isn't safe,
+and a later power cut may lose it and what follows. So if a publisher reports a disk error, stop them all,
+and replace the feed with a copy of it.
+
 **After a signal, input that wasn't read isn't received,** so it's in no tally. `received` counts the lines
 that were read, in order, including invalid ones and leaving out blank ones. To go on, skip that many lines
 that aren't blank. If `received` was 1234:

@@ -244,8 +244,13 @@ test "whatever fails while three publishers run, each acknowledged group is in t
 
 test "a line whose sync failed isn't left for others to trust, though the disk fails again"
     with scenarios {
-  faults = "error(Disk.sync_yielding, 1, failed(other)), error(Disk.size, 1, failed(other))"
-  with_tool(() => check_three_publishers(faults))
+  failed_cuts = each(
+    "error(Disk.size, 1, failed(other))",
+    "error(Disk.truncate_and_reopen, 1, failed(other)), error(Disk.truncate_and_reopen, 2, failed(other))",
+  )
+  with_tool(
+    () => check_three_publishers("error(Disk.sync_yielding, 1, failed(other)), {failed_cuts}")
+  )
 }
 
 test "a running publisher refuses a feed that has become something else" with scenarios {

@@ -1,5 +1,6 @@
 // A stand-in for the planners' feed, which keeps each group once, as a line in a file. Any number
 // of publishers may share the file, by taking turns.
+import backoff
 import error
 import io
 import json
@@ -31,17 +32,26 @@ fn Feed.take_turn(edit self, path: Path, group: (Str, [u8])?) {
 
     // The last writer may have been killed before its sync. Its group has to be safe before it's
     // acknowledged, and before a line follows it, since only a last line can be mended.
-    log.sync()
+    sync_or_undo(edit log)
   }
 
   if group is some((id, line)) and @ids.add(id) {
     // It has to start with its brace, to be recognized if it's torn.
     log.add(concat([line[line.find_or_end('{')..], "\n"]))
-    log.sync()
+    sync_or_undo(edit log)
   }
 
   @size = log.size
   @bookmark = log.into_bookmark()
+}
+
+// After a failed sync the new bytes still read back, so the others would take them for saved. The
+// library cuts them off, but the disk may fail that too.
+fn sync_or_undo(edit log: io.Appender) {
+  log.sync() catch e {
+    backoff.retry_any_failure(() => log.cut_to(log.synced_size))
+    fail e
+  }
 }
 
 // Notes the ids of the groups that are new since the last turn, and leaves the file ending in a
