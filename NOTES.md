@@ -1,7 +1,9 @@
 # Notes
 
 ## Open questions
-None.
+- **Should the feed outlast a kill and a failed sync together?** Rule 7 can break if a line's sync fails,
+  the line can't be taken back, and the power is cut later (see README.md's limits). Ruling that out takes
+  a fresh copy of the feed, which would make a long one slower to add to, or a second file.
 
 ## Rules that must always hold
 1. Every published group has at least the required number of different people, and of different
