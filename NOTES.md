@@ -1,21 +1,29 @@
 # Notes
 
 ## Open questions
-- **Should the feed outlast a kill and a failed sync together?** Rule 7 can break if a line's sync fails,
-  the line can't be taken back, and the power is cut later (see README.md's limits). Ruling that out takes
-  a fresh copy of the feed, which would make a long one slower to add to, or a second file.
+None.
 
 ## Rules that must always hold
 1. Every published group has at least the required number of different people, and of different
-   households, even in the final drain. Several moves by one person count as one person, and reports
-   with exactly the same origin and destination as one household.
+   households, even in the final drain, and whichever runs its reports came in. Several moves by one
+   person count as one person, and reports with exactly the same origin and destination as one household.
 2. A group's age range and areas contain the true age, origin and destination of each of its moves.
 3. Each report is published in one group or counted as withheld: never both, twice or neither.
+   With `--state`, it may be kept until then.
 4. A group counts as published only once it's acknowledged. Until then it's sent again unchanged,
-   under the same id. No other group has that id, even in another run.
+   under the same id, by a later run too if there's `--state`. No other group has that id, even in
+   another run.
 5. Nobody's number or address appears in a group or a log.
-6. No report waits for company past its deadline, and no more reports wait than the limit allows.
-7. Every acknowledged group is in the feed exactly once, however many publishers share it.
+6. While a worker runs, no report waits for company past its deadline, and no more reports wait than
+   the limit allows. A run applies its own limits to all that's kept before it reads any input.
+7. Every acknowledged group is in the feed exactly once, however many publishers share it, unless the
+   feed's disk fails as README.md's limits describe.
+8. However often a worker with `--state` and `--batch` is stopped, killed or loses power, repeating its
+   command receives each report exactly once, and none is ever in two groups.
+9. With `--state`, whatever happens is saved within a second, and a group is saved before it's sent.
+10. Only its owner can read what's kept. The number and addresses of a report that's published or
+    withheld leave the folder within a minute, and before the tally is printed.
+11. A run that's refused reads no input, prints no tally and leaves the folder alone.
 
 ## Other rules
 - A report's deadline counts from when a resolver takes it up, and includes the lookup. Input is read
@@ -32,12 +40,27 @@
 - A failed lookup is retried until the report's deadline, and then it's withheld as `lookup_failed`.
   Retries pause for 100 ms at first, and for at most 5 s.
 - Groups are published one at a time, oldest first. If one goes unacknowledged for `--patience`, the
-  worker stops, and the groups that weren't sent are withheld as `stopped`.
+  worker stops, and the groups that weren't sent are withheld as `stopped`, or kept with `--state`.
 - After a signal no more input is read. Lookups get half of `--grace`, and publishing gets all of it.
   Another Ctrl-C or SIGTERM ends both, unless it's within half a second of the first signal. SIGHUP
   never does. What's unfinished is withheld as `stopped`, as is a half-read line that isn't blank so far.
+  With `--state` it's kept, and a half-read line isn't received.
 - If the input can't be read, what was read is drained, a half-read line is withheld as `stopped`, and
-  the exit code is 1.
+  the exit code is 1. With `--state` the exit code is 1 too, but it's like a signal otherwise.
+- `--drain` drains once the input has ended and its lookups are done. If a signal comes before that, or
+  the worker gives up on the publisher, nothing is drained.
+- A worker with `--state` that's stopping still acts on deadlines until its last group is acknowledged.
+- A report's lookup is of both its addresses, so both are asked about again if it was cut short. It then
+  counts as younger than the reports that were already waiting.
+- When a run starts with more waiting than its `--max-waiting`, it first does what has come due, and then
+  hurries the oldest. A group that an earlier run formed stays as it is.
+- If the clock went back, the time since the last save counts as none.
+- With `--state`, a run exits with 1 if it ends with an unconfirmed group, even one that an earlier run
+  sent first. The running counts cover every run, like the tally.
+- A batch's name is remembered for good. If the input has fewer lines than were received, all are skipped.
+- A worker waits a second for a folder that's in use, since a killed one takes a moment to let go.
+- A worker's folder is made private, even if it was there already. Other files that are put in it later
+  are left alone. A folder that can't be read is refused, and one that can't be made is a failure to save.
 - Withholding for `no_company` or `unknown_address` is ordinary, and leaves the exit code at 0.
 - The running counts are logged once a minute.
 - `moves publish` drops a torn last line from its file, but keeps a whole group that only lacks its line
