@@ -4,6 +4,6 @@ stet 55 sha384:26ddffcae810c9e652173bd82c143449b901fbec22662ef3d37be99e9c436ea6b
 limits src/main.stet
   may edit args
   may run sh -c *
-  only src/stand_ins/ may use files
+  only src/stand_ins/, src/journal may use files
   only src/helper may use programs
   only src/helper may use exec.any_program
