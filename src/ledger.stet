@@ -22,7 +22,7 @@ pub fn Withheld.total(self) -> Int {
   @invalid + @unknown_address + @lookup_failed + @no_company + @stopped
 }
 
-fn Withheld.add(edit self, reason: Reason) {
+pub fn Withheld.add(edit self, reason: Reason) {
   match reason {
     :invalid => @invalid += 1
     :unknown_address => @unknown_address += 1

@@ -1,0 +1,116 @@
+// What a worker keeps between runs, and the changes that bring it up to date. It follows the
+// ledger, but has the reports as they came, so that a later run can take them up again.
+must only panic explicitly
+
+import bytes { Bytes }
+import ./blur { Level }
+import ./group { MinPeople }
+import ./ledger { Reason, Withheld }
+import ./report { Area, Id, Report }
+
+// Times are counted from the start of the run, so that a clock that's set during it changes none.
+pub data Time { elapsed: Duration, date: Moment }
+
+pub data Resolved { report: Report, origin: Area, destination: Area, arrived: Duration }
+
+pub data Formed { level: Level, members: List<Resolved> }
+
+pub data Kept {
+  min_people: MinPeople,
+  saved_at: Time,
+  resolving: Map<Id, Report> = Map(),
+  waiting: Map<Id, Resolved> = Map(),
+  outbox: Deque<Formed> = Deque(),
+  sent_as: Text? = none,  // The public id of the first group in the outbox.
+  published: Size = 0,
+  withheld: Withheld = Withheld {},
+}
+
+pub type Change =
+  | admit(Id, Report)
+  | reject(Reason)  // A line is received and withheld at once.
+  | resolve(id: Id, origin: Area, destination: Area, arrived: Duration)
+  | withhold(Id, Reason)
+  | gather(Level, List<Id>)
+  | send(Text)
+  | acknowledge
+
+// Changes that are saved together.
+pub data Update { saved_at: Time, changes: List<Change> }
+
+pub Kept is Bytes { is_saved = true }
+pub Update is Bytes { is_saved = true }
+
+// The change couldn't have been made to what's kept.
+pub data Misfit {}
+
+pub fn Kept.new(min_people: MinPeople, date: Moment) -> Kept {
+  Kept { min_people, saved_at: Time { elapsed: 0s, date } }
+}
+
+pub fn Kept.has_reports(self) -> Bool {
+  not (@resolving.is_empty() and @waiting.is_empty() and @outbox.is_empty())
+}
+
+pub fn Kept.update(edit self, update: Update) {
+  for change in update.changes { @apply(change) }
+  @saved_at = update.saved_at
+}
+
+fn Kept.apply(edit self, change: Change) {
+  match change {
+    :admit(id, report) => {
+      if @resolving.has(id) { fail Misfit {} }
+      @resolving[id] = report
+    }
+    :reject(reason) => @withheld.add(reason)
+    :resolve(id, origin, destination, arrived) => {
+      if @waiting.has(id) { fail Misfit {} }
+      report = @resolving.swap_remove(id) else fail Misfit {}
+      @waiting[id] = Resolved { report, origin, destination, arrived }
+    }
+    :withhold(id, reason) => {
+      if @resolving.swap_remove(id) is none and @waiting.swap_remove(id) is none { fail Misfit {} }
+      @withheld.add(reason)
+    }
+    :gather(level, ids) => {
+      var members = List<Resolved>()
+      for id in ids { members.push(@waiting.swap_remove(id) else fail Misfit {}) }
+      @outbox.push_back(Formed { level, members })
+    }
+    :send(id) => {
+      if @outbox.is_empty() or (@sent_as else id) != id { fail Misfit {} }
+      @sent_as = id
+    }
+    :acknowledge => {
+      if @sent_as.take() is none { fail Misfit {} }
+      @published += (@outbox.pop_front() else fail Misfit {}).members.size
+    }
+  }
+}
+
+// Makes this the start of a new run. Its ledger admits the reports again, and numbers them in this
+// order: the ones that are gone, grouped, waiting and resolving. A lookup that starts again thus
+// gets a later id with its later arrival, as the planner needs.
+pub fn Kept.start_run(edit self, date: Moment) {
+  since_last_start = @saved_at.elapsed + max(date - @saved_at.date, 0s)
+  @saved_at = Time { elapsed: 0s, date }
+
+  var next = @published + @withheld.total()
+  for formed in @outbox { next += formed.members.size }
+  @waiting = renumbered(replace(edit @waiting, Map()), edit next)
+  @resolving = renumbered(replace(edit @resolving, Map()), edit next)
+  for _, edit resolved in @waiting { resolved.arrived -= since_last_start }
+}
+
+// The result is in the order of its ids.
+fn renumbered<T: Owned>(take reports: Map<Id, T>, edit next: Int) -> Map<Id, T> {
+  var in_order = Map<Id, T>()
+  for id in reports.keys().sorted() {
+    new_id = Id.of(next) else panic("there aren't that many reports")
+    in_order[new_id] = reports.swap_remove(id) else panic("each key is listed once")
+    next += 1
+  }
+
+  in_order
+}
