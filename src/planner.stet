@@ -36,8 +36,8 @@ pub type Planner {
   claim @last_to_reach.size == Level.all.size and @decided.size == @decisions.size
   // It never proposes a bad group.
   claim every at, decision in @decisions { decision.is_sound(@policy.min_people, @decided[at]) }
-  // Only `add` brings a move in, and only `take_decisions` lets one out.
-  claim every method except [add, take_decisions] {
+  // Only `add` and `put_back` bring a move in, and only `take_decisions` lets one out.
+  claim every method except [add, put_back, take_decisions] {
     every move: Move { @times_held(move) == (old self).times_held(move) }
   }
   claim every method {
@@ -82,6 +82,25 @@ pub fn Planner.add(edit self, move: Move, arrived: MonotonicTime, now: Monotonic
 
   @advance(now)
   if @room.size() > @policy.max_waiting { @hurry_oldest(now) }
+}
+
+// Brings in a move that an earlier run left waiting. Nothing is decided until `catch_up`, since its
+// closest lookalikes may not be back yet.
+pub fn Planner.put_back(edit self, waiting: Waiting) {
+  require @room.get(waiting.move.id) is none
+  claim every other: Move {
+    @times_held(other) == (old self).times_held(other) + Int(other == waiting.move)
+  }
+
+  @room.add(waiting)
+}
+
+// Applies this run's deadline, and then its limit, to the moves that were put back.
+pub fn Planner.catch_up(edit self, now: MonotonicTime) {
+  claim @room.size() <= @policy.max_waiting
+
+  @advance(now)
+  while @room.size() > @policy.max_waiting { @hurry_oldest(now) }
 }
 
 // Does all that has come due. Sharper levels go first, so that a late call loses no detail.

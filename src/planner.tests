@@ -104,6 +104,15 @@ test "names below the district don't keep lookalikes apart" {
   expect planner.take_decisions() == [:gather(:district_5, [0, 1])]
 }
 
+test "moves that are put back overdue get their sharpest level, before any is withheld" {
+  var planner = planner_for(2)
+  planner.arrive(0s, 0, person: 1, age: 90)
+  planner.arrive(0s, 1, person: 2, age: 30)
+  planner.arrive(5s, 2, person: 3, age: 31, origin: gottsunda)
+  planner.go_on(planner.policy, 24h)
+  expect planner.take_decisions() == [:gather(:municipality_5, [1, 2]), :withhold(0)]
+}
+
 // A plain version, which keeps one list and searches all of it at every turn.
 type Model { policy: Policy, held: List<Held> = [], decisions: List<Decision> = [] }
 data Held { move: Move, arrived: Duration }
@@ -167,14 +176,34 @@ fn Model.add(edit self, held: Held, now: Duration) {
   @held.push(held)
   @held.sort_by(each => each.move.id)
   @settle(now)
-  if @held.size <= @policy.max_waiting { return }
+  if @held.size > @policy.max_waiting { @hurry_oldest(now) }
+}
 
+fn Model.hurry_oldest(edit self, now: Duration) {
   oldest = copy @held[0].move
   for rung in 0..rungs.size {
     if @gather(oldest, rung, now) { return }
   }
 
   @withhold_oldest()
+}
+
+// A later run's limits apply at once to everything that waits.
+fn Model.go_on(edit self, policy: Policy, now: Duration) {
+  @policy = policy
+  @settle(now)
+  while @held.size > policy.max_waiting { @hurry_oldest(now) }
+}
+
+fn Planner.go_on(edit self, policy: Policy, now: Duration) {
+  var next = Planner.new(policy), waiting = copy @room.first()
+  while waiting is some(Waiting { move, arrived }) {
+    next.put_back(Waiting { move, arrived })
+    waiting = @room.first_after(move.id)
+  }
+
+  next.catch_up(start + now)
+  self = next
 }
 
 // A resolver may give any number of names, and two areas may end in the same ones.
@@ -191,10 +220,15 @@ const places: List<Area> = [
 ]
 
 // Runs random arrivals, resolved out of order, through both. Some waits end exactly on a level, and
-// some sleep through several.
-test "the planner agrees with a plain list" (seed: u32) {
+// some sleep through several. Now and then a later run may take over, with other limits.
+test "the planner agrees with a plain list" (seed: u32, has_later_runs: Bool) {
   var rng = random.new(seed)
-  policy = Policy { min_people: rng.between(2, 4), deadline: 80s, max_waiting: rng.between(4, 12) }
+  var policy = Policy {
+    min_people: rng.between(2, 4),
+    deadline: 80s,
+    max_waiting: rng.between(4, 12),
+  }
+
   var planner = Planner.new(policy), model = Model { policy }
   var now = 0s, resolving = List<Held>()
   population = rng.between(2, 12)
@@ -231,12 +265,21 @@ test "the planner agrees with a plain list" (seed: u32) {
     model.settle(now)
     expect planner.take_decisions() == replace(edit model.decisions, [])
     expect every each in 0..=id {
-      if planner.room.get(each) is some(waiting) { start + now - waiting.arrived < 80s }
+      if planner.room.get(each) is some(waiting) { start + now - waiting.arrived < policy.deadline }
+    }
+
+    if has_later_runs and rng.chance(0.15) {
+      now += 5s * rng.below(10)
+      policy.deadline = 40s * rng.between(1, 4)
+      policy.max_waiting = rng.between(4, 12)
+      planner.go_on(policy, now)
+      model.go_on(policy, now)
+      expect planner.take_decisions() == replace(edit model.decisions, [])
     }
   }
 
   planner.drain(start + now)
-  model.settle(now + 80s)
+  model.settle(now + policy.deadline)
   expect planner.take_decisions() == model.decisions
   expect planner.room.size() == 0
 }
