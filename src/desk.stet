@@ -3,10 +3,12 @@
 must only panic explicitly
 
 import tasks
-import ./group { Release }
+import ./group { Group, Release }
+import ./kept { Change, Kept, Misfit }
 import ./ledger { Ledger, Reason, Tally, are_waiting, moves_of }
 import ./planner { Decision, Planner, Policy, times_in }
-import ./report { Id, Move }
+import ./report { Id, Move, Report }
+import ./room { Waiting }
 
 // With this many groups unacknowledged, no more input is read.
 pub const max_backlog = 100
@@ -16,6 +18,7 @@ pub const changed = tasks.Notify.new()
 
 pub shared port Desk = State {
   admit,
+  reject,
   withhold,
   resolve,
   advance,
@@ -23,6 +26,11 @@ pub shared port Desk = State {
   drain,
   send,
   acknowledge,
+  take_unsaved,
+  mark_saved,
+  has_unsaved,
+  is_send_saved,
+  is_kept,
   next_due,
   is_backed_up,
   has_groups,
@@ -32,7 +40,7 @@ pub shared port Desk = State {
   final_tally,
 }
 
-pub type State { ledger: Ledger, planner: Planner, phase: Phase = :reading }
+pub type State { ledger: Ledger, planner: Planner, phase: Phase = :reading, diary: Diary? = none }
   // The planner and the ledger have the same reports waiting, and the same idea of a crowd.
   claim @planner.decisions.is_empty()
   claim every id: Id { @planner.room.move(id) == @ledger.waiting.get(id) }
@@ -48,6 +56,17 @@ pub type State { ledger: Ledger, planner: Planner, phase: Phase = :reading }
 
 type Phase = reading | stopping | drained
 
+// If reports are kept between runs, each change to the ledger is noted here until it's saved.
+type Diary { started: MonotonicTime, unsaved: List<Change> = [], last_send: Saving = :saved }
+
+type Saving = unsaved | being_saved | saved
+
+fn Diary.note(edit self, take change: Change) {
+  if @unsaved.is_empty() or change is :send(_) { changed.wake_all() }
+  if change is :send(_) { @last_send = :unsaved }
+  @unsaved.push(change)
+}
+
 pub data Progress { received: Size, published: Size, withheld: Int }
 
 pub fn State.new(policy: Policy) -> State {
@@ -56,12 +75,54 @@ pub fn State.new(policy: Policy) -> State {
   State { ledger: Ledger.new(policy.min_people), planner: Planner.new(policy) }
 }
 
-fn State.admit(edit self) -> Id { @ledger.admit() }
+// Goes on from what's kept, as `Kept.start_run` has just left it, and does all that has come due.
+pub fn State.resume(policy: Policy, kept: Kept, now: MonotonicTime) -> State {
+  var ledger = Ledger.after(policy.min_people, kept.published, kept.withheld)
+  for formed in kept.outbox {
+    members =
+      List.filled_by(formed.members.size, at => formed.members[at].move(ledger.received + at))
+    ledger.admit_group(Group.form(policy.min_people, formed.level, members) else fail Misfit {})
+  }
+
+  if kept.sent_as is some(id) and ledger.send(id) is none { fail Misfit {} }
+
+  var planner = Planner.new(policy)
+  for id, resolved in kept.waiting {
+    if ledger.admit() != id { misnumbered() }
+    move = resolved.move(id)
+    planner.put_back(Waiting { move, arrived: now + resolved.arrived })
+    ledger.resolve(move)
+  }
+
+  for id, _ in kept.resolving {
+    if ledger.admit() != id { misnumbered() }
+  }
+
+  var diary: Diary? = Diary { started: now }
+  planner.catch_up(now)
+  enter_decisions(edit planner, edit ledger, edit diary)
+  State { ledger, planner, diary }
+}
+
+fn misnumbered() -> never { panic("what's kept is numbered as the ledger admits it") }
+
+fn State.admit(edit self, report: Report) -> Id {
+  id = @ledger.admit()
+  if edit @diary is some(diary) { diary.note(:admit(id, report)) }
+  id
+}
+
+// Receives a line that holds no report.
+fn State.reject(edit self, reason: Reason) {
+  @ledger.withhold(@ledger.admit(), reason)
+  if edit @diary is some(diary) { diary.note(:reject(reason)) }
+}
 
 // This is for a report that hasn't been resolved. After that, only the planner may withhold it.
 fn State.withhold(edit self, id: Id, reason: Reason) {
   if not @ledger.resolving.has(id) { handled_twice() }
   @ledger.withhold(id, reason)
+  if edit @diary is some(diary) { diary.note(:withhold(id, reason)) }
 }
 
 fn State.resolve(edit self, move: Move, arrived: MonotonicTime, now: MonotonicTime) {
@@ -69,8 +130,12 @@ fn State.resolve(edit self, move: Move, arrived: MonotonicTime, now: MonotonicTi
 
   if not @ledger.resolving.has(move.id) { handled_twice() }
   @ledger.resolve(move)
+  if edit @diary is some(diary) {
+    diary.note(:resolve(move.id, move.origin, move.destination, arrived - diary.started))
+  }
+
   @planner.add(move, arrived, now)
-  enter_decisions(edit @planner, edit @ledger)
+  enter_decisions(edit @planner, edit @ledger, edit @diary)
 }
 
 fn handled_twice() -> never { panic("each report is handled once, by one task") }
@@ -79,7 +144,7 @@ fn State.advance(edit self, now: MonotonicTime) {
   claim never panics
 
   @planner.advance(now)
-  enter_decisions(edit @planner, edit @ledger)
+  enter_decisions(edit @planner, edit @ledger, edit @diary)
 }
 
 fn State.stop_reading(edit self) {
@@ -93,10 +158,10 @@ fn State.drain(edit self, now: MonotonicTime) {
 
   @planner.drain(now)
   @phase = :drained
-  enter_decisions(edit @planner, edit @ledger)
+  enter_decisions(edit @planner, edit @ledger, edit @diary)
 }
 
-fn enter_decisions(edit planner: Planner, edit ledger: Ledger) {
+fn enter_decisions(edit planner: Planner, edit ledger: Ledger, edit diary: Diary?) {
   proved require planner.policy.min_people == ledger.min_people
   proved require every move: Move {
     planner.times_held(move) == Int(ledger.waiting.get(move.id) == move)
@@ -134,8 +199,12 @@ fn enter_decisions(edit planner: Planner, edit ledger: Ledger) {
       :gather(level, ids) => {
         prove moves_of(ledger.waiting, ids) == moves
         ledger.gather(level, ids)
+        if edit diary is some(open) { open.note(:gather(level, ids)) }
       }
-      :withhold(id) => ledger.withhold(id, :no_company)
+      :withhold(id) => {
+        ledger.withhold(id, :no_company)
+        if edit diary is some(open) { open.note(:withhold(id, :no_company)) }
+      }
     }
   }
 
@@ -156,15 +225,40 @@ fn State.send(edit self, new_id: Text) -> Release? {
     release == (old @ledger).outbox[0].release(release.id) and release.people >= @ledger.min_people
   }
 
-  @ledger.send(new_id)
+  release = try @ledger.send(new_id)
+  if edit @diary is some(diary) { diary.note(:send(release.id)) }
+  release
 }
 
 fn State.acknowledge(edit self, id: Text) -> Bool {
   claim before Ledger.acknowledge(_, entered) { entered == id }
 
   changed.wake_all()
-  @ledger.acknowledge(id)
+  if not @ledger.acknowledge(id) { return false }
+  if edit @diary is some(diary) { diary.note(:acknowledge) }
+  true
 }
+
+// Call `mark_saved` once these are on the disk.
+fn State.take_unsaved(edit self) -> List<Change> {
+  edit diary = @diary else return []
+  if diary.last_send is :unsaved { diary.last_send = :being_saved }
+  replace(edit diary.unsaved, [])
+}
+
+fn State.mark_saved(edit self) {
+  if edit @diary is some(diary) and diary.last_send is :being_saved {
+    diary.last_send = :saved
+    changed.wake_all()
+  }
+}
+
+fn State.has_unsaved(self) -> Bool { @diary is some(diary) and not diary.unsaved.is_empty() }
+
+// Whether the group that `send` last gave may go out.
+fn State.is_send_saved(self) -> Bool { @diary is none or @diary?.last_send == :saved }
+
+fn State.is_kept(self) -> Bool { @diary is not none }
 
 fn State.next_due(self) -> MonotonicTime? {
   claim never panics
@@ -190,7 +284,7 @@ fn State.progress(self) -> Progress {
 
 fn State.final_tally(self) -> Tally {
   claim never panics
-  claim result == @ledger.final_tally()
+  claim result == @ledger.final_tally(@is_kept())
 
-  @ledger.final_tally()
+  @ledger.final_tally(@is_kept())
 }

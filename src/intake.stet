@@ -74,7 +74,7 @@ fn read_reports(enqueue: fn(Job)) -> Bool {
     if read is :closed {
       admit(lines.line(), lines.number, enqueue)
     } else if not is_blank(lines.line()) {
-      Desk.withhold(Desk.admit(), :stopped)
+      Desk.reject(:stopped)
     }
   }
 
@@ -96,12 +96,12 @@ fn is_blank(line: [u8]) -> Bool { line.trim().is_empty() }
 
 fn admit(line: [u8], line_number: Int, enqueue: fn(Job)) {
   if is_blank(line) { return }
-  id = Desk.admit()
   parsed = report.parse(line) catch e {
     Log.line("moves: line {line_number} is withheld: {e}")
-    return Desk.withhold(id, :invalid)
+    return Desk.reject(:invalid)
   }
 
+  id = Desk.admit(parsed)
   enqueue(Job { id, report: parsed })
 }
 

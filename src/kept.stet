@@ -6,12 +6,18 @@ import bytes { Bytes }
 import ./blur { Level }
 import ./group { MinPeople }
 import ./ledger { Reason, Withheld }
-import ./report { Area, Id, Report }
+import ./report { Area, Household, Id, Move, Report }
 
 // Times are counted from the start of the run, so that a clock that's set during it changes none.
 pub data Time { elapsed: Duration, date: Moment }
 
 pub data Resolved { report: Report, origin: Area, destination: Area, arrived: Duration }
+
+pub fn Resolved.move(self, id: Id) -> Move {
+  Report { person, age, origin, destination } = @report
+  household = Household(origin, destination)
+  Move { id, person, household, age, origin: @origin, destination: @destination }
+}
 
 pub data Formed { level: Level, members: List<Resolved> }
 

@@ -100,6 +100,32 @@ pub fn Ledger.new(min_people: MinPeople) -> Ledger {
   Ledger { min_people }
 }
 
+// A ledger that goes on from earlier runs. The reports that they published or withheld take the
+// first ids.
+pub fn Ledger.after(min_people: MinPeople, published: Size, withheld: Withheld) -> Ledger {
+  claim result.min_people == min_people and result.received == published + withheld.total()
+  claim result.published == published and result.withheld == withheld
+
+  received = Size.of(published + withheld.total()) else panic("there aren't that many reports")
+  Ledger {
+    min_people,
+    received,
+    published,
+    withheld,
+    published_ids: proof_only(range_list(0, published)),
+    withheld_ids: proof_only(range_list(published, received)),
+  }
+}
+
+// Takes over a group that an earlier run formed. Its members have the next ids.
+pub fn Ledger.admit_group(edit self, take group: Group) {
+  proved require group.min_people == @min_people
+  proved require every at, move in group.members { move.id == @received + at }
+
+  @received += group.members.size
+  @outbox.push_back(group)
+}
+
 pub fn Ledger.admit(edit self) -> Id {
   claim result == old @received and @received == result + 1 and @resolving.has(result)
 
@@ -202,19 +228,28 @@ pub fn Ledger.acknowledge(edit self, id: Str) -> Bool {
   true
 }
 
-// What became of a run's reports. `unconfirmed` is a group that was sent and never acknowledged.
+// What became of the reports. `waiting` counts those that are kept for another run, apart from
+// `unconfirmed`, which is a group that was sent and never acknowledged.
 pub data Tally is Json {
   received: Size,
   published: Size,
   withheld: Int,
   withheld_because: Withheld,
+  waiting: Int? = none,
   unconfirmed: Release?,
 }
 
-// The tally for a run that ends now, which withholds every report that hasn't been sent.
-pub fn Ledger.final_tally(self) -> Tally {
+// The tally for a run that ends now. The reports that haven't been sent are either kept or
+// withheld.
+pub fn Ledger.final_tally(self, is_kept: Bool = false) -> Tally {
   claim result.received == @received and result.published == @published
-  claim result.received == result.published + result.withheld + (result.unconfirmed?.moves else 0)
+  claim result.received
+    == result.published
+      + result.withheld
+      + (result.waiting else 0)
+      + (result.unconfirmed?.moves else 0)
+  claim (result.waiting is not none) == is_kept
+  claim if is_kept { result.withheld_because == @withheld }
   claim (result.unconfirmed is none) == (@sent_as is none)
   claim if @sent_as is some(id) { result.unconfirmed == @outbox[0].release(id) }
   claim result.withheld
@@ -226,12 +261,18 @@ pub fn Ledger.final_tally(self) -> Tally {
 
   unconfirmed = @sent_as.map(id => @outbox[0].release(id))
   unsent = @resolving.size + @waiting.size + @moves_in_outbox() - (unconfirmed?.moves else 0)
-  withheld = Withheld { ..@withheld, stopped: @withheld.stopped + unsent }
+  withheld = if is_kept {
+    @withheld
+  } else {
+    Withheld { ..@withheld, stopped: @withheld.stopped + unsent }
+  }
+
   Tally {
     received: @received,
     published: @published,
     withheld: withheld.total(),
     withheld_because: withheld,
+    waiting: if is_kept { unsent } else { none },
     unconfirmed,
   }
 }

@@ -44,3 +44,11 @@ test "a group that may have been published isn't called withheld" {
   tally = ledger.final_tally()
   expect tally.unconfirmed == sent and tally.withheld == 4 and tally.published == 0
 }
+
+test "if reports are kept, all that wasn't sent is waiting" {
+  var ledger = busy_ledger()
+  expect ledger.final_tally(is_kept: true).waiting == 6
+  sent = ledger.send("a")
+  tally = ledger.final_tally(is_kept: true)
+  expect tally.unconfirmed == sent and tally.waiting == 4 and tally.withheld == 0
+}
