@@ -1,126 +1,17 @@
 // These tests run the real main on a simulated machine, with fake helpers as its children.
-import error
-import io
 import random
 import server/scenarios {
   CommandResult, HostProcess, becomes_true, run_command, start_command, wait,
 }
 import unix
-import ./lookup { Answer, Question }
 import ./ledger { Withheld }
-import ./main
 import ./report { Age, Person, Report }
-
-// The planners' side of things.
-shared port Feed = FakeFeed { receive, groups, deliveries }
-
-type FakeFeed { by_id: Map<Text, Release> = Map(), delivery_count: Int = 0 }
-
-fn FakeFeed.receive(edit self, release: Release) {
-  expect release.people >= 2
-  if @by_id.get(release.id) is some(earlier) { expect release == earlier }
-  @by_id[release.id] = release
-  @delivery_count += 1
+import ./scene {
+  FakeFeed, Feed, command_line, dalby, exact_line, gottsunda, line_for, lookalikes, summaries,
+  tally_in, vaksala, with_helpers,
 }
-
-fn FakeFeed.groups(self) -> List<Release> { @by_id.values() }
-
-fn FakeFeed.deliveries(self) -> Int { @delivery_count }
 
 with scenarios, Feed = FakeFeed {}
-
-// Plays the shell. A helper's command is the name of one of these behaviors. After "verbose-", it
-// also prints all that it's asked to standard error.
-fn fake_helper(_program: Str) -> u8 {
-  [_, command] = Env.args() else panic("the shell gets -c and a line")
-  io.each_stdin_line(line => {
-    if command.starts_with("verbose-") { io.print_error(line.utf8_lossy()) }
-    answer = match "{command}".trim_prefix("verbose-") {
-      "atlas" => look_up(line)
-      "picky" => if line.contains("Atlantis") { return } else { look_up(line) }
-      "feed" => keep(line)
-      "silent" => return
-      "garbled" => "no luck with {line.utf8_lossy()}"
-      "stuck" => look_up(`{"address":"M/Lund/Dalby/Skolgatan"}`)
-      "crashing" => {
-        io.print_error("KeyError: {line.utf8_lossy()}")
-        fail error.other("it crashes")
-      }
-      "forgetful" => {
-        ack = keep(line)
-        match Feed.deliveries() % 4 {
-          1 => fail error.other("it crashes")
-          2 => return
-          3 => `{"ack":"another group"}`
-          else => ack
-        }
-      }
-      else => panic("there's no such helper")
-    }
-
-    io.write_stdout("{answer}\n")
-  }) catch _ {
-    return 1
-  }
-
-  0
-}
-
-// An address is its areas and then a street, as in "C/Uppsala/Vaksala/Storgatan". Each takes 1 s.
-fn look_up(line: [u8]) -> Text {
-  Question { address } = json.decode<Question>(line)
-  _ = tasks.sleep(1s)
-  var areas: List<Text> = address.split('/').map(name => "{name}")
-  _ = areas.pop()
-  json.encode(Answer { address, areas })
-}
-
-fn keep(line: [u8]) -> Text {
-  release = json.decode<Release>(line)
-  Feed.receive(release)
-  json.encode(Acknowledgment { ack: release.id })
-}
-
-fn with_helpers(scene: fn()) {
-  scenarios.run(main.main, autostart: false, other_programs: fake_helper, scene)
-}
-
-// With this deadline, a report reaches another level every 10 s.
-fn command_line(
-  options: Str = "",
-  resolver: Str = "atlas",
-  publisher: Str = "feed",
-  min_people: Int = 2,
-) -> Text {
-  helpers = "--resolver {resolver} --publisher {publisher}"
-  "run {helpers} --min-people {min_people} --deadline 80s {options}"
-}
-
-const vaksala = "C/Uppsala/Vaksala/Storgatan"
-const gottsunda = "C/Uppsala/Gottsunda/Storgatan"
-const dalby = "M/Lund/Dalby/Skolgatan"
-
-fn exact_line(person: Person, age: Age, origin: Str, destination: Str) -> Text {
-  json.encode(Report { person, age, origin, destination }) + "\n"
-}
-
-// A report of someone who lives alone, in a house of their own on the street `origin`.
-fn line_for(person: Person, age: Age, origin: Str = vaksala, destination: Str = dalby) -> Text {
-  exact_line(person, age, "{origin} {person}", destination)
-}
-
-// Reports that pair off at once.
-fn lookalikes(count: Size) -> Text {
-  List.filled_by(count, person => line_for(person, 30)).join("")
-}
-
-fn tally_in(stdout: Str) -> Tally { json.decode<Tally>(stdout) }
-
-fn summaries() -> List<Text> {
-  Feed.groups().map(group => {
-    "{group.people} aged {group.min_age}-{group.max_age} from {group.origin.last() else "Sweden"}"
-  })
-}
 
 test "each report is published or counted, and the end of the input drains the rest" {
   with_helpers(() => {
