@@ -20,9 +20,11 @@ pub shared port Desk = State {
   admit,
   reject,
   withhold,
+  cut_short,
   resolve,
   advance,
   stop_reading,
+  finish,
   drain,
   send,
   acknowledge,
@@ -35,7 +37,7 @@ pub shared port Desk = State {
   is_backed_up,
   has_groups,
   is_reading,
-  is_drained,
+  is_done,
   progress,
   final_tally,
 }
@@ -54,7 +56,7 @@ pub type State { ledger: Ledger, planner: Planner, phase: Phase = :reading, diar
   claim every method except [acknowledge] { @ledger.published == old @ledger.published }
   claim every method except [drain] { @planner.policy.deadline == old @planner.policy.deadline }
 
-type Phase = reading | stopping | drained
+type Phase = reading | stopping | finished
 
 // If reports are kept between runs, each change to the ledger is noted here until it's saved.
 type Diary { started: MonotonicTime, unsaved: List<Change> = [], last_send: Saving = :saved }
@@ -125,6 +127,12 @@ fn State.withhold(edit self, id: Id, reason: Reason) {
   if edit @diary is some(diary) { diary.note(:withhold(id, reason)) }
 }
 
+// A stop has interrupted this report's lookup. If reports are kept, the next run starts it again.
+fn State.cut_short(edit self, id: Id) {
+  if not @ledger.resolving.has(id) { handled_twice() }
+  if not @is_kept() { @ledger.withhold(id, :stopped) }
+}
+
 fn State.resolve(edit self, move: Move, arrived: MonotonicTime, now: MonotonicTime) {
   claim before Ledger.resolve(_, entered) { entered == move }
 
@@ -152,12 +160,17 @@ fn State.stop_reading(edit self) {
   changed.wake_all()
 }
 
-// Call it once no more moves will come.
+// Call this or `drain` once no more moves will come.
+fn State.finish(edit self) {
+  @phase = :finished
+  changed.wake_all()
+}
+
 fn State.drain(edit self, now: MonotonicTime) {
   claim never panics
 
   @planner.drain(now)
-  @phase = :drained
+  @phase = :finished
   enter_decisions(edit @planner, edit @ledger, edit @diary)
 }
 
@@ -272,7 +285,7 @@ fn State.has_groups(self) -> Bool { not @ledger.outbox.is_empty() }
 
 fn State.is_reading(self) -> Bool { @phase is :reading }
 
-fn State.is_drained(self) -> Bool { @phase is :drained }
+fn State.is_done(self) -> Bool { @phase is :finished and @ledger.outbox.is_empty() }
 
 fn State.progress(self) -> Progress {
   Progress {

@@ -16,15 +16,18 @@ pub data Settings {
   time_to_stop: Duration,
 }
 
+// What earlier runs have left for this one.
+pub data Leftovers { lookups: Map<Id, Report> = Map() }
+
 data Job { id: Id, report: Report }
 
 const chunk_bytes = 4096
 
 // Returns once every report that was read is resolved, or `time_to_stop` after the desk says to
 // stop reading. The result says whether the input could be read.
-pub fn run(settings: Settings) -> Bool {
+pub fn run(settings: Settings, leftovers: Leftovers = Leftovers {}) -> Bool {
   tasks.cancel_when(
-    () => read_and_resolve(settings),
+    () => read_and_resolve(settings, leftovers),
     () => {
       wait_for_stop()
       _ = tasks.sleep(settings.time_to_stop)
@@ -36,11 +39,15 @@ fn wait_for_stop() {
   _ = desk.changed.wait_until(forever, () => not Desk.is_reading())
 }
 
-fn read_and_resolve(settings: Settings) -> Bool {
+fn read_and_resolve(settings: Settings, leftovers: Leftovers) -> Bool {
   // The queue is short, so that input which can't be resolved yet waits in its pipe.
   queue.Queue<Job>.new(1).with_handle(jobs => {
     (was_readable, _) = tasks.all(
       () => {
+        for id, unresolved in leftovers.lookups {
+          _ = queue.put(jobs, Job { id, report: unresolved })
+        }
+
         was_read = read_reports(job => { _ = queue.put(jobs, job) })
         queue.close(jobs)
         was_read
@@ -55,7 +62,7 @@ fn read_and_resolve(settings: Settings) -> Bool {
   })
 }
 
-// Every line that's taken from the input goes in the ledger, even after a cancel.
+// Every whole line that's taken from the input goes in the ledger, even after a cancel.
 fn read_reports(enqueue: fn(Job)) -> Bool {
   var lines = streams.LineReader.new(system.no_limit)
   var read = read_chunk()
@@ -73,7 +80,7 @@ fn read_reports(enqueue: fn(Job)) -> Bool {
   if next_line(edit lines, edit nothing, ended: true) {
     if read is :closed {
       admit(lines.line(), lines.number, enqueue)
-    } else if not is_blank(lines.line()) {
+    } else if not is_blank(lines.line()) and not Desk.is_kept() {
       Desk.reject(:stopped)
     }
   }
@@ -106,9 +113,10 @@ fn admit(line: [u8], line_number: Int, enqueue: fn(Job)) {
 }
 
 fn resolve(edit resolver: Helper, job: Job, deadline: Duration) {
-  // The report is either resolved or withheld, once.
-  claim Desk.resolve.calls.size + Desk.withhold.calls.size == 1
+  // The report is either resolved, withheld or cut short, once.
+  claim Desk.resolve.calls.size + Desk.withhold.calls.size + Desk.cut_short.calls.size == 1
   claim before Desk.withhold(id, _) { id == job.id }
+  claim before Desk.cut_short(id) { id == job.id }
 
   // A move has its own report's person, household and age, and known areas for both of its own
   // addresses.
@@ -127,7 +135,8 @@ fn resolve(edit resolver: Helper, job: Job, deadline: Duration) {
   arrived = Clock.monotonic()
   areas = tasks.limit_waits(deadline, () => look_up_both(edit resolver, origin, destination))
   match areas {
-    none => Desk.withhold(job.id, if tasks.is_canceled() { :stopped } else { :lookup_failed })
+    none if tasks.is_canceled() => Desk.cut_short(job.id)
+    none => Desk.withhold(job.id, :lookup_failed)
     some((from, to)) if from.is_empty() or to.is_empty() => Desk.withhold(job.id, :unknown_address)
     some((from, to)) => {
       household = Household(origin, destination)

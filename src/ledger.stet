@@ -22,6 +22,9 @@ pub fn Withheld.total(self) -> Int {
   @invalid + @unknown_address + @lookup_failed + @no_company + @stopped
 }
 
+// Having no company or no known address is ordinary. The other reasons mean trouble.
+pub fn Withheld.faults(self) -> Int { @invalid + @lookup_failed + @stopped }
+
 pub fn Withheld.add(edit self, reason: Reason) {
   match reason {
     :invalid => @invalid += 1

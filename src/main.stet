@@ -6,6 +6,7 @@ import ./desk
 import ./group { MinPeople }
 import ./helper
 import ./intake
+import ./keeper
 import ./planner { Policy }
 import ./stand_ins/publisher
 import ./stand_ins/register
@@ -35,7 +36,8 @@ data RunOptions {
   resolvers: Resolvers = 8,    // how many copies of the resolver to run
   timeout: Period = 10s,       // how long a helper may take to answer before it's restarted
   patience: Period = 5m,       // how long to keep sending a group before giving up
-  grace: Period = 30s,         // how long to drain after a signal
+  grace: Period = 30s,         // how long to drain or finish after a signal
+  state: cli.File?,            // the folder that keeps waiting reports for the next run
 } where max_waiting >= min_people, "--max-waiting is below --min-people"
 
 RunOptions is cli.Cli {
@@ -45,6 +47,7 @@ RunOptions is cli.Cli {
   timeout as "--timeout DURATION"
   patience as "--patience DURATION"
   grace as "--grace DURATION"
+  state as "--state DIR"
 }
 
 fn RunOptions.settings(self) -> worker.Settings {
@@ -64,6 +67,7 @@ fn RunOptions.settings(self) -> worker.Settings {
     },
     patience: @patience,
     grace: @grace,
+    folder: @state?.path(),
   }
 }
 
@@ -75,8 +79,14 @@ fn run_worker(options: RunOptions) -> u8 {
       and policy.max_waiting == options.max_waiting
   }
 
+  claim before desk.State.resume(policy, _, _) {
+    policy.min_people == options.min_people
+      and policy.deadline == options.deadline
+      and policy.max_waiting == options.max_waiting
+  }
+
   claim before helper.Helper.new(settings) { settings.timeout == options.timeout }
-  claim before intake.run(settings) {
+  claim before intake.run(settings, _) {
     settings.resolvers == options.resolvers and settings.time_to_stop == options.grace / 2
   }
 
@@ -84,13 +94,12 @@ fn run_worker(options: RunOptions) -> u8 {
   claim before worker.publish_groups(_, patience) { patience == options.patience }
   claim before worker.stop_on_signal(_, grace) { grace == options.grace }
 
-  worker.Outcome { tally, was_input_readable } = worker.run(options.settings())
-  io.write_stdout("{json.encode(tally)}\n")
+  worker.Outcome { tally, had_fault } = worker.run(options.settings()) catch keeper.Refused(e) {
+    return io.report(2, "moves: {e}")
+  }
 
-  // Having no company or no known address is ordinary. The other reasons mean trouble.
-  because = tally.withheld_because
-  lost = because.invalid + because.lookup_failed + because.stopped
-  if was_input_readable and lost == 0 and tally.unconfirmed is none { 0 } else { 1 }
+  io.write_stdout("{json.encode(tally)}\n")
+  if had_fault { 1 } else { 0 }
 }
 
 fn run(command: Command) -> u8 {

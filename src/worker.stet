@@ -1,5 +1,5 @@
 // The worker does three things at once: it takes reports in, watches their deadlines, and publishes
-// groups.
+// groups. If it has a folder, it also saves what happens.
 import json
 import sockets
 import tasks
@@ -7,7 +7,8 @@ import uuid
 import ./desk { Desk }
 import ./group { Acknowledgment, Release }
 import ./helper { Helper }
-import ./intake
+import ./intake { Leftovers }
+import ./keeper { Keeper, NotSaved }
 import ./ledger { Tally }
 import ./planner { Policy }
 
@@ -17,9 +18,11 @@ pub data Settings {
   publisher: helper.Settings,
   patience: Duration,
   grace: Duration,
+  folder: Path?,
 }
 
-pub data Outcome { tally: Tally, was_input_readable: Bool }
+// The tally covers every run on the folder, and `had_fault` only this one.
+pub data Outcome { tally: Tally, had_fault: Bool }
 
 // The publisher went too long without acknowledging a group. Failing cancels the other tasks.
 data PublisherDown {}
@@ -34,22 +37,63 @@ pub fn run(settings: Settings) -> Outcome {
   claim never uses Desk.acknowledge except [publish_groups]
   claim never uses Desk.resolve except [intake.resolve]
 
-  with Desk = desk.State.new(settings.policy) {
-    (was_input_readable, _, _) = sockets.receive_signals([:int, :term, :hup], signals => {
-      tasks.race(() => work(settings), () => stop_on_signal(signals, settings.grace), log_progress)
-    })
+  sockets.receive_signals([:int, :term, :hup], signals => {
+    if settings.folder is some(folder) { return run_on_folder(settings, signals, folder) }
+    with Desk = desk.State.new(settings.policy) {
+      outcome(work_until_stopped(settings, signals, Leftovers {}), earlier_faults: 0)
+    }
+  })
+}
 
-    Outcome { tally: Desk.final_tally(), was_input_readable }
+fn run_on_folder(settings: Settings, signals: sockets.SignalQueue, folder: Path) -> Outcome {
+  (opened, state) = keeper.resume(folder, settings.policy)
+  var saver = opened
+  leftovers = Leftovers { lookups: saver.kept.resolving }
+  earlier_faults = saver.kept.withheld.faults()
+  with Desk = take state {
+    saver.save_all()
+    (failure, was_input_readable) = tasks.race(
+      () => save_until_canceled(edit saver),
+      () => work_until_stopped(settings, signals, leftovers),
+    )
+    if failure is some(not_saved) { fail not_saved }
+    saver.save_all()
+    outcome(was_input_readable, earlier_faults)
   }
 }
 
+fn save_until_canceled(edit saver: Keeper) -> NotSaved? {
+  saver.run() catch e { return e }
+  none
+}
+
+fn outcome(was_input_readable: Bool, earlier_faults: Int) -> Outcome {
+  tally = Desk.final_tally()
+  has_lost_any = tally.withheld_because.faults() > earlier_faults
+  had_fault = not was_input_readable or has_lost_any or tally.unconfirmed is not none
+  Outcome { tally, had_fault }
+}
+
 // Returns whether the input could be read.
-fn work(settings: Settings) -> Bool {
+fn work_until_stopped(
+  settings: Settings,
+  signals: sockets.SignalQueue,
+  leftovers: Leftovers,
+) -> Bool {
+  (was_input_readable, _, _) = tasks.race(
+    () => work(settings, leftovers),
+    () => stop_on_signal(signals, settings.grace),
+    log_progress,
+  )
+  was_input_readable
+}
+
+fn work(settings: Settings, leftovers: Leftovers) -> Bool {
   var was_input_readable = true
   _ = tasks.all(
     () => {
-      was_input_readable = intake.run(settings.intake)
-      Desk.drain(Clock.monotonic())
+      was_input_readable = intake.run(settings.intake, leftovers)
+      if Desk.is_kept() { Desk.finish() } else { Desk.drain(Clock.monotonic()) }
     },
     watch_deadlines,
     () => publish_groups(settings.publisher, settings.patience),
@@ -60,11 +104,12 @@ fn work(settings: Settings) -> Bool {
   was_input_readable
 }
 
-// The first signal starts the drain. This returns when it's time to cut the drain short.
+// The first signal stops the reading. This returns when it's time to cut the rest short.
 fn stop_on_signal(signals: sockets.SignalQueue, grace: Duration) {
   if signals.next() is none { return }
   asked_at = Clock.monotonic()
-  Log.line("moves: draining for up to {grace}; another Ctrl-C or SIGTERM stops at once")
+  activity: LogLine = if Desk.is_kept() { "finishing" } else { "draining" }
+  Log.line("moves: {activity} for up to {grace}; another Ctrl-C or SIGTERM stops at once")
   Desk.stop_reading()
   tasks.limit_waits(grace, () => {
     while signals.next() is some(signal) {
@@ -82,10 +127,13 @@ fn log_progress() {
 }
 
 fn watch_deadlines() {
-  while not Desk.is_drained() and not tasks.is_canceled() {
+  loop {
     due = Desk.next_due()
     time_left = due.map(time => time - Clock.monotonic()) else forever
-    _ = desk.changed.wait_until(time_left, () => Desk.is_drained() or Desk.next_due() != due)
+    _ = desk.changed.wait_until(time_left, () => Desk.is_done() or Desk.next_due() != due)
+
+    // A group that formed after this would have nobody to send it.
+    if Desk.is_done() or tasks.is_canceled() { return }
     Desk.advance(Clock.monotonic())
   }
 }
@@ -96,11 +144,12 @@ fn publish_groups(settings: helper.Settings, patience: Duration) {
   claim before Desk.acknowledge(acknowledged) { last deliver returned some(acknowledged) }
 
   var publisher = Helper.new(settings)
-  while desk.changed.wait_until(forever, () => Desk.has_groups() or Desk.is_drained()) {
+  while desk.changed.wait_until(forever, () => Desk.has_groups() or Desk.is_done()) {
     if tasks.is_canceled() { break }
 
     // A random id can't collide with another run's, and says nothing about the order of arrival.
     release = Desk.send("{uuid.v4(Random.bytes(16))}") else break
+    if not desk.changed.wait_until(forever, () => Desk.is_send_saved()) { break }
     ack = tasks.limit_waits(patience, () => deliver(edit publisher, release))
     if ack is some(id) {
       if not Desk.acknowledge(id) { panic("only this task sends groups") }
