@@ -1,6 +1,10 @@
 // These tests run workers one after another on a folder, on a simulated machine.
-import server/scenarios { CommandResult, HostProcess, run_command, start_command, wait }
+import server/scenarios {
+  CommandResult, HostProcess, count_files_containing, main_host, move_clock, power_loss,
+  read_file_bytes, run_command, set_disk_fault, start_command, wait, write_file,
+}
 import ./ledger { Tally, Withheld }
+import ./report { Age }
 import ./scene {
   FakeFeed, Feed, command_line, dalby, exact_line, line_for, lookalikes, summaries, tally_in,
   vaksala, with_helpers,
@@ -112,5 +116,190 @@ test "the exit code speaks for this run alone" {
     expect run_command(keeping(), input: "nonsense\n").exit_code == 1
     expect run_well(keeping()).withheld_because == Withheld { invalid: 1 }
     expect run_command(keeping(), input: "nonsense\n").exit_code == 1
+  })
+}
+
+test "the time between runs counts, unless the clock went back" {
+  with_helpers(() => {
+    _ = run_well(keeping(), line_for(1, 52) + line_for(2, 57))  // They look alike at 20 s.
+    (shift, time_left) = each((0s, 18s), (10s, 8s), (-24h, 18s))
+    move_clock(shift)
+    _ = start_command(keeping())
+    wait(time_left - 500ms)
+    expect summaries() == []
+    wait(1s)
+    expect summaries() == ["2 aged 50-59 from Uppsala"]
+  })
+}
+
+test "what's overdue goes out at its sharpest level or is withheld, before input is read" {
+  with_helpers(() => {
+    _ = run_well(keeping(), line_for(1, 90) + line_for(2, 52) + line_for(3, 57))
+    wait(24h)
+    tally = run_well(keeping(), line_for(4, 90))
+    expect summaries() == ["2 aged 50-59 from Uppsala"]
+    expect tally.withheld_because == Withheld { no_company: 1 } and tally.waiting == 1
+  })
+}
+
+test "a longer deadline saves what would have been overdue" {
+  with_helpers(() => {
+    _ = run_well(keeping(), line_for(1, 52) + line_for(2, 57))
+    wait(1h)
+    expect run_well(keeping().replace("80s", "24h")).waiting == 2
+  })
+}
+
+test "a lower --max-waiting hurries the oldest at once" {
+  with_helpers(() => {
+    ages: List<Age> = [90, 52, 5, 57, 115]
+    input = List.filled_by(ages.size, at => line_for(at, ages[at])).join("")
+    expect run_well(keeping("--resolvers 5"), input).waiting == 5
+    expect run_well(keeping("--max-waiting 2")).waiting == 1
+    expect summaries() == ["2 aged 80-119 from C", "2 aged 50-59 from Uppsala"]
+  })
+}
+
+test "a stopping worker acts on deadlines while a group is still unacknowledged" {
+  with_helpers(() => {
+    result = run_command(keeping(publisher: "silent"), input: lookalikes(2) + line_for(9, 90))
+    expect tally_in(result.stdout).withheld_because == Withheld { no_company: 1 }
+  })
+}
+
+test "what happened a second before a kill or a power cut is kept" {
+  with_helpers(() => {
+    worker = start_command(keeping())
+    worker.type_text("nonsense\n" + lookalikes(2) + line_for(8, 90) + line_for(9, 30, "Atlantis"))
+    wait(3s)
+    if each(true, false) { worker.signal(:kill) } else { power_loss() }
+    tally = run_well(keeping(resolver: "silent", publisher: "silent"))
+    expect (tally.received, tally.published, tally.withheld, tally.waiting) == (5, 2, 2, 1)
+  })
+}
+
+test "if saving fails, the worker says why, sends nothing and exits with no tally" {
+  with_helpers(() => {
+    fault = each<scenarios.DiskFault>(:full, :error)
+    is_running = each(true, false)
+    if not is_running { set_disk_fault(fault) }
+    worker = start_command(keeping())
+    worker.type_text(lookalikes(2))
+    wait(1s)
+    if is_running { set_disk_fault(fault) }
+    expect worker.wait_for_exit(5s) == 1 and worker.stdout() == ""
+    expect worker.stderr().starts_with("moves: saving failed: ") and summaries() == []
+  })
+}
+
+test "no group is sent while its save is slow" {
+  with_helpers(() => {
+    worker = start_command(keeping())
+    worker.type_text(lookalikes(2))
+    wait(1s)
+    set_disk_fault(:slow(5s))
+    wait(5s)
+    expect summaries() == []
+    wait(10s)
+    expect summaries().size == 1
+  })
+}
+
+test "an address leaves the folder within a minute of its report, and before the tally" {
+  with_helpers(() => {
+    worker = start_command(keeping().replace("80s", "1h"))
+    worker.type_text(line_for(1, 30, "C/U/V/Hemliga") + line_for(2, 90, "C/U/V/Kvarvarande"))
+    wait(each(5s, 29s, 31s, 5m))
+    expect count_files_containing("Hemliga") > 0
+    worker.type_text(line_for(3, 30, "C/U/V/Hemliga") + line_for(4, 30, "Hemliga"))
+    wait(3s)
+    match each("goes on", "ends", "is killed") {
+      "goes on" => wait(58s)
+      "ends" => {
+        worker.close_input()
+        expect worker.wait_for_exit(1s) == 0
+      }
+      else => {
+        worker.signal(:kill)
+        _ = run_well(keeping().replace("80s", "1h"))
+      }
+    }
+
+    expect count_files_containing("Hemliga") == 0 and count_files_containing("Kvarvarande") > 0
+  })
+}
+
+fn expect_refusal(command: Str, reason: Str) {
+  files = main_host().edit_disk(disk => copy disk.files)
+  reads = Stdin.read.calls.size
+  result = run_command(command, input: lookalikes(2))
+  expect result.exit_code == 2 and result.stdout == "" and result.stderr.contains(reason)
+  expect main_host().edit_disk(disk => copy disk.files) == files and Stdin.read.calls.size == reads
+}
+
+test "a folder that another worker is using is refused, unless that one was killed" {
+  with_helpers(() => {
+    first = start_command(keeping())
+    first.type_text(line_for(1, 90))
+    wait(5s)
+    expect_refusal(keeping(), "another worker is using it")
+    first.signal(:kill)
+    expect run_well(keeping()).waiting == 1
+  })
+}
+
+test "of workers that start at once, one gets the folder" {
+  with_helpers(() => {
+    workers = List.filled_by(3, at => start_command(keeping(), piped_input: line_for(at, 30).bytes))
+    expect workers.map(worker => worker.wait_for_exit(10s) else -1).sorted() == [0, 2, 2]
+    expect run_well(keeping()).received == 1
+  })
+}
+
+test "a folder that isn't a worker's is refused" {
+  with_helpers(() => {
+    (path, reason) = each(
+      ("held/letter.txt", "isn't a worker's"),
+      ("held/.hidden", "isn't a worker's"),
+      ("held/moves.state", "damaged"),
+      ("held/moves.state/letter.txt", "folder"),
+      ("held", "isn't a folder"),
+    )
+    write_file(path, "Not a worker's.\n")
+    expect_refusal(keeping(), reason)
+  })
+}
+
+test "a damaged folder is refused, though its worker was killed" {
+  with_helpers(() => {
+    worker = start_command(keeping())
+    worker.type_text(lookalikes(3))
+    wait(5s)
+    worker.signal(each(:kill, :term))
+    wait(1s)
+    saved = read_file_bytes("held/moves.state") else panic("the worker saved it")
+    kept = saved[..each(0, saved.size / 2, saved.size - 1)]
+    write_file("held/moves.state", concat([kept, each("", "?".repeat(saved.size - kept.size))]))
+    expect_refusal(keeping(), "damaged")
+  })
+}
+
+test "--min-people may change only while no report is kept" {
+  with_helpers(() => {
+    // The report is left waiting, resolving, or in a group that's unconfirmed.
+    (first, input) = each(
+      (keeping(min_people: 3), lookalikes(2)),
+      (keeping("--grace 1s", resolver: "silent", min_people: 3), lookalikes(2)),
+      (keeping("--grace 1s", publisher: "silent", min_people: 3), lookalikes(3)),
+    )
+    worker = start_command(first, piped_input: input.bytes)
+    wait(5s)
+    worker.signal(:term)
+    wait(2s)
+    expect_refusal(keeping(min_people: each(2, 4)), "--min-people 3")
+
+    expect run_well(keeping(min_people: 3), lookalikes(3)[input.size..]).waiting == 0
+    expect run_well(keeping(min_people: 4), lookalikes(3)).waiting == 3
+    expect_refusal(keeping(min_people: 3), "--min-people 4")
   })
 }
