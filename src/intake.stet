@@ -23,6 +23,9 @@ data Job { id: Id, report: Report }
 
 const chunk_bytes = 4096
 
+// Ctrl-C also ends the program that writes the input, and that may be noticed this much earlier.
+const signal_lag = 100ms
+
 // Returns once every report that was read is resolved, or `time_to_stop` after the desk says to
 // stop reading. The result says whether the input could be read.
 pub fn run(settings: Settings, leftovers: Leftovers = Leftovers {}) -> Bool {
@@ -96,7 +99,14 @@ fn next_line(edit lines: streams.LineReader, edit bytes: List<u8>, ended: Bool) 
 fn read_chunk() -> Stdin.read {
   _ = desk.changed.wait_until(forever, () => not Desk.is_backed_up() or not Desk.is_reading())
   if not Desk.is_reading() { return :canceled }
-  tasks.cancel_when(() => Stdin.read(chunk_bytes), wait_for_stop)
+  read = tasks.cancel_when(() => Stdin.read(chunk_bytes), wait_for_stop)
+
+  // If a signal passed for the end of the input, it would drain, or use up a half-written line.
+  if read is :closed and Desk.is_kept() {
+    if desk.changed.wait_until(signal_lag, () => not Desk.is_reading()) { return :canceled }
+  }
+
+  read
 }
 
 fn is_blank(line: [u8]) -> Bool { line.trim().is_empty() }

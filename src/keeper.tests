@@ -303,3 +303,44 @@ test "--min-people may change only while no report is kept" {
     expect_refusal(keeping(min_people: 3), "--min-people 4")
   })
 }
+
+test "with --drain, the end of the input drains what earlier runs left too" {
+  with_helpers(() => {
+    _ = run_well(keeping(), line_for(1, 52) + line_for(2, 90))
+    tally = run_well(keeping("--drain"), line_for(3, 57).trim())
+    expect summaries() == ["2 aged 50-59 from Uppsala"]
+    expect tally.withheld_because == Withheld { no_company: 1 } and tally.waiting == 0
+  })
+}
+
+test "with --drain, a signal still doesn't drain, even one that also ends the input" {
+  with_helpers(() => {
+    worker = start_command(keeping("--drain"))
+    worker.type_text(line_for(1, 52) + line_for(2, 57) + `{"person":`)
+    wait(each(1s, 5s))
+    if each(true, false) { worker.close_input() }
+    wait(each(0s, 10ms))
+    worker.signal(:int)
+    expect worker.wait_for_exit(5s) == 0
+    tally = tally_in(worker.stdout())
+    expect tally.received == 2 and tally.waiting == 2 and summaries() == []
+  })
+}
+
+test "with --drain, a worker that gives up on its publisher or its input doesn't drain" {
+  with_helpers(() => {
+    worker = start_command(keeping("--drain --patience 5s", publisher: "silent"))
+    worker.type_text(line_for(9, 90) + each(lookalikes(2), ""))
+    wait(8s)
+    if worker.exit_code() is none {
+      Stdin.read.answer_next(:failed(:other))
+      worker.type_text("\n")
+    }
+
+    expect worker.wait_for_exit(1s) == 1 and tally_in(worker.stdout()).waiting == 1
+  })
+}
+
+test "--drain is refused without --state" {
+  with_helpers(() => expect_refusal(command_line("--drain"), "--drain needs --state"))
+}

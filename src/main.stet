@@ -38,7 +38,10 @@ data RunOptions {
   patience: Period = 5m,       // how long to keep sending a group before giving up
   grace: Period = 30s,         // how long to drain or finish after a signal
   state: cli.File?,            // the folder that keeps waiting reports for the next run
-} where max_waiting >= min_people, "--max-waiting is below --min-people"
+  drain: Bool,                 // with --state, still drain at the end of the input
+}
+  where max_waiting >= min_people, "--max-waiting is below --min-people",
+    state is not none or not drain, "--drain needs --state"
 
 RunOptions is cli.Cli {
   resolver as "--resolver COMMAND"
@@ -68,6 +71,7 @@ fn RunOptions.settings(self) -> worker.Settings {
     patience: @patience,
     grace: @grace,
     folder: @state?.path(),
+    drains_at_end: @drain,
   }
 }
 

@@ -19,6 +19,7 @@ pub data Settings {
   patience: Duration,
   grace: Duration,
   folder: Path?,
+  drains_at_end: Bool,  // A worker with no folder drains however it stops.
 }
 
 // The tally covers every run on the folder, and `had_fault` only this one.
@@ -93,7 +94,9 @@ fn work(settings: Settings, leftovers: Leftovers) -> Bool {
   _ = tasks.all(
     () => {
       was_input_readable = intake.run(settings.intake, leftovers)
-      if Desk.is_kept() { Desk.finish() } else { Desk.drain(Clock.monotonic()) }
+      has_ended = was_input_readable and Desk.is_reading() and not tasks.is_canceled()
+      should_drain = not Desk.is_kept() or (settings.drains_at_end and has_ended)
+      if should_drain { Desk.drain(Clock.monotonic()) } else { Desk.finish() }
     },
     watch_deadlines,
     () => publish_groups(settings.publisher, settings.patience),
