@@ -17,7 +17,7 @@ pub data Settings {
 }
 
 // What earlier runs have left for this one.
-pub data Leftovers { lookups: Map<Id, Report> = Map() }
+pub data Leftovers { lookups: Map<Id, Report> = Map(), lines_to_skip: Size = 0 }
 
 data Job { id: Id, report: Report }
 
@@ -51,7 +51,7 @@ fn read_and_resolve(settings: Settings, leftovers: Leftovers) -> Bool {
           _ = queue.put(jobs, Job { id, report: unresolved })
         }
 
-        was_read = read_reports(job => { _ = queue.put(jobs, job) })
+        was_read = read_reports(leftovers.lines_to_skip, job => { _ = queue.put(jobs, job) })
         queue.close(jobs)
         was_read
       },
@@ -65,14 +65,15 @@ fn read_and_resolve(settings: Settings, leftovers: Leftovers) -> Bool {
   })
 }
 
-// Every whole line that's taken from the input goes in the ledger, even after a cancel.
-fn read_reports(enqueue: fn(Job)) -> Bool {
+// Every new, whole line that's taken from the input goes in the ledger, even after a cancel.
+fn read_reports(lines_to_skip: Size, enqueue: fn(Job)) -> Bool {
+  var skipper = Skipper { left: lines_to_skip }
   var lines = streams.LineReader.new(system.no_limit)
   var read = read_chunk()
   while read is :ok(chunk) {
     var bytes = copy chunk
     while next_line(edit lines, edit bytes, ended: false) {
-      admit(lines.line(), lines.number, enqueue)
+      admit(lines.line(), lines.number, edit skipper, enqueue)
     }
 
     read = read_chunk()
@@ -82,12 +83,13 @@ fn read_reports(enqueue: fn(Job)) -> Bool {
   var nothing = List<u8>()
   if next_line(edit lines, edit nothing, ended: true) {
     if read is :closed {
-      admit(lines.line(), lines.number, enqueue)
+      admit(lines.line(), lines.number, edit skipper, enqueue)
     } else if not is_blank(lines.line()) and not Desk.is_kept() {
       Desk.reject(:stopped)
     }
   }
 
+  if skipper.left > 0 { skipper.log() }
   if read is :failed(cause) { Log.line("moves: the input can't be read: {cause}") }
   read is not :failed(_) | :malformed
 }
@@ -111,8 +113,23 @@ fn read_chunk() -> Stdin.read {
 
 fn is_blank(line: [u8]) -> Bool { line.trim().is_empty() }
 
-fn admit(line: [u8], line_number: Int, enqueue: fn(Job)) {
-  if is_blank(line) { return }
+// Passes over the lines that earlier runs received.
+type Skipper { left: Size, skipped: Size = 0 }
+
+fn Skipper.skips_line(edit self) -> Bool {
+  if @left == 0 { return false }
+  @left -= 1
+  @skipped += 1
+  if @left == 0 { @log() }
+  true
+}
+
+fn Skipper.log(self) {
+  Log.line("moves: skipped {@skipped} of the batch's lines, which an earlier run received")
+}
+
+fn admit(line: [u8], line_number: Int, edit skipper: Skipper, enqueue: fn(Job)) {
+  if is_blank(line) or skipper.skips_line() { return }
   parsed = report.parse(line) catch e {
     Log.line("moves: line {line_number} is withheld: {e}")
     return Desk.reject(:invalid)

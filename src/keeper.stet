@@ -37,7 +37,7 @@ pub type Keeper {
 }
 
 // Returns the keeper and the desk for a new run. Nothing in the folder changes until `save_all`.
-pub fn resume(folder: Path, policy: Policy) -> (Keeper, desk.State) {
+pub fn resume(folder: Path, policy: Policy, batch: Text?) -> (Keeper, desk.State) {
   opened = Journal.open(folder) catch e {
     match e {
       Refusal(refusal) => fail Refused { reason: refusal.reason }
@@ -53,7 +53,7 @@ pub fn resume(folder: Path, policy: Policy) -> (Keeper, desk.State) {
 
     kept.min_people = policy.min_people
     started = Clock.monotonic()
-    kept.start_run(Clock.now())
+    kept.start_run(Clock.now(), batch)
     state = desk.State.resume(policy, kept, started)
     (Keeper { journal: opened, kept, started }, state)
   } catch e {

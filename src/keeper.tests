@@ -341,6 +341,49 @@ test "with --drain, a worker that gives up on its publisher or its input doesn't
   })
 }
 
-test "--drain is refused without --state" {
-  with_helpers(() => expect_refusal(command_line("--drain"), "--drain needs --state"))
+test "--drain and --batch are refused without --state" {
+  with_helpers(() => {
+    (option, name) = each(("--drain", "--drain"), ("--batch mon", "--batch"))
+    expect_refusal(command_line(option), "{name} needs --state")
+  })
+}
+
+fn skipped(count: Int) -> Text {
+  "moves: skipped {count} of the batch's lines, which an earlier run received\n"
+}
+
+test "a batch skips as many lines as were received, whatever they say, and not blank ones" {
+  with_helpers(() => {
+    _ = run_command(keeping("--batch mon"), input: "\n{line_for(1, 90)} \nnonsense")
+    again = run_command(keeping("--batch mon"), input: "a\n\n\nb\n{line_for(2, 30)}")
+    expect again.exit_code == 0 and again.stderr == skipped(2)
+    expect tally_in(again.stdout).received == 3 and tally_in(again.stdout).waiting == 2
+
+    shorter = run_command(keeping("--batch mon"), input: "a\n")
+    expect shorter == CommandResult { stdout: again.stdout, stderr: skipped(1) }
+    longer = run_command(keeping("--batch mon"), input: "a\nb\nc\n\nd\n")
+    expect longer.stderr.starts_with(skipped(3) + "moves: line 5 is withheld")
+  })
+}
+
+test "each batch has a count of its own, and without one every line is new" {
+  with_helpers(() => {
+    runs = ["--batch mon", "", "--batch tue", "", "--batch mon", "--batch tue"]
+    received = runs.map(option => run_well(keeping(option), lookalikes(2)).received)
+    expect received == [2, 4, 6, 8, 8, 8]
+  })
+}
+
+test "wherever a signal stops the input, repeating the command receives the rest" {
+  set_time_limit(120s)
+  with_helpers(() => {
+    input = "{line_for(1, 30)}\n{line_for(2, 31)}"
+    worker = start_command(keeping("--batch mon"))
+    worker.type_text(input[..each(0..=input.size)])
+    wait(1s)
+    worker.signal(:term)
+    expect worker.wait_for_exit(5s) == 0
+    tally = run_well(keeping("--batch mon"), input)
+    expect tally.received == 2 and tally.published == 2 and Feed.deliveries() == 1
+  })
 }

@@ -30,6 +30,8 @@ pub data Kept {
   sent_as: Text? = none,  // The public id of the first group in the outbox.
   published: Size = 0,
   withheld: Withheld = Withheld {},
+  batch: Text? = none,  // The name of this run's input.
+  lines_by_batch: Map<Text, Size> = Map(),
 }
 
 pub type Change =
@@ -58,6 +60,12 @@ pub fn Kept.has_reports(self) -> Bool {
   not (@resolving.is_empty() and @waiting.is_empty() and @outbox.is_empty())
 }
 
+// How many lines of this run's input have been received, by any run.
+pub fn Kept.lines_of_batch(self) -> Size {
+  name = @batch else return 0
+  @lines_by_batch.get(name) else 0
+}
+
 pub fn Kept.update(edit self, update: Update) {
   for change in update.changes { @apply(change) }
   @saved_at = update.saved_at
@@ -68,8 +76,12 @@ fn Kept.apply(edit self, change: Change) {
     :admit(id, report) => {
       if @resolving.has(id) { fail Misfit {} }
       @resolving[id] = report
+      @count_line()
     }
-    :reject(reason) => @withheld.add(reason)
+    :reject(reason) => {
+      @withheld.add(reason)
+      @count_line()
+    }
     :resolve(id, origin, destination, arrived) => {
       if @waiting.has(id) { fail Misfit {} }
       report = @resolving.swap_remove(id) else fail Misfit {}
@@ -95,10 +107,16 @@ fn Kept.apply(edit self, change: Change) {
   }
 }
 
+// A line is counted by the change that receives it, so that neither is saved without the other.
+fn Kept.count_line(edit self) {
+  if @batch is some(name) { @lines_by_batch.get_or_insert(name, 0) += 1 }
+}
+
 // Makes this the start of a new run. Its ledger admits the reports again, and numbers them in this
 // order: the ones that are gone, grouped, waiting and resolving. A lookup that starts again thus
 // gets a later id with its later arrival, as the planner needs.
-pub fn Kept.start_run(edit self, date: Moment) {
+pub fn Kept.start_run(edit self, date: Moment, batch: Text? = none) {
+  @batch = batch
   since_last_start = @saved_at.elapsed + max(date - @saved_at.date, 0s)
   @saved_at = Time { elapsed: 0s, date }
 

@@ -38,10 +38,12 @@ data RunOptions {
   patience: Period = 5m,       // how long to keep sending a group before giving up
   grace: Period = 30s,         // how long to drain or finish after a signal
   state: cli.File?,            // the folder that keeps waiting reports for the next run
+  batch: Text?,                // with --state, name this input, to skip the lines already received
   drain: Bool,                 // with --state, still drain at the end of the input
 }
   where max_waiting >= min_people, "--max-waiting is below --min-people",
-    state is not none or not drain, "--drain needs --state"
+    state is not none or not drain, "--drain needs --state",
+    state is not none or batch is none, "--batch needs --state"
 
 RunOptions is cli.Cli {
   resolver as "--resolver COMMAND"
@@ -51,6 +53,7 @@ RunOptions is cli.Cli {
   patience as "--patience DURATION"
   grace as "--grace DURATION"
   state as "--state DIR"
+  batch as "--batch NAME"
 }
 
 fn RunOptions.settings(self) -> worker.Settings {
@@ -71,6 +74,7 @@ fn RunOptions.settings(self) -> worker.Settings {
     patience: @patience,
     grace: @grace,
     folder: @state?.path(),
+    batch: @batch,
     drains_at_end: @drain,
   }
 }

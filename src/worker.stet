@@ -19,6 +19,7 @@ pub data Settings {
   patience: Duration,
   grace: Duration,
   folder: Path?,
+  batch: Text?,
   drains_at_end: Bool,  // A worker with no folder drains however it stops.
 }
 
@@ -47,9 +48,13 @@ pub fn run(settings: Settings) -> Outcome {
 }
 
 fn run_on_folder(settings: Settings, signals: sockets.SignalQueue, folder: Path) -> Outcome {
-  (opened, state) = keeper.resume(folder, settings.policy)
+  (opened, state) = keeper.resume(folder, settings.policy, settings.batch)
   var saver = opened
-  leftovers = Leftovers { lookups: saver.kept.resolving }
+  leftovers = Leftovers {
+    lookups: saver.kept.resolving,
+    lines_to_skip: saver.kept.lines_of_batch(),
+  }
+
   earlier_faults = saver.kept.withheld.faults()
   with Desk = take state {
     saver.save_all()
