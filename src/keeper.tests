@@ -1,4 +1,6 @@
 // These tests run workers one after another on a folder, on a simulated machine.
+import random
+import sim
 import server/scenarios {
   CommandResult, HostProcess, count_files_containing, main_host, move_clock, power_loss,
   read_file_bytes, run_command, set_disk_fault, start_command, wait, write_file,
@@ -385,5 +387,89 @@ test "wherever a signal stops the input, repeating the command receives the rest
     expect worker.wait_for_exit(5s) == 0
     tally = run_well(keeping("--batch mon"), input)
     expect tally.received == 2 and tally.published == 2 and Feed.deliveries() == 1
+  })
+}
+
+// Nothing comes due, so each report can only go out with the one other of its age.
+fn nightly() -> Text {
+  keeping("--batch mon --resolvers 2").replace("80s", "100000h")
+}
+
+fn pairs(count: Size) -> Text {
+  List.filled_by(count * 2, at => line_for(at, 5 * (at % count), "C/U/V/Hemliga")).join("")
+    + "nonsense\n"
+    + line_for(99, 130)
+}
+
+// Repeats the command, which has to leave each pair in the feed once, and none in the folder.
+fn expect_each_pair_once(count: Size) {
+  result = run_command(nightly(), input: pairs(count))
+  expect tally_in(result.stdout) == Tally {
+    received: count * 2 + 2,
+    published: count * 2,
+    withheld: 1,
+    withheld_because: Withheld { invalid: 1 },
+    waiting: 1,
+    unconfirmed: none,
+  }
+
+  groups = Feed.groups().map(group => (Int(group.min_age), Int(group.moves)))
+  expect groups.sorted() == List.filled_by(count, at => (5 * at, 2))
+  expect count_files_containing("Hemliga") == 0 and not result.stderr.contains("Hemliga")
+}
+
+test "whatever fails, repeating the command publishes each report once" {
+  set_time_limit(120s)
+  with_helpers(() => {
+    if each(false, true) { _ = run_well(nightly(), pairs(2).lines()[0]) }
+    _ = simulate(() => run_command(nightly(), input: pairs(2)))
+    if each(false, true) { power_loss() }
+    expect_each_pair_once(2)
+  })
+}
+
+test "a worker may be killed at any file operation, and lose power after the next one's kill" {
+  set_time_limit(120s)
+  with_helpers(() => {
+    operation = each(1..=90)
+    (_, killed) = sim.pause_at_file_operation(
+      operation,
+      1m,
+      () => run_command(nightly(), input: pairs(2)),
+      caller => sim.kill(caller),
+    )
+    if operation == 90 { expect killed is none }  // So no operation was left out.
+
+    _ = start_command(nightly(), piped_input: pairs(2).bytes)
+    wait(each(10ms, 2100ms))
+    power_loss()
+    expect_each_pair_once(2)
+  })
+}
+
+test "however often a worker is stopped, repeating the command publishes each report once" (
+  seed: u32,
+) {
+  set_time_limit(120s)
+  with_helpers(() => {
+    var rng = random.new(seed)
+    input = pairs(5)
+    for _ in 0..rng.between(1, 8) {
+      publisher = ["feed", "forgetful", "silent"][rng.below(3)]
+      worker = start_command(nightly().replace("feed", publisher) + " --grace 3s")
+      worker.type_text(input[..min(rng.below(input.size * 2), input.size)])
+      wait(100ms * rng.below(if rng.chance(0.1) { 400 } else { 50 }))
+      match rng.below(3) {
+        0 => power_loss()
+        1 => worker.signal(:kill)
+        else => worker.signal(:term)
+      }
+
+      wait(5s)
+      expect not worker.stderr().contains("Hemliga")
+      move_clock(1h * rng.between(-24, 24))
+    }
+
+    expect_each_pair_once(5)
   })
 }
