@@ -25,6 +25,7 @@ pub table Refusal | reason: LogLine {
 }
 
 pub type Journal {
+  path: Path,
   folder: io.Folder,
   lock: io.Lock,
   // These describe the file since `start_over`.
@@ -35,11 +36,15 @@ pub type Journal {
 
 // Makes the folder if it's missing, and holds it until the journal is dropped.
 pub fn Journal.open(path: Path) -> Journal {
-  if io.stat(path) is some(stat) and stat.kind is not :folder { fail Refusal.not_a_folder }
-  io.make_private_folders(path)
+  match io.stat(path)?.kind {
+    none => io.make_private_folders(path)
+    some(:folder) => {}
+    some(_) => fail Refusal.not_a_folder
+  }
+
   folder = io.Folder.open_to_edit(path)
   lock = folder.lock(time_to_let_go) catch io.Error { reason: :busy, .. } { fail Refusal.in_use }
-  Journal { folder, lock }
+  Journal { path, folder, lock }
 }
 
 // Returns no records if the folder is new. It changes nothing.
@@ -55,9 +60,7 @@ pub fn Journal.read(self) -> List<List<u8>> {
 
 // Replaces all the records with this one, and leaves no copy of them in the folder.
 pub fn Journal.start_over(edit self, record: [u8]) {
-  // A folder that belongs to someone else can't be changed, but the file is private in any case.
-  file_details.set_metadata(@folder, mode: 0o700) catch io.Error { reason: :denied, .. } {}
-
+  if @size == 0 { @make_private() }
   checksum = xxh.xxh64(record)
   size = title.size + mark_size + record_head_size + record.size
   @folder.remove(draft_name, durable: false)
@@ -67,6 +70,15 @@ pub fn Journal.start_over(edit self, record: [u8]) {
   draft.sync()
   @folder.rename(draft_name, file_name)
   (@first_size, @size, @checksum) = (size, size, checksum)
+}
+
+// This waits until the folder is known to be a worker's.
+fn Journal.make_private(self) {
+  // Only its owner can change its mode, but the file is private in any case.
+  file_details.set_metadata(@folder, mode: 0o700) catch io.Error { reason: :denied, .. } {}
+
+  // This syncs its name, whoever made it, and refuses one that another user may have planted.
+  io.make_private_folders(@path)
 }
 
 // A run has to start over first, since what it read may never have been synced.

@@ -269,6 +269,7 @@ test "a folder that isn't a worker's is refused" {
     )
     write_file(path, "Not a worker's.\n")
     expect_refusal(keeping(), reason)
+    expect run_command(keeping()).stderr.lines().size == 1  // It gives no advice about modes.
   })
 }
 
