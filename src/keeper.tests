@@ -6,7 +6,7 @@ import server/scenarios {
   read_file_bytes, run_command, set_disk_fault, start_command, wait, write_file,
 }
 import ./ledger { Tally, Withheld }
-import ./report { Age }
+import ./report { Age, Person }
 import ./scene {
   FakeFeed, Feed, command_line, dalby, exact_line, line_for, lookalikes, summaries, tally_in,
   vaksala, with_helpers,
@@ -472,5 +472,66 @@ test "however often a worker is stopped, repeating the command publishes each re
     }
 
     expect_each_pair_once(5)
+  })
+}
+
+// Someone moves from their own house in a town, to one in Lund.
+fn town_line(person: Person, age: Age, town: Str = "754 00 Uppsala", house: Int? = none) -> Text {
+  number = house else person
+  exact_line(person, age, "Storgatan {number}, {town}", "Skolgatan {number}, 247 00 Lund")
+}
+
+const kiruna = "981 00 Kiruna"
+
+// Gives the exit code, and the tally's received, published, invalid, no_company and waiting.
+fn night(options: Str, input: Str) -> (Int, List<Int>) {
+  helpers = "--resolver towns --publisher feed --resolvers 1"
+  result = run_command("run {helpers} --state held {options}", input: input)
+  if result.stdout.is_empty() { return (result.exit_code, []) }
+  Tally { received, published, withheld, withheld_because, waiting, unconfirmed } =
+    tally_in(result.stdout)
+  Withheld { invalid, no_company, .. } = withheld_because
+  expect withheld == invalid + no_company and unconfirmed is none
+  (result.exit_code, [received, published, invalid, no_company, waiting else panic("it's kept")])
+}
+
+fn routes() -> List<Text> {
+  Feed.groups().map(group => {
+    counts = "{group.people} people, {group.moves} moves, {group.min_age}-{group.max_age}"
+    "{counts}, {group.origin.join("/")} to {group.destination.join("/")}"
+  })
+}
+
+test "a week of nights: a batch that grows, another, and a drain" {
+  with_helpers(() => {
+    monday = "{town_line(1, 30)}\n{town_line(2, 31)}not a report\n{town_line(3, 32)}"
+    expect night("--deadline 1h --batch mon", monday) == (1, [4, 0, 1, 0, 3])
+    longer = monday + town_line(4, 33, house: 1)
+    expect night("--deadline 1h --batch mon", longer) == (0, [5, 0, 1, 0, 4])
+
+    tuesday = town_line(5, 34) + town_line(6, 30) + town_line(7, 70, kiruna)
+    expect night("--deadline 1h --batch tue --min-people 3", tuesday) == (2, [])
+    expect night("--deadline 1h --batch tue", tuesday) == (0, [8, 6, 1, 0, 1])
+
+    last = town_line(8, 41, kiruna)
+      + town_line(9, 50, kiruna)
+      + town_line(10, 60, kiruna)
+      + town_line(11, 79, kiruna)
+      + exact_line(12, 20, "Storgatan 12, 247 00 Lund", "Skolgatan 12, 754 00 Uppsala")
+    expect night("--deadline 1h --drain", last) == (0, [13, 11, 1, 1, 0])
+    expect routes() == [
+      "6 people, 6 moves, 30-34, Uppsala län/Uppsala/Vaksala to Skåne län/Lund/Dalby",
+      "5 people, 5 moves, 40-79, Norrbottens län to Skåne län",
+    ]
+  })
+}
+
+test "a shorter deadline applies at once to everything that waits" {
+  with_helpers(() => {
+    ages: List<Age> = [30, 33, 35, 37, 39]
+    input = List.filled_by(5, at => town_line(at + 1, ages[at])).join("") + town_line(6, 70, kiruna)
+    expect night("--deadline 1h", input) == (0, [6, 0, 0, 0, 6])
+    expect night("--deadline 1ms", "") == (0, [6, 5, 0, 1, 0])
+    expect routes() == ["5 people, 5 moves, 30-39, Uppsala län/Uppsala to Skåne län/Lund"]
   })
 }

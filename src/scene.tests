@@ -8,7 +8,7 @@ import ./group { Acknowledgment, Release }
 import ./ledger { Tally }
 import ./lookup { Answer, Question }
 import ./main
-import ./report { Age, Person, Report }
+import ./report { Age, Area, Person, Report }
 
 // The planners' side of things.
 pub shared port Feed = FakeFeed { receive, groups, deliveries }
@@ -35,6 +35,7 @@ fn fake_helper(_program: Str) -> u8 {
     answer = match "{command}".trim_prefix("verbose-") {
       "atlas" => look_up(line)
       "picky" => if line.contains("Atlantis") { return } else { look_up(line) }
+      "towns" => look_up_town(line)
       "feed" => keep(line)
       "silent" => return
       "garbled" => "no luck with {line.utf8_lossy()}"
@@ -70,6 +71,20 @@ fn look_up(line: [u8]) -> Text {
   var areas: List<Text> = address.split('/').map(name => "{name}")
   _ = areas.pop()
   json.encode(Answer { address, areas })
+}
+
+// This one knows three towns by their postal addresses, and answers at once.
+fn look_up_town(line: [u8]) -> Text {
+  Question { address } = json.decode<Question>(line)
+  towns: List<Area> = [
+    ["Norrbottens län", "Kiruna", "Jukkasjärvi"],
+    ["Uppsala län", "Uppsala", "Vaksala"],
+    ["Skåne län", "Lund", "Dalby"],
+  ]
+  json.encode(Answer {
+    address,
+    areas: towns.first_where(town => address.ends_with(town[1])) else [],
+  })
 }
 
 fn keep(line: [u8]) -> Text {
