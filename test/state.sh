@@ -1,0 +1,96 @@
+#!/bin/sh
+# Runs the built program, $PROGRAM, on --state folders, with real kills, locks and sizes.
+set -eu
+export PROGRAM
+
+resolver='"$PROGRAM" resolve --delay 0s'
+
+# count NAME FILE: adds up a field over the lines of a file.
+count() { grep -o "\"$1\":[0-9]*" "$2" | cut -d: -f2 | awk '{ sum += $1 } END { print sum + 0 }'; }
+
+# worker NAME OPTION...: replaces its shell with a worker on the folder NAME and the feed NAME.feed.
+worker() {
+  name=$1
+  shift
+  exec "$PROGRAM" run --resolver "$resolver" --publisher "\"\$PROGRAM\" publish $name.feed" \
+    --state "$name" --deadline 1h "$@"
+}
+
+# exits_with CODE COMMAND...
+exits_with() {
+  expected=$1 code=0
+  shift
+  ("$@") || code=$?
+  test "$code" -eq "$expected"
+}
+
+trap 'kill -KILL $running 2> /dev/null || true' EXIT
+running=
+
+echo "a command that's killed and stopped many times receives each report once"
+"$PROGRAM" sample --count 100000 > reports
+for round in $(seq 20); do
+  worker nights --batch mon < reports > /dev/null 2> log &
+  running=$!
+  sleep "0.$((round % 2))$((round % 10))"
+  if test $((round % 5)) -eq 0; then signal=TERM; else signal=KILL; fi
+  kill -$signal $running 2> /dev/null || true
+  wait $running 2> /dev/null || test $? -gt 128
+done
+(worker nights --batch mon --drain) < reports > tally 2> log
+cat tally log
+test "$(count received tally)" -eq 100000
+test "$(count unknown_address tally)" -eq "$(grep -c 'Poste restante' reports)"
+test "$(($(count published tally) + $(count withheld tally)))" -eq 100000
+test "$(count moves nights.feed)" -eq "$(count published tally)"
+if grep -aE '"people":[0-4],|gatan|vägen' nights.feed nights/* log; then exit 1; fi
+test "$(stat -c %a nights nights/* | xargs)" = "700 600"
+
+echo "a folder in use is refused with the input unread, but not for a killed worker's helper"
+mkfifo input
+"$PROGRAM" run --resolver 'touch started; sleep 3' --publisher true --state busy < input > /dev/null &
+running=$!
+exec 3> input
+head -n 1 reports >&3
+for _ in $(seq 300); do
+  if test -e started; then break; fi
+  sleep 0.1
+done
+{ exits_with 2 worker busy > tally; cat > unread; } < reports
+cmp reports unread
+test ! -s tally
+kill -KILL $running
+(worker busy) < /dev/null > tally
+test "$(count waiting tally)" -eq 1
+exec 3>&-
+
+echo "a flood of input doesn't hold up saving"
+yes nonsense | worker flood 2> /dev/null &
+running=$!
+sleep 2
+kill -KILL $running
+(worker flood) < /dev/null > tally
+test "$(count invalid tally)" -gt 0
+
+echo "a save that fails leaves no tally, and loses nothing"
+with_small_files() { ulimit -f 200 && "$@"; }
+head -n 5000 reports > few
+exits_with 1 with_small_files worker full --batch mon --min-people 9999 < few > tally 2> log
+cat log
+grep -q 'saving failed' log
+test ! -s tally
+(worker full --batch mon --min-people 9999) < few > tally
+test "$(count received tally)" -eq 5000
+
+echo "100,000 waiting reports are taken up in seconds, and can all come due at once"
+seq 100000 |
+  sed 's/.*/{"person":&,"age":30,"origin":"A &, 247 00 Lund","destination":"B 1, 247 00 Lund"}/' |
+  worker large --min-people 100001 --max-waiting 200000 > tally
+started=$(date +%s)
+(worker large --min-people 100001 --max-waiting 200000) < /dev/null > tally
+test "$(count waiting tally)" -eq 100000
+test "$(($(date +%s) - started))" -lt 10
+"$PROGRAM" run --resolver true --publisher true --state large --min-people 100001 \
+  --max-waiting 200000 --deadline 1ms < /dev/null > tally
+test "$(count no_company tally)" -eq 100000
+test "$(wc -c < large/moves.state)" -lt 1000
