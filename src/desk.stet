@@ -3,7 +3,7 @@
 must only panic explicitly
 
 import tasks
-import ./group { Group, Release }
+import ./group { Group, MinPeople, Release }
 import ./kept { Change, Kept, Misfit }
 import ./ledger { Ledger, Reason, Tally, are_waiting, moves_of }
 import ./planner { Decision, Planner, Policy, times_in }
@@ -79,17 +79,19 @@ pub fn State.new(policy: Policy) -> State {
 
 // Goes on from what's kept, as `Kept.start_run` has just left it, and does all that has come due.
 pub fn State.resume(policy: Policy, kept: Kept, now: MonotonicTime) -> State {
-  var ledger = Ledger.after(policy.min_people, kept.published, kept.withheld)
-  for formed in kept.outbox {
-    members =
-      List.filled_by(formed.members.size, at => formed.members[at].move(ledger.received + at))
-    ledger.admit_group(Group.form(policy.min_people, formed.level, members) else fail Misfit {})
+  claim if succeeds {
+    result.planner.policy == policy and result.ledger.min_people == policy.min_people
   }
 
-  if kept.sent_as is some(id) and ledger.send(id) is none { fail Misfit {} }
+  claim if succeeds { result.ledger.published == kept.published }
 
+  var ledger = ledger_with_groups(policy.min_people, kept)
   var planner = Planner.new(policy)
   for id, resolved in kept.waiting {
+    invariant planner.policy == policy and planner.decisions.is_empty()
+    invariant ledger.min_people == policy.min_people and ledger.published == kept.published
+    invariant every other: Id { planner.room.move(other) == ledger.waiting.get(other) }
+
     if ledger.admit() != id { misnumbered() }
     move = resolved.move(id)
     planner.put_back(Waiting { move, arrived: now + resolved.arrived })
@@ -106,11 +108,33 @@ pub fn State.resume(policy: Policy, kept: Kept, now: MonotonicTime) -> State {
   State { ledger, planner, diary }
 }
 
+// Each group is checked again, so a folder can't get one out that isn't a crowd.
+fn ledger_with_groups(min_people: MinPeople, kept: Kept) -> Ledger {
+  claim if succeeds {
+    result.min_people == min_people and result.published == kept.published
+  }
+
+  claim if succeeds {
+    every id: Id { not result.waiting.has(id) }
+  }
+
+  var ledger = Ledger.after(min_people, kept.published, kept.withheld)
+  for formed in kept.outbox {
+    first = ledger.received
+    members =
+      List.filled_by(formed.members.size, at => formed.members[at].move(report.count(first + at)))
+    ledger.admit_group(Group.form(min_people, formed.level, members) else fail Misfit {})
+  }
+
+  if kept.sent_as is some(id) and ledger.send(id) is none { fail Misfit {} }
+  ledger
+}
+
 fn misnumbered() -> never { panic("what's kept is numbered as the ledger admits it") }
 
-fn State.admit(edit self, report: Report) -> Id {
+fn State.admit(edit self, admitted: Report) -> Id {
   id = @ledger.admit()
-  if edit @diary is some(diary) { diary.note(:admit(id, report)) }
+  if edit @diary is some(diary) { diary.note(:admit(id, admitted)) }
   id
 }
 

@@ -14,6 +14,10 @@ pub data Time { elapsed: Duration, date: Moment }
 pub data Resolved { report: Report, origin: Area, destination: Area, arrived: Duration }
 
 pub fn Resolved.move(self, id: Id) -> Move {
+  claim result.id == id and result.person == @report.person and result.age == @report.age
+  claim result.household == Household(@report.origin, @report.destination)
+  claim result.origin == @origin and result.destination == @destination
+
   Report { person, age, origin, destination } = @report
   household = Household(origin, destination)
   Move { id, person, household, age, origin: @origin, destination: @destination }
@@ -56,6 +60,11 @@ pub fn Kept.new(min_people: MinPeople, date: Moment) -> Kept {
   Kept { min_people, saved_at: Time { elapsed: 0s, date } }
 }
 
+pub spec fn Kept.received(self) -> Int {
+  grouped = @outbox.items().sum(formed => formed.members.size)
+  @resolving.size + @waiting.size + grouped + @published + @withheld.total()
+}
+
 pub fn Kept.has_reports(self) -> Bool {
   not (@resolving.is_empty() and @waiting.is_empty() and @outbox.is_empty())
 }
@@ -72,10 +81,17 @@ pub fn Kept.update(edit self, update: Update) {
 }
 
 fn Kept.apply(edit self, change: Change) {
+  // No report is lost or made up, and the batch counts just the lines that are received.
+  spec lines = Int(change is :admit(_, _) | :reject(_))
+  claim if succeeds { @received() == (old self).received() + lines }
+  claim if succeeds and @batch is not none {
+    @lines_of_batch() == (old self).lines_of_batch() + lines
+  }
+
   match change {
-    :admit(id, report) => {
+    :admit(id, admitted) => {
       if @resolving.has(id) { fail Misfit {} }
-      @resolving[id] = report
+      @resolving[id] = admitted
       @count_line()
     }
     :reject(reason) => {
@@ -84,8 +100,8 @@ fn Kept.apply(edit self, change: Change) {
     }
     :resolve(id, origin, destination, arrived) => {
       if @waiting.has(id) { fail Misfit {} }
-      report = @resolving.swap_remove(id) else fail Misfit {}
-      @waiting[id] = Resolved { report, origin, destination, arrived }
+      admitted = @resolving.swap_remove(id) else fail Misfit {}
+      @waiting[id] = Resolved { report: admitted, origin, destination, arrived }
     }
     :withhold(id, reason) => {
       if @resolving.swap_remove(id) is none and @waiting.swap_remove(id) is none { fail Misfit {} }
@@ -93,7 +109,12 @@ fn Kept.apply(edit self, change: Change) {
     }
     :gather(level, ids) => {
       var members = List<Resolved>()
-      for id in ids { members.push(@waiting.swap_remove(id) else fail Misfit {}) }
+      for id in ids {
+        invariant @waiting.size + members.size == old @waiting.size
+
+        members.push(@waiting.swap_remove(id) else fail Misfit {})
+      }
+
       @outbox.push_back(Formed { level, members })
     }
     :send(id) => {
@@ -102,7 +123,8 @@ fn Kept.apply(edit self, change: Change) {
     }
     :acknowledge => {
       if @sent_as.take() is none { fail Misfit {} }
-      @published += (@outbox.pop_front() else fail Misfit {}).members.size
+      formed = @outbox.pop_front() else fail Misfit {}
+      @published = report.count(@published + formed.members.size)
     }
   }
 }
@@ -120,19 +142,18 @@ pub fn Kept.start_run(edit self, date: Moment, batch: Text? = none) {
   since_last_start = @saved_at.elapsed + max(date - @saved_at.date, 0s)
   @saved_at = Time { elapsed: 0s, date }
 
-  var next = @published + @withheld.total()
-  for formed in @outbox { next += formed.members.size }
+  var next = report.count(@published + @withheld.total())
+  for formed in @outbox { next = report.count(next + formed.members.size) }
   @waiting = renumbered(replace(edit @waiting, Map()), edit next)
   @resolving = renumbered(replace(edit @resolving, Map()), edit next)
   for _, edit resolved in @waiting { resolved.arrived -= since_last_start }
 }
 
 // The result is in the order of its ids.
-fn renumbered<T: Owned>(take reports: Map<Id, T>, edit next: Int) -> Map<Id, T> {
+fn renumbered<T: Owned>(take reports: Map<Id, T>, edit next: Id) -> Map<Id, T> {
   var in_order = Map<Id, T>()
   for id in reports.keys().sorted() {
-    new_id = Id.of(next) else panic("there aren't that many reports")
-    in_order[new_id] = reports.swap_remove(id) else panic("each key is listed once")
+    in_order[next] = reports.swap_remove(id) else panic("each key is listed once")
     next += 1
   }
 

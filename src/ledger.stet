@@ -109,7 +109,7 @@ pub fn Ledger.after(min_people: MinPeople, published: Size, withheld: Withheld) 
   claim result.min_people == min_people and result.received == published + withheld.total()
   claim result.published == published and result.withheld == withheld
 
-  received = Size.of(published + withheld.total()) else panic("there aren't that many reports")
+  received = report.count(published + withheld.total())
   Ledger {
     min_people,
     received,
@@ -125,8 +125,16 @@ pub fn Ledger.admit_group(edit self, take group: Group) {
   proved require group.min_people == @min_people
   proved require every at, move in group.members { move.id == @received + at }
 
-  @received += group.members.size
+  proof consecutive_ids_come_once(ids_of(group.members), @received)
+  @received = report.count(@received + group.members.size)
   @outbox.push_back(group)
+}
+
+proof fn consecutive_ids_come_once(ids: [Id], first: Int) {
+  require every at, id in ids { id == first + at }
+  claim every id: Id { ids.count_of(id) == Int(first <= id < first + ids.size) }
+
+  if ids.size > 0 { consecutive_ids_come_once(ids[..ids.size - 1], first) }
 }
 
 pub fn Ledger.admit(edit self) -> Id {

@@ -34,6 +34,13 @@ pub type Area = List<Text>
 // Reports are numbered from 0, in the order of their arrival.
 pub type Id = Size
 
+// A number of reports, or an id, that was worked out from others.
+pub fn count(number: Int) -> Size {
+  claim result == number
+
+  Size.of(number) else panic("there aren't that many reports")
+}
+
 pub data Move {
   id: Id,
   person: Person,

@@ -48,6 +48,13 @@ pub fn run(settings: Settings) -> Outcome {
 }
 
 fn run_on_folder(settings: Settings, signals: sockets.SignalQueue, folder: Path) -> Outcome {
+  claim before Helper.new(helper_settings) {
+    helper_settings.timeout == settings.publisher.timeout
+      or helper_settings.timeout == settings.intake.resolver.timeout
+  }
+
+  claim before intake.resolve(_, _, deadline) { deadline == settings.intake.deadline }
+
   (opened, state) = keeper.resume(folder, settings.policy, settings.batch)
   var saver = opened
   leftovers = Leftovers {
@@ -149,6 +156,7 @@ fn watch_deadlines() {
 fn publish_groups(settings: helper.Settings, patience: Duration) {
   // Only the ledger's groups are sent, and none counts as published before it's acknowledged.
   claim before deliver(_, outgoing) { last Desk.send returned some(outgoing) }
+  claim before deliver(_, _) { last Desk.is_send_saved returned true }
   claim before Desk.acknowledge(acknowledged) { last deliver returned some(acknowledged) }
 
   var publisher = Helper.new(settings)
