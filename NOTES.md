@@ -46,9 +46,11 @@ None.
   never does. What's unfinished is withheld as `stopped`, as is a half-read line that isn't blank so far.
   With `--state` it's kept, and a half-read line isn't received.
 - If the input can't be read, what was read is drained, a half-read line is withheld as `stopped`, and
-  the exit code is 1. With `--state` the exit code is 1 too, but it's like a signal otherwise.
+  the exit code is 1. With `--state` nothing is drained, and the half-read line isn't received.
 - `--drain` drains once the input has ended and its lookups are done. If a signal comes before that, or
   the worker gives up on the publisher, nothing is drained.
+- With `--state`, the input only counts as ended if no signal follows within 100 ms, since Ctrl-C also
+  ends the program that writes it.
 - A worker with `--state` that's stopping still acts on deadlines until its last group is acknowledged.
 - A report's lookup is of both its addresses, so both are asked about again if it was cut short. It then
   counts as younger than the reports that were already waiting.

@@ -10,9 +10,38 @@ address service (`resolve`) and the planners' feed (`publish`), so you can try i
       ./moves run --resolver './moves resolve' --publisher './moves publish feed.jsonl' --deadline 8s
     head feed.jsonl
 
-The end of the input, Ctrl-C, SIGTERM or SIGHUP drains what's waiting. The worker then prints a tally
-of what was published and withheld, and why. It exits with 0, with 1 if a fault or a hurried stop cost
-any report, or with 2 for a wrong option. `./moves run --help` lists the options.
+Without `--state`, the end of the input, Ctrl-C, SIGTERM or SIGHUP drains what's waiting. The worker then
+prints a tally of what was published and withheld, and why. It exits with 0, with 1 if a fault or a hurried
+stop cost any report, or with 2 for a wrong option. `./moves run --help` lists the options.
+
+## A nightly run
+Good detail takes days of waiting. With `--state DIR`, the worker keeps all that it holds in that folder,
+which it makes if it's missing, and the next run goes on from there. Run this each night:
+
+    ./moves run --resolver './moves resolve' --publisher './moves publish feed.jsonl' \
+      --deadline 168h --max-waiting 100000 --state held --batch 2027-01-09 < reports-2027-01-09.jsonl
+
+**After any stop, kill or power cut, repeat the command.** `--batch` names the input, and the folder
+remembers how many of its lines were received, including invalid ones and leaving out blank ones. A later
+run with that name skips that many, without comparing them, and logs it. So give each input a name of its
+own. Without `--batch`, every line is new.
+
+- **Stopping.** Neither the end of the input nor a signal drains. Lookups finish and formed groups are
+  published, within `--grace` after a signal, and the rest is kept. A half-read line isn't received. With
+  `--drain`, the end of the input does drain, so `--drain < /dev/null` empties the folder of reports.
+- **Going on.** A run first sends any group that wasn't acknowledged, unchanged and under its old id, and
+  starts any unfinished lookup again, with a new deadline. The time between runs counts, unless the clock
+  went back. Before it reads input, it does all that has come due under its own `--deadline` and
+  `--max-waiting`, sharpest level first. With 100,000 waiting, that takes a second or two.
+- **The tally** covers every run on the folder, and gains `waiting`: the kept reports, apart from any
+  `unconfirmed` group's. The exit code speaks for this run alone, and `waiting` is no fault.
+- **Saving.** Whatever happens is saved within a second, and a group before it's sent. If saving fails, the
+  worker says why, and exits with 1 and no tally.
+- **Privacy.** Only its owner can read the folder. The number and addresses of a report that's published or
+  withheld leave it within a minute, and before the tally is printed.
+- **Refusals.** A run exits with 2, reads no input and leaves the folder alone if another worker is using
+  it, if it's damaged, if it has other things in it and isn't a worker's, or if `--min-people` has changed
+  while any report is kept. So does one with `--drain` or `--batch` and no `--state`.
 
 ## Detail, time and memory
 A report reaches these levels at even intervals before its `--deadline` (1 minute). It's published as
@@ -25,7 +54,8 @@ a level that it has reached.
 | Areas | district | municipality | municipality | county | county | county | county | country |
 
 When more than `--max-waiting` (10,000) reports wait, the oldest goes out at once at the sharpest level
-that has a crowd, or is withheld. A waiting report takes 2 to 4 KB.
+that has a crowd, or is withheld. A waiting report takes 2 to 4 KB of memory, and about 160 bytes in a
+`--state` folder.
 
 Reports with the same origin and the same destination are one household. Addresses are compared as exact
 text, once the JSON is decoded, so a household that's spelled in two ways, or that moves twice, counts as
@@ -68,10 +98,18 @@ group went to the same area. The time at which a group appears says something ab
 
 **A group that's never acknowledged stays `unconfirmed`.** Nobody can tell whether it was published, so the
 tally lists it apart, as neither published nor withheld. A run has at most one. Give it to the publisher
-again to settle it, which you can do while the next worker runs.
+again to settle it, which you can do while the next worker runs. With `--state`, the next run does that.
 
-**Waiting reports are kept in memory only.** After SIGKILL or a power cut they're gone, and there's no
-tally. A report that's fed in a second time can be published a second time.
+**Without `--state`, waiting reports are kept in memory only.** After SIGKILL or a power cut they're gone,
+and there's no tally. Without `--batch`, a report that's fed in a second time can be published a second time.
+
+**A `--state` folder is the only record of what was received.** If you empty it, or put back an older copy,
+repeating a command can publish its reports again. It isn't encrypted, and erasing a report doesn't wipe
+the disk's freed blocks or any backup. After a kill or a failed save, the erasing waits for the next run.
+
+**A batch's last line is received even with no line ending.** If the program that writes the input dies in
+mid-line, and the worker gets no signal, that half line is counted as `invalid`, and is skipped from then
+on. So feed a batch from a finished file.
 
 **The feed needs a disk that works.** If a sync fails, its publisher takes its line back and exits. If the
 disk refuses that too, or the line's publisher was killed, the others can't tell that the line isn't safe,
@@ -79,8 +117,8 @@ and a later power cut may lose it and what follows. So if a publisher reports a 
 and replace the feed with a copy of it.
 
 **After a signal, input that wasn't read isn't received,** so it's in no tally. `received` counts the lines
-that were read, in order, including invalid ones and leaving out blank ones. To go on, skip that many lines
-that aren't blank. If `received` was 1234:
+that were read, in order, including invalid ones and leaving out blank ones. To go on without `--state`, skip
+that many lines that aren't blank. If `received` was 1234:
 
     LC_ALL=C grep -a '[^[:space:]]' reports.jsonl | tail -n +1235 | ./moves run …
 
@@ -91,17 +129,21 @@ received may be only half read. That one is withheld as `stopped`, and the exit 
 **Proved**
 - Every group that's handed to the publishing task has at least `--min-people` different people, and that
   many different households, in the drain as at any other time. Its age range and areas contain each member's.
+  That covers reports and groups from earlier runs, as they're read from the folder.
 - A group gives its id, two counts, and the ranges that each member would get alone. Those don't depend on
   who moved, and are never sharper than a district or a fixed range of five years (130 is a range by itself).
 - The planner proposes only such groups, and the ledger accepts all that it proposes. Planning can't
   crash the worker, short of running out of memory.
 - Each report in the ledger is in exactly one place: resolving, waiting, one outgoing group, published or
-  withheld. The last two are final. The tally's published, withheld and unconfirmed add up to its received.
+  withheld. The last two are final. The tally's published, withheld, waiting and unconfirmed add up to its
+  received.
 - Once a resolver has taken a report up, it goes on with its own person, household and age, and with the
-  areas from answers that name its two addresses, or else it's withheld. Neither address was unknown. Two
-  reports are one household just if both of their addresses are the same.
+  areas from answers that name its two addresses, or else it's withheld or cut short by a stop. Neither
+  address was unknown. Two reports are one household just if both of their addresses are the same.
 - Only the ledger's groups are sent. A group and its id stay the same, and it doesn't count as published,
   until an answer names that id.
+- A group is sent only after the desk has said that it's saved. No saved change alters how many reports
+  the folder accounts for, except that receiving a line adds one, both to that and to its batch's count.
 - No more than `--max-waiting` reports wait for company.
 - The planner asks to be woken no later than the next deadline, and then leaves no report waiting past its
   own. Its drain leaves none at all. That supposes that the reports' times are in the order of the input,
@@ -113,7 +155,9 @@ anything is ever published. They assume Stet's library, and that one task uses t
 
 **Checked at run time**
 - That no task resolves or withholds a report twice, and that the group that's acknowledged is still the one
-  that was sent. A failed check would crash the worker, with no tally.
+  that was sent. With `--state`, that each change fits what's kept before it's saved, and that a new run
+  numbers its reports as the folder does. A failed check would crash the worker, with no tally.
+- That each group that's read from a folder is a crowd. If one isn't, the folder is refused as damaged.
 
 **Only tested**
 - That each line of input is counted and reaches a resolver unchanged, and that the helpers' lines are read
@@ -123,6 +167,11 @@ anything is ever published. They assume Stet's library, and that one task uses t
   of one to five names.
 - That the reports' times are in order, that the worker wakes the planner on time and drains at the end, and
   that the options above have their effects.
+- That the folder gives back what the worker held, with its people, households, times and group ids, and that
+  what's called saved is on the disk. So it's only tested that repeating a command receives each report once
+  and puts none in two groups. That's through stops, kills, power cuts and disk errors in a simulation, and
+  through real kills.
+- The folder's privacy and refusals, how soon a change is saved, and when `--drain` drains.
 - That no two groups get the same id, even in different runs.
 - Retries, signals, exit codes, input that can't be read, and that no person or address is in the worker's log.
 - That `moves publish` keeps each group once, even when several share a file, one is killed or the power is
