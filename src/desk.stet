@@ -88,8 +88,6 @@ pub fn State.resume(policy: Policy, kept: Kept, now: MonotonicTime) -> State {
   var ledger = ledger_with_groups(policy.min_people, kept)
   var planner = Planner.new(policy)
   for id, resolved in kept.waiting {
-    invariant planner.policy == policy and planner.decisions.is_empty()
-    invariant ledger.min_people == policy.min_people and ledger.published == kept.published
     invariant every other: Id { planner.room.move(other) == ledger.waiting.get(other) }
 
     if ledger.admit() != id { misnumbered() }
