@@ -19,11 +19,13 @@ None.
 7. Every acknowledged group is in the feed exactly once, however many publishers share it, unless the
    feed's disk fails as README.md's limits describe.
 8. However often a worker with `--state` and `--batch` is stopped, killed or loses power, repeating its
-   command receives each report exactly once, and none is ever in two groups.
+   command receives each report and each withdrawal exactly once, and no report is ever in two groups.
 9. With `--state`, whatever happens is saved within a second, and a group is saved before it's sent.
 10. Only its owner can read what's kept. The number and addresses of a report that's published or
     withheld leave the folder within a minute, and before the tally is printed.
 11. A run that's refused reads no input, prints no tally and leaves the folder alone.
+12. A report that's counted as `withdrawn` is never published.
+13. A withdrawal never takes back another person's report, or one from a later line.
 
 ## Other rules
 - A report's deadline counts from when a resolver takes it up, and includes the lookup. Input is read
@@ -32,6 +34,16 @@ None.
   households, it adds younger reports, oldest first, which then lose detail sooner than they would have.
 - The drain tries every level from the sharpest, as if all deadlines had come at once.
 - All of one person's moves may be in one group, where `moves` is then above `people`.
+- A withdrawal takes back the person's reports that are being looked up, are waiting, or are in a group
+  that hasn't been sent. It's too late for a group that has been sent, even one that's unconfirmed, since
+  that may be in the feed already (rules 4 and 12).
+- A group that loses a report to a withdrawal keeps its level and its turn, if the rest are still a crowd.
+  Otherwise they wait again, with the deadlines that they had, and `--max-waiting` applies to them.
+- A withdrawn report's lookup ends at once. A resolver that was busy with it is restarted.
+- With `--state`, a withdrawal is logged only once it's saved, so that no kill can undo one that was logged.
+  A kill just after the save can cost it its line in the log.
+- A line that names `withdraw` twice is `invalid`. An invalid withdrawal counts in `received`, and not in
+  `withdrawals`. So does a half-read one that's withheld as `stopped`.
 - Blank lines and unknown fields are skipped. Any other bad line is withheld as `invalid`, and logged
   by its number.
 - A report is withheld as `unknown_address` if either address is unknown, since it may be abroad.
@@ -55,7 +67,7 @@ None.
 - A report's lookup is of both its addresses, so both are asked about again if it was cut short. It then
   counts as younger than the reports that were already waiting.
 - When a run starts with more waiting than its `--max-waiting`, it first does what has come due, and then
-  hurries the oldest. A group that an earlier run formed stays as it is.
+  hurries the oldest. Neither changes a group that an earlier run formed.
 - If the clock went back, the time since the last save counts as none.
 - With `--state`, a run exits with 1 if it ends with an unconfirmed group, even one that an earlier run
   sent first. The running counts cover every run, like the tally.
@@ -63,7 +75,7 @@ None.
 - A worker waits a second for a folder that's in use, since a killed one takes a moment to let go.
 - A worker's folder is made private, even if it was there already. Other files that are put in it later
   are left alone. A folder that can't be read is refused, and one that can't be made is a failure to save.
-- Withholding for `no_company` or `unknown_address` is ordinary, and leaves the exit code at 0.
+- Withholding for `no_company`, `unknown_address` or `withdrawn` is ordinary, and leaves the exit code at 0.
 - The running counts are logged once a minute.
 - `moves publish` drops a torn last line from its file, but keeps a whole group that only lacks its line
   ending. It refuses a file that isn't a feed. One that has only zeros, or only the start of a JSON object
