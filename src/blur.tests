@@ -11,6 +11,7 @@ fn move_at(age: Age) -> Move {
     age,
     origin: luthagen,
     destination: majorna,
+    arrived: MonotonicTime.distant_past(),
   }
 }
 

@@ -8,7 +8,6 @@ import ./kept { Change, Kept, Misfit }
 import ./ledger { Ledger, Reason, Tally, are_waiting, moves_of }
 import ./planner { Decision, Planner, Policy, times_in }
 import ./report { Id, Move, Report }
-import ./room { Waiting }
 
 // With this many groups unacknowledged, no more input is read.
 pub const max_backlog = 100
@@ -45,7 +44,7 @@ pub shared port Desk = State {
 pub type State { ledger: Ledger, planner: Planner, phase: Phase = :reading, diary: Diary? = none }
   // The planner and the ledger have the same reports waiting, and the same idea of a crowd.
   claim @planner.decisions.is_empty()
-  claim every id: Id { @planner.room.move(id) == @ledger.waiting.get(id) }
+  claim every id: Id { @planner.room.get(id) == @ledger.waiting.get(id) }
   claim @planner.policy.min_people == @ledger.min_people
   // No more reports wait than the limit allows.
   claim @planner.room.size() <= @planner.policy.max_waiting
@@ -85,14 +84,14 @@ pub fn State.resume(policy: Policy, kept: Kept, now: MonotonicTime) -> State {
 
   claim if succeeds { result.ledger.published == kept.published }
 
-  var ledger = ledger_with_groups(policy.min_people, kept)
+  var ledger = ledger_with_groups(policy.min_people, kept, now)
   var planner = Planner.new(policy)
   for id, resolved in kept.waiting {
-    invariant every other: Id { planner.room.move(other) == ledger.waiting.get(other) }
+    invariant every other: Id { planner.room.get(other) == ledger.waiting.get(other) }
 
     if ledger.admit() != id { misnumbered() }
-    move = resolved.move(id)
-    planner.put_back(Waiting { move, arrived: now + resolved.arrived })
+    move = resolved.move(id, now)
+    planner.put_back(move)
     ledger.resolve(move)
   }
 
@@ -107,7 +106,7 @@ pub fn State.resume(policy: Policy, kept: Kept, now: MonotonicTime) -> State {
 }
 
 // Each group is checked again, so a folder can't get one out that isn't a crowd.
-fn ledger_with_groups(min_people: MinPeople, kept: Kept) -> Ledger {
+fn ledger_with_groups(min_people: MinPeople, kept: Kept, now: MonotonicTime) -> Ledger {
   claim if succeeds {
     result.min_people == min_people and result.published == kept.published
   }
@@ -119,8 +118,10 @@ fn ledger_with_groups(min_people: MinPeople, kept: Kept) -> Ledger {
   var ledger = Ledger.after(min_people, kept.published, kept.withheld)
   for formed in kept.outbox {
     first = ledger.received
-    members =
-      List.filled_by(formed.members.size, at => formed.members[at].move(report.count(first + at)))
+    members = List.filled_by(
+      formed.members.size,
+      at => formed.members[at].move(report.count(first + at), now),
+    )
     ledger.admit_group(Group.form(min_people, formed.level, members) else fail Misfit {})
   }
 
@@ -155,16 +156,16 @@ fn State.cut_short(edit self, id: Id) {
   if not @is_kept() { @ledger.withhold(id, :stopped) }
 }
 
-fn State.resolve(edit self, move: Move, arrived: MonotonicTime, now: MonotonicTime) {
+fn State.resolve(edit self, move: Move, now: MonotonicTime) {
   claim before Ledger.resolve(_, entered) { entered == move }
 
   if not @ledger.resolving.has(move.id) { handled_twice() }
   @ledger.resolve(move)
   if edit @diary is some(diary) {
-    diary.note(:resolve(move.id, move.origin, move.destination, arrived - diary.started))
+    diary.note(:resolve(move.id, move.origin, move.destination, move.arrived - diary.started))
   }
 
-  @planner.add(move, arrived, now)
+  @planner.add(move, now)
   enter_decisions(edit @planner, edit @ledger, edit @diary)
 }
 
@@ -207,7 +208,7 @@ fn enter_decisions(edit planner: Planner, edit ledger: Ledger, edit diary: Diary
   claim planner.decisions.is_empty() and identical(planner.room, old planner.room)
   claim planner.policy == old planner.policy and ledger.min_people == old ledger.min_people
   claim ledger.published == old ledger.published
-  claim every id: Id { planner.room.move(id) == ledger.waiting.get(id) }
+  claim every id: Id { planner.room.get(id) == ledger.waiting.get(id) }
 
   spec decided = planner.decided
   decisions = planner.take_decisions()
@@ -215,7 +216,7 @@ fn enter_decisions(edit planner: Planner, edit ledger: Ledger, edit diary: Diary
     invariant ledger.min_people == old ledger.min_people
       and ledger.published == old ledger.published
     invariant every move: Move {
-      Int(planner.room.move(move.id) == move) + times_in(decided[at..], move)
+      Int(planner.room.get(move.id) == move) + times_in(decided[at..], move)
         == Int(ledger.waiting.get(move.id) == move)
     }
 

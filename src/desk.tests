@@ -8,12 +8,12 @@ fn report_of(person: Person, age: Age = 30) -> Report {
   Report { person, age, origin: "a {person}", destination: "b" }
 }
 
-fn move_of(id: Id, report: Report) -> Move {
-  Resolved { report, origin: ["C"], destination: ["M"], arrived: 0s }.move(id)
+fn move_of(id: Id, report: Report, now: MonotonicTime) -> Move {
+  Resolved { report, origin: ["C"], destination: ["M"], arrived: 0s }.move(id, now)
 }
 
 fn State.arrive(edit self, report: Report, now: MonotonicTime = start) {
-  @resolve(move_of(@admit(report), report), now, now)
+  @resolve(move_of(@admit(report), report, now), now)
 }
 
 test "the desk is backed up just while 100 groups are unacknowledged" {

@@ -8,6 +8,7 @@ fn move_by(person: Person, age: Age = 31, district: Str = "Luthagen", house: Int
     age,
     origin: ["Uppsala län", "Uppsala", district],
     destination: ["Skåne län", "Lund", "Linero"],
+    arrived: MonotonicTime.distant_past(),
   }
 }
 

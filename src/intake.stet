@@ -147,7 +147,7 @@ fn resolve(edit resolver: Helper, job: Job, deadline: Duration) {
 
   // A move has its own report's person, household and age, and known areas for both of its own
   // addresses.
-  claim before Desk.resolve(move, _, _) {
+  claim before Desk.resolve(move, _) {
     move.id == job.id
       and move.person == job.report.person
       and move.household == Household(job.report.origin, job.report.destination)
@@ -167,8 +167,8 @@ fn resolve(edit resolver: Helper, job: Job, deadline: Duration) {
     some((from, to)) if from.is_empty() or to.is_empty() => Desk.withhold(job.id, :unknown_address)
     some((from, to)) => {
       household = Household(origin, destination)
-      move = Move { id: job.id, person, household, age, origin: from, destination: to }
-      Desk.resolve(move, arrived, Clock.monotonic())
+      move = Move { id: job.id, person, household, age, origin: from, destination: to, arrived }
+      Desk.resolve(move, Clock.monotonic())
     }
   }
 }

@@ -34,7 +34,7 @@ test "however the resolvers take turns, a later report never has an earlier arri
   settings = Settings { resolver, resolvers: 3, deadline: 1m, time_to_stop: 1s }
   expect simulate(only: [], () => run(settings))
 
-  arrivals = Desk.resolve.calls.map(call => (call.args.move.id, call.args.arrived))
+  arrivals = Desk.resolve.calls.map(call => (call.args.move.id, call.args.move.arrived))
   expect arrivals.size == 8 and not arrivals.is_sorted()
   expect arrivals.sorted().map(((_, arrived)) => arrived).is_sorted()
 }

@@ -13,14 +13,15 @@ pub data Time { elapsed: Duration, date: Moment }
 
 pub data Resolved { report: Report, origin: Area, destination: Area, arrived: Duration }
 
-pub fn Resolved.move(self, id: Id) -> Move {
+pub fn Resolved.move(self, id: Id, run_started: MonotonicTime) -> Move {
   claim result.id == id and result.person == @report.person and result.age == @report.age
   claim result.household == Household(@report.origin, @report.destination)
   claim result.origin == @origin and result.destination == @destination
 
   Report { person, age, origin, destination } = @report
   household = Household(origin, destination)
-  Move { id, person, household, age, origin: @origin, destination: @destination }
+  arrived = run_started + @arrived
+  Move { id, person, household, age, origin: @origin, destination: @destination, arrived }
 }
 
 pub data Formed { level: Level, members: List<Resolved> }

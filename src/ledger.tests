@@ -3,9 +3,10 @@ import ./report { Household }
 // Two groups of two are in the outbox, one report is waiting and one is resolving.
 fn busy_ledger() -> Ledger {
   var ledger = Ledger.new(2)
+  arrived = MonotonicTime.distant_past()
   for person in 0..5 {
     (id, household) = (ledger.admit(), Household("a {person}", "b"))
-    ledger.resolve(Move { id, person, household, age: 30, origin: [], destination: [] })
+    ledger.resolve(Move { id, person, household, age: 30, origin: [], destination: [], arrived })
   }
 
   _ = ledger.admit()

@@ -9,7 +9,7 @@ import sorted
 import ./blur { Level }
 import ./group { MinPeople, is_crowd }
 import ./report { Id, Move }
-import ./room { Room, Waiting }
+import ./room { Room }
 
 pub data Policy { min_people: MinPeople, deadline: Duration, max_waiting: Size }
 
@@ -47,7 +47,7 @@ pub type Planner {
 
 // How often the planner has this move, either waiting or in a decision.
 pub spec fn Planner.times_held(self, move: Move) -> Int {
-  Int(@room.move(move.id) == move) + times_in(@decided, move)
+  Int(@room.get(move.id) == move) + times_in(@decided, move)
 }
 
 pub spec fn times_in(lists: [List<Move>], move: Move) -> Int {
@@ -62,7 +62,7 @@ pub fn Planner.new(policy: Policy) -> Planner {
 }
 
 // Moves may be added out of order, since some addresses take longer to resolve.
-pub fn Planner.add(edit self, move: Move, arrived: MonotonicTime, now: MonotonicTime) {
+pub fn Planner.add(edit self, move: Move, now: MonotonicTime) {
   require @room.get(move.id) is none
   claim never panics except [sorted.SortedMap.count_one_more]  // That's at 2^48 moves.
   claim every other: Move {
@@ -72,7 +72,7 @@ pub fn Planner.add(edit self, move: Move, arrived: MonotonicTime, now: Monotonic
   claim if old @room.size() <= @policy.max_waiting { @room.size() <= @policy.max_waiting }
 
   @advance(now)
-  @room.add(Waiting { move, arrived })
+  @room.add(move)
 
   // This move may be the one that an older lookalike was waiting for.
   for level in Level.all {
@@ -86,13 +86,13 @@ pub fn Planner.add(edit self, move: Move, arrived: MonotonicTime, now: Monotonic
 
 // Brings in a move that an earlier run left waiting. Nothing is decided until `catch_up`, since its
 // closest lookalikes may not be back yet.
-pub fn Planner.put_back(edit self, waiting: Waiting) {
-  require @room.get(waiting.move.id) is none
+pub fn Planner.put_back(edit self, move: Move) {
+  require @room.get(move.id) is none
   claim every other: Move {
-    @times_held(other) == (old self).times_held(other) + Int(other == waiting.move)
+    @times_held(other) == (old self).times_held(other) + Int(other == move)
   }
 
-  @room.add(waiting)
+  @room.add(move)
 }
 
 // Applies this run's deadline, and then its limit, to the moves that were put back.
@@ -123,7 +123,7 @@ pub fn Planner.advance(edit self, now: MonotonicTime) {
     while @next_to_reach(level) is some(next) and now >= @reaches(next.arrived, level) {
       decreases Int.max_value() - (@last_to_reach[Int(level)].map(last => last + 1) else 0)
 
-      id = next.move.id
+      id = next.id
       @last_to_reach[Int(level)] = id
       _ = @try_to_gather(id, level, now)
     }
@@ -132,7 +132,7 @@ pub fn Planner.advance(edit self, now: MonotonicTime) {
   while @room.first() is some(oldest) and now >= @expires(oldest.arrived) {
     decreases @room.size()
 
-    id = oldest.move.id
+    id = oldest.id
     @withhold(id)
   }
 }
@@ -178,7 +178,7 @@ fn Planner.hurry_oldest(edit self, now: MonotonicTime) {
   require @room.size() > 0
   claim @room.size() < old @room.size()
 
-  id = @room.first()?.move.id else never
+  id = @room.first()?.id else never
   for level in Level.all {
     if @try_to_gather(id, level, now) { return }
   }
@@ -206,8 +206,8 @@ fn Planner.try_to_gather(edit self, id: Id, level: Level, now: MonotonicTime) ->
     }
 
     invariant every move: Move {
-      Int(@room.move(move.id) == move) + moves[..at].count_of(move)
-        == Int((old @room).move(move.id) == move)
+      Int(@room.get(move.id) == move) + moves[..at].count_of(move)
+        == Int((old @room).get(move.id) == move)
     }
 
     @room.remove(member)
@@ -237,6 +237,6 @@ fn Planner.reaches(self, arrived: MonotonicTime, level: Level) -> MonotonicTime 
 
 fn Planner.expires(self, arrived: MonotonicTime) -> MonotonicTime { arrived + @policy.deadline }
 
-fn Planner.next_to_reach(self, level: Level) -> read Waiting? {
+fn Planner.next_to_reach(self, level: Level) -> read Move? {
   if @last_to_reach[Int(level)] is some(id) { @room.first_after(id) } else { @room.first() }
 }

@@ -21,7 +21,8 @@ fn Planner.arrive(
   house: Int? = none,
 ) {
   household = Household("Storgatan {house else id}", "Skolgatan 1")
-  @add(Move { id, person, household, age, origin, destination: linero }, start + at, start + at)
+  arrived = start + at
+  @add(Move { id, person, household, age, origin, destination: linero, arrived }, arrived)
 }
 
 fn Planner.decisions_at(edit self, at: Duration) -> List<Decision> {
@@ -114,8 +115,7 @@ test "moves that are put back overdue get their sharpest level, before any is wi
 }
 
 // A plain version, which keeps one list and searches all of it at every turn.
-type Model { policy: Policy, held: List<Held> = [], decisions: List<Decision> = [] }
-data Held { move: Move, arrived: Duration }
+type Model { policy: Policy, held: List<Move> = [], decisions: List<Decision> = [] }
 
 // The years in an age range, and the names in an area, at each level.
 const rungs: List<(Int, Size)> = [
@@ -136,51 +136,51 @@ fn look_alike(a: Move, b: Move, rung: Int) -> Bool {
   }
 }
 
-fn Model.is_short(self, held: [Held]) -> Bool {
-  Set.of(held.map(each => each.move.person)).size < @policy.min_people
-    or Set.of(held.map(each => each.move.household)).size < @policy.min_people
+fn Model.is_short(self, held: [Move]) -> Bool {
+  Set.of(held.map(each => each.person)).size < @policy.min_people
+    or Set.of(held.map(each => each.household)).size < @policy.min_people
 }
 
-fn Model.has_reached(self, held: Held, rung: Int, now: Duration) -> Bool {
-  (now - held.arrived) * 8 >= @policy.deadline * rung
+fn Model.has_reached(self, held: Move, rung: Int, now: Duration) -> Bool {
+  (start + now - held.arrived) * 8 >= @policy.deadline * rung
 }
 
 fn Model.gather(edit self, move: Move, rung: Int, now: Duration) -> Bool {
-  var members = List<Held>()
-  for held in @held.filter(each => look_alike(each.move, move, rung)) {
+  var members = List<Move>()
+  for held in @held.filter(each => look_alike(each, move, rung)) {
     if @has_reached(held, rung, now) or @is_short(members) { members.push(held) }
   }
 
   if @is_short(members) { return false }
   @held.retain(held => not members.has(held))
-  @decisions.push(:gather(Level.all[rung], members.map(held => held.move.id)))
+  @decisions.push(:gather(Level.all[rung], members.map(held => held.id)))
   true
 }
 
-fn Model.withhold_oldest(edit self) { @decisions.push(:withhold(@held.remove(0).move.id)) }
+fn Model.withhold_oldest(edit self) { @decisions.push(:withhold(@held.remove(0).id)) }
 
 fn Model.settle(edit self, now: Duration) {
   for rung in 0..rungs.size {
     for held in copy @held {
-      if @held.has(held) and @has_reached(held, rung, now) { _ = @gather(held.move, rung, now) }
+      if @held.has(held) and @has_reached(held, rung, now) { _ = @gather(held, rung, now) }
     }
   }
 
-  while @held.first() is some(held) and now - held.arrived >= @policy.deadline {
+  while @held.first() is some(held) and start + now - held.arrived >= @policy.deadline {
     @withhold_oldest()
   }
 }
 
-fn Model.add(edit self, held: Held, now: Duration) {
+fn Model.add(edit self, held: Move, now: Duration) {
   @settle(now)
   @held.push(held)
-  @held.sort_by(each => each.move.id)
+  @held.sort_by(each => each.id)
   @settle(now)
   if @held.size > @policy.max_waiting { @hurry_oldest(now) }
 }
 
 fn Model.hurry_oldest(edit self, now: Duration) {
-  oldest = copy @held[0].move
+  oldest = copy @held[0]
   for rung in 0..rungs.size {
     if @gather(oldest, rung, now) { return }
   }
@@ -197,8 +197,8 @@ fn Model.go_on(edit self, policy: Policy, now: Duration) {
 
 fn Planner.go_on(edit self, policy: Policy, now: Duration) {
   var next = Planner.new(policy), waiting = copy @room.first()
-  while waiting is some(Waiting { move, arrived }) {
-    next.put_back(Waiting { move, arrived })
+  while waiting is some(move) {
+    next.put_back(move)
     waiting = @room.first_after(move.id)
   }
 
@@ -230,7 +230,7 @@ test "the planner agrees with a plain list" (seed: u32, has_later_runs: Bool) {
   }
 
   var planner = Planner.new(policy), model = Model { policy }
-  var now = 0s, resolving = List<Held>()
+  var now = 0s, resolving = List<Move>()
   population = rng.between(2, 12)
   houses = [2, 3, 5, 1000][rng.below(4)]
 
@@ -246,16 +246,17 @@ test "the planner agrees with a plain list" (seed: u32, has_later_runs: Bool) {
       age: youngest + rng.between(0, 20),
       origin: origins[rng.below(4)],
       destination: destinations[rng.below(2)],
+      arrived: start + now,
     }
 
-    resolving.push(Held { move, arrived: now })
+    resolving.push(move)
     if rng.chance(0.4) {
       now += 5s * rng.below(if rng.chance(0.1) { 20 } else { 3 })
     }
 
     while not resolving.is_empty() and rng.chance(0.6) {
       held = resolving.remove(rng.below(resolving.size))
-      planner.add(held.move, start + held.arrived, start + now)
+      planner.add(held, start + now)
       model.add(held, now)
       expect planner.room.size() <= policy.max_waiting
     }

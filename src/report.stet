@@ -48,11 +48,13 @@ pub data Move {
   age: Age,
   origin: Area,
   destination: Area,
+  arrived: MonotonicTime,  // When its lookup began, which its deadline counts from.
 }
 
 // What a spec function gives for an id that it can't find.
 pub spec fn placeholder(id: Id) -> Move {
-  Move { id, person: 0, household: Household("", ""), age: 0, origin: [], destination: [] }
+  (household, arrived) = (Household("", ""), MonotonicTime.distant_past())
+  Move { id, person: 0, household, age: 0, origin: [], destination: [], arrived }
 }
 
 pub fn parse(line: [u8]) -> Report { json.decode<Report>(line) }

@@ -6,15 +6,13 @@ import ./blur { Level, Profile }
 import ./crowd { Crowd, Member }
 import ./report { Id, Move }
 
-pub data Waiting { move: Move, arrived: MonotonicTime }
-
 pub type Room {
-  waiting: SortedMap<Id, Waiting>,
+  waiting: SortedMap<Id, Move>,
   layers: List<Layer>,  // One for each level.
 }
   claim @waiting.is_valid() and @layers.size == Level.all.size
   claim every id: Id {
-    if @waiting.value_of(id) is some(waiting) { waiting.move.id == id }
+    if @waiting.value_of(id) is some(move) { move.id == id }
   }
   // Each crowd has all of the waiting moves that have its profile, and no others.
   claim every level: Level { @layers[Int(level)].is_index_of(@waiting, level) }
@@ -28,15 +26,12 @@ spec fn Layer.member(self, profile: Profile, id: Id) -> Member? {
   if @crowds.get(profile) is some(crowd) { crowd.member(id) } else { none }
 }
 
-spec fn Layer.is_index_of(self, all: SortedMap<Id, Waiting>, level: Level) -> Bool {
+spec fn Layer.is_index_of(self, all: SortedMap<Id, Move>, level: Level) -> Bool {
   every profile: Profile {
     every id: Id {
-      if all.value_of(id) is some(waiting) and level.profile(waiting.move) == profile {
-        @member(profile, id) == Member {
-          person: waiting.move.person,
-          household: waiting.move.household,
-          arrived: waiting.arrived,
-        }
+      if all.value_of(id) is some(move) and level.profile(move) == profile {
+        @member(profile, id)
+          == Member { person: move.person, household: move.household, arrived: move.arrived }
       } else {
         @member(profile, id) is none
       }
@@ -86,13 +81,11 @@ pub fn Room.new() -> Room {
 
 pub fn Room.size(self) -> Size { @waiting.size }
 
-pub fn Room.get(self, id: Id) -> read Waiting? { @waiting.get(id) }
-
-pub spec fn Room.move(self, id: Id) -> Move? { @get(id)?.move }
+pub fn Room.get(self, id: Id) -> read Move? { @waiting.get(id) }
 
 // The moves with these ids, which only means something if they're all waiting.
 pub spec fn Room.moves(self, ids: [Id]) -> [Move] {
-  ids.map(id => @move(id) else report.placeholder(id))
+  ids.map(id => @get(id) else report.placeholder(id))
 }
 
 // Moves may have left since `earlier`, but none has come or changed.
@@ -118,32 +111,31 @@ pub spec fn Room.has_arrived_by(self, time: MonotonicTime) -> Bool {
 }
 
 // The waiting move with the lowest id.
-pub fn Room.first(self) -> read Waiting? {
+pub fn Room.first(self) -> read Move? {
   claim (result is none) == (@size() == 0)
-  claim if result is some(first) { @get(first.move.id) == first }
+  claim if result is some(first) { @get(first.id) == first }
   claim every id: Id {
-    if @get(id) is not none { result is some(first) and first.move.id <= id }
+    if @get(id) is not none { result is some(first) and first.id <= id }
   }
 
   @waiting.first()?.value
 }
 
-pub fn Room.first_after(self, id: Id) -> read Waiting? {
-  claim if result is some(first) { @get(first.move.id) == first and first.move.id > id }
+pub fn Room.first_after(self, id: Id) -> read Move? {
+  claim if result is some(first) { @get(first.id) == first and first.id > id }
 
   @waiting.iter().greater_than(id).first()?.value
 }
 
-pub fn Room.add(edit self, waiting: Waiting) {
-  require @get(waiting.move.id) is none
+pub fn Room.add(edit self, move: Move) {
+  require @get(move.id) is none
   claim @size() == old @size() + 1
   claim every id: Id {
-    @get(id) == if id == waiting.move.id { some(waiting) } else { (old self).get(id) }
+    @get(id) == if id == move.id { some(move) } else { (old self).get(id) }
   }
 
-  Waiting { move, arrived } = waiting
-  member = Member { person: move.person, household: move.household, arrived }
-  _ = @waiting.put(move.id, waiting)
+  member = Member { person: move.person, household: move.household, arrived: move.arrived }
+  _ = @waiting.put(move.id, move)
   for at, level in Level.all {
     invariant @layers.size == Level.all.size
     invariant every each: Level {
@@ -161,7 +153,7 @@ pub fn Room.remove(edit self, id: Id) {
     @get(other) == if other == id { none } else { (old self).get(other) }
   }
 
-  Waiting { move, .. } = @waiting.remove(id) else never
+  move = @waiting.remove(id) else never
   for at, level in Level.all {
     invariant @layers.size == Level.all.size
     invariant every each: Level {
@@ -179,13 +171,13 @@ pub fn Room.crowd_of(self, id: Id, level: Level) -> read Crowd {
   claim every other: Id {
     if result.member(other) is some(member) {
       @get(other) is some(lookalike)
-        and lookalike.move.person == member.person
-        and lookalike.move.household == member.household
+        and lookalike.person == member.person
+        and lookalike.household == member.household
         and @get(id) is some(own)
-        and level.profile(lookalike.move) == level.profile(own.move)
+        and level.profile(lookalike) == level.profile(own)
     }
   }
 
-  waiting = @waiting.get(id) else never
-  @layers[Int(level)].crowds.get(level.profile(waiting.move)) else never
+  move = @waiting.get(id) else never
+  @layers[Int(level)].crowds.get(level.profile(move)) else never
 }

@@ -11,9 +11,10 @@ test "a move is filed with its lookalikes, and leaves nothing behind" {
       age,
       origin: ["Gotlands län"],
       destination: ["Skåne län"],
+      arrived: Clock.monotonic(),
     }
 
-    room.add(Waiting { move, arrived: Clock.monotonic() })
+    room.add(move)
   }
 
   groups = Level.all.map(level => room.crowd_of(1, level).choose(1, 0s, Clock.monotonic()) else [])
