@@ -86,17 +86,13 @@ pub fn State.resume(policy: Policy, kept: Kept, now: MonotonicTime) -> State {
 
   var ledger = ledger_with_groups(policy.min_people, kept, now)
   var planner = Planner.new(policy)
-  for id, resolved in kept.waiting {
+  for _, resolved in kept.waiting {
     invariant every other: Id { planner.room.get(other) == ledger.waiting.get(other) }
 
-    if ledger.admit() != id { misnumbered() }
-    move = resolved.move(id, now)
+    move = resolved.move(now)
+    if not ledger.resolving.has(move.id) { misnumbered() }
     planner.put_back(move)
     ledger.resolve(move)
-  }
-
-  for id, _ in kept.resolving {
-    if ledger.admit() != id { misnumbered() }
   }
 
   var diary: Diary? = Diary { started: now }
@@ -105,7 +101,8 @@ pub fn State.resume(policy: Policy, kept: Kept, now: MonotonicTime) -> State {
   State { ledger, planner, diary }
 }
 
-// Each group is checked again, so a folder can't get one out that isn't a crowd.
+// Admits every report that's kept, and takes over the groups. Each group is checked again, so a
+// folder can't get one out that isn't a crowd.
 fn ledger_with_groups(min_people: MinPeople, kept: Kept, now: MonotonicTime) -> Ledger {
   claim if succeeds {
     result.min_people == min_people and result.published == kept.published
@@ -116,12 +113,12 @@ fn ledger_with_groups(min_people: MinPeople, kept: Kept, now: MonotonicTime) -> 
   }
 
   var ledger = Ledger.after(min_people, kept.published, kept.withheld)
+  for (id, person) in kept.people() {
+    if ledger.admit(person) != id { misnumbered() }
+  }
+
   for formed in kept.outbox {
-    first = ledger.received
-    members = List.filled_by(
-      formed.members.size,
-      at => formed.members[at].move(report.count(first + at), now),
-    )
+    members = formed.members.map(member => member.move(now))
     ledger.admit_group(Group.form(min_people, formed.level, members) else fail Misfit {})
   }
 
@@ -132,14 +129,14 @@ fn ledger_with_groups(min_people: MinPeople, kept: Kept, now: MonotonicTime) -> 
 fn misnumbered() -> never { panic("what's kept is numbered as the ledger admits it") }
 
 fn State.admit(edit self, admitted: Report) -> Id {
-  id = @ledger.admit()
+  id = @ledger.admit(admitted.person)
   if edit @diary is some(diary) { diary.note(:admit(id, admitted)) }
   id
 }
 
 // Receives a line that holds no report.
 fn State.reject(edit self, reason: Reason) {
-  @ledger.withhold(@ledger.admit(), reason)
+  @ledger.reject(reason)
   if edit @diary is some(diary) { diary.note(:reject(reason)) }
 }
 

@@ -9,7 +9,7 @@ fn report_of(person: Person, age: Age = 30) -> Report {
 }
 
 fn move_of(id: Id, report: Report, now: MonotonicTime) -> Move {
-  Resolved { report, origin: ["C"], destination: ["M"], arrived: 0s }.move(id, now)
+  Resolved { id, report, origin: ["C"], destination: ["M"], arrived: 0s }.move(now)
 }
 
 fn State.arrive(edit self, report: Report, now: MonotonicTime = start) {

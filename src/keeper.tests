@@ -1,4 +1,5 @@
 // These tests run workers one after another on a folder, on a simulated machine.
+import codec
 import random
 import sim
 import server/scenarios {
@@ -533,5 +534,46 @@ test "a shorter deadline applies at once to everything that waits" {
     expect night("--deadline 1h", input) == (0, [6, 0, 0, 0, 6])
     expect night("--deadline 1ms", "") == (0, [6, 5, 0, 1, 0])
     expect routes() == ["5 people, 5 moves, 30-39, Uppsala län/Uppsala to Skåne län/Lund"]
+  })
+}
+
+// The last release without withdrawals left this, after two runs and a kill. People 1 and 2 (aged
+// 30) are in a group that was sent. 3 and 4 (50) are in one that wasn't, from late in the first
+//     run,
+// and 6 and 7 (70) in another. 5 (90) is waiting, 8 (10) is resolving, and a line was invalid.
+const old_folder = """
+  bW92ZXMgc3RhdGUgMQo4AgAAAAAAAB3CD5IMWHRjJgEAAAAAAAD1KUKA016lWIoxFA4dwTukbvd4GJ02wfjFRtJy6IIr
+  CKqNHqbLUoufZAYYMGAAheE+sUKsncCoObYBAAAAAAKiAkR88n/ALbGiBFAtMENh1iD9hDBDF2HdZWHWQ0MvMQEYHkND
+  L2JhQUNhQUMZywGEMEMXYd1lYdZDQy8yAhgeQ0MvYmFBQ2FBQxl3CcAtsaIEUC0wQ2HWIP2EMEMXYd1lYdZDQy8zAxgy
+  Q0MvYmFBQ2FBQxr4xy2EMEMXYd1lYdZDQy80BBgyQ0MvYmFBQ2FBQxrgyC1iQ21vbgZDdHVlWCRlNjI4NWE2Ny02M2Zj
+  LTRjMmUtYjVkNC04OGE4ZTc2Y2FkNmRiBYRQLTBDYdYg/YQwQxdh3WVh1kNDLzUFGFpDQy9iYUFDYUFDOqTuMD8AAAAA
+  AAAAU1/QOyCLSZyCMRRj7IIrCKqNHgvPUoufZAYZlQNhwc66WCRlNjI4NWE2Ny02M2ZjLTRjMmUtYjVkNC04OGE4ZTc2
+  Y2FkNmSFAAAAAAAAABv9+6PdxU14gjEUY+yCKwiqjR6w4VWLn2QGGjoWA2bCug0GhDBDF2HdZWHWQ0MvNgYYRkNDL2LC
+  ug0HhDBDF2HdZWHWQ0MvNwcYRkNDL2LCug0IhDBDF2HdZWHWR0Mvc2xvdzgICkNDL2LEkLIGYUFDYUFDGQAExJCyB2FB
+  Q2FBQxkyC8IPhMAtsUIGBw==
+  """
+
+fn write_old_folder() {
+  write_file("held/moves.state", codec.from_base64(old_folder) else panic("it's base64"))
+}
+
+// Nothing comes due, whatever the date.
+fn patient(options: Str = "", publisher: Str = "feed") -> Text {
+  keeping(options, publisher: publisher).replace("80s", "1000000h")
+}
+
+test "a folder from before withdrawals goes on as it would have" {
+  with_helpers(() => {
+    write_old_folder()
+    expect run_command(patient("--batch tue"), input: lookalikes(3)) == CommandResult {
+      stdout: `{"received":9,"published":6,"withheld":1,"withheld_because":{"invalid":1,`
+        + `"unknown_address":0,"lookup_failed":0,"no_company":0,"stopped":0},"waiting":2}`
+        + "\n",
+      stderr: skipped(3),
+    }
+
+    expect summaries() == ["2 aged 30-34 from C", "2 aged 50-54 from C", "2 aged 70-74 from C"]
+    expect Feed.groups()[0].id == "e6285a67-63fc-4c2e-b5d4-88a8e76cad6d"
+    expect run_well(patient("--drain")).published == 8
   })
 }

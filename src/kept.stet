@@ -6,22 +6,28 @@ import bytes { Bytes }
 import ./blur { Level }
 import ./group { MinPeople }
 import ./ledger { Reason, Withheld }
-import ./report { Area, Household, Id, Move, Report }
+import ./report { Area, Household, Id, Move, Person, Report }
 
 // Times are counted from the start of the run, so that a clock that's set during it changes none.
 pub data Time { elapsed: Duration, date: Moment }
 
-pub data Resolved { report: Report, origin: Area, destination: Area, arrived: Duration }
+pub data Resolved {
+  id: Id = 0,  // A folder from before withdrawals has none, until `start_run`.
+  report: Report,
+  origin: Area,
+  destination: Area,
+  arrived: Duration,
+}
 
-pub fn Resolved.move(self, id: Id, run_started: MonotonicTime) -> Move {
-  claim result.id == id and result.person == @report.person and result.age == @report.age
+pub fn Resolved.move(self, run_started: MonotonicTime) -> Move {
+  claim result.id == @id and result.person == @report.person and result.age == @report.age
   claim result.household == Household(@report.origin, @report.destination)
   claim result.origin == @origin and result.destination == @destination
 
   Report { person, age, origin, destination } = @report
   household = Household(origin, destination)
   arrived = run_started + @arrived
-  Move { id, person, household, age, origin: @origin, destination: @destination, arrived }
+  Move { id: @id, person, household, age, origin: @origin, destination: @destination, arrived }
 }
 
 pub data Formed { level: Level, members: List<Resolved> }
@@ -102,7 +108,7 @@ fn Kept.apply(edit self, change: Change) {
     :resolve(id, origin, destination, arrived) => {
       if @waiting.has(id) { fail Misfit {} }
       admitted = @resolving.swap_remove(id) else fail Misfit {}
-      @waiting[id] = Resolved { report: admitted, origin, destination, arrived }
+      @waiting[id] = Resolved { id, report: admitted, origin, destination, arrived }
     }
     :withhold(id, reason) => {
       if @resolving.swap_remove(id) is none and @waiting.swap_remove(id) is none { fail Misfit {} }
@@ -136,27 +142,58 @@ fn Kept.count_line(edit self) {
 }
 
 // Makes this the start of a new run. Its ledger admits the reports again, and numbers them in this
-// order: the ones that are gone, grouped, waiting and resolving. A lookup that starts again thus
-// gets a later id with its later arrival, as the planner needs.
+// order: the ones that are gone, the resolved ones from the oldest, and the resolving ones. So a
+// later id never has an earlier arrival, as the planner needs, even if a group breaks up.
 pub fn Kept.start_run(edit self, date: Moment, batch: Text? = none) {
   @batch = batch
   since_last_start = @saved_at.elapsed + max(date - @saved_at.date, 0s)
   @saved_at = Time { elapsed: 0s, date }
 
   var next = report.count(@published + @withheld.total())
-  for formed in @outbox { next = report.count(next + formed.members.size) }
-  @waiting = renumbered(replace(edit @waiting, Map()), edit next)
-  @resolving = renumbered(replace(edit @resolving, Map()), edit next)
-  for _, edit resolved in @waiting { resolved.arrived -= since_last_start }
-}
+  for (resolved, group) in take @take_resolved() {
+    // Before withdrawals, a group kept the times of the run that formed it, which may seem ahead.
+    arrived = min(resolved.arrived - since_last_start, 0s)
+    renumbered = Resolved { ..resolved, id: next, arrived }
+    if group is some(at) {
+      @outbox[at].members.push(renumbered)
+    } else {
+      @waiting[next] = renumbered
+    }
 
-// The result is in the order of its ids.
-fn renumbered<T: Owned>(take reports: Map<Id, T>, edit next: Id) -> Map<Id, T> {
-  var in_order = Map<Id, T>()
-  for id in reports.keys().sorted() {
-    in_order[next] = reports.swap_remove(id) else panic("each key is listed once")
     next += 1
   }
 
-  in_order
+  var unresolved = replace(edit @resolving, Map())
+  for id in unresolved.keys().sorted() {
+    @resolving[next] = unresolved.swap_remove(id) else panic("each key is listed once")
+    next += 1
+  }
+}
+
+// Empties the groups and `waiting`. Returns their reports from the oldest, each with its group's
+// position in the outbox if it had one.
+fn Kept.take_resolved(edit self) -> List<(Resolved, Size?)> {
+  var all = List<(Resolved, Size?)>()
+  for at in 0..@outbox.size {
+    for member in take replace(edit @outbox[at].members, []) { all.push((member, at)) }
+  }
+
+  for id, resolved in replace(edit @waiting, Map()) {
+    all.push((Resolved { ..resolved, id }, none))
+  }
+
+  all.sort_by(((resolved, _)) => (resolved.arrived, resolved.id))
+  all
+}
+
+// The id and the person of each report that's kept, in the order of the ids.
+pub fn Kept.people(self) -> List<(Id, Person)> {
+  var people = @waiting.map((id, resolved) => (id, resolved.report.person))
+  for id, unresolved in @resolving { people.push((id, unresolved.person)) }
+  for formed in @outbox {
+    for member in formed.members { people.push((member.id, member.report.person)) }
+  }
+
+  people.sort()
+  people
 }

@@ -56,10 +56,11 @@ test "a change that would lose a report, use one twice or rename a group doesn't
   expect kept.apply(change) fails Misfit {}
 }
 
-test "a new run numbers the waiting reports oldest first, and unfinished lookups after them" {
+test "a new run numbers grouped and waiting reports oldest first, and lookups after them" {
   var kept = busy()
   kept.start_run(monday + 1m)
-  expect kept.waiting.map((id, resolved) => (id, resolved.report.person)) == [(3, 1), (4, 4)]
+  expect kept.waiting.map((id, resolved) => (id, resolved.report.person)) == [(1, 1), (4, 4)]
+  expect kept.outbox[0].members.map(member => (member.id, member.report.person)) == [(2, 2), (3, 3)]
   expect kept.resolving.map((id, report) => (id, report.person)) == [(5, 0)]
 }
 
@@ -69,4 +70,5 @@ test "the time between runs counts, unless the clock went back" {
   kept.start_run(monday + 1m + gap)
   kept.start_run(monday + 1m + gap + 5s)
   expect kept.waiting.map((_, resolved) => -resolved.arrived) == [55s + counted, 25s + counted]
+  expect kept.outbox[0].members.map(member => -member.arrived) == [45s + counted, 35s + counted]
 }

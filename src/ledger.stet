@@ -5,7 +5,7 @@ must only panic explicitly
 import json { Json }
 import ./blur { Level }
 import ./group { Group, MinPeople, Release, is_crowd }
-import ./report { Id, Move }
+import ./report { Id, Move, Person }
 
 pub type Reason = invalid | unknown_address | lookup_failed | no_company | stopped
 
@@ -38,7 +38,7 @@ pub fn Withheld.add(edit self, reason: Reason) {
 pub type Ledger {
   pub readonly min_people: MinPeople,
   pub readonly received: Size = 0,
-  pub readonly resolving: Set<Id> = Set(),
+  pub readonly resolving: Map<Id, Person> = Map(),
   pub readonly waiting: Map<Id, Move> = Map(),
   // The groups that haven't been acknowledged, oldest first. Only the first may have been sent.
   pub readonly outbox: Deque<Group> = Deque(),
@@ -120,30 +120,33 @@ pub fn Ledger.after(min_people: MinPeople, published: Size, withheld: Withheld) 
   }
 }
 
-// Takes over a group that an earlier run formed. Its members have the next ids.
+// Takes over a group that an earlier run formed. Its members have just been admitted.
 pub fn Ledger.admit_group(edit self, take group: Group) {
   proved require group.min_people == @min_people
-  proved require every at, move in group.members { move.id == @received + at }
 
-  proof consecutive_ids_come_once(ids_of(group.members), @received)
-  @received = report.count(@received + group.members.size)
+  for move in group.members {
+    if @resolving.swap_remove(move.id) is none { panic("each kept report is admitted once") }
+  }
+
   @outbox.push_back(group)
 }
 
-proof fn consecutive_ids_come_once(ids: [Id], first: Int) {
-  require every at, id in ids { id == first + at }
-  claim every id: Id { ids.count_of(id) == Int(first <= id < first + ids.size) }
-
-  if ids.size > 0 { consecutive_ids_come_once(ids[..ids.size - 1], first) }
-}
-
-pub fn Ledger.admit(edit self) -> Id {
-  claim result == old @received and @received == result + 1 and @resolving.has(result)
+pub fn Ledger.admit(edit self, person: Person) -> Id {
+  claim result == old @received and @received == result + 1 and @resolving.get(result) == person
 
   id = @received
-  @resolving.add(id)
+  @resolving[id] = person
   @received += 1
   id
+}
+
+// Receives a line that holds no report, and withholds it.
+pub fn Ledger.reject(edit self, reason: Reason) {
+  claim @received == old @received + 1 and @withheld_ids == old @withheld_ids + [old @received]
+
+  @withheld.add(reason)
+  @withheld_ids = proof_only(@withheld_ids + [@received])
+  @received += 1
 }
 
 pub fn Ledger.resolve(edit self, take move: Move) {

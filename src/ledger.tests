@@ -5,11 +5,11 @@ fn busy_ledger() -> Ledger {
   var ledger = Ledger.new(2)
   arrived = MonotonicTime.distant_past()
   for person in 0..5 {
-    (id, household) = (ledger.admit(), Household("a {person}", "b"))
+    (id, household) = (ledger.admit(person), Household("a {person}", "b"))
     ledger.resolve(Move { id, person, household, age: 30, origin: [], destination: [], arrived })
   }
 
-  _ = ledger.admit()
+  _ = ledger.admit(5)
   ledger.gather(:country, [0, 1])
   ledger.gather(:county_10, [2, 4])
   ledger
