@@ -36,8 +36,8 @@ pub type Planner {
   claim @last_to_reach.size == Level.all.size and @decided.size == @decisions.size
   // It never proposes a bad group.
   claim every at, decision in @decisions { decision.is_sound(@policy.min_people, @decided[at]) }
-  // Only `add` and `put_back` bring a move in, and only `take_decisions` lets one out.
-  claim every method except [add, put_back, take_decisions] {
+  // Only the first three of these bring a move in, and only the last two let one out.
+  claim every method except [add, put_back, wait_again, withdraw, take_decisions] {
     every move: Move { @times_held(move) == (old self).times_held(move) }
   }
   claim every method {
@@ -76,8 +76,7 @@ pub fn Planner.add(edit self, move: Move, now: MonotonicTime) {
 
   // This move may be the one that an older lookalike was waiting for.
   for level in Level.all {
-    oldest = @room.crowd_of(move.id, level).oldest() else never
-    if now >= @reaches(oldest.arrived, level) and @try_to_gather(move.id, level, now) { break }
+    if @gather_if_due(move.id, level, now) { break }
   }
 
   @advance(now)
@@ -93,6 +92,27 @@ pub fn Planner.put_back(edit self, move: Move) {
   }
 
   @room.add(move)
+}
+
+// Brings back moves whose groups have broken up. They all look for company at the levels that
+// they've reached, before any is withheld or hurried.
+pub fn Planner.wait_again(edit self, moves: [Move], now: MonotonicTime) {
+  @advance(now)
+  for move in moves { @put_back(move) }
+  for level in Level.all {
+    for move in moves {
+      if @room.get(move.id) is not none { _ = @gather_if_due(move.id, level, now) }
+    }
+  }
+
+  @catch_up(now)
+}
+
+// Lets a waiting move go without a decision.
+pub fn Planner.withdraw(edit self, id: Id) {
+  require @room.get(id) is not none
+
+  @room.remove(id)
 }
 
 // Applies this run's deadline, and then its limit, to the moves that were put back.
@@ -184,6 +204,16 @@ fn Planner.hurry_oldest(edit self, now: MonotonicTime) {
   }
 
   @withhold(id)
+}
+
+// Tries to gather this move's crowd, if any of it has reached the level.
+fn Planner.gather_if_due(edit self, id: Id, level: Level, now: MonotonicTime) -> Bool {
+  require @room.get(id) is not none
+  claim if not result { identical(self, old self) }
+  claim @room.is_part_of(old @room)
+
+  oldest = @room.crowd_of(id, level).oldest() else never
+  now >= @reaches(oldest.arrived, level) and @try_to_gather(id, level, now)
 }
 
 // Forms a group from the crowd that this move is in, if it has enough people and households.

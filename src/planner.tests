@@ -114,6 +114,17 @@ test "moves that are put back overdue get their sharpest level, before any is wi
   expect planner.take_decisions() == [:gather(:municipality_5, [1, 2]), :withhold(0)]
 }
 
+test "overdue moves that wait again all get their sharpest level, before any is withheld" {
+  var planner = planner_for(3)
+  planner.arrive(0s, 0, person: 1, age: 30)
+  planner.arrive(0s, 1, person: 2, age: 35)
+  moves: List<Move> = [0, 1].map(id => copy planner.room.get(id) else panic("it's waiting"))
+  for id in 0..2 { planner.withdraw(id) }
+  planner.arrive(100s, 2, person: 3, age: 31)
+  planner.wait_again(moves, start + 100s)
+  expect planner.take_decisions() == [:gather(:municipality_10, [0, 1, 2])]
+}
+
 // A plain version, which keeps one list and searches all of it at every turn.
 type Model { policy: Policy, held: List<Move> = [], decisions: List<Decision> = [] }
 
@@ -195,6 +206,13 @@ fn Model.go_on(edit self, policy: Policy, now: Duration) {
   while @held.size > policy.max_waiting { @hurry_oldest(now) }
 }
 
+fn Model.wait_again(edit self, moves: [Move], now: Duration) {
+  @settle(now)
+  @held.extend(moves)
+  @held.sort_by(each => each.id)
+  @go_on(@policy, now)
+}
+
 fn Planner.go_on(edit self, policy: Policy, now: Duration) {
   var next = Planner.new(policy), waiting = copy @room.first()
   while waiting is some(move) {
@@ -220,8 +238,9 @@ const places: List<Area> = [
 ]
 
 // Runs random arrivals, resolved out of order, through both. Some waits end exactly on a level, and
-// some sleep through several. Now and then a later run may take over, with other limits.
-test "the planner agrees with a plain list" (seed: u32, has_later_runs: Bool) {
+// some sleep through several. Now and then a later run may take over, with other limits,
+// or a person's moves may be withdrawn, and some that were gathered come back.
+test "the planner agrees with a plain list" (seed: u32, has_later_runs: Bool, withdraws: Bool) {
   var rng = random.new(seed)
   var policy = Policy {
     min_people: rng.between(2, 4),
@@ -230,7 +249,7 @@ test "the planner agrees with a plain list" (seed: u32, has_later_runs: Bool) {
   }
 
   var planner = Planner.new(policy), model = Model { policy }
-  var now = 0s, resolving = List<Move>()
+  var now = 0s, resolving = List<Move>(), all = List<Move>(), gathered = List<Move>()
   population = rng.between(2, 12)
   houses = [2, 3, 5, 1000][rng.below(4)]
 
@@ -250,6 +269,7 @@ test "the planner agrees with a plain list" (seed: u32, has_later_runs: Bool) {
     }
 
     resolving.push(move)
+    all.push(move)
     if rng.chance(0.4) {
       now += 5s * rng.below(if rng.chance(0.1) { 20 } else { 3 })
     }
@@ -264,9 +284,27 @@ test "the planner agrees with a plain list" (seed: u32, has_later_runs: Bool) {
     // The planner is only woken when it asked to be.
     if planner.next_due() is some(due) and due <= start + now { planner.advance(start + now) }
     model.settle(now)
+    for decision in model.decisions {
+      if decision is :gather(_, ids) { gathered.extend(ids.map(each => all[each])) }
+    }
+
     expect planner.take_decisions() == replace(edit model.decisions, [])
     expect every each in 0..=id {
       if planner.room.get(each) is some(waiting) { start + now - waiting.arrived < policy.deadline }
+    }
+
+    if withdraws and rng.chance(0.3) {
+      person = rng.below(population)
+      for each in planner.room.ids_of(person) { planner.withdraw(each) }
+      model.held.retain(held => held.person != person)
+      returned = gathered.split_off(rng.below(gathered.size + 1))
+      now += 5s * rng.below(3)
+      planner.wait_again(returned, start + now)
+      model.wait_again(returned, now)
+
+      // Groups that form at one level and at one moment may come in any order.
+      (found, expected) = (planner.take_decisions(), replace(edit model.decisions, []))
+      expect found.size == expected.size and expected.all(decision => found.has(decision))
     }
 
     if has_later_runs and rng.chance(0.15) {

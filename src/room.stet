@@ -4,11 +4,12 @@ must only panic explicitly
 import sorted { SortedMap }
 import ./blur { Level, Profile }
 import ./crowd { Crowd, Member }
-import ./report { Id, Move }
+import ./report { Id, Move, Person }
 
 pub type Room {
   waiting: SortedMap<Id, Move>,
   layers: List<Layer>,  // One for each level.
+  ids_by_person: Map<Person, Set<Id>> = Map(),
 }
   claim @waiting.is_valid() and @layers.size == Level.all.size
   claim every id: Id {
@@ -16,6 +17,14 @@ pub type Room {
   }
   // Each crowd has all of the waiting moves that have its profile, and no others.
   claim every level: Level { @layers[Int(level)].is_index_of(@waiting, level) }
+  // Each person is listed with just their own waiting moves, and only while there are any.
+  claim every person: Person {
+    every id: Id {
+      (@ids_by_person.get(person) is some(ids) and ids.has(id))
+        == (@waiting.value_of(id)?.person == person)
+    }
+  }
+  claim every _, ids in @ids_by_person { ids.size > 0 }
 
 // The crowds at one level.
 type Layer { crowds: Map<Profile, Crowd> = Map() }
@@ -127,6 +136,14 @@ pub fn Room.first_after(self, id: Id) -> read Move? {
   @waiting.iter().greater_than(id).first()?.value
 }
 
+pub fn Room.ids_of(self, person: Person) -> List<Id> {
+  claim result.all_distinct(id => id)
+  claim every id: Id { result.has(id) == (@get(id)?.person == person) }
+
+  ids = @ids_by_person.get(person) else return []
+  ids.keys()
+}
+
 pub fn Room.add(edit self, move: Move) {
   require @get(move.id) is none
   claim @size() == old @size() + 1
@@ -136,6 +153,7 @@ pub fn Room.add(edit self, move: Move) {
 
   member = Member { person: move.person, household: move.household, arrived: move.arrived }
   _ = @waiting.put(move.id, move)
+  @ids_by_person.get_or_insert(move.person, Set()).add(move.id)
   for at, level in Level.all {
     invariant @layers.size == Level.all.size
     invariant every each: Level {
@@ -154,6 +172,9 @@ pub fn Room.remove(edit self, id: Id) {
   }
 
   move = @waiting.remove(id) else never
+  edit ids = @ids_by_person.get(move.person) else never
+  ids.swap_remove(id)
+  if ids.is_empty() { @ids_by_person.swap_remove(move.person) }
   for at, level in Level.all {
     invariant @layers.size == Level.all.size
     invariant every each: Level {

@@ -20,6 +20,9 @@ test "a move is filed with its lookalikes, and leaves nothing behind" {
   groups = Level.all.map(level => room.crowd_of(1, level).choose(1, 0s, Clock.monotonic()) else [])
   expect groups == [[1], [1], [0, 1], [0, 1], [0, 1], [0, 1], [0, 1, 2], [0, 1, 2]]
 
+  expect room.ids_of(1) == [1] and room.ids_of(3) == []
+
   for id in [1, 2, 0] { room.remove(id) }
   expect room.size() == 0 and room.layers.all(layer => layer.crowds.is_empty())
+  expect room.ids_by_person.is_empty()
 }
