@@ -112,7 +112,7 @@ fn ledger_with_groups(min_people: MinPeople, kept: Kept, now: MonotonicTime) -> 
     every id: Id { not result.waiting.has(id) }
   }
 
-  var ledger = Ledger.after(min_people, kept.published, kept.withheld)
+  var ledger = Ledger.after(min_people, kept.published, kept.withheld, kept.withdrawals)
   for (id, person) in kept.people() {
     if ledger.admit(person) != id { misnumbered() }
   }

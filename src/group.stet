@@ -7,6 +7,7 @@ pub type MinPeople = Int where it >= 2
 
 pub type Group {
   pub readonly min_people: MinPeople,
+  pub readonly level: Level,
   pub readonly profile: Profile,
   pub readonly members: List<Move>,
   pub readonly people: Size,
@@ -46,7 +47,7 @@ pub fn Group.form(min_people: MinPeople, level: Level, take members: List<Move>)
   people = count_different(members.map(move => move.person))
   households = count_different(members.map(move => move.household))
   if people < min_people or households < min_people { return none }
-  Group { min_people, profile, members, people }
+  Group { min_people, level, profile, members, people }
 }
 
 fn count_different<T: Key + Copy + Owned>(items: [T]) -> Size {

@@ -489,10 +489,10 @@ fn night(options: Str, input: Str) -> (Int, List<Int>) {
   helpers = "--resolver towns --publisher feed --resolvers 1"
   result = run_command("run {helpers} --state held {options}", input: input)
   if result.stdout.is_empty() { return (result.exit_code, []) }
-  Tally { received, published, withheld, withheld_because, waiting, unconfirmed } =
+  Tally { received, withdrawals, published, withheld, withheld_because, waiting, unconfirmed } =
     tally_in(result.stdout)
   Withheld { invalid, no_company, .. } = withheld_because
-  expect withheld == invalid + no_company and unconfirmed is none
+  expect withheld == invalid + no_company and unconfirmed is none and withdrawals is none
   (result.exit_code, [received, published, invalid, no_company, waiting else panic("it's kept")])
 }
 

@@ -41,6 +41,7 @@ pub data Kept {
   sent_as: Text? = none,  // The public id of the first group in the outbox.
   published: Size = 0,
   withheld: Withheld = Withheld {},
+  withdrawals: Size = 0,
   batch: Text? = none,  // The name of this run's input.
   lines_by_batch: Map<Text, Size> = Map(),
 }
@@ -53,6 +54,9 @@ pub type Change =
   | gather(Level, List<Id>)
   | send(Text)
   | acknowledge
+  | count_withdrawal  // What the line took back is in the changes that follow.
+  | withdraw_from_group(at: Size, person: Person)
+  | break_up(at: Size)
 
 // Changes that are saved together.
 pub data Update { saved_at: Time, changes: List<Change> }
@@ -89,8 +93,9 @@ pub fn Kept.update(edit self, update: Update) {
 
 fn Kept.apply(edit self, change: Change) {
   // No report is lost or made up, and the batch counts just the lines that are received.
-  spec lines = Int(change is :admit(_, _) | :reject(_))
-  claim if succeeds { @received() == (old self).received() + lines }
+  spec reports = Int(change is :admit(_, _) | :reject(_))
+  spec lines = reports + Int(change is :count_withdrawal)
+  claim if succeeds { @received() == (old self).received() + reports }
   claim if succeeds and @batch is not none {
     @lines_of_batch() == (old self).lines_of_batch() + lines
   }
@@ -133,8 +138,27 @@ fn Kept.apply(edit self, change: Change) {
       formed = @outbox.pop_front() else fail Misfit {}
       @published = report.count(@published + formed.members.size)
     }
+    :count_withdrawal => {
+      @withdrawals += 1
+      @count_line()
+    }
+    :withdraw_from_group(at, person) => {
+      if not @is_unsent(at) { fail Misfit {} }
+      earlier = @outbox[at].members.size
+      @outbox[at].members.retain(member => member.report.person != person)
+      for _ in @outbox[at].members.size..earlier { @withheld.add(:withdrawn) }
+    }
+    :break_up(at) => {
+      if not @is_unsent(at) { fail Misfit {} }
+      for member in @outbox.remove(at).members {
+        if @waiting.has(member.id) { fail Misfit {} }
+        @waiting[member.id] = member
+      }
+    }
   }
 }
+
+fn Kept.is_unsent(self, at: Size) -> Bool { at < @outbox.size and (at > 0 or @sent_as is none) }
 
 // A line is counted by the change that receives it, so that neither is saved without the other.
 fn Kept.count_line(edit self) {

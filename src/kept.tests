@@ -52,6 +52,9 @@ test "a change that would lose a report, use one twice or rename a group doesn't
     :gather(:country, [1, 1]),
     :gather(:country, [1, 2]),
     :send("b"),
+    :withdraw_from_group(at: 0, person: 2),
+    :break_up(at: 0),
+    :break_up(at: 1),
   )
   expect kept.apply(change) fails Misfit {}
 }
@@ -71,4 +74,17 @@ test "the time between runs counts, unless the clock went back" {
   kept.start_run(monday + 1m + gap + 5s)
   expect kept.waiting.map((_, resolved) => -resolved.arrived) == [55s + counted, 25s + counted]
   expect kept.outbox[0].members.map(member => -member.arrived) == [45s + counted, 35s + counted]
+}
+
+test "a withdrawal is a line of the batch, and the rest of a broken group are kept as waiting" {
+  var kept = Kept { ..busy(), batch: "mon" }
+  changes: List<Change> = [
+    :gather(:country, [1, 4]),
+    :count_withdrawal,
+    :withdraw_from_group(at: 1, person: 4),
+    :break_up(at: 1),
+  ]
+  for change in changes { kept.apply(change) }
+  expect kept.withdrawals == 1 and kept.lines_of_batch() == 1 and kept.withheld.withdrawn == 1
+  expect kept.waiting.values() == [busy().waiting[1]] and kept.outbox == busy().outbox
 }

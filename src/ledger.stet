@@ -7,7 +7,7 @@ import ./blur { Level }
 import ./group { Group, MinPeople, Release, is_crowd }
 import ./report { Id, Move, Person }
 
-pub type Reason = invalid | unknown_address | lookup_failed | no_company | stopped
+pub type Reason = invalid | unknown_address | lookup_failed | no_company | stopped | withdrawn
 
 // How many reports were withheld for each reason.
 pub data Withheld is Json {
@@ -16,13 +16,15 @@ pub data Withheld is Json {
   lookup_failed: Size = 0,
   no_company: Size = 0,
   stopped: Size = 0,
+  withdrawn: Size? = none,  // A tally leaves this out until there has been a withdrawal.
 }
 
 pub fn Withheld.total(self) -> Int {
-  @invalid + @unknown_address + @lookup_failed + @no_company + @stopped
+  @invalid + @unknown_address + @lookup_failed + @no_company + @stopped + (@withdrawn else 0)
 }
 
-// Having no company or no known address is ordinary. The other reasons mean trouble.
+// It's ordinary to have no company or no known address, or to be withdrawn. The other reasons mean
+// trouble.
 pub fn Withheld.faults(self) -> Int { @invalid + @lookup_failed + @stopped }
 
 pub fn Withheld.add(edit self, reason: Reason) {
@@ -32,12 +34,14 @@ pub fn Withheld.add(edit self, reason: Reason) {
     :lookup_failed => @lookup_failed += 1
     :no_company => @no_company += 1
     :stopped => @stopped += 1
+    :withdrawn => @withdrawn = (@withdrawn else 0) + 1
   }
 }
 
 pub type Ledger {
   pub readonly min_people: MinPeople,
   pub readonly received: Size = 0,
+  pub readonly withdrawals: Size = 0,
   pub readonly resolving: Map<Id, Person> = Map(),
   pub readonly waiting: Map<Id, Move> = Map(),
   // The groups that haven't been acknowledged, oldest first. Only the first may have been sent.
@@ -105,7 +109,12 @@ pub fn Ledger.new(min_people: MinPeople) -> Ledger {
 
 // A ledger that goes on from earlier runs. The reports that they published or withheld take the
 // first ids.
-pub fn Ledger.after(min_people: MinPeople, published: Size, withheld: Withheld) -> Ledger {
+pub fn Ledger.after(
+  min_people: MinPeople,
+  published: Size,
+  withheld: Withheld,
+  withdrawals: Size,
+) -> Ledger {
   claim result.min_people == min_people and result.received == published + withheld.total()
   claim result.published == published and result.withheld == withheld
 
@@ -113,6 +122,7 @@ pub fn Ledger.after(min_people: MinPeople, published: Size, withheld: Withheld) 
   Ledger {
     min_people,
     received,
+    withdrawals,
     published,
     withheld,
     published_ids: proof_only(range_list(0, published)),
@@ -210,6 +220,39 @@ fn take_out(edit waiting: Map<Id, Move>, ids: [Id]) -> List<Move> {
   moves
 }
 
+pub fn Ledger.count_withdrawal(edit self) { @withdrawals += 1 }
+
+// The groups from this position in the outbox on haven't been sent.
+pub fn Ledger.first_unsent(self) -> Size {
+  if @sent_as is none { 0 } else { 1 }
+}
+
+// Withholds the person's reports in one group. If the rest are no crowd, the group breaks up, and
+// they're returned, since they're waiting again.
+pub fn Ledger.withdraw_from_group(edit self, at: Size, person: Person) -> List<Move>? {
+  // A group that has been sent may be in the feed already.
+  proved require @first_unsent() <= at < @outbox.size
+
+  group = @outbox.remove(at)
+  var rest = List<Move>()
+  for move in group.members {
+    if move.person == person {
+      @withheld.add(:withdrawn)
+      @withheld_ids = proof_only(@withheld_ids + [move.id])
+    } else {
+      rest.push(move)
+    }
+  }
+
+  if Group.form(@min_people, group.level, rest) is some(smaller) {
+    @outbox.insert(at, smaller)
+    return none
+  }
+
+  for move in rest { @waiting[move.id] = move }
+  rest
+}
+
 // Returns the oldest group that hasn't been acknowledged. It's named `new_id` the first time.
 pub fn Ledger.send(edit self, new_id: Str) -> Release? {
   claim (result is none) == (@outbox.size == 0) and @sent_as == result?.id
@@ -246,6 +289,7 @@ pub fn Ledger.acknowledge(edit self, id: Str) -> Bool {
 // `unconfirmed`, which is a group that was sent and never acknowledged.
 pub data Tally is Json {
   received: Size,
+  withdrawals: Size? = none,
   published: Size,
   withheld: Int,
   withheld_because: Withheld,
@@ -263,7 +307,12 @@ pub fn Ledger.final_tally(self, is_kept: Bool = false) -> Tally {
       + (result.waiting else 0)
       + (result.unconfirmed?.moves else 0)
   claim (result.waiting is not none) == is_kept
-  claim if is_kept { result.withheld_because == @withheld }
+  claim if is_kept {
+    Withheld { ..result.withheld_because, withdrawn: @withheld.withdrawn } == @withheld
+  }
+
+  claim (result.withheld_because.withdrawn else 0) == (@withheld.withdrawn else 0)
+  claim (result.withdrawals else 0) == @withdrawals
   claim (result.unconfirmed is none) == (@sent_as is none)
   claim if @sent_as is some(id) { result.unconfirmed == @outbox[0].release(id) }
   claim result.withheld
@@ -272,17 +321,17 @@ pub fn Ledger.final_tally(self, is_kept: Bool = false) -> Tally {
       + result.withheld_because.lookup_failed
       + result.withheld_because.no_company
       + result.withheld_because.stopped
+      + (result.withheld_because.withdrawn else 0)
 
   unconfirmed = @sent_as.map(id => @outbox[0].release(id))
   unsent = @resolving.size + @waiting.size + @moves_in_outbox() - (unconfirmed?.moves else 0)
-  withheld = if is_kept {
-    @withheld
-  } else {
-    Withheld { ..@withheld, stopped: @withheld.stopped + unsent }
-  }
+  var withheld = @withheld
+  if not is_kept { withheld.stopped += unsent }
+  if @withdrawals > 0 and withheld.withdrawn is none { withheld.withdrawn = 0 }
 
   Tally {
     received: @received,
+    withdrawals: if @withdrawals > 0 { @withdrawals } else { none },
     published: @published,
     withheld: withheld.total(),
     withheld_because: withheld,

@@ -1,3 +1,4 @@
+import json
 import ./report { Household }
 
 // Two groups of two are in the outbox, one report is waiting and one is resolving.
@@ -52,4 +53,27 @@ test "if reports are kept, all that wasn't sent is waiting" {
   sent = ledger.send("a")
   tally = ledger.final_tally(is_kept: true)
   expect tally.unconfirmed == sent and tally.waiting == 4 and tally.withheld == 0
+}
+
+test "a group that loses a report goes on if it's still a crowd, and otherwise breaks up" {
+  var ledger = busy_ledger()
+  ledger.resolve(Move { ..ledger.waiting[3], id: 5, person: 5, household: Household("c", "d") })
+  id = ledger.admit(6)
+  ledger.resolve(Move { ..ledger.waiting[3], id, person: 6 })
+  ledger.gather(:county_20, [3, 5, 6])
+  expect ledger.withdraw_from_group(2, person: 3) is none
+  expect ledger.outbox[2].release("a").moves == 2 and ledger.outbox[2].profile.max_age == 39
+
+  expect ledger.withdraw_from_group(1, person: 2)?.map(move => move.id) == [4]
+  expect ledger.waiting.keys() == [4] and ledger.outbox.size == 2
+  expect ledger.withheld == Withheld { withdrawn: 2 }
+}
+
+test "the tally mentions withdrawals once there has been one, even if it took nothing" {
+  var ledger = Ledger.new(2)
+  expect not json.encode(ledger.final_tally()).contains("withdraw")
+  ledger.count_withdrawal()
+  tally = json.encode(ledger.final_tally())
+  expect tally.starts_with(`{"received":0,"withdrawals":1,`)
+  expect tally.ends_with(`"stopped":0,"withdrawn":0}}`)
 }
