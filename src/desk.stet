@@ -7,7 +7,7 @@ import ./group { Group, MinPeople, Release }
 import ./kept { Change, Kept, Misfit }
 import ./ledger { Ledger, Reason, Tally, are_waiting, moves_of }
 import ./planner { Decision, Planner, Policy, times_in }
-import ./report { Id, Move, Report }
+import ./report { Id, Move, Person, Report }
 
 // With this many groups unacknowledged, no more input is read.
 pub const max_backlog = 100
@@ -21,6 +21,7 @@ pub shared port Desk = State {
   withhold,
   cut_short,
   resolve,
+  withdraw,
   advance,
   stop_reading,
   finish,
@@ -41,7 +42,14 @@ pub shared port Desk = State {
   final_tally,
 }
 
-pub type State { ledger: Ledger, planner: Planner, phase: Phase = :reading, diary: Diary? = none }
+pub type State {
+  ledger: Ledger,
+  planner: Planner,
+  phase: Phase = :reading,
+  diary: Diary? = none,
+  // The reports that were withdrawn during their lookups, until those end.
+  called_off: Set<Id> = Set(),
+}
   // The planner and the ledger have the same reports waiting, and the same idea of a crowd.
   claim @planner.decisions.is_empty()
   claim every id: Id { @planner.room.get(id) == @ledger.waiting.get(id) }
@@ -140,8 +148,10 @@ fn State.reject(edit self, reason: Reason) {
   if edit @diary is some(diary) { diary.note(:reject(reason)) }
 }
 
-// This is for a report that hasn't been resolved. After that, only the planner may withhold it.
+// This is for a report that hasn't been resolved. After that, only the planner or a withdrawal may
+// withhold it.
 fn State.withhold(edit self, id: Id, reason: Reason) {
+  if @called_off.swap_remove(id) { return }
   if not @ledger.resolving.has(id) { handled_twice() }
   @ledger.withhold(id, reason)
   if edit @diary is some(diary) { diary.note(:withhold(id, reason)) }
@@ -149,6 +159,7 @@ fn State.withhold(edit self, id: Id, reason: Reason) {
 
 // A stop has interrupted this report's lookup. If reports are kept, the next run starts it again.
 fn State.cut_short(edit self, id: Id) {
+  if @called_off.swap_remove(id) { return }
   if not @ledger.resolving.has(id) { handled_twice() }
   if not @is_kept() { @ledger.withhold(id, :stopped) }
 }
@@ -156,6 +167,7 @@ fn State.cut_short(edit self, id: Id) {
 fn State.resolve(edit self, move: Move, now: MonotonicTime) {
   claim before Ledger.resolve(_, entered) { entered == move }
 
+  if @called_off.swap_remove(move.id) { return }
   if not @ledger.resolving.has(move.id) { handled_twice() }
   @ledger.resolve(move)
   if edit @diary is some(diary) {
@@ -167,6 +179,50 @@ fn State.resolve(edit self, move: Move, now: MonotonicTime) {
 }
 
 fn handled_twice() -> never { panic("each report is handled once, by one task") }
+
+// Takes back each of the person's reports that hasn't been sent or withheld, and returns how many.
+fn State.withdraw(edit self, person: Person, now: MonotonicTime) -> Int {
+  earlier = @ledger.withheld.total()
+  @ledger.count_withdrawal()
+  if edit @diary is some(diary) { diary.note(:count_withdrawal) }
+
+  for id in @ledger.lookups_of(person) {
+    @called_off.add(id)
+    withdraw_report(edit @ledger, edit @diary, id)
+  }
+
+  for id in @planner.room.ids_of(person) {
+    @planner.withdraw(id)
+    withdraw_report(edit @ledger, edit @diary, id)
+  }
+
+  ungrouped = withdraw_from_groups(edit @ledger, edit @diary, person)
+  count = @ledger.withheld.total() - earlier
+  @planner.wait_again(ungrouped, now)
+  enter_decisions(edit @planner, edit @ledger, edit @diary)
+  count
+}
+
+fn withdraw_report(edit ledger: Ledger, edit diary: Diary?, id: Id) {
+  ledger.withhold(id, :withdrawn)
+  if edit diary is some(open) { open.note(:withhold(id, :withdrawn)) }
+}
+
+// Returns the other people's moves from the groups that broke up. A search is quick enough, since
+// no input is read while the outbox is long.
+fn withdraw_from_groups(edit ledger: Ledger, edit diary: Diary?, person: Person) -> List<Move> {
+  var ungrouped = List<Move>()
+  for at in reverse ledger.first_unsent()..ledger.outbox.size {
+    if not ledger.outbox[at].members.any(move => move.person == person) { continue }
+    if edit diary is some(open) { open.note(:withdraw_from_group(at: at, person: person)) }
+    if ledger.withdraw_from_group(at, person) is some(rest) {
+      if edit diary is some(open) { open.note(:break_up(at: at)) }
+      ungrouped.extend(rest)
+    }
+  }
+
+  ungrouped
+}
 
 fn State.advance(edit self, now: MonotonicTime) {
   claim never panics

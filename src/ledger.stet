@@ -222,6 +222,11 @@ fn take_out(edit waiting: Map<Id, Move>, ids: [Id]) -> List<Move> {
 
 pub fn Ledger.count_withdrawal(edit self) { @withdrawals += 1 }
 
+// A search is quick enough, since there are hardly more lookups than resolvers.
+pub fn Ledger.lookups_of(self, person: Person) -> List<Id> {
+  @resolving.keys().filter(id => @resolving.get(id) == person)
+}
+
 // The groups from this position in the outbox on haven't been sent.
 pub fn Ledger.first_unsent(self) -> Size {
   if @sent_as is none { 0 } else { 1 }
