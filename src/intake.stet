@@ -1,4 +1,4 @@
-// Reads reports, and has several resolvers look up their addresses at once.
+// Reads reports and withdrawals, and has several resolvers look up their addresses at once.
 import json
 import queue
 import streams
@@ -130,13 +130,18 @@ fn Skipper.log(self) {
 
 fn admit(line: [u8], line_number: Int, edit skipper: Skipper, enqueue: fn(Job)) {
   if is_blank(line) or skipper.skips_line() { return }
-  parsed = report.parse(line) catch e {
+  parsed = report.parse_line(line) catch e {
     Log.line("moves: line {line_number} is withheld: {e}")
     return Desk.reject(:invalid)
   }
 
-  id = Desk.admit(parsed)
-  enqueue(Job { id, report: parsed })
+  match parsed {
+    :report(admitted) => enqueue(Job { id: Desk.admit(admitted), report: admitted })
+    :withdrawal(person) => {
+      count = Desk.withdraw(person, Clock.monotonic())
+      Log.line("moves: line {line_number} withdrew {count}")
+    }
+  }
 }
 
 fn resolve(edit resolver: Helper, job: Job, deadline: Duration) {

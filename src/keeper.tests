@@ -9,8 +9,8 @@ import server/scenarios {
 import ./ledger { Tally, Withheld }
 import ./report { Age, Person }
 import ./scene {
-  FakeFeed, Feed, command_line, dalby, exact_line, line_for, lookalikes, summaries, tally_in,
-  vaksala, with_helpers,
+  FakeFeed, Feed, command_line, dalby, exact_line, line_for, lookalikes, routes, summaries,
+  tally_in, town_line, vaksala, with_helpers,
 }
 
 with scenarios, Feed = FakeFeed {}
@@ -476,12 +476,6 @@ test "however often a worker is stopped, repeating the command publishes each re
   })
 }
 
-// Someone moves from their own house in a town, to one in Lund.
-fn town_line(person: Person, age: Age, town: Str = "754 00 Uppsala", house: Int? = none) -> Text {
-  number = house else person
-  exact_line(person, age, "Storgatan {number}, {town}", "Skolgatan {number}, 247 00 Lund")
-}
-
 const kiruna = "981 00 Kiruna"
 
 // Gives the exit code, and the tally's received, published, invalid, no_company and waiting.
@@ -494,13 +488,6 @@ fn night(options: Str, input: Str) -> (Int, List<Int>) {
   Withheld { invalid, no_company, .. } = withheld_because
   expect withheld == invalid + no_company and unconfirmed is none and withdrawals is none
   (result.exit_code, [received, published, invalid, no_company, waiting else panic("it's kept")])
-}
-
-fn routes() -> List<Text> {
-  Feed.groups().map(group => {
-    counts = "{group.people} people, {group.moves} moves, {group.min_age}-{group.max_age}"
-    "{counts}, {group.origin.join("/")} to {group.destination.join("/")}"
-  })
 }
 
 test "a week of nights: a batch that grows, another, and a drain" {

@@ -10,8 +10,14 @@ pub type Person = Int where it >= 0
 
 pub type Address = Text where not it.is_blank(), "can't be blank"
 
-// One line of input.
 pub data Report is Json { person: Person, age: Age, origin: Address, destination: Address }
+
+// One line of input. A withdrawal takes back the person's earlier reports.
+pub type Line = report(Report) | withdrawal(Person)
+
+// A null is refused, so that a line with this field can never pass for a report.
+data WithdrawField { withdraw: Person? }
+WithdrawField is Json { null_is_none = false }
 
 // Reports with exactly the same origin and destination are one household. Other modules can tell
 // households apart, but can't read their addresses. Copies share the text, since a waiting move is
@@ -58,3 +64,8 @@ pub spec fn placeholder(id: Id) -> Move {
 }
 
 pub fn parse(line: [u8]) -> Report { json.decode<Report>(line) }
+
+pub fn parse_line(line: [u8]) -> Line {
+  if json.decode<WithdrawField>(line).withdraw is some(person) { return :withdrawal(person) }
+  :report(parse(line))
+}

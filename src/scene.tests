@@ -121,6 +121,19 @@ pub fn line_for(person: Person, age: Age, origin: Str = vaksala, destination: St
   exact_line(person, age, "{origin} {person}", destination)
 }
 
+// Someone moves from their own house in a town, to one in Lund.
+pub fn town_line(
+  person: Person,
+  age: Age,
+  town: Str = "754 00 Uppsala",
+  house: Int? = none,
+) -> Text {
+  number = house else person
+  exact_line(person, age, "Storgatan {number}, {town}", "Skolgatan {number}, 247 00 Lund")
+}
+
+pub fn withdrawal(person: Person) -> Text { `{"withdraw":` + "{person}}\n" }
+
 // Reports that pair off at once.
 pub fn lookalikes(count: Size) -> Text {
   List.filled_by(count, person => line_for(person, 30)).join("")
@@ -131,5 +144,12 @@ pub fn tally_in(stdout: Str) -> Tally { json.decode<Tally>(stdout) }
 pub fn summaries() -> List<Text> {
   Feed.groups().map(group => {
     "{group.people} aged {group.min_age}-{group.max_age} from {group.origin.last() else "Sweden"}"
+  })
+}
+
+pub fn routes() -> List<Text> {
+  Feed.groups().map(group => {
+    counts = "{group.people} people, {group.moves} moves, {group.min_age}-{group.max_age}"
+    "{counts}, {group.origin.join("/")} to {group.destination.join("/")}"
   })
 }

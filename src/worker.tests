@@ -79,6 +79,9 @@ test "a bad line is counted, and logged without its contents" {
       `{"person":19850101,"person":19850101,"age":3,"origin":"a","destination":"b"}`,
       `{"person":1,"age":3,"origin":{"Hemliga":19850101},"destination":"b"}`,
       "Hemliga 19850101",
+      `{"withdraw":-19850101}`,
+      `{"withdraw":"19850101 Hemliga"}`,
+      `{"withdraw":19850101,"withdraw":19850101}`,
     )
     result = run_command(command_line(), input: "{bad_line}\n{lookalikes(2)}")
     expect result.exit_code == 1 and result.stderr.starts_with("moves: line 1 is withheld")

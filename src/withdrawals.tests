@@ -1,0 +1,115 @@
+// These tests give withdrawals to the real main, on a simulated machine.
+import server/scenarios { CommandResult, run_command }
+import ./scene { FakeFeed, Feed, exact_line, routes, town_line, with_helpers, withdrawal }
+
+with scenarios, Feed = FakeFeed {}
+
+fn run_in_towns(input: Str, options: Str = "") -> CommandResult {
+  helpers = "--resolver towns --publisher feed --resolvers 1"
+  run_command("run {helpers} --deadline 1h {options}", input: input)
+}
+
+// These people all look alike, and live apart.
+fn neighbors(people: [Size]) -> Text {
+  people.map(person => town_line(person, 30 + (person + 4) % 5)).join("")
+}
+
+// The exact line of a tally that has had a withdrawal.
+fn tally(
+  received: Int,
+  published: Int,
+  withdrawn: Int,
+  withdrawals: Int = 1,
+  invalid: Int = 0,
+  no_company: Int = 0,
+  waiting: Int? = none,
+) -> Text {
+  counts = "\"received\":{received},\"withdrawals\":{withdrawals},\"published\":{published}"
+  withheld = "\"withheld\":{invalid + no_company + withdrawn}"
+  reasons = "\"invalid\":{invalid},\"unknown_address\":0,\"lookup_failed\":0,"
+    + "\"no_company\":{no_company},\"stopped\":0,\"withdrawn\":{withdrawn}"
+  kept = waiting.map(count => ",\"waiting\":{count}") else ""
+  "\{{counts},{withheld},\"withheld_because\":\{{reasons}}{kept}}\n"
+}
+
+const five = "5 people, 5 moves, 30-34, Uppsala län/Uppsala/Vaksala to Skåne län/Lund/Dalby"
+const kiruna = "981 00 Kiruna"
+
+test "a withdrawn report is no company for others" {
+  with_helpers(() => {
+    expect run_in_towns(neighbors([1, 2, 3, 4]) + withdrawal(4) + neighbors([5])) == CommandResult {
+      stdout: tally(received: 5, published: 0, withdrawn: 1, no_company: 4),
+      stderr: "moves: line 5 withdrew 1\n",
+    }
+
+    expect routes() == []
+  })
+}
+
+test "the rest of the household isn't withdrawn" {
+  with_helpers(() => {
+    input = neighbors([1]) + town_line(2, 31, house: 1) + neighbors([3, 4])
+    result = run_in_towns(input + withdrawal(1) + neighbors([5, 6]))
+    expect result.exit_code == 0 and result.stdout == tally(received: 6, published: 5, withdrawn: 1)
+    expect routes() == [five]
+  })
+}
+
+test "a withdrawal takes all of a person's earlier reports, and not the correction" {
+  with_helpers(() => {
+    onward = exact_line(1, 30, "Storgatan 1, 247 00 Lund", "Skolgatan 1, {kiruna}")
+    mistaken = town_line(1, 30, kiruna) + neighbors([2]) + onward + neighbors([3])
+    expect run_in_towns("{mistaken}\n{withdrawal(1)}{neighbors([1, 4, 5])}") == CommandResult {
+      stdout: tally(received: 7, published: 5, withdrawn: 2),
+      stderr: "moves: line 6 withdrew 2\n",
+    }
+
+    expect routes() == [five]
+  })
+}
+
+test "a withdrawal that matches nobody is counted, and spares a later report" {
+  with_helpers(() => {
+    expect run_in_towns(withdrawal(5) + neighbors([1, 2, 3, 4, 5])) == CommandResult {
+      stdout: tally(received: 5, published: 5, withdrawn: 0),
+      stderr: "moves: line 1 withdrew 0\n",
+    }
+  })
+}
+
+test "a bad withdrawal is invalid, and a good one's other fields are ignored" {
+  with_helpers(() => {
+    bad = [`{"withdraw":"1"}`, `{"withdraw":-1}`, `{"withdraw":null}`].join("\n")
+    mixed = neighbors([1]).replace("}", `,"withdraw":2}`)
+    result = run_in_towns("{neighbors([1, 2])}{bad}\n{mixed}")
+    expect result.stdout
+      == tally(received: 5, published: 0, withdrawn: 1, invalid: 3, no_company: 1)
+    expect result.exit_code == 1 and result.stderr.ends_with("moves: line 6 withdrew 1\n")
+  })
+}
+
+test "a withdrawal reaches earlier runs, and a batch that's repeated doesn't repeat it" {
+  with_helpers(() => {
+    monday = neighbors([1, 2, 3, 4, 5])
+      + town_line(6, 70, kiruna)
+      + exact_line(7, 20, "Storgatan 7, 247 00 Lund", "Skolgatan 7, 754 00 Uppsala")
+    expect run_in_towns(monday, "--state held --batch mon") == CommandResult {
+      stdout: `{"received":7,"published":5,"withheld":0,"withheld_because":{"invalid":0,`
+        + `"unknown_address":0,"lookup_failed":0,"no_company":0,"stopped":0},"waiting":2}`
+        + "\n",
+    }
+
+    correction = exact_line(6, 70, "Storgatan 6, {kiruna}", "Skolgatan 6, 754 00 Uppsala")
+    tuesday = withdrawal(1) + withdrawal(6) + correction
+    expect run_in_towns(tuesday, "--state held --batch tue") == CommandResult {
+      stdout: tally(received: 8, published: 5, withdrawn: 1, withdrawals: 2, waiting: 2),
+      stderr: "moves: line 1 withdrew 0\nmoves: line 2 withdrew 1\n",
+    }
+
+    longer = run_in_towns(tuesday + withdrawal(7), "--state held --batch tue")
+    expect longer.stdout
+      == tally(received: 8, published: 5, withdrawn: 2, withdrawals: 3, waiting: 1)
+    expect longer.exit_code == 0 and longer.stderr.lines()[1..] == ["moves: line 4 withdrew 1"]
+    expect run_in_towns("", "--state held").stdout == longer.stdout and routes() == [five]
+  })
+}
