@@ -39,7 +39,8 @@ None.
   that may be in the feed already (rules 4 and 12).
 - A group that loses a report to a withdrawal keeps its level and its turn, if the rest are still a crowd.
   Otherwise they wait again, with the deadlines that they had, and `--max-waiting` applies to them.
-- A withdrawn report's lookup ends at once. A resolver that was busy with it is restarted.
+- A withdrawn report's lookup isn't begun. One that's under way gets a second more, and then its resolver
+  is restarted.
 - With `--state`, a withdrawal is logged only once it's saved, so that no kill can undo one that was logged.
   A kill just after the save can cost it its line in the log.
 - A line that names `withdraw` twice is `invalid`. An invalid withdrawal counts in `received`, and not in

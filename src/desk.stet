@@ -15,6 +15,9 @@ pub const max_backlog = 100
 // Woken at each change that a task may be waiting for.
 pub const changed = tasks.Notify.new()
 
+// Woken when a lookup is called off. Every lookup waits for this, so it's apart from `changed`.
+pub const lookup_called_off = tasks.Notify.new()
+
 pub shared port Desk = State {
   admit,
   reject,
@@ -33,6 +36,7 @@ pub shared port Desk = State {
   has_unsaved,
   is_send_saved,
   is_kept,
+  is_called_off,
   next_due,
   is_backed_up,
   has_groups,
@@ -188,6 +192,7 @@ fn State.withdraw(edit self, person: Person, now: MonotonicTime) -> Int {
 
   for id in @ledger.lookups_of(person) {
     @called_off.add(id)
+    lookup_called_off.wake_all()
     withdraw_report(edit @ledger, edit @diary, id)
   }
 
@@ -348,6 +353,8 @@ fn State.has_unsaved(self) -> Bool { @diary is some(diary) and not diary.unsaved
 fn State.is_send_saved(self) -> Bool { @diary is none or @diary?.last_send == :saved }
 
 fn State.is_kept(self) -> Bool { @diary is not none }
+
+fn State.is_called_off(self, id: Id) -> Bool { @called_off.has(id) }
 
 fn State.next_due(self) -> MonotonicTime? {
   claim never panics

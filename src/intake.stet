@@ -26,6 +26,9 @@ const chunk_bytes = 4096
 // Ctrl-C also ends the program that writes the input, and that may be noticed this much earlier.
 const signal_lag = 100ms
 
+// A withdrawn report's lookup gets this long, since giving it up means restarting its resolver.
+const time_to_finish_lookup = 1s
+
 // Returns once every report that was read is resolved, or `time_to_stop` after the desk says to
 // stop reading. The result says whether the input could be read.
 pub fn run(settings: Settings, leftovers: Leftovers = Leftovers {}) -> Bool {
@@ -165,7 +168,12 @@ fn resolve(edit resolver: Helper, job: Job, deadline: Duration) {
 
   // The report's time starts here, so that a stuck lookup can't use up that of the ones behind it.
   arrived = Clock.monotonic()
-  areas = tasks.limit_waits(deadline, () => look_up_both(edit resolver, origin, destination))
+  areas = tasks.cancel_when(
+    () => tasks.limit_waits(deadline, () => look_up_both(edit resolver, origin, destination)),
+    () => wait_for_withdrawal(job.id),
+  )
+
+  // If the report was withdrawn, the desk ignores what it's told here.
   match areas {
     none if tasks.is_canceled() => Desk.cut_short(job.id)
     none => Desk.withhold(job.id, :lookup_failed)
@@ -175,6 +183,14 @@ fn resolve(edit resolver: Helper, job: Job, deadline: Duration) {
       move = Move { id: job.id, person, household, age, origin: from, destination: to, arrived }
       Desk.resolve(move, Clock.monotonic())
     }
+  }
+}
+
+// Returns when the lookup should be given up, which is at once if it hasn't begun.
+fn wait_for_withdrawal(id: Id) {
+  if Desk.is_called_off(id) { return }
+  if desk.lookup_called_off.wait_until(forever, () => Desk.is_called_off(id)) {
+    _ = tasks.sleep(time_to_finish_lookup)
   }
 }
 

@@ -1,6 +1,9 @@
 // These tests give withdrawals to the real main, on a simulated machine.
-import server/scenarios { CommandResult, run_command }
-import ./scene { FakeFeed, Feed, exact_line, routes, town_line, with_helpers, withdrawal }
+import server/scenarios { CommandResult, HostProcess, run_command, start_command, wait }
+import ./scene {
+  FakeFeed, Feed, command_line, exact_line, line_for, lookalikes, routes, summaries, town_line,
+  with_helpers, withdrawal,
+}
 
 with scenarios, Feed = FakeFeed {}
 
@@ -111,5 +114,56 @@ test "a withdrawal reaches earlier runs, and a batch that's repeated doesn't rep
       == tally(received: 8, published: 5, withdrawn: 2, withdrawals: 3, waiting: 1)
     expect longer.exit_code == 0 and longer.stderr.lines()[1..] == ["moves: line 4 withdrew 1"]
     expect run_in_towns("", "--state held").stdout == longer.stdout and routes() == [five]
+  })
+}
+
+test "a report that's withdrawn during its lookup doesn't hold up the ones behind it" {
+  with_helpers(() => {
+    worker = start_command(command_line("--resolvers 1", resolver: "picky"))
+    worker.type_text(line_for(9, 30, each("Atlantis", scene.gottsunda)) + line_for(1, 30))
+    wait(each(0s, 500ms, 1500ms))
+    worker.type_text(withdrawal(9) + line_for(2, 30))
+    worker.close_input()
+    expect worker.wait_for_exit(5500ms) == 0 and worker.stderr() == "moves: line 3 withdrew 1\n"
+    expect worker.stdout() == tally(received: 3, published: 2, withdrawn: 1)
+    expect summaries() == ["2 aged 30-34 from Vaksala"]
+  })
+}
+
+test "a report that's withdrawn before its turn isn't looked up, and no other lookup is cut short" {
+  with_helpers(() => {
+    worker = start_command(command_line("--resolvers 2"))
+    worker.type_text(lookalikes(2) + line_for(9, 30))
+    wait(1500ms)
+    worker.type_text(withdrawal(9))
+    worker.close_input()
+    expect worker.wait_for_exit(1s) == 0
+    expect worker.stdout() == tally(received: 3, published: 2, withdrawn: 1)
+  })
+}
+
+test "a resolver that's about to answer isn't restarted for a withdrawal" {
+  with_helpers(() => {
+    worker = start_command(command_line("--resolvers 1"))
+    worker.type_text(line_for(9, 30))
+    wait(1500ms)
+    worker.type_text(withdrawal(9) + line_for(9, 31))
+    worker.close_input()
+    expect worker.wait_for_exit(3s) == 0 and Exec.start_settings.size == 1
+    expect worker.stdout() == tally(received: 2, published: 0, withdrawn: 1, no_company: 1)
+  })
+}
+
+test "a lookup that an earlier run left unfinished can be withdrawn" {
+  with_helpers(() => {
+    command = command_line("--state held --grace 1s", resolver: "silent")
+    worker = start_command(command)
+    worker.type_text(line_for(9, 30))
+    wait(2s)
+    worker.signal(each(:term, :kill))
+    wait(2s)
+    next = start_command(command, piped_input: withdrawal(9).bytes)
+    expect next.wait_for_exit(1500ms) == 0
+    expect next.stdout() == tally(received: 1, published: 0, withdrawn: 1, waiting: 0)
   })
 }
