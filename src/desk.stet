@@ -25,6 +25,7 @@ pub shared port Desk = State {
   cut_short,
   resolve,
   withdraw,
+  hold_until_saved,
   advance,
   stop_reading,
   finish,
@@ -70,7 +71,13 @@ pub type State {
 type Phase = reading | stopping | finished
 
 // If reports are kept between runs, each change to the ledger is noted here until it's saved.
-type Diary { started: MonotonicTime, unsaved: List<Change> = [], last_send: Saving = :saved }
+type Diary {
+  started: MonotonicTime,
+  unsaved: List<Change> = [],
+  last_send: Saving = :saved,
+  unsaved_receipts: List<Receipt> = [],
+  receipts_being_saved: List<Receipt> = [],
+}
 
 type Saving = unsaved | being_saved | saved
 
@@ -79,6 +86,11 @@ fn Diary.note(edit self, take change: Change) {
   if change is :send(_) { @last_send = :unsaved }
   @unsaved.push(change)
 }
+
+// How many reports a withdrawal took back.
+pub data Receipt { line_number: Int, count: Int }
+
+pub fn Receipt.log(self) { Log.line("moves: line {@line_number} withdrew {@count}") }
 
 pub data Progress { received: Size, published: Size, withheld: Int }
 
@@ -333,18 +345,30 @@ fn State.acknowledge(edit self, id: Text) -> Bool {
   true
 }
 
+// If reports are kept, a kill undoes a withdrawal that isn't saved, and its reports may then be
+// published. So its receipt waits here, and `mark_saved` gives it back.
+fn State.hold_until_saved(edit self, receipt: Receipt) -> Bool {
+  edit diary = @diary else return false
+  diary.unsaved_receipts.push(receipt)
+  true
+}
+
 // Call `mark_saved` once these are on the disk.
 fn State.take_unsaved(edit self) -> List<Change> {
   edit diary = @diary else return []
   if diary.last_send is :unsaved { diary.last_send = :being_saved }
+  diary.receipts_being_saved.append(replace(edit diary.unsaved_receipts, []))
   replace(edit diary.unsaved, [])
 }
 
-fn State.mark_saved(edit self) {
-  if edit @diary is some(diary) and diary.last_send is :being_saved {
+fn State.mark_saved(edit self) -> List<Receipt> {
+  edit diary = @diary else return []
+  if diary.last_send is :being_saved {
     diary.last_send = :saved
     changed.wake_all()
   }
+
+  replace(edit diary.receipts_being_saved, [])
 }
 
 fn State.has_unsaved(self) -> Bool { @diary is some(diary) and not diary.unsaved.is_empty() }

@@ -43,10 +43,10 @@ test "a group may go out only once a save that began after it was named has ende
   for person in 0..2 { state.arrive(report_of(person)) }
   _ = state.take_unsaved()
   _ = state.send("a")
-  state.mark_saved()
+  _ = state.mark_saved()
   expect not state.is_send_saved()
   expect state.take_unsaved() == [:send("a")] and not state.is_send_saved()
-  state.mark_saved()
+  _ = state.mark_saved()
   expect state.is_send_saved() and not state.has_unsaved()
 }
 

@@ -4,7 +4,7 @@ import queue
 import streams
 import system
 import tasks
-import ./desk { Desk }
+import ./desk { Desk, Receipt }
 import ./helper { Helper }
 import ./lookup { Answer, Question }
 import ./report { Area, Household, Id, Move, Report }
@@ -141,8 +141,8 @@ fn admit(line: [u8], line_number: Int, edit skipper: Skipper, enqueue: fn(Job)) 
   match parsed {
     :report(admitted) => enqueue(Job { id: Desk.admit(admitted), report: admitted })
     :withdrawal(person) => {
-      count = Desk.withdraw(person, Clock.monotonic())
-      Log.line("moves: line {line_number} withdrew {count}")
+      receipt = Receipt { line_number, count: Desk.withdraw(person, Clock.monotonic()) }
+      if not Desk.hold_until_saved(receipt) { receipt.log() }
     }
   }
 }

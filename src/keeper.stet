@@ -101,7 +101,7 @@ fn Keeper.save_changes(edit self) {
   update = @take_update()
   if @erase_at is none { @erase_at = Clock.monotonic() + erasing_time }
   @journal.add(bytes.encode(update)) catch cause { fail NotSaved { cause } }
-  Desk.mark_saved()
+  for receipt in Desk.mark_saved() { receipt.log() }
 }
 
 // Leaves the folder with just what the desk holds now.
@@ -109,7 +109,7 @@ pub fn Keeper.save_all(edit self) {
   _ = @take_update()
   @erase_at = none
   @journal.start_over(bytes.encode(@kept)) catch cause { fail NotSaved { cause } }
-  Desk.mark_saved()
+  for receipt in Desk.mark_saved() { receipt.log() }
 }
 
 // An update is applied before it's written, so that none is saved that a later run would refuse.

@@ -1,5 +1,7 @@
 // These tests give withdrawals to the real main, on a simulated machine.
-import server/scenarios { CommandResult, HostProcess, run_command, start_command, wait }
+import server/scenarios {
+  CommandResult, HostProcess, power_loss, run_command, set_disk_fault, start_command, wait,
+}
 import ./scene {
   FakeFeed, Feed, command_line, exact_line, line_for, lookalikes, routes, summaries, town_line,
   with_helpers, withdrawal,
@@ -165,5 +167,51 @@ test "a lookup that an earlier run left unfinished can be withdrawn" {
     next = start_command(command, piped_input: withdrawal(9).bytes)
     expect next.wait_for_exit(1500ms) == 0
     expect next.stdout() == tally(received: 1, published: 0, withdrawn: 1, waiting: 0)
+  })
+}
+
+test "once a withdrawal is logged, no kill or power cut lets its report be published" {
+  with_helpers(() => {
+    worker = start_command(command_line("--state held"))
+    worker.type_text(line_for(1, 52) + line_for(2, 57))  // They look alike at 20 s.
+    wait(5s)
+    worker.type_text(withdrawal(1))
+    for _ in 0..100 {
+      if worker.stderr() == "" { wait(10ms) }
+    }
+
+    expect worker.stderr() == "moves: line 3 withdrew 1\n"
+    if each(true, false) { worker.signal(:kill) } else { power_loss() }
+    wait(1h)
+    expect run_command(command_line("--state held")).stdout
+      == tally(received: 2, published: 0, withdrawn: 1, no_company: 1, waiting: 0)
+  })
+}
+
+test "a withdrawal that comes during a slow save waits for its own" {
+  with_helpers(() => {
+    worker = start_command(command_line("--state held"))
+    wait(1s)
+    set_disk_fault(:slow(5s))
+    for person in 0..2 {
+      worker.type_text(withdrawal(person))
+      wait(1s)
+    }
+
+    expect worker.stderr() == ""
+    while worker.stderr() == "" { wait(100ms) }
+    expect worker.stderr() == "moves: line 1 withdrew 0\n"
+    wait(30s)
+    expect worker.stderr() == "moves: line 1 withdrew 0\nmoves: line 2 withdrew 0\n"
+  })
+}
+
+test "a withdrawal that can't be saved isn't logged" {
+  with_helpers(() => {
+    worker = start_command(command_line("--state held"))
+    wait(1s)
+    set_disk_fault(:error)
+    worker.type_text(withdrawal(1))
+    expect worker.wait_for_exit(5s) == 1 and not worker.stderr().contains("withdrew")
   })
 }
