@@ -40,11 +40,15 @@ test "however the resolvers take turns, a later report never has an earlier arri
 }
 
 // README.md has an operator skip this many lines, not counting blank ones, to go on after a stop.
-test "wherever the input is stopped, each line that has shown more than blanks is received" {
-  input = ["", line, " \t\r", "nonsense\r", "\r", "  {line}", line].join("\n")
+test "wherever the input is stopped, each line that has shown more than blanks is counted" {
+  withdrawal = `{"withdraw":1}`
+  input =
+    ["", line, " \t\r", "nonsense\r", withdrawal, "\r", "  {line}", line, withdrawal].join("\n")
   was_read = input[..each(1..=input.size)]
   Stdin.read.answer_next(:ok(copy was_read.bytes))
   Stdin.read.answer_next(each(:canceled, :failed(:other), :closed))
   _ = read_reports(0, _ => {})
-  expect Desk.progress().received == was_read.lines().count(text => not text.is_blank())
+  tally = Desk.final_tally()
+  expect tally.received + (tally.withdrawals else 0)
+    == was_read.lines().count(text => not text.is_blank())
 }

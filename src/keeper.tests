@@ -10,7 +10,7 @@ import ./ledger { Tally, Withheld }
 import ./report { Age, Person }
 import ./scene {
   FakeFeed, Feed, command_line, dalby, exact_line, line_for, lookalikes, routes, summaries,
-  tally_in, town_line, vaksala, with_helpers,
+  tally_in, town_line, withdrawal, vaksala, with_helpers,
 }
 
 with scenarios, Feed = FakeFeed {}
@@ -562,5 +562,20 @@ test "a folder from before withdrawals goes on as it would have" {
     expect summaries() == ["2 aged 30-34 from C", "2 aged 50-54 from C", "2 aged 70-74 from C"]
     expect Feed.groups()[0].id == "e6285a67-63fc-4c2e-b5d4-88a8e76cad6d"
     expect run_well(patient("--drain")).published == 8
+  })
+}
+
+test "reports in a folder from before withdrawals can be withdrawn, unless they were sent" {
+  with_helpers(() => {
+    write_old_folder()
+    input = List.filled_by(4, at => withdrawal([1, 3, 5, 8][at])).join("")
+    result = run_command(patient("--drain", publisher: "forgetful"), input: input)
+    expect result.stderr.lines()
+        .filter(line => line.contains("withdrew"))
+        .map(line => line.last_bytes(1))
+      == ["0", "1", "1", "1"]
+    tally = tally_in(result.stdout)
+    expect tally.withheld_because == Withheld { invalid: 1, no_company: 1, withdrawn: 3 }
+    expect tally.waiting == 0 and summaries() == ["2 aged 30-34 from C", "2 aged 70-74 from C"]
   })
 }

@@ -1,10 +1,12 @@
 // These tests give withdrawals to the real main, on a simulated machine.
+import random
 import server/scenarios {
-  CommandResult, HostProcess, power_loss, run_command, set_disk_fault, start_command, wait,
+  CommandResult, HostProcess, count_files_containing, power_loss, run_command, set_disk_fault,
+  start_command, wait,
 }
 import ./scene {
-  FakeFeed, Feed, command_line, exact_line, line_for, lookalikes, routes, summaries, town_line,
-  with_helpers, withdrawal,
+  FakeFeed, Feed, command_line, exact_line, line_for, lookalikes, routes, summaries, tally_in,
+  town_line, with_helpers, withdrawal,
 }
 
 with scenarios, Feed = FakeFeed {}
@@ -213,5 +215,125 @@ test "a withdrawal that can't be saved isn't logged" {
     set_disk_fault(:error)
     worker.type_text(withdrawal(1))
     expect worker.wait_for_exit(5s) == 1 and not worker.stderr().contains("withdrew")
+  })
+}
+
+// Leaves a group of people 0 and 1 unconfirmed, and the reports in `behind` in the folder.
+fn stall_with(behind: Str) {
+  stalled = command_line("--state held --resolvers 1 --patience 9s", publisher: "silent")
+  expect tally_in(run_command(stalled, input: lookalikes(2) + behind).stdout).unconfirmed?.moves
+    == 2
+}
+
+test "a withdrawal is too late for an unconfirmed group, which is sent again unchanged" {
+  with_helpers(() => {
+    stall_with("")
+    expect run_command(command_line("--state held"), input: withdrawal(0)) == CommandResult {
+      stdout: tally(received: 2, published: 2, withdrawn: 0, waiting: 0),
+      stderr: "moves: line 1 withdrew 0\n",
+    }
+  })
+}
+
+test "a group that's waiting its turn breaks up, and the rest go out with the correction" {
+  with_helpers(() => {
+    worker = start_command(command_line(each("", "--state held"), publisher: "forgetful"))
+    worker.type_text(lookalikes(2))
+    wait(3s)
+    worker.type_text(line_for(7, 50) + line_for(8, 50))
+    wait(3s)
+    worker.type_text(withdrawal(7) + line_for(7, 57))
+    wait(59s)
+    expect worker.stderr().contains("line 5 withdrew 1")
+    expect summaries() == ["2 aged 30-34 from Vaksala", "2 aged 50-59 from Uppsala"]
+  })
+}
+
+test "a kept group goes out without a withdrawn report, but only if it's still a crowd" {
+  with_helpers(() => {
+    couple = line_for(7, 50) + exact_line(8, 50, "{scene.vaksala} 7", scene.dalby)
+    stall_with(couple + line_for(9, 50))
+    (person, moves, waiting) = each<(Size, List<Int>, Int)>((7, [2, 2], 0), (9, [2], 2))
+    worker = start_command(command_line("--state held", publisher: "forgetful"))
+    worker.type_text(withdrawal(person))
+    wait(1s)
+    worker.signal(:kill)
+    expect run_command(command_line("--state held")).stdout
+      == tally(received: 5, published: moves.sum(), withdrawn: 1, waiting: waiting)
+    expect Feed.groups().map(group => Int(group.moves)) == moves
+  })
+}
+
+// Nothing comes due, so a report can only go out with others of its age.
+fn nightly(publisher: Str = "feed") -> Text {
+  command_line("--state held --batch mon --resolvers 2", publisher: publisher)
+    .replace("80s", "100000h")
+}
+
+// For each age there's a mistaken report, its correction and a lookalike. Then come pairs whose
+// withdrawals may be too late.
+fn corrections(count: Size) -> Text {
+  mistakes = List.filled_by(count, at => line_for(at, 5 * at, "C/U/V/Hemliga"))
+  mended = List.filled_by(count, at => {
+    withdrawal(at) + line_for(at, 5 * at, "C/U/V/Hemliga") + line_for(100 + at, 5 * at, "C/U/V/S")
+  })
+
+  pairs = List.filled_by(count * 2, at => line_for(200 + at, 100 + 5 * (at / 2)))
+  (mistakes + mended + pairs + List.filled_by(count, at => withdrawal(200 + 2 * at))).join("")
+}
+
+// Repeats the command. `logs` is what the earlier tries logged.
+fn expect_no_withdrawn_report_in_feed(count: Size, logs: Str) {
+  result = run_command(nightly(), input: corrections(count))
+  ages = Feed.groups().map(group => Int(group.min_age))
+  expect Feed.groups().all(group => group.moves == 2) and Set.of(ages).size == ages.size
+  expect every at in 0..count { ages.has(5 * at) }
+
+  in_time = count * 2 - ages.size
+  expect result.stdout == tally(
+    received: count * 5,
+    published: ages.size * 2,
+    withdrawn: count + in_time,
+    withdrawals: count * 2,
+    waiting: in_time,
+  )
+  for at in 0..count {
+    is_published = ages.has(100 + 5 * at)
+    wrong = "line {count * 6 + at + 1} withdrew {Int(is_published)}"
+    expect not logs.contains(wrong) and not result.stderr.contains(wrong)
+  }
+
+  expect count_files_containing("Hemliga") == 0
+}
+
+test "whatever fails, repeating the command withdraws once, and publishes nothing withdrawn" {
+  set_time_limit(120s)
+  with_helpers(() => {
+    first = simulate(() => run_command(nightly(), input: corrections(1)))
+    if each(false, true) { power_loss() }
+    expect_no_withdrawn_report_in_feed(1, first.stderr)
+  })
+}
+
+test "however often a worker is stopped, nothing that's withdrawn is published" (seed: u32) {
+  set_time_limit(120s)
+  with_helpers(() => {
+    var rng = random.new(seed), logs = ""
+    input = corrections(3)
+    for _ in 0..rng.between(1, 8) {
+      worker = start_command(nightly(["feed", "forgetful", "silent"][rng.below(3)]) + " --grace 3s")
+      worker.type_text(input[..min(rng.below(input.size * 2), input.size)])
+      wait(100ms * rng.below(150))
+      match rng.below(3) {
+        0 => power_loss()
+        1 => worker.signal(:kill)
+        else => worker.signal(:term)
+      }
+
+      wait(5s)
+      logs += worker.stderr()
+    }
+
+    expect_no_withdrawn_report_in_feed(3, logs)
   })
 }
