@@ -114,3 +114,26 @@ LC_ALL=C grep -a '[^[:space:]]' spaced | tail -n "+$((received + 1))" |
   "$PROGRAM" run --resolver "$resolver" --publisher '"$PROGRAM" publish resumed' > tally2
 cat tally1 tally2 > tally
 check_run resumed 20000
+
+echo "with withdrawals, it says so by adding them to what was received"
+awk '{ print } NR % 3 == 0 { print "{\"withdraw\":" NR - 1 "}\n" }' reports > corrected
+"$PROGRAM" run --resolver '"$PROGRAM" resolve' --publisher '"$PROGRAM" publish mended' \
+  < corrected > tally1 2> log &
+worker=$!
+for _ in $(seq 300); do
+  if test -s mended; then break; fi
+  sleep 0.1
+done
+kill -TERM $worker
+wait $worker || test "$(count stopped tally1)" -eq 1
+lines=$(($(count received tally1) + $(count withdrawals tally1)))
+test "$lines" -lt 20000
+LC_ALL=C grep -a '[^[:space:]]' corrected | tail -n "+$((lines + 1))" |
+  "$PROGRAM" run --resolver "$resolver" --publisher '"$PROGRAM" publish mended' > tally2 2>> log
+cat tally1 tally2 > tally
+# If the half-read line was a withdrawal, it was received as stopped.
+torn=$(grep . corrected | sed -n "${lines}p" | grep -c withdraw || true)
+torn=$((torn * $(count stopped tally1)))
+check_run mended $((20000 + torn))
+test "$(count withdrawals tally)" -eq $((6666 - torn))
+test "$(count withdrawn tally)" -eq "$(awk '/withdrew/ { sum += $5 } END { print sum }' log)"

@@ -94,3 +94,23 @@ test "$(($(date +%s) - started))" -lt 10
   --max-waiting 200000 --deadline 1ms < /dev/null > tally
 test "$(count no_company tally)" -eq 100000
 test "$(wc -c < large/moves.state)" -lt 1000
+
+echo "100,000 waiting reports are withdrawn in seconds, half by one line, through kills"
+{ seq 50000; yes 0 | head -n 50000; } |
+  sed 's/.*/{"person":&,"age":30,"origin":"A &, 247 00 Lund","destination":"B 1, 247 00 Lund"}/' |
+  worker canceled --min-people 100001 --max-waiting 200000 > tally
+seq 0 50000 | sed 's/.*/{"withdraw":&}/' > withdrawals
+for pause in 0.5 0.8 1.1; do
+  worker canceled --min-people 100001 --max-waiting 200000 --batch tue < withdrawals > /dev/null 2>> told &
+  running=$!
+  sleep $pause
+  kill -KILL $running 2> /dev/null || true
+  wait $running 2> /dev/null || test $? -gt 128
+done
+started=$(date +%s)
+(worker canceled --min-people 100001 --max-waiting 200000 --batch tue) < withdrawals > tally 2>> told
+test "$(($(date +%s) - started))" -lt 20
+test "$(count withdrawals tally)" -eq 50001
+test "$(count withdrawn tally)" -eq 100000
+test "$(grep withdrew told | sort | uniq -d | wc -l)" -eq 0
+test "$(wc -c < canceled/moves.state)" -lt 1000
