@@ -5,7 +5,7 @@ must only panic explicitly
 import tasks
 import ./group { Group, MinPeople, Release }
 import ./kept { Change, Kept, Misfit }
-import ./ledger { Ledger, Reason, Tally, are_waiting, moves_of }
+import ./ledger { Ledger, Reason, Tally, are_added, are_waiting, moves_of }
 import ./planner { Decision, Planner, Policy, times_in }
 import ./report { Id, Move, Person, Report }
 
@@ -198,38 +198,124 @@ fn handled_twice() -> never { panic("each report is handled once, by one task") 
 
 // Takes back each of the person's reports that hasn't been sent or withheld, and returns how many.
 fn State.withdraw(edit self, person: Person, now: MonotonicTime) -> Int {
-  earlier = @ledger.withheld.total()
+  claim @ledger.is_clear_of(person)
+  claim result == (@ledger.withheld.withdrawn else 0) - (old @ledger.withheld.withdrawn else 0)
+  claim @ledger.received == old @ledger.received
+    and @ledger.withdrawals == old @ledger.withdrawals + 1
+
+  // Nobody else's report is withdrawn. The planner's decisions withdraw none.
+  claim never uses Ledger.withhold except [withdraw_lookups, withdraw_waiting, enter_decisions]
+  claim never uses Ledger.withdraw_from_group except [withdraw_from_groups]
+  claim before withdraw_lookups(_, _, _, whose) { whose == person }
+  claim before withdraw_waiting(_, _, _, whose) { whose == person }
+  claim before withdraw_from_groups(_, _, whose) { whose == person }
+
+  earlier = @ledger.withheld.withdrawn else 0
   @ledger.count_withdrawal()
   if edit @diary is some(diary) { diary.note(:count_withdrawal) }
-
-  for id in @ledger.lookups_of(person) {
-    @called_off.add(id)
-    lookup_called_off.wake_all()
-    withdraw_report(edit @ledger, edit @diary, id)
-  }
-
-  for id in @planner.room.ids_of(person) {
-    @planner.withdraw(id)
-    withdraw_report(edit @ledger, edit @diary, id)
+  withdraw_lookups(edit @ledger, edit @diary, edit @called_off, person)
+  withdraw_waiting(edit @planner, edit @ledger, edit @diary, person)
+  prove every move: Move {
+    @planner.times_held(move) == Int(@ledger.waiting.get(move.id) == move)
   }
 
   ungrouped = withdraw_from_groups(edit @ledger, edit @diary, person)
-  count = @ledger.withheld.total() - earlier
+  prove every move: Move {
+    @planner.times_held(move) + ungrouped.count_of(move)
+      == Int(@ledger.waiting.get(move.id) == move)
+  }
+
   @planner.wait_again(ungrouped, now)
   enter_decisions(edit @planner, edit @ledger, edit @diary)
-  count
+  (@ledger.withheld.withdrawn else 0) - earlier
 }
 
-fn withdraw_report(edit ledger: Ledger, edit diary: Diary?, id: Id) {
-  ledger.withhold(id, :withdrawn)
-  if edit diary is some(open) { open.note(:withhold(id, :withdrawn)) }
+fn withdraw_lookups(
+  edit ledger: Ledger,
+  edit diary: Diary?,
+  edit called_off: Set<Id>,
+  person: Person,
+) {
+  claim before Ledger.withhold(open, id, reason) {
+    open.resolving.get(id) == person and reason == :withdrawn
+  }
+
+  claim every id: Id { ledger.resolving.get(id) != person }
+  claim every id: Id { ledger.waiting.get(id) == (old ledger.waiting).get(id) }
+
+  ids = ledger.lookups_of(person)
+  for at, id in ids {
+    invariant every other: Id {
+      (ledger.resolving.get(other) == person) == ids[at..].has(other)
+    }
+
+    invariant every other: Id { ledger.waiting.get(other) == (old ledger.waiting).get(other) }
+
+    ledger.withhold(id, :withdrawn)
+    if edit diary is some(open) { open.note(:withhold(id, :withdrawn)) }
+    called_off.add(id)
+    lookup_called_off.wake_all()
+  }
+}
+
+fn withdraw_waiting(
+  edit planner: Planner,
+  edit ledger: Ledger,
+  edit diary: Diary?,
+  person: Person,
+) {
+  proved require every id: Id { planner.room.get(id) == ledger.waiting.get(id) }
+  claim every id: Id { planner.room.get(id) == ledger.waiting.get(id) }
+  claim before Ledger.withhold(open, id, reason) {
+    open.waiting.get(id)?.person == person and reason == :withdrawn
+  }
+
+  claim every id: Id { ledger.waiting.get(id)?.person != person }
+  claim every id: Id { ledger.resolving.get(id) == (old ledger.resolving).get(id) }
+  claim planner.decisions == old planner.decisions
+
+  ids = planner.room.ids_of(person)
+  for at, id in ids {
+    invariant every other: Id { planner.room.get(other) == ledger.waiting.get(other) }
+    invariant every other: Id {
+      (ledger.waiting.get(other)?.person == person) == ids[at..].has(other)
+    }
+
+    invariant every other: Id {
+      ledger.resolving.get(other) == (old ledger.resolving).get(other)
+    }
+
+    invariant planner.decisions == old planner.decisions
+
+    planner.withdraw(id)
+    ledger.withhold(id, :withdrawn)
+    if edit diary is some(open) { open.note(:withhold(id, :withdrawn)) }
+  }
 }
 
 // Returns the other people's moves from the groups that broke up. A search is quick enough, since
 // no input is read while the outbox is long.
 fn withdraw_from_groups(edit ledger: Ledger, edit diary: Diary?, person: Person) -> List<Move> {
+  proved require every id: Id {
+    ledger.resolving.get(id) != person and ledger.waiting.get(id)?.person != person
+  }
+
+  claim before Ledger.withdraw_from_group(_, _, whose) { whose == person }
+  claim ledger.is_clear_of(person) and are_added(old ledger.waiting, result, ledger.waiting)
+
   var ungrouped = List<Move>()
-  for at in reverse ledger.first_unsent()..ledger.outbox.size {
+  first = ledger.first_unsent()
+  for at in reverse first..ledger.outbox.size {
+    invariant at <= ledger.outbox.size and ledger.first_unsent() == first
+    invariant are_added(old ledger.waiting, ungrouped, ledger.waiting)
+    invariant every id: Id {
+      ledger.resolving.get(id) != person and ledger.waiting.get(id)?.person != person
+    }
+
+    invariant every later in at..ledger.outbox.size {
+      every move in ledger.outbox[later].members { move.person != person }
+    }
+
     if not ledger.outbox[at].members.any(move => move.person == person) { continue }
     if edit diary is some(open) { open.note(:withdraw_from_group(at: at, person: person)) }
     if ledger.withdraw_from_group(at, person) is some(rest) {
@@ -278,6 +364,11 @@ fn enter_decisions(edit planner: Planner, edit ledger: Ledger, edit diary: Diary
   claim planner.decisions.is_empty() and identical(planner.room, old planner.room)
   claim planner.policy == old planner.policy and ledger.min_people == old ledger.min_people
   claim ledger.published == old ledger.published
+  claim ledger.withheld.withdrawn == old ledger.withheld.withdrawn
+  claim every person: Person {
+    if (old ledger).is_clear_of(person) { ledger.is_clear_of(person) }
+  }
+
   claim every id: Id { planner.room.get(id) == ledger.waiting.get(id) }
 
   spec decided = planner.decided
@@ -285,6 +376,11 @@ fn enter_decisions(edit planner: Planner, edit ledger: Ledger, edit diary: Diary
   for at, decision in decisions {
     invariant ledger.min_people == old ledger.min_people
       and ledger.published == old ledger.published
+      and ledger.withheld.withdrawn == old ledger.withheld.withdrawn
+    invariant every person: Person {
+      if (old ledger).is_clear_of(person) { ledger.is_clear_of(person) }
+    }
+
     invariant every move: Move {
       Int(planner.room.get(move.id) == move) + times_in(decided[at..], move)
         == Int(ledger.waiting.get(move.id) == move)

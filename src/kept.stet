@@ -146,11 +146,14 @@ fn Kept.apply(edit self, change: Change) {
       if not @is_unsent(at) { fail Misfit {} }
       earlier = @outbox[at].members.size
       @outbox[at].members.retain(member => member.report.person != person)
-      for _ in @outbox[at].members.size..earlier { @withheld.add(:withdrawn) }
+      @withheld.add_withdrawn(earlier - @outbox[at].members.size)
     }
     :break_up(at) => {
       if not @is_unsent(at) { fail Misfit {} }
-      for member in @outbox.remove(at).members {
+      formed = @outbox.remove(at)
+      for done, member in formed.members {
+        invariant @waiting.size == old @waiting.size + done
+
         if @waiting.has(member.id) { fail Misfit {} }
         @waiting[member.id] = member
       }
@@ -202,7 +205,7 @@ fn Kept.take_resolved(edit self) -> List<(Resolved, Size?)> {
     for member in take replace(edit @outbox[at].members, []) { all.push((member, at)) }
   }
 
-  for id, resolved in replace(edit @waiting, Map()) {
+  for id, resolved in take replace(edit @waiting, Map()) {
     all.push((Resolved { ..resolved, id }, none))
   }
 

@@ -34,8 +34,12 @@ pub fn Withheld.add(edit self, reason: Reason) {
     :lookup_failed => @lookup_failed += 1
     :no_company => @no_company += 1
     :stopped => @stopped += 1
-    :withdrawn => @withdrawn = (@withdrawn else 0) + 1
+    :withdrawn => @add_withdrawn(1)
   }
+}
+
+pub fn Withheld.add_withdrawn(edit self, count: Size) {
+  @withdrawn = report.count((@withdrawn else 0) + count)
 }
 
 pub type Ledger {
@@ -134,7 +138,13 @@ pub fn Ledger.after(
 pub fn Ledger.admit_group(edit self, take group: Group) {
   proved require group.min_people == @min_people
 
-  for move in group.members {
+  for at, move in group.members {
+    invariant @resolving.size == old @resolving.size - at
+    invariant every id: Id {
+      Int(@resolving.has(id)) + ids_of(group.members[..at]).count_of(id)
+        == Int((old @resolving).has(id))
+    }
+
     if @resolving.swap_remove(move.id) is none { panic("each kept report is admitted once") }
   }
 
@@ -224,6 +234,9 @@ pub fn Ledger.count_withdrawal(edit self) { @withdrawals += 1 }
 
 // A search is quick enough, since there are hardly more lookups than resolvers.
 pub fn Ledger.lookups_of(self, person: Person) -> List<Id> {
+  claim result.all_distinct(id => id)
+  claim every id: Id { result.has(id) == (@resolving.get(id) == person) }
+
   @resolving.keys().filter(id => @resolving.get(id) == person)
 }
 
@@ -232,30 +245,99 @@ pub fn Ledger.first_unsent(self) -> Size {
   if @sent_as is none { 0 } else { 1 }
 }
 
+// None of the person's reports could still be published, except in a group that has been sent.
+pub spec fn Ledger.is_clear_of(self, person: Person) -> Bool {
+  (every id: Id {
+    @resolving.get(id) != person and @waiting.get(id)?.person != person
+  })
+    and every at in @first_unsent()..@outbox.size {
+      every move in @outbox[at].members { move.person != person }
+    }
+}
+
 // Withholds the person's reports in one group. If the rest are no crowd, the group breaks up, and
 // they're returned, since they're waiting again.
 pub fn Ledger.withdraw_from_group(edit self, at: Size, person: Person) -> List<Move>? {
   // A group that has been sent may be in the feed already.
   proved require @first_unsent() <= at < @outbox.size
 
-  group = @outbox.remove(at)
-  var rest = List<Move>()
-  for move in group.members {
-    if move.person == person {
-      @withheld.add(:withdrawn)
-      @withheld_ids = proof_only(@withheld_ids + [move.id])
-    } else {
-      rest.push(move)
-    }
+  // Just that person's reports are withheld, and the other groups stay as they are.
+  spec members = (old @outbox)[at].members
+  claim @withheld_ids == old @withheld_ids + ids_of(members.filter(move => move.person == person))
+  claim (@withheld.withdrawn else 0) - (old @withheld.withdrawn else 0)
+    == @withheld.total() - old @withheld.total()
+  claim identical(@resolving, old @resolving) and @sent_as == old @sent_as
+  claim if result is some(rest) {
+    rest == members.filter(move => move.person != person)
+      and are_added(old @waiting, rest, @waiting)
+      and @outbox.size == old @outbox.size - 1
+      and every other in 0..@outbox.size {
+        @outbox[other] == (old @outbox)[if other < at { other } else { other + 1 }]
+      }
+  } else {
+    identical(@waiting, old @waiting)
+      and @outbox.size == old @outbox.size
+      and @outbox[at].members == members.filter(move => move.person != person)
+      and every other in 0..@outbox.size { other == at or @outbox[other] == (old @outbox)[other] }
   }
 
+  group = @outbox.remove(at)
+  prove every id: Id {
+    times_in((old @outbox).items(), id)
+      == times_in(@outbox.items(), id) + ids_of(group.members).count_of(id)
+  }
+
+  prove every id: Id {
+    Int(@waiting.has(id)) + ids_of(group.members).count_of(id) <= 1
+  }
+
+  own = group.members.filter(move => move.person == person)
+  rest = group.members.filter(move => move.person != person)
+  proof split_by_person(group.members, person)
+  @withheld.add_withdrawn(own.size)
+  @withheld_ids = proof_only(@withheld_ids + ids_of(own))
   if Group.form(@min_people, group.level, rest) is some(smaller) {
     @outbox.insert(at, smaller)
     return none
   }
 
-  for move in rest { @waiting[move.id] = move }
+  put_in(edit @waiting, rest)
   rest
+}
+
+proof fn split_by_person(moves: [Move], person: Person) {
+  spec own = moves.filter(move => move.person == person)
+  spec rest = moves.filter(move => move.person != person)
+  claim own.size + rest.size == moves.size
+  claim every id: Id {
+    ids_of(own).count_of(id) + ids_of(rest).count_of(id) == ids_of(moves).count_of(id)
+  }
+
+  if moves.size > 0 { split_by_person(moves[..moves.size - 1], person) }
+}
+
+// `later` has what `earlier` had, and these moves, each of which is new and is listed once.
+pub spec fn are_added(earlier: Map<Id, Move>, moves: [Move], later: Map<Id, Move>) -> Bool {
+  (every id: Id {
+    Int(later.has(id)) == Int(earlier.has(id)) + ids_of(moves).count_of(id)
+  })
+    and every move: Move {
+      Int(later.get(move.id) == move) == Int(earlier.get(move.id) == move) + moves.count_of(move)
+    }
+}
+
+fn put_in(edit waiting: Map<Id, Move>, moves: [Move]) {
+  proved require every id, move in waiting { move.id == id }
+  proved require every id: Id { Int(waiting.has(id)) + ids_of(moves).count_of(id) <= 1 }
+  claim are_added(old waiting, moves, waiting) and waiting.size == old waiting.size + moves.size
+  claim every id, move in waiting { move.id == id }
+
+  for at, move in moves {
+    invariant are_added(old waiting, moves[..at], waiting) and waiting.size == old waiting.size + at
+    invariant every id, each in waiting { each.id == id }
+
+    waiting[move.id] = move
+  }
 }
 
 // Returns the oldest group that hasn't been acknowledged. It's named `new_id` the first time.

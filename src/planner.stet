@@ -97,8 +97,25 @@ pub fn Planner.put_back(edit self, move: Move) {
 // Brings back moves whose groups have broken up. They all look for company at the levels that
 // they've reached, before any is withheld or hurried.
 pub fn Planner.wait_again(edit self, moves: [Move], now: MonotonicTime) {
+  proved require moves.all_distinct(move => move.id)
+  proved require every move in moves { @room.get(move.id) is none }
+  claim never panics except [sorted.SortedMap.count_one_more]
+  claim every other: Move {
+    @times_held(other) == (old self).times_held(other) + moves.count_of(other)
+  }
+
+  claim @room.size() <= @policy.max_waiting
+
   @advance(now)
-  for move in moves { @put_back(move) }
+  for at, move in moves {
+    invariant every later in at..moves.size { @room.get(moves[later].id) is none }
+    invariant every other: Move {
+      @times_held(other) == (old self).times_held(other) + moves[..at].count_of(other)
+    }
+
+    @put_back(move)
+  }
+
   for level in Level.all {
     for move in moves {
       if @room.get(move.id) is not none { _ = @gather_if_due(move.id, level, now) }
@@ -111,6 +128,11 @@ pub fn Planner.wait_again(edit self, moves: [Move], now: MonotonicTime) {
 // Lets a waiting move go without a decision.
 pub fn Planner.withdraw(edit self, id: Id) {
   require @room.get(id) is not none
+  claim every other: Id {
+    @room.get(other) == if other == id { none } else { (old @room).get(other) }
+  }
+
+  claim @decisions == old @decisions
 
   @room.remove(id)
 }
