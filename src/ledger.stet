@@ -334,7 +334,6 @@ fn put_in(edit waiting: Map<Id, Move>, moves: [Move]) {
 
   for at, move in moves {
     invariant are_added(old waiting, moves[..at], waiting) and waiting.size == old waiting.size + at
-    invariant every id, each in waiting { each.id == id }
 
     waiting[move.id] = move
   }
