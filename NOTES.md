@@ -41,6 +41,8 @@ None.
   Otherwise they wait again, with the deadlines that they had, and `--max-waiting` applies to them.
 - A withdrawn report's lookup isn't begun. One that's under way gets a second more, and then its resolver
   is restarted.
+- A folder from before withdrawals has no true times for a group that outlasted a whole later run. If that
+  group breaks up, its reports count as younger than they are, and wait for at most one more deadline.
 - With `--state`, a withdrawal is logged only once it's saved, so that no kill can undo one that was logged.
   A kill just after the save can cost it its line in the log.
 - A line that names `withdraw` twice is `invalid`. An invalid withdrawal counts in `received`, and not in

@@ -22,9 +22,9 @@ which it makes if it's missing, and the next run goes on from there. Run this ea
       --deadline 168h --max-waiting 100000 --state held --batch 2027-01-09 < reports-2027-01-09.jsonl
 
 **After any stop, kill or power cut, repeat the command.** `--batch` names the input, and the folder
-remembers how many of its lines were received, including invalid ones and leaving out blank ones. A later
-run with that name skips that many, without comparing them, and logs it. So give each input a name of its
-own. Without `--batch`, every line is new.
+remembers how many of its lines were received, including withdrawals and invalid ones, and leaving out blank
+ones. A later run with that name skips that many, without comparing them, and logs it. So give each input a
+name of its own. Without `--batch`, every line is new.
 
 - **Stopping.** Neither the end of the input nor a signal drains. Lookups finish and formed groups are
   published, within `--grace` after a signal, and the rest is kept. A half-read line isn't received. With
@@ -42,6 +42,23 @@ own. Without `--batch`, every line is new.
 - **Refusals.** A run exits with 2, reads no input and leaves the folder alone if another worker is using
   it, if it's damaged, if it has other things in it and isn't a worker's, or if `--min-people` has changed
   while any report is kept. So does one with `--drain` or `--batch` and no `--state`.
+
+## Withdrawals and corrections
+A line with a `withdraw` field takes back each of that person's reports, from earlier lines or earlier runs,
+that hasn't been sent to the publisher or withheld, even during its lookup. The rest of the household stays.
+Later reports are treated as usual, so a correction is a withdrawal and then a new report:
+
+    {"person":1042,"age":34,"origin":"Storgatan 1, 754 00 Uppsala","destination":"Skolgatan 2, 247 00 Lund"}
+    {"withdraw":1042}
+    {"person":1042,"age":34,"origin":"Storgatan 1, 754 00 Uppsala","destination":"Skolgatan 20, 247 00 Lund"}
+
+- **The log** says `moves: line 2 withdrew 1`, or 0 if it came too late or nobody matched. With `--state`,
+  that's logged once it's saved.
+- **The tally** withholds those reports as `withdrawn`, and counts the lines as `withdrawals`, which
+  `received` leaves out. Both fields appear once there has been a withdrawal, and neither is a fault.
+- **A group that hasn't been sent** goes on without the report if the rest are still a crowd. Otherwise they
+  wait for company again, with the deadlines that they had.
+- **The line's other fields** are ignored. If the value isn't a person's number, the line is `invalid`.
 
 ## Detail, time and memory
 A report reaches these levels at even intervals before its `--deadline` (1 minute). It's published as
@@ -100,12 +117,17 @@ group went to the same area. The time at which a group appears says something ab
 tally lists it apart, as neither published nor withheld. A run has at most one. Give it to the publisher
 again to settle it, which you can do while the next worker runs. With `--state`, the next run does that.
 
+**A withdrawal is too late once its report's group has been sent,** even if that group is `unconfirmed`, since
+it may be in the feed. A correction is then published as well. A withdrawal only acts when its line is read, so
+groups may go out while it waits behind slow lookups or a backlog, or while a run does what has come due.
+
 **Without `--state`, waiting reports are kept in memory only.** After SIGKILL or a power cut they're gone,
 and there's no tally. Without `--batch`, a report that's fed in a second time can be published a second time.
 
 **A `--state` folder is the only record of what was received.** If you empty it, or put back an older copy,
 repeating a command can publish its reports again. It isn't encrypted, and erasing a report doesn't wipe
 the disk's freed blocks or any backup. After a kill or a failed save, the erasing waits for the next run.
+A folder from before withdrawals still works, but once this version has used it, the older one refuses it.
 
 **A batch's last line is received even with no line ending.** If the program that writes the input dies in
 mid-line, and the worker gets no signal, that half line is counted as `invalid`, and is skipped from then
@@ -116,14 +138,16 @@ disk refuses that too, or the line's publisher was killed, the others can't tell
 and a later power cut may lose it and what follows. So if a publisher reports a disk error, stop them all,
 and replace the feed with a copy of it.
 
-**After a signal, input that wasn't read isn't received,** so it's in no tally. `received` counts the lines
-that were read, in order, including invalid ones and leaving out blank ones. To go on without `--state`, skip
-that many lines that aren't blank. If `received` was 1234:
+**After a signal, input that wasn't read isn't received,** so it's in no tally. `received` and any
+`withdrawals` together count the lines that were read, in order, including invalid ones and leaving out blank
+ones. To go on without `--state`, skip that many lines that aren't blank. If `received` was 1200 and
+`withdrawals` was 34:
 
     LC_ALL=C grep -a '[^[:space:]]' reports.jsonl | tail -n +1235 | ./moves run …
 
 Go on from your own copy of the input, and not from what's left in its pipe, since the last line that was
-received may be only half read. That one is withheld as `stopped`, and the exit code is then 1.
+received may be only half read. That one is withheld as `stopped`, even if it was to be a withdrawal, and the
+exit code is then 1. The signal drained the earlier reports, so the remaining withdrawals can't take those back.
 
 ## What's proved, and what isn't
 **Proved**
@@ -137,13 +161,17 @@ received may be only half read. That one is withheld as `stopped`, and the exit 
 - Each report in the ledger is in exactly one place: resolving, waiting, one outgoing group, published or
   withheld. The last two are final. The tally's published, withheld, waiting and unconfirmed add up to its
   received.
+- A withdrawal leaves none of that person's reports resolving, waiting or in a group that hasn't been sent.
+  It withdraws nobody else's, and none from a group that has been sent. What it takes is withheld, so that
+  run never publishes it.
 - Once a resolver has taken a report up, it goes on with its own person, household and age, and with the
   areas from answers that name its two addresses, or else it's withheld or cut short by a stop. Neither
   address was unknown. Two reports are one household just if both of their addresses are the same.
-- Only the ledger's groups are sent. A group and its id stay the same, and it doesn't count as published,
-  until an answer names that id.
+- Only the ledger's groups are sent. Once one is, it and its id stay the same, and it doesn't count as
+  published, until an answer names that id.
 - A group is sent only after the desk has said that it's saved. No saved change alters how many reports
-  the folder accounts for, except that receiving a line adds one, both to that and to its batch's count.
+  the folder accounts for, except that receiving a line adds one, both to that and to its batch's count. A
+  withdrawal's line adds only to the batch's count.
 - No more than `--max-waiting` reports wait for company.
 - The planner asks to be woken no later than the next deadline, and then leaves no report waiting past its
   own. Its drain leaves none at all. That supposes that the reports' times are in the order of the input,
@@ -171,6 +199,9 @@ anything is ever published. They assume Stet's library, and that one task uses t
   what's called saved is on the disk. So it's only tested that repeating a command receives each report once
   and puts none in two groups. That's through stops, kills, power cuts and disk errors in a simulation, and
   through real kills.
+- That a withdrawal's line is read correctly and acts in its turn, so that it spares later reports, and that
+  it's logged. That a withdrawn report stays withdrawn in later runs, through the same faults, and that a
+  broken group's other reports keep their deadlines. That a folder from before withdrawals still works.
 - The folder's privacy and refusals, how soon a change is saved, and when `--drain` drains.
 - That no two groups get the same id, even in different runs.
 - Retries, signals, exit codes, input that can't be read, and that no person or address is in the worker's log.
