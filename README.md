@@ -151,35 +151,36 @@ exit code is then 1. The signal drained the earlier reports, so the remaining wi
 
 ## What's proved, and what isn't
 **Proved**
-- Every group that's handed to the publishing task has at least `--min-people` different people, and that
-  many different households, in the drain as at any other time. Its age range and areas contain each member's.
-  That covers reports and groups from earlier runs, as they're read from the folder.
-- A group gives its id, two counts, and the ranges that each member would get alone. Those don't depend on
+- Every group that's sent has at least `--min-people` different people, and that many different households,
+  in the drain as at any other time. Its age range and areas contain each member's. That covers reports and
+  groups from earlier runs, as they're read from the folder.
+- A group gives only its id, two counts, and the ranges that each member would get alone. Those don't depend on
   who moved, and are never sharper than a district or a fixed range of five years (130 is a range by itself).
-- The planner proposes only such groups, and the ledger accepts all that it proposes. Planning can't
-  crash the worker, short of running out of memory.
-- Each report in the ledger is in exactly one place: resolving, waiting, one outgoing group, published or
+- Choosing groups can't crash the worker, short of running out of memory.
+- Each report is in exactly one place: being looked up, waiting, in one outgoing group, published or
   withheld. The last two are final. The tally's published, withheld, waiting and unconfirmed add up to its
   received.
-- A withdrawal leaves none of that person's reports resolving, waiting or in a group that hasn't been sent.
-  It withdraws nobody else's, and none from a group that has been sent. What it takes is withheld, so that
-  run never publishes it.
-- Once a resolver has taken a report up, it goes on with its own person, household and age, and with the
-  areas from answers that name its two addresses, or else it's withheld or cut short by a stop. Neither
-  address was unknown. Two reports are one household just if both of their addresses are the same.
-- Only the ledger's groups are sent. Once one is, it and its id stay the same, and it doesn't count as
-  published, until an answer names that id.
-- A group is sent only after the desk has said that it's saved. No saved change alters how many reports
-  the folder accounts for, except that receiving a line adds one, both to that and to its batch's count. A
-  withdrawal's line adds only to the batch's count.
+- A withdrawal takes back all of that person's waiting reports, and none of anyone else's. It never changes
+  a group that has been sent, and what it takes is never published. It also takes back that person's lookups
+  and their reports in unsent groups, but keeping track of whose each lookup is, and of which groups are
+  unsent, is only tested.
+- After its lookup, a report keeps its own person, household and age. Its areas come from answers that name
+  its two addresses, and neither address was unknown. Two reports are one household just if both of their
+  addresses are the same.
+- Once a group is sent, it and its id stay the same, and it doesn't count as published, until an answer names
+  that id.
+- Saving a change never alters the folder's number of reports, except that receiving one adds one. Each line
+  that's saved, including a withdrawal, adds one to its batch's count.
 - No more than `--max-waiting` reports wait for company.
-- The planner asks to be woken no later than the next deadline, and then leaves no report waiting past its
-  own. Its drain leaves none at all. That supposes that the reports' times are in the order of the input,
-  and not in the future.
-- `--deadline`, `--timeout`, `--patience`, `--grace` and `--resolvers` reach the functions that act on them.
+- The worker's timer is due no later than the next deadline. Acting on it leaves no report waiting past its
+  deadline, and a drain leaves none waiting at all. That supposes that the reports' times are in the order of
+  the input, and not in the future.
+- `--deadline`, `--timeout`, `--patience`, `--grace` and `--resolvers` reach the code that acts on them.
 
-The proofs stop at the lines that are read and written. They cover calls that return, and don't say that
-anything is ever published. They assume Stet's library, and that one task uses the shared state at a time.
+**Each proof is about a single run.** That the next run gets the same reports, withdrawals and group ids from
+the folder is only tested. The proofs also stop at the lines that are read and written, and don't say that
+anything ever finishes or is published. They assume Stet's library, and that one task uses the shared state
+at a time.
 
 **Checked at run time**
 - That no task resolves or withholds a report twice, and that the group that's acknowledged is still the one
@@ -193,12 +194,12 @@ anything is ever published. They assume Stet's library, and that one task uses t
   acknowledges.
 - Which reports are grouped or withheld, at which level and when. That's against a plain model, with areas
   of one to five names.
-- That the reports' times are in order, that the worker wakes the planner on time and drains at the end, and
-  that the options above have their effects.
-- That the folder gives back what the worker held, with its people, households, times and group ids, and that
-  what's called saved is on the disk. So it's only tested that repeating a command receives each report once
-  and puts none in two groups. That's through stops, kills, power cuts and disk errors in a simulation, and
-  through real kills.
+- That the reports' times are in order, that the worker acts on its timer and drains at the end, and that the
+  options above have their effects.
+- That every change is saved, that a group is saved before it's sent, and that the folder gives back what the
+  worker held, with its people, households, times and group ids. So it's only tested that repeating a command
+  receives each report once and puts none in two groups. That's through stops, kills, power cuts and disk
+  errors in a simulation, and through real kills.
 - That a withdrawal's line is read correctly and acts in its turn, so that it spares later reports, and that
   it's logged. That a withdrawn report stays withdrawn in later runs, through the same faults, and that a
   broken group's other reports keep their deadlines. That a folder from before withdrawals still works.
