@@ -524,6 +524,25 @@ test "a shorter deadline applies at once to everything that waits" {
   })
 }
 
+test "a run that leaves out the nightly options keeps the reports waiting" {
+  with_helpers(() => {
+    input = List.filled_by(5, at => town_line(at, 20 * at)).join("")
+    expect night("--deadline 168h", input) == (0, [5, 0, 0, 0, 5])
+    wait(1m)
+    by_hand = run_well("run --resolver towns --publisher feed --state held", withdrawal(1))
+    expect routes() == [] and by_hand.waiting == 4
+  })
+}
+
+test "--min-people and --max-waiting are as in the last run, if they're left out" {
+  with_helpers(() => {
+    input = town_line(1, 30) + town_line(2, 37)
+    expect night("--deadline 1h --min-people 2 --max-waiting 2", input) == (0, [2, 0, 0, 0, 2])
+    expect night("", town_line(3, 70, kiruna)) == (0, [3, 2, 0, 0, 1])
+    expect routes() == ["2 people, 2 moves, 30-39, Uppsala län/Uppsala to Skåne län/Lund"]
+  })
+}
+
 // The last release without withdrawals left this, after two runs and a kill. People 1 and 2 (aged
 // 30) are in a group that was sent. 3 and 4 (50) are in one that wasn't, from late in the first
 //     run,
