@@ -543,6 +543,42 @@ test "--min-people and --max-waiting are as in the last run, if they're left out
   })
 }
 
+// One folder is told every limit each night, and the other only some.
+test "leaving a limit out is the same as giving it as in the last run that wasn't refused" (
+  seed: u32,
+) {
+  set_time_limit(120s)
+  with_helpers(() => {
+    var rng = random.new(seed), in_force = ["5", "1m", "10000"]
+    names = ["--min-people", "--deadline", "--max-waiting"]
+    choices = [["2", "3", "5"], ["1m", "8m", "168h"], ["2", "4", "10000"]]
+    for day in 0..6 {
+      var limits = in_force, some_options = "", all_options = ""
+      for at, name in names {
+        if rng.chance(0.4) {
+          limits[at] = choices[at][rng.below(3)]
+          some_options += " {name} {limits[at]}"
+        }
+
+        all_options += " {name} {limits[at]}"
+      }
+
+      drain = if rng.chance(0.2) { "--drain" } else { "" }
+      command = "run --resolver towns --publisher feed --resolvers 1 {drain}"
+      input = List.filled_by(rng.below(5), at => town_line(day * 5 + at, rng.below(131))).join("")
+      results = ["--state full{all_options}", "--state brief{some_options}"].map(options => {
+        earlier = routes().size
+        result = run_command("{command} {options}", input: input)
+        (result.exit_code, result.stdout, copy routes()[earlier..])
+      })
+
+      expect results[1] == results[0]
+      if results[0].0 == 0 { in_force = limits }
+      wait(100s * rng.below(3))
+    }
+  })
+}
+
 // The last release without withdrawals left this, after two runs and a kill. People 1 and 2 (aged
 // 30) are in a group that was sent. 3 and 4 (50) are in one that wasn't, from late in the first
 //     run,
