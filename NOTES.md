@@ -26,6 +26,7 @@ None.
 11. A run that's refused reads no input, prints no tally and leaves the folder alone.
 12. A report that's counted as `withdrawn` is never published.
 13. A withdrawal never takes back another person's report, or one from a later line.
+14. Leaving an option out never changes a limit that the folder remembers.
 
 ## Other rules
 - A report's deadline counts from when a resolver takes it up, and includes the lookup. Input is read
@@ -71,6 +72,8 @@ None.
   counts as younger than the reports that were already waiting.
 - When a run starts with more waiting than its `--max-waiting`, it first does what has come due, and then
   hurries the oldest. Neither changes a group that an earlier run formed.
+- A `--max-waiting` below `--min-people` is refused, whether each is given, remembered or the default. The
+  limits of a run that's refused aren't remembered.
 - If the clock went back, the time since the last save counts as none.
 - With `--state`, a run exits with 1 if it ends with an unconfirmed group, even one that an earlier run
   sent first. The running counts cover every run, like the tally.

@@ -26,6 +26,9 @@ remembers how many of its lines were received, including withdrawals and invalid
 ones. A later run with that name skips that many, without comparing them, and logs it. So give each input a
 name of its own. Without `--batch`, every line is new.
 
+- **Options.** A `--deadline`, `--max-waiting` or `--min-people` that's left out is as in the folder's last
+  run, or the default if the folder doesn't say. A folder from an older version only says its `--min-people`,
+  so give the other two on its next run. No other option is remembered.
 - **Stopping.** Neither the end of the input nor a signal drains. Lookups finish and formed groups are
   published, within `--grace` after a signal, and the rest is kept. A half-read line isn't received. With
   `--drain`, the end of the input does drain, so `--drain < /dev/null` empties the folder of reports.

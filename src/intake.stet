@@ -9,12 +9,7 @@ import ./helper { Helper }
 import ./lookup { Answer, Question }
 import ./report { Area, Household, Id, Move, Report }
 
-pub data Settings {
-  resolver: helper.Settings,
-  resolvers: Size,
-  deadline: Duration,
-  time_to_stop: Duration,
-}
+pub data Settings { resolver: helper.Settings, resolvers: Size, time_to_stop: Duration }
 
 // What earlier runs have left for this one.
 pub data Leftovers { lookups: Map<Id, Report> = Map(), lines_to_skip: Size = 0 }
@@ -31,9 +26,9 @@ const time_to_finish_lookup = 1s
 
 // Returns once every report that was read is resolved, or `time_to_stop` after the desk says to
 // stop reading. The result says whether the input could be read.
-pub fn run(settings: Settings, leftovers: Leftovers = Leftovers {}) -> Bool {
+pub fn run(settings: Settings, deadline: Duration, leftovers: Leftovers = Leftovers {}) -> Bool {
   tasks.cancel_when(
-    () => read_and_resolve(settings, leftovers),
+    () => read_and_resolve(settings, deadline, leftovers),
     () => {
       wait_for_stop()
       _ = tasks.sleep(settings.time_to_stop)
@@ -45,7 +40,7 @@ fn wait_for_stop() {
   _ = desk.changed.wait_until(forever, () => not Desk.is_reading())
 }
 
-fn read_and_resolve(settings: Settings, leftovers: Leftovers) -> Bool {
+fn read_and_resolve(settings: Settings, deadline: Duration, leftovers: Leftovers) -> Bool {
   // The queue is short, so that input which can't be resolved yet waits in its pipe.
   queue.Queue<Job>.new(1).with_handle(jobs => {
     (was_readable, _) = tasks.all(
@@ -60,7 +55,7 @@ fn read_and_resolve(settings: Settings, leftovers: Leftovers) -> Bool {
       },
       () => tasks.each_index(settings.resolvers, _ => {
         var resolver = Helper.new(settings.resolver)
-        while queue.pop(jobs) is :ok(job) { resolve(edit resolver, job, settings.deadline) }
+        while queue.pop(jobs) is :ok(job) { resolve(edit resolver, job, deadline) }
         resolver.finish()
       }),
     )

@@ -34,6 +34,8 @@ pub type Journal {
   checksum: u64 = 0,
 }
 
+pub fn is_missing(path: Path) -> Bool { io.stat(path) is none }
+
 // Makes the folder if it's missing, and holds it until the journal is dropped.
 pub fn Journal.open(path: Path) -> Journal {
   match io.stat(path)?.kind {

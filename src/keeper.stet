@@ -6,6 +6,7 @@ import tasks
 import ./desk { Desk }
 import ./journal { Journal, Refusal }
 import ./kept { Kept, Misfit, Time, Update }
+import ./limits { Limits, NoRoom }
 import ./planner { Policy }
 
 // A change waits this long for others to share its sync, unless a group is waiting to be sent.
@@ -36,29 +37,38 @@ pub type Keeper {
   erase_at: MonotonicTime? = none,
 }
 
-// Returns the keeper and the desk for a new run. Nothing in the folder changes until `save_all`.
-pub fn resume(folder: Path, policy: Policy, batch: Text?) -> (Keeper, desk.State) {
-  opened = Journal.open(folder) catch e {
+// Returns the keeper, the desk and the limits for a new run. Nothing in the folder changes until
+// `save_all`.
+pub fn resume(folder: Path, given: Limits, batch: Text?) -> (Keeper, desk.State, Policy) {
+  claim before desk.State.resume(policy, _, _) { last Kept.set_limits(_, given) returned policy }
+
+  opened = {
+    // No folder is made for a run whose limits are refused.
+    if journal.is_missing(folder) { _ = given.policy() }
+    Journal.open(folder)
+  } catch e {
     match e {
+      NoRoom(no_room) => fail no_room
       Refusal(refusal) => fail Refused { reason: refusal.reason }
       io.Error(cause) => fail NotSaved { cause }
     }
   }
 
   {
-    var kept = replay(opened.read()) else Kept.new(policy.min_people, Clock.now())
-    if kept.has_reports() and kept.min_people != policy.min_people {
+    var kept = replay(opened.read()) else Kept.new(limits.defaults.min_people, Clock.now())
+    if kept.has_reports() and given.min_people is some(asked) and asked != kept.min_people {
       fail Refused { reason: "it has reports that were kept with --min-people {kept.min_people}" }
     }
 
-    kept.min_people = policy.min_people
+    policy = kept.set_limits(given)
     started = Clock.monotonic()
     kept.start_run(Clock.now(), batch)
     state = desk.State.resume(policy, kept, started)
-    (Keeper { journal: opened, kept, started }, state)
+    (Keeper { journal: opened, kept, started }, state, policy)
   } catch e {
     match e {
       Refused(refused) => fail refused
+      NoRoom(no_room) => fail no_room
       Refusal(refusal) => fail Refused { reason: refusal.reason }
       Misfit(_) => fail Refused { reason: Refusal.damaged.reason }
       io.Error(cause) => fail Refused { reason: "{cause}" }

@@ -1,5 +1,6 @@
 // These tests run workers one after another on a folder, on a simulated machine.
 import codec
+import io
 import random
 import sim
 import server/scenarios {
@@ -305,6 +306,35 @@ test "--min-people may change only while no report is kept" {
     expect run_well(keeping(min_people: 3), lookalikes(3)[input.size..]).waiting == 0
     expect run_well(keeping(min_people: 4), lookalikes(3)).waiting == 3
     expect_refusal(keeping(min_people: 3), "--min-people 4")
+  })
+}
+
+test "a crowd has to fit in the room, whether the limits are given, remembered or the defaults" {
+  with_helpers(() => {
+    command = "run --resolver atlas --publisher feed --state held"
+    no_room = "--max-waiting is below --min-people"
+    expect_refusal("{command} {each("--max-waiting 4", "--min-people 10001")}", no_room)
+    expect main_host().run_function(() => not io.exists("held"))
+
+    for option in ["--min-people 2", "--max-waiting 3"] { _ = run_well("{command} {option}") }
+    expect_refusal("{command} --min-people 4", no_room)
+    for option in ["--max-waiting 20000", "--min-people 20000"] {
+      _ = run_well("{command} {option}")
+    }
+
+    expect_refusal("{command} --max-waiting 19999", no_room)
+  })
+}
+
+test "a run's limits are remembered though it's killed, and apply to lookups too" {
+  with_helpers(() => {
+    _ = run_well(keeping())
+    worker = start_command(keeping().replace("80s", "7s"))
+    wait(1s)
+    worker.signal(:kill)
+    command = "run --resolver silent --publisher feed --state held"
+    next = start_command(command, piped_input: lookalikes(1).bytes)
+    expect next.wait_for_exit(6500ms) is none and next.wait_for_exit(1s) == 1
   })
 }
 

@@ -6,6 +6,8 @@ import bytes { Bytes }
 import ./blur { Level }
 import ./group { MinPeople }
 import ./ledger { Reason, Withheld }
+import ./limits { Limits }
+import ./planner { Policy }
 import ./report { Area, Household, Id, Move, Person, Report }
 
 // Times are counted from the start of the run, so that a clock that's set during it changes none.
@@ -34,6 +36,8 @@ pub data Formed { level: Level, members: List<Resolved> }
 
 pub data Kept {
   min_people: MinPeople,
+  deadline: Duration? = none,  // A folder from before these two were remembered has neither.
+  max_waiting: Size? = none,
   saved_at: Time,
   resolving: Map<Id, Report> = Map(),
   waiting: Map<Id, Resolved> = Map(),
@@ -78,6 +82,28 @@ pub spec fn Kept.received(self) -> Int {
 
 pub fn Kept.has_reports(self) -> Bool {
   not (@resolving.is_empty() and @waiting.is_empty() and @outbox.is_empty())
+}
+
+// Returns this run's limits, and remembers them for the next.
+pub fn Kept.set_limits(edit self, given: Limits) -> Policy {
+  claim if succeeds { given.agree_with(result) }
+  claim if succeeds {
+    @min_people == result.min_people
+      and @deadline == result.deadline
+      and @max_waiting == result.max_waiting
+  }
+
+  // Leaving an option out never changes a limit that's remembered.
+  claim if given.min_people is none { @min_people == old @min_people }
+  claim if given.deadline is none and old @deadline is not none { @deadline == old @deadline }
+  claim if given.max_waiting is none and old @max_waiting is not none {
+    @max_waiting == old @max_waiting
+  }
+
+  remembered = Limits { min_people: @min_people, deadline: @deadline, max_waiting: @max_waiting }
+  policy = given.policy(remembered)
+  (@min_people, @deadline, @max_waiting) = (policy.min_people, policy.deadline, policy.max_waiting)
+  policy
 }
 
 // How many lines of this run's input have been received, by any run.

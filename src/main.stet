@@ -7,7 +7,7 @@ import ./group { MinPeople }
 import ./helper
 import ./intake
 import ./keeper
-import ./planner { Policy }
+import ./limits { Limits, NoRoom }
 import ./stand_ins/publisher
 import ./stand_ins/register
 import ./stand_ins/resolver
@@ -28,21 +28,20 @@ type Period = Duration where it > 0s, "must be more than 0s"
 type Resolvers = Int where 1 <= it <= 256
 
 data RunOptions {
-  resolver: cli.Setting,       // the shell command that resolves addresses
-  publisher: cli.Setting,      // the shell command that publishes groups
-  min_people: MinPeople = 5,   // the fewest different people, and households, in a group
-  deadline: Period = 1m,       // how long a report may wait for company
-  max_waiting: Size = 10_000,  // how many reports may wait for company at once
-  resolvers: Resolvers = 8,    // how many copies of the resolver to run
-  timeout: Period = 10s,       // how long a helper may take to answer before it's restarted
-  patience: Period = 5m,       // how long to keep sending a group before giving up
-  grace: Period = 30s,         // how long to drain or finish after a signal
-  state: cli.File?,            // the folder that keeps waiting reports for the next run
-  batch: Text?,                // with --state, name this input, to skip the lines already received
-  drain: Bool,                 // with --state, still drain at the end of the input
+  resolver: cli.Setting,     // the shell command that resolves addresses
+  publisher: cli.Setting,    // the shell command that publishes groups
+  min_people: MinPeople?,    // the fewest people, and households, in a group (remembered, or 5)
+  deadline: Period?,         // how long a report may wait for company (remembered, or 60s)
+  max_waiting: Size?,        // how many reports may wait for company at once (remembered, or 10000)
+  resolvers: Resolvers = 8,  // how many copies of the resolver to run
+  timeout: Period = 10s,     // how long a helper may take to answer before it's restarted
+  patience: Period = 5m,     // how long to keep sending a group before giving up
+  grace: Period = 30s,       // how long to drain or finish after a signal
+  state: cli.File?,          // the folder that remembers reports and limits for the next run
+  batch: Text?,              // with --state, name this input, to skip the lines already received
+  drain: Bool,               // with --state, still drain at the end of the input
 }
-  where max_waiting >= min_people, "--max-waiting is below --min-people",
-    state is not none or not drain, "--drain needs --state",
+  where state is not none or not drain, "--drain needs --state",
     state is not none or batch is none, "--batch needs --state"
 
 RunOptions is cli.Cli {
@@ -58,11 +57,10 @@ RunOptions is cli.Cli {
 
 fn RunOptions.settings(self) -> worker.Settings {
   worker.Settings {
-    policy: Policy { min_people: @min_people, deadline: @deadline, max_waiting: @max_waiting },
+    limits: Limits { min_people: @min_people, deadline: @deadline, max_waiting: @max_waiting },
     intake: intake.Settings {
       resolver: helper.Settings { name: "resolver", command: @resolver.text(), timeout: @timeout },
       resolvers: @resolvers,
-      deadline: @deadline,
       time_to_stop: @grace / 2,  // The other half is kept for publishing.
     },
     publisher: helper.Settings {
@@ -82,28 +80,35 @@ fn RunOptions.settings(self) -> worker.Settings {
 fn run_worker(options: RunOptions) -> u8 {
   // Each option reaches the code that acts on it, unchanged.
   claim before desk.State.new(policy) {
-    policy.min_people == options.min_people
-      and policy.deadline == options.deadline
-      and policy.max_waiting == options.max_waiting
+    policy.min_people == (options.min_people else 5)
+      and policy.deadline == (options.deadline else 1m)
+      and policy.max_waiting == (options.max_waiting else 10_000)
   }
 
   claim before desk.State.resume(policy, _, _) {
-    policy.min_people == options.min_people
-      and policy.deadline == options.deadline
-      and policy.max_waiting == options.max_waiting
+    (options.min_people is none or options.min_people == policy.min_people)
+      and (options.deadline is none or options.deadline == policy.deadline)
+      and (options.max_waiting is none or options.max_waiting == policy.max_waiting)
   }
 
   claim before helper.Helper.new(settings) { settings.timeout == options.timeout }
-  claim before intake.run(settings, _) {
+  claim before intake.run(settings, _, _) {
     settings.resolvers == options.resolvers and settings.time_to_stop == options.grace / 2
   }
 
-  claim before intake.resolve(_, _, deadline) { deadline == options.deadline }
+  claim before intake.resolve(_, _, deadline) {
+    options.deadline is none or options.deadline == deadline
+  }
+
   claim before worker.publish_groups(_, patience) { patience == options.patience }
   claim before worker.stop_on_signal(_, grace) { grace == options.grace }
 
-  worker.Outcome { tally, had_fault } = worker.run(options.settings()) catch keeper.Refused(e) {
-    return io.report(2, "moves: {e}")
+  worker.Outcome { tally, had_fault } = worker.run(options.settings()) catch e {
+    return match e {
+      NoRoom(_) => cli.report(cli.invalid("moves", "--max-waiting is below --min-people"))
+      keeper.Refused(refused) => io.report(2, "moves: {refused}")
+      keeper.NotSaved(not_saved) => fail not_saved
+    }
   }
 
   io.write_stdout("{json.encode(tally)}\n")

@@ -10,10 +10,10 @@ import ./helper { Helper }
 import ./intake { Leftovers }
 import ./keeper { Keeper, NotSaved }
 import ./ledger { Tally }
-import ./planner { Policy }
+import ./limits { Limits }
 
 pub data Settings {
-  policy: Policy,
+  limits: Limits,
   intake: intake.Settings,
   publisher: helper.Settings,
   patience: Duration,
@@ -41,8 +41,12 @@ pub fn run(settings: Settings) -> Outcome {
 
   sockets.receive_signals([:int, :term, :hup], signals => {
     if settings.folder is some(folder) { return run_on_folder(settings, signals, folder) }
-    with Desk = desk.State.new(settings.policy) {
-      outcome(work_until_stopped(settings, signals, Leftovers {}), earlier_faults: 0)
+    policy = settings.limits.policy()
+    with Desk = desk.State.new(policy) {
+      outcome(
+        work_until_stopped(settings, signals, policy.deadline, Leftovers {}),
+        earlier_faults: 0,
+      )
     }
   })
 }
@@ -53,9 +57,11 @@ fn run_on_folder(settings: Settings, signals: sockets.SignalQueue, folder: Path)
       or helper_settings.timeout == settings.intake.resolver.timeout
   }
 
-  claim before intake.resolve(_, _, deadline) { deadline == settings.intake.deadline }
+  claim before intake.resolve(_, _, deadline) {
+    settings.limits.deadline is none or settings.limits.deadline == deadline
+  }
 
-  (opened, state) = keeper.resume(folder, settings.policy, settings.batch)
+  (opened, state, policy) = keeper.resume(folder, settings.limits, settings.batch)
   var saver = opened
   leftovers = Leftovers {
     lookups: saver.kept.resolving,
@@ -67,7 +73,7 @@ fn run_on_folder(settings: Settings, signals: sockets.SignalQueue, folder: Path)
     saver.save_all()
     (failure, was_input_readable) = tasks.race(
       () => save_until_canceled(edit saver),
-      () => work_until_stopped(settings, signals, leftovers),
+      () => work_until_stopped(settings, signals, policy.deadline, leftovers),
     )
     if failure is some(not_saved) { fail not_saved }
     saver.save_all()
@@ -91,21 +97,22 @@ fn outcome(was_input_readable: Bool, earlier_faults: Int) -> Outcome {
 fn work_until_stopped(
   settings: Settings,
   signals: sockets.SignalQueue,
+  deadline: Duration,
   leftovers: Leftovers,
 ) -> Bool {
   (was_input_readable, _, _) = tasks.race(
-    () => work(settings, leftovers),
+    () => work(settings, deadline, leftovers),
     () => stop_on_signal(signals, settings.grace),
     log_progress,
   )
   was_input_readable
 }
 
-fn work(settings: Settings, leftovers: Leftovers) -> Bool {
+fn work(settings: Settings, deadline: Duration, leftovers: Leftovers) -> Bool {
   var was_input_readable = true
   _ = tasks.all(
     () => {
-      was_input_readable = intake.run(settings.intake, leftovers)
+      was_input_readable = intake.run(settings.intake, deadline, leftovers)
       has_ended = was_input_readable and Desk.is_reading() and not tasks.is_canceled()
       should_drain = not Desk.is_kept() or (settings.drains_at_end and has_ended)
       if should_drain { Desk.drain(Clock.monotonic()) } else { Desk.finish() }
