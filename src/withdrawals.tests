@@ -1,9 +1,10 @@
 // These tests give withdrawals to the real main, on a simulated machine.
 import random
 import server/scenarios {
-  CommandResult, HostProcess, count_files_containing, power_loss, run_command, set_disk_fault,
-  start_command, wait,
+  CommandResult, HostProcess, count_files_containing, move_clock, power_loss, run_command,
+  set_disk_fault, start_command, wait,
 }
+import ./report { Age }
 import ./scene {
   FakeFeed, Feed, command_line, exact_line, line_for, lookalikes, routes, summaries, tally_in,
   town_line, with_helpers, withdrawal,
@@ -261,6 +262,37 @@ test "a kept group goes out without a withdrawn report, but only if it's still a
     expect run_command(command_line("--state held")).stdout
       == tally(received: 5, published: moves.sum(), withdrawn: 1, waiting: waiting)
     expect Feed.groups().map(group => Int(group.moves)) == moves
+  })
+}
+
+test "withdrawals at the top of the input act before what has come due" {
+  with_helpers(() => {
+    ages: List<Age> = [30, 31, 33, 35, 37, 39]
+    monday =
+      List.filled_by(6, at => town_line(at + 1, ages[at])).join("") + town_line(7, 70, kiruna)
+    expect tally_in(run_in_towns(monday, "--state held --batch mon").stdout).waiting == 7
+
+    helpers = "--resolver towns --publisher feed --resolvers 1"
+    tuesday = "{withdrawal(1)}\nnot a report\n{withdrawal(7)}"
+    result = run_command("run {helpers} --state held --deadline 1ms --batch tue", input: tuesday)
+    expect result.exit_code == 1
+      and result.stdout
+        == tally(received: 8, published: 5, withdrawn: 2, withdrawals: 2, invalid: 1, waiting: 0)
+    expect routes() == ["5 people, 5 moves, 30-39, Uppsala län/Uppsala to Skåne län/Lund"]
+  })
+}
+
+test "no canceled move is published, though more crowds have come due than the backlog holds" {
+  set_time_limit(120s)
+  with_helpers(() => {
+    pairs = List.filled_by(220, at => line_for(at, 50 + 5 * (at % 2), "County {at / 2}/U/V/S"))
+    command = command_line("--state held --resolvers 50").replace("80s", "168h")
+    expect tally_in(run_command(command, input: pairs.join("")).stdout).waiting == 220
+    move_clock(48h)
+    result = run_command(command, input: List.filled_by(110, at => withdrawal(2 * at)).join(""))
+    expect Feed.groups().size == 0
+    expect result.stdout
+      == tally(received: 220, published: 0, withdrawn: 110, withdrawals: 110, waiting: 110)
   })
 }
 
