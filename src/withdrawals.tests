@@ -296,6 +296,53 @@ test "no canceled move is published, though more crowds have come due than the b
   })
 }
 
+// The first run withholds nothing and only sends people 0 and 1. It leaves everyone else's reports
+// waiting, in groups or in their lookups, so the answers don't depend on how groups are chosen.
+test "a withdrawal at the top takes back every report that no earlier run sent or withheld" (
+  seed: u32,
+) {
+  set_time_limit(120s)
+  with_helpers(() => {
+    var rng = random.new(seed), open = List.filled(8, 0), earlier = ""
+    first = start_command(
+      command_line("--state held --batch mon --resolvers 20", "picky", "silent")
+        .replace("80s", "1h")
+    )
+    first.type_text(lookalikes(2))
+    wait(3s)
+    for house in 0..rng.below(16) {
+      person = rng.between(2, 7)
+      origin = if rng.chance(0.2) { "Atlantis" } else { "{scene.vaksala} {house}" }
+      earlier += exact_line(person, rng.between(40, 69), origin, scene.dalby)
+      open[person] += 1
+    }
+
+    first.type_text(earlier)
+    wait(3s)
+    first.signal(:kill)
+    move_clock(20m * rng.below(5))
+
+    limit = ["", "--max-waiting 2", "--deadline 1ms"][rng.below(3)]
+    next = start_command("run --resolver towns --publisher feed --state held --batch mon {limit}")
+    next.type_text(lookalikes(2) + earlier)
+    var line_number = 2 + earlier.lines().size, receipts = List<Text>()
+    for _ in 0..rng.below(8) {
+      (person, filler) = (rng.below(8), ["", "\n", "nonsense\n"][rng.below(3)])
+      wait(1ms * rng.below(120))
+      next.type_text(filler + withdrawal(person))
+      line_number += filler.count("\n") + 1
+      receipts.push("moves: line {line_number} withdrew {replace(edit open[person], 0)}")
+    }
+
+    next.type_text(["", line_for(2, 50)][rng.below(2)])
+    wait(1s * rng.below(3))
+    next.close_input()
+    expect next.wait_for_exit(5s) is not none
+    expect next.stderr().lines().filter(line => line.contains("withdrew")).map(line => copy line)
+      == receipts
+  })
+}
+
 // Nothing comes due, so a report can only go out with others of its age.
 fn nightly(publisher: Str = "feed") -> Text {
   command_line("--state held --batch mon --resolvers 2", publisher: publisher)
