@@ -15,7 +15,8 @@ None.
    another run.
 5. Nobody's number or address appears in a group or a log.
 6. While a worker runs, no report waits for company past its deadline, and no more reports wait than
-   the limit allows. A run applies its own limits to all that's kept before it reads any input.
+   the limit allows. With `--state`, that's from the end of the top of its input, when it applies its own
+   limits to all that's kept.
 7. Every acknowledged group is in the feed exactly once, however many publishers share it, unless the
    feed's disk fails as README.md's limits describe.
 8. However often a worker with `--state` and `--batch` is stopped, killed or loses power, repeating its
@@ -27,10 +28,17 @@ None.
 12. A report that's counted as `withdrawn` is never published.
 13. A withdrawal never takes back another person's report, or one from a later line.
 14. Leaving an option out never changes a limit that the folder remembers.
+15. With `--state`, a withdrawal at the top of the input takes back all of that person's reports that no
+    earlier run sent or withheld.
 
 ## Other rules
 - A report's deadline counts from when a resolver takes it up, and includes the lookup. Input is read
-  only as fast as it's resolved, and not at all while 100 groups are unacknowledged.
+  only as fast as it's resolved, and not at all while 100 groups are unacknowledged. The top of the input is
+  read however many there are.
+- The top's second is the time spent waiting for input to come, and not the time that it takes to open the
+  folder or to act on lines. Lookups that an earlier run left start when the top ends.
+- A signal or a failed read doesn't end the top, since the rest of it may hold withdrawals (rule 15). A run
+  that stops there does nothing that has come due, starts no lookup, and only sends an unconfirmed group.
 - A group takes every lookalike that has reached its level. While it's short of people or of
   households, it adds younger reports, oldest first, which then lose detail sooner than they would have.
 - The drain tries every level from the sharpest, as if all deadlines had come at once.
@@ -70,7 +78,7 @@ None.
 - A worker with `--state` that's stopping still acts on deadlines until its last group is acknowledged.
 - A report's lookup is of both its addresses, so both are asked about again if it was cut short. It then
   counts as younger than the reports that were already waiting.
-- When a run starts with more waiting than its `--max-waiting`, it first does what has come due, and then
+- When the top ends with more waiting than `--max-waiting`, the run first does what has come due, and then
   hurries the oldest. Neither changes a group that an earlier run formed.
 - A `--max-waiting` below `--min-people` is refused, whether each is given, remembered or the default. The
   limits of a run that's refused aren't remembered.

@@ -32,10 +32,15 @@ name of its own. Without `--batch`, every line is new.
 - **Stopping.** Neither the end of the input nor a signal drains. Lookups finish and formed groups are
   published, within `--grace` after a signal, and the rest is kept. A half-read line isn't received. With
   `--drain`, the end of the input does drain, so `--drain < /dev/null` empties the folder of reports.
-- **Going on.** A run first sends any group that wasn't acknowledged, unchanged and under its old id, and
-  starts any unfinished lookup again, with a new deadline. The time between runs counts, unless the clock
-  went back. Before it reads input, it does all that has come due under its own `--deadline` and
-  `--max-waiting`, sharpest level first. With 100,000 waiting, that takes a second or two.
+- **Going on.** A run first sends any group that wasn't acknowledged, unchanged and under its old id, and acts
+  on the withdrawals at the top of its input. Only then does it do all that has come due under its `--deadline`
+  and `--max-waiting`, sharpest level first, send other groups, and start any unfinished lookup again, with a
+  new deadline. The time between runs counts, unless the clock went back. With 100,000 waiting, going on takes
+  a second or two.
+- **The top of the input** ends at the first new report, at the input's end, or once the run has waited a second
+  in all for input. Blank, invalid and skipped lines don't end it. A withdrawal there takes back all of that
+  person's reports that no earlier run sent or withheld, so put each night's withdrawals first. A run that's
+  stopped before the top ends leaves the rest to the next.
 - **The tally** covers every run on the folder, and gains `waiting`: the kept reports, apart from any
   `unconfirmed` group's. The exit code speaks for this run alone, and `waiting` is no fault.
 - **Saving.** Whatever happens is saved within a second, and a group before it's sent. If saving fails, the
@@ -121,8 +126,11 @@ tally lists it apart, as neither published nor withheld. A run has at most one. 
 again to settle it, which you can do while the next worker runs. With `--state`, the next run does that.
 
 **A withdrawal is too late once its report's group has been sent,** even if that group is `unconfirmed`, since
-it may be in the feed. A correction is then published as well. A withdrawal only acts when its line is read, so
-groups may go out while it waits behind slow lookups or a backlog, or while a run does what has come due.
+it may be in the feed. A correction is then published as well.
+
+**A withdrawal below the top of the input may come too late.** It only acts when its line is read. By then the
+run has done what came due, and groups may go out while the line waits behind slow lookups or a backlog. That
+includes one that follows a single new report, or that a slow program writes after the top's second is up.
 
 **Without `--state`, waiting reports are kept in memory only.** After SIGKILL or a power cut they're gone,
 and there's no tally. Without `--batch`, a report that's fed in a second time can be published a second time.

@@ -26,6 +26,7 @@ pub shared port Desk = State {
   resolve,
   withdraw,
   hold_until_saved,
+  end_top,
   advance,
   stop_reading,
   finish,
@@ -37,10 +38,11 @@ pub shared port Desk = State {
   has_unsaved,
   is_send_saved,
   is_kept,
+  is_at_top,
   is_called_off,
   next_due,
   is_backed_up,
-  has_groups,
+  has_group_to_send,
   is_reading,
   is_done,
   progress,
@@ -52,6 +54,9 @@ pub type State {
   planner: Planner,
   phase: Phase = :reading,
   diary: Diary? = none,
+  // A run on a folder starts at the top of its input, where it leaves what's kept as it is, so that
+  // withdrawals can still take it back.
+  is_holding_for_top: Bool = false,
   // The reports that were withdrawn during their lookups, until those end.
   called_off: Set<Id> = Set(),
 }
@@ -59,8 +64,17 @@ pub type State {
   claim @planner.decisions.is_empty()
   claim every id: Id { @planner.room.get(id) == @ledger.waiting.get(id) }
   claim @planner.policy.min_people == @ledger.min_people
-  // No more reports wait than the limit allows.
-  claim @planner.room.size() <= @planner.policy.max_waiting
+  // Once the top has ended, no more reports wait than the limit allows.
+  claim @is_holding_for_top or @planner.room.size() <= @planner.policy.max_waiting
+  // Until then, nothing comes due and no group is sent for the first time. Lookups and the drain
+  // only come after it.
+  claim every method except [end_top, withhold, cut_short, resolve, drain, withdraw] {
+    if old @is_holding_for_top {
+      @is_holding_for_top
+        and identical(@ledger.waiting, old @ledger.waiting)
+        and @ledger.first_unsent() <= (old @ledger).first_unsent()
+    }
+  }
   claim every method {
     @ledger.min_people == old @ledger.min_people
       and @planner.policy.max_waiting == old @planner.policy.max_waiting
@@ -100,13 +114,16 @@ pub fn State.new(policy: Policy) -> State {
   State { ledger: Ledger.new(policy.min_people), planner: Planner.new(policy) }
 }
 
-// Goes on from what's kept, as `Kept.start_run` has just left it, and does all that has come due.
+// Goes on from what's kept, as `Kept.start_run` has just left it. Nothing is decided until
+// `end_top`.
 pub fn State.resume(policy: Policy, kept: Kept, now: MonotonicTime) -> State {
   claim if succeeds {
     result.planner.policy == policy and result.ledger.min_people == policy.min_people
   }
 
-  claim if succeeds { result.ledger.published == kept.published }
+  claim if succeeds {
+    result.ledger.published == kept.published and result.is_holding_for_top
+  }
 
   var ledger = ledger_with_groups(policy.min_people, kept, now)
   var planner = Planner.new(policy)
@@ -119,10 +136,7 @@ pub fn State.resume(policy: Policy, kept: Kept, now: MonotonicTime) -> State {
     ledger.resolve(move)
   }
 
-  var diary: Diary? = Diary { started: now }
-  planner.catch_up(now)
-  enter_decisions(edit planner, edit ledger, edit diary)
-  State { ledger, planner, diary }
+  State { ledger, planner, diary: Diary { started: now }, is_holding_for_top: true }
 }
 
 // Admits every report that's kept, and takes over the groups. Each group is checked again, so a
@@ -203,6 +217,9 @@ fn State.withdraw(edit self, person: Person, now: MonotonicTime) -> Int {
   claim @ledger.received == old @ledger.received
     and @ledger.withdrawals == old @ledger.withdrawals + 1
 
+  // At the top, it decides nothing about the others, whose own withdrawals may be next.
+  claim if old @is_holding_for_top { @is_holding_for_top and Planner.wait_again never called }
+
   // Nobody else's report is withdrawn. The planner's decisions withdraw none.
   claim never uses Ledger.withhold except [withdraw_lookups, withdraw_waiting, enter_decisions]
   claim never uses Ledger.withdraw_from_group except [withdraw_from_groups]
@@ -225,7 +242,12 @@ fn State.withdraw(edit self, person: Person, now: MonotonicTime) -> Int {
       == Int(@ledger.waiting.get(move.id) == move)
   }
 
-  @planner.wait_again(ungrouped, now)
+  if @is_holding_for_top {
+    @planner.put_all_back(ungrouped)
+  } else {
+    @planner.wait_again(ungrouped, now)
+  }
+
   enter_decisions(edit @planner, edit @ledger, edit @diary)
   (@ledger.withheld.withdrawn else 0) - earlier
 }
@@ -294,7 +316,7 @@ fn withdraw_waiting(
 }
 
 // Returns the other people's moves from the groups that broke up. A search is quick enough, since
-// no input is read while the outbox is long.
+// only the top of the input is read while the outbox is long.
 fn withdraw_from_groups(edit ledger: Ledger, edit diary: Diary?, person: Person) -> List<Move> {
   proved require every id: Id {
     ledger.resolving.get(id) != person and ledger.waiting.get(id)?.person != person
@@ -327,9 +349,19 @@ fn withdraw_from_groups(edit ledger: Ledger, edit diary: Diary?, person: Person)
   ungrouped
 }
 
+// Does all that has come due under this run's limits, and lets groups go out.
+fn State.end_top(edit self, now: MonotonicTime) {
+  claim not @is_holding_for_top
+
+  @is_holding_for_top = false
+  @planner.catch_up(now)
+  enter_decisions(edit @planner, edit @ledger, edit @diary)
+}
+
 fn State.advance(edit self, now: MonotonicTime) {
   claim never panics
 
+  if @is_holding_for_top { return }
   @planner.advance(now)
   enter_decisions(edit @planner, edit @ledger, edit @diary)
 }
@@ -427,6 +459,7 @@ fn State.send(edit self, new_id: Text) -> Release? {
     release == (old @ledger).outbox[0].release(release.id) and release.people >= @ledger.min_people
   }
 
+  if not @has_group_to_send() { return none }
   release = try @ledger.send(new_id)
   if edit @diary is some(diary) { diary.note(:send(release.id)) }
   release
@@ -474,21 +507,26 @@ fn State.is_send_saved(self) -> Bool { @diary is none or @diary?.last_send == :s
 
 fn State.is_kept(self) -> Bool { @diary is not none }
 
+fn State.is_at_top(self) -> Bool { @is_holding_for_top }
+
 fn State.is_called_off(self, id: Id) -> Bool { @called_off.has(id) }
 
 fn State.next_due(self) -> MonotonicTime? {
   claim never panics
 
-  @planner.next_due()
+  if @is_holding_for_top { none } else { @planner.next_due() }
 }
 
 fn State.is_backed_up(self) -> Bool { @ledger.outbox.size >= max_backlog }
 
-fn State.has_groups(self) -> Bool { not @ledger.outbox.is_empty() }
+// At the top, only a group that an earlier run sent may go out.
+fn State.has_group_to_send(self) -> Bool {
+  if @is_holding_for_top { @ledger.first_unsent() > 0 } else { not @ledger.outbox.is_empty() }
+}
 
 fn State.is_reading(self) -> Bool { @phase is :reading }
 
-fn State.is_done(self) -> Bool { @phase is :finished and @ledger.outbox.is_empty() }
+fn State.is_done(self) -> Bool { @phase is :finished and not @has_group_to_send() }
 
 fn State.progress(self) -> Progress {
   Progress {

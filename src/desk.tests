@@ -30,16 +30,23 @@ test "the desk is backed up just while 100 groups are unacknowledged" {
 
 const policy = Policy { min_people: 2, deadline: 80s, max_waiting: 6 }
 
+// The desk of a run on a folder, past the top of its input.
+fn running(limits: Policy, kept: Kept, now: MonotonicTime) -> State {
+  var state = State.resume(limits, kept, now)
+  state.end_top(now)
+  state
+}
+
 // Saves the desk's changes, and returns the desk of a run that starts at that moment.
 fn State.next_run(edit self, edit kept: Kept, now: MonotonicTime) -> State {
   elapsed = now - (@diary?.started else panic("it's kept"))
   kept.update(Update { saved_at: Time { elapsed, date: Moment.epoch() }, changes: @take_unsaved() })
   kept.start_run(Moment.epoch())
-  State.resume(policy, kept, now)
+  running(policy, kept, now)
 }
 
 test "a group may go out only once a save that began after it was named has ended" {
-  var state = State.resume(policy, Kept.new(2, Moment.epoch()), start)
+  var state = running(policy, Kept.new(2, Moment.epoch()), start)
   for person in 0..2 { state.arrive(report_of(person)) }
   _ = state.take_unsaved()
   _ = state.send("a")
@@ -51,7 +58,7 @@ test "a group may go out only once a save that began after it was named has ende
 }
 
 test "a kept group that isn't a crowd is refused" {
-  var kept = Kept.new(2, Moment.epoch()), state = State.resume(policy, kept, start)
+  var kept = Kept.new(2, Moment.epoch()), state = running(policy, kept, start)
   for person in 0..2 { state.arrive(report_of(person)) }
   _ = state.next_run(edit kept, start)
   kept.outbox[0].members[1].report = each(
@@ -64,7 +71,7 @@ test "a kept group that isn't a crowd is refused" {
 
 test "a desk that's stopped and resumed at any time does the same as one that isn't" (seed: u32) {
   var rng = random.new(seed), now = start, kept = Kept.new(2, Moment.epoch())
-  var steady = State.new(policy), resumed = State.resume(policy, kept, now)
+  var steady = State.new(policy), resumed = running(policy, kept, now)
   for step in 0..70 {
     match rng.below(9) {
       0..=2 => {
@@ -110,7 +117,7 @@ test "however a withdrawn report's lookup ends, the report stays withdrawn" {
     else => state.cut_short(id)
   }
 
-  expect not state.has_groups() and state.called_off.is_empty()
+  expect not state.has_group_to_send() and state.called_off.is_empty()
   expect state.ledger.withheld == ledger.Withheld { withdrawn: 1 }
 }
 
@@ -119,12 +126,12 @@ test "a withdrawal is too late for a group that has been sent, but not for the o
   for person in [1, 2, 1, 3] { state.arrive(report_of(person)) }
   sent = state.send("a")
   expect state.withdraw(1, start) == 1 and state.send("b") == sent
-  expect state.acknowledge("a") and not state.has_groups()
+  expect state.acknowledge("a") and not state.has_group_to_send()
   expect state.ledger.waiting.values().map(move => move.person) == [3]
 }
 
 test "the rest of a broken group keep their deadlines, through any number of runs" {
-  var kept = Kept.new(2, Moment.epoch()), state = State.resume(policy, kept, start)
+  var kept = Kept.new(2, Moment.epoch()), state = running(policy, kept, start)
   state.arrive(report_of(9, age: 90))
   for person in 0..2 { state.arrive(report_of(person), start + 5s) }
   for run in 0..each(0..3) { state = state.next_run(edit kept, start + 10s * (run + 1)) }
@@ -151,7 +158,7 @@ test "a withdrawal takes just that person's unsent reports, and none of them is 
 ) {
   var rng = random.new(seed), now = start, is_sent = false
   limits = Policy { ..policy, min_people: rng.between(2, 3) }
-  var kept = Kept.new(limits.min_people, Moment.epoch()), state = State.resume(limits, kept, now)
+  var kept = Kept.new(limits.min_people, Moment.epoch()), state = running(limits, kept, now)
   var owners = List<Person>(), lookups = List<Move>(), withdrawn = Set<Id>()
   for _ in 0..150 {
     match rng.below(12) {

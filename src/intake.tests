@@ -12,14 +12,14 @@ test "input that fails isn't taken for input that has ended, and its torn line i
   Stdin.read.answer_next(:ok(copy "{line}\n{line}".bytes))
   Stdin.read.answer_next(each(:failed(:other), :malformed))
   var queued = 0
-  expect not read_reports(0, _ => queued += 1)
+  expect not read_reports(Leftovers {}, _ => queued += 1)
   expect queued == 1 and Desk.progress() == desk.Progress { received: 2, published: 0, withheld: 1 }
 }
 
 test "input that ends may leave off its last line ending" {
   Stdin.read.answer_next(:ok(copy "{line}\n{line}".bytes))
   var queued = 0
-  expect read_reports(0, _ => queued += 1)
+  expect read_reports(Leftovers {}, _ => queued += 1)
   expect queued == 2
 }
 
@@ -47,7 +47,7 @@ test "wherever the input is stopped, each line that has shown more than blanks i
   was_read = input[..each(1..=input.size)]
   Stdin.read.answer_next(:ok(copy was_read.bytes))
   Stdin.read.answer_next(each(:canceled, :failed(:other), :closed))
-  _ = read_reports(0, _ => {})
+  _ = read_reports(Leftovers {}, _ => {})
   tally = Desk.final_tally()
   expect tally.received + (tally.withdrawals else 0)
     == was_read.lines().count(text => not text.is_blank())

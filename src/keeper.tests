@@ -136,7 +136,7 @@ test "the time between runs counts, unless the clock went back" {
   })
 }
 
-test "what's overdue goes out at its sharpest level or is withheld, before input is read" {
+test "what's overdue goes out at its sharpest level or is withheld, before a new report is read" {
   with_helpers(() => {
     _ = run_well(keeping(), line_for(1, 90) + line_for(2, 52) + line_for(3, 57))
     wait(24h)

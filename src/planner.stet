@@ -36,8 +36,8 @@ pub type Planner {
   claim @last_to_reach.size == Level.all.size and @decided.size == @decisions.size
   // It never proposes a bad group.
   claim every at, decision in @decisions { decision.is_sound(@policy.min_people, @decided[at]) }
-  // Only the first three of these bring a move in, and only the last two let one out.
-  claim every method except [add, put_back, wait_again, withdraw, take_decisions] {
+  // Only the first four of these bring a move in, and only the last two let one out.
+  claim every method except [add, put_back, put_all_back, wait_again, withdraw, take_decisions] {
     every move: Move { @times_held(move) == (old self).times_held(move) }
   }
   claim every method {
@@ -94,6 +94,23 @@ pub fn Planner.put_back(edit self, move: Move) {
   @room.add(move)
 }
 
+pub fn Planner.put_all_back(edit self, moves: [Move]) {
+  proved require moves.all_distinct(move => move.id)
+  proved require every move in moves { @room.get(move.id) is none }
+  claim every other: Move {
+    @times_held(other) == (old self).times_held(other) + moves.count_of(other)
+  }
+
+  for at, move in moves {
+    invariant every later in at..moves.size { @room.get(moves[later].id) is none }
+    invariant every other: Move {
+      @times_held(other) == (old self).times_held(other) + moves[..at].count_of(other)
+    }
+
+    @put_back(move)
+  }
+}
+
 // Brings back moves whose groups have broken up. They all look for company at the levels that
 // they've reached, before any is withheld or hurried.
 pub fn Planner.wait_again(edit self, moves: [Move], now: MonotonicTime) {
@@ -107,15 +124,7 @@ pub fn Planner.wait_again(edit self, moves: [Move], now: MonotonicTime) {
   claim @room.size() <= @policy.max_waiting
 
   @advance(now)
-  for at, move in moves {
-    invariant every later in at..moves.size { @room.get(moves[later].id) is none }
-    invariant every other: Move {
-      @times_held(other) == (old self).times_held(other) + moves[..at].count_of(other)
-    }
-
-    @put_back(move)
-  }
-
+  @put_all_back(moves)
   for level in Level.all {
     for move in moves {
       if @room.get(move.id) is not none { _ = @gather_if_due(move.id, level, now) }

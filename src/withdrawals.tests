@@ -9,6 +9,7 @@ import ./scene {
   FakeFeed, Feed, command_line, exact_line, line_for, lookalikes, routes, summaries, tally_in,
   town_line, with_helpers, withdrawal,
 }
+import ./desk
 
 with scenarios, Feed = FakeFeed {}
 
@@ -340,6 +341,112 @@ test "a withdrawal at the top takes back every report that no earlier run sent o
     expect next.wait_for_exit(5s) is not none
     expect next.stderr().lines().filter(line => line.contains("withdrew")).map(line => copy line)
       == receipts
+  })
+}
+
+// Leaves the reports of people 1 and 2 in the folder, overdue.
+fn leave_overdue_pair() {
+  _ = run_command(command_line("--state held"), input: line_for(1, 52) + line_for(2, 57))
+  move_clock(1h)
+}
+
+test "the top ends at a new report, at the input's end, or after a second of waiting in all" {
+  with_helpers(() => {
+    leave_overdue_pair()
+    worker = start_command(command_line("--state held"))
+    for _ in 0..3 {
+      wait(200ms)
+      worker.type_text(withdrawal(9) + "\nnonsense\n")
+    }
+
+    wait(100ms)
+    expect summaries() == []
+    match each("report", "end", "time") {
+      "report" => worker.type_text(line_for(9, 90))
+      "end" => worker.close_input()
+      else => {
+        wait(250ms)
+        worker.type_text(`{"withdraw":`)
+        expect summaries() == []
+      }
+    }
+
+    wait(200ms)
+    expect summaries() == ["2 aged 50-59 from Uppsala"]
+  })
+}
+
+test "a withdrawal is at the top even with no line ending, but not after a new report" {
+  with_helpers(() => {
+    leave_overdue_pair()
+    (earlier, withdrawn) = each(("", 1), (line_for(9, 90), 0))
+    result = run_command(command_line("--state held"), input: earlier + withdrawal(1).trim())
+    expect result.stderr.ends_with("withdrew {withdrawn}\n")
+  })
+}
+
+test "a line that's half read when the top's time is up is still read whole" {
+  with_helpers(() => {
+    worker = start_command(command_line("--state held"))
+    worker.type_text(withdrawal(1)[..5])
+    wait(2s)
+    worker.type_text(withdrawal(1)[5..])
+    wait(1s)
+    expect worker.stderr() == "moves: line 1 withdrew 0\n"
+  })
+}
+
+test "a run that's stopped at the top leaves the reports for the withdrawals that it didn't read" {
+  with_helpers(() => {
+    leave_overdue_pair()
+    command = command_line("--state held --batch tue")
+    worker = start_command(command)
+    worker.type_text(withdrawal(9))
+    wait(500ms)
+    match each("signal", "signal and end", "failed read") {
+      "signal" => worker.signal(:term)
+      "signal and end" => {
+        worker.close_input()
+        wait(10ms)
+        worker.signal(:int)
+      }
+      else => {
+        Stdin.read.answer_next(:failed(:other))
+        worker.type_text("\n")
+      }
+    }
+
+    expect worker.wait_for_exit(200ms) is not none and tally_in(worker.stdout()).waiting == 2
+    expect run_command(command, input: withdrawal(9) + withdrawal(1)).stdout
+      == tally(received: 2, published: 0, withdrawn: 1, withdrawals: 2, no_company: 1, waiting: 0)
+  })
+}
+
+test "at the top, an unconfirmed group is sent again at once, and the one behind it waits" {
+  with_helpers(() => {
+    stall_with(line_for(7, 50) + line_for(8, 50))
+    worker = start_command(command_line("--state held"))
+    wait(800ms)
+    expect summaries() == ["2 aged 30-34 from Vaksala"]
+    if each(true, false) {
+      worker.signal(:term)
+      expect worker.wait_for_exit(100ms) == 0 and tally_in(worker.stdout()).waiting == 2
+    } else {
+      wait(400ms)
+      expect summaries().size == 2
+    }
+  })
+}
+
+test "the top is read however many groups an earlier run left" {
+  set_time_limit(120s)
+  with_helpers(() => {
+    stalled = command_line("--state held --patience 2m", publisher: "silent")
+    earlier = tally_in(run_command(stalled, input: lookalikes(300)).stdout)
+    expect (earlier.waiting else 0) >= desk.max_backlog * 2
+    result = run_command(stalled, input: List.filled_by(300, at => withdrawal(at)).join(""))
+    later = tally_in(result.stdout)
+    expect later.waiting == 0 and later.withheld_because.withdrawn == earlier.waiting
   })
 }
 

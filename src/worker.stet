@@ -167,7 +167,7 @@ fn publish_groups(settings: helper.Settings, patience: Duration) {
   claim before Desk.acknowledge(acknowledged) { last deliver returned some(acknowledged) }
 
   var publisher = Helper.new(settings)
-  while desk.changed.wait_until(forever, () => Desk.has_groups() or Desk.is_done()) {
+  while desk.changed.wait_until(forever, () => Desk.has_group_to_send() or Desk.is_done()) {
     if tasks.is_canceled() { break }
 
     // A random id can't collide with another run's, and says nothing about the order of arrival.

@@ -114,3 +114,12 @@ test "$(count withdrawals tally)" -eq 50001
 test "$(count withdrawn tally)" -eq 100000
 test "$(grep withdrew told | sort | uniq -d | wc -l)" -eq 0
 test "$(wc -c < canceled/moves.state)" -lt 1000
+
+echo "a top that takes seconds to act on still comes before 100,000 overdue reports"
+seq 100000 |
+  sed 's/.*/{"person":&,"age":30,"origin":"A &, 247 00 Lund","destination":"B 1, 247 00 Lund"}/' |
+  worker overdue --min-people 100001 --max-waiting 200000 > tally
+seq 400000 -1 1 | sed 's/.*/{"withdraw":&}/' > withdrawals
+"$PROGRAM" run --resolver true --publisher true --state overdue --deadline 1ms \
+  < withdrawals > tally 2> /dev/null
+test "$(count withdrawn tally)" -eq 100000
