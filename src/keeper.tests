@@ -98,6 +98,18 @@ test "a lookup that starts again has a new deadline, and doesn't prolong a later
   })
 }
 
+test "one address that the resolver always fails on doesn't hold up a nightly run" {
+  with_helpers(() => {
+    command = keeping("--resolvers 1 --patience 3s", resolver: "picky").replace("80s", "168h")
+    input = "{line_for(1, 30)}\n{line_for(2, 30, "Atlantis")}{line_for(3, 90)}"
+    worker = start_command(command, piped_input: input.bytes)
+    expect worker.wait_for_exit(8s) == 1
+    expect worker.stderr() == "moves: line 3 is withheld: its lookup failed\n"
+    tally = tally_in(worker.stdout())
+    expect tally.withheld_because == Withheld { lookup_failed: 1 } and tally.waiting == 2
+  })
+}
+
 test "a group that wasn't acknowledged is sent first, unchanged and under its old id" {
   with_helpers(() => {
     input = lookalikes(2) + line_for(7, 50) + line_for(8, 50) + line_for(9, 90)
