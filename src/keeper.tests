@@ -110,6 +110,29 @@ test "one address that the resolver always fails on doesn't hold up a nightly ru
   })
 }
 
+test "however a lookup fails, it's given up at --patience or --deadline, and logged" {
+  set_time_limit(120s)
+  with_helpers(() => {
+    resolver = each("silent", "garbled", "stuck", "crashing")
+    (deadline, patience, limit) = each(("168h", "25s", 25s), ("7s", "25s", 7s), ("7s", "7s", 7s))
+    (state, name) =
+      each(("", "line 2"), ("--state held", "line 2"), ("--state held", "a kept report"))
+    command = command_line("{state} --patience {patience}", resolver).replace("80s", deadline)
+    var input = "\n{line_for(1, 30)}"
+    if name == "a kept report" {
+      killed = start_command(command, piped_input: replace(edit input, "").bytes)
+      wait(1s)
+      killed.signal(:kill)
+    }
+
+    worker = start_command(command, piped_input: input.bytes)
+    expect worker.wait_for_exit(limit - 500ms) is none and worker.wait_for_exit(1s) == 1
+    expect tally_in(worker.stdout()).withheld_because == Withheld { lookup_failed: 1 }
+    expect worker.stderr().lines().filter(line => line.contains("withheld"))
+      == ["moves: {name} is withheld: its lookup failed"[..]]
+  })
+}
+
 test "a group that wasn't acknowledged is sent first, unchanged and under its old id" {
   with_helpers(() => {
     input = lookalikes(2) + line_for(7, 50) + line_for(8, 50) + line_for(9, 90)

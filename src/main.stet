@@ -100,6 +100,9 @@ fn run_worker(options: RunOptions) -> u8 {
     options.deadline is none or options.deadline == deadline
   }
 
+  // No lookup may hold up the run for longer than --patience.
+  claim before intake.resolve(_, _, time_limit) { time_limit <= options.patience }
+
   claim before worker.publish_groups(_, patience) { patience == options.patience }
   claim before worker.stop_on_signal(_, grace) { grace == options.grace }
 
