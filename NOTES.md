@@ -61,7 +61,7 @@ None.
 - A report is withheld as `unknown_address` if either address is unknown, since it may be abroad.
 - A resolver may give fewer than three areas. Any below the third are never published. A move with
   fewer only looks like one with more once the level has dropped the extra names.
-- A failed lookup is retried until the report's deadline, and then it's withheld as `lookup_failed`.
+- A lookup's `--patience` covers both addresses, and counts from when a resolver takes the report up.
   Retries pause for 100 ms at first, and for at most 5 s.
 - Groups are published one at a time, oldest first. If one goes unacknowledged for `--patience`, the
   worker stops, and the groups that weren't sent are withheld as `stopped`, or kept with `--state`.

@@ -98,6 +98,10 @@ that quits, stalls or gives an answer that doesn't fit is restarted and asked ag
 go in the worker's log. The resolver's are discarded, since they may name addresses. To see them, end its
 command with `2>> FILE`.
 
+A lookup is given up after `--patience` (5 minutes), or at its report's deadline if that's sooner. The report is
+withheld as `lookup_failed`, and the log says `moves: line 2 is withheld: its lookup failed`. For a lookup that
+an earlier run left, it says `a kept report` in place of `line 2`.
+
 The **resolver** repeats the address, and adds its county, municipality and district, or `[]` if it's unknown:
 
     {"address":"Skolgatan 2, 247 00 Lund"}
@@ -131,6 +135,10 @@ it may be in the feed. A correction is then published as well.
 **A withdrawal below the top of the input may come too late.** It only acts when its line is read. By then the
 run has done what came due, and groups may go out while the line waits behind slow lookups or a backlog. That
 includes one that follows a single new report, or that a slow program writes after the top's second is up.
+
+**A resolver's outage costs reports once it outlasts `--patience`.** Each of the `--resolvers` then withholds a
+report and takes up the next, so a long input still keeps the run going. Repeating the batch doesn't bring those
+reports back. The log has their line numbers, so you can give them again under a new name.
 
 **Without `--state`, waiting reports are kept in memory only.** After SIGKILL or a power cut they're gone,
 and there's no tally. Without `--batch`, a report that's fed in a second time can be published a second time.

@@ -9,12 +9,22 @@ import ./helper { Helper }
 import ./lookup { Answer, Question }
 import ./report { Area, Household, Id, Move, Report }
 
-pub data Settings { resolver: helper.Settings, resolvers: Size, time_to_stop: Duration }
+pub data Settings {
+  resolver: helper.Settings,
+  resolvers: Size,
+  patience: Duration,
+  time_to_stop: Duration,
+}
 
 // What earlier runs have left for this one.
 pub data Leftovers { lookups: Map<Id, Report> = Map(), lines_to_skip: Size = 0 }
 
-data Job { id: Id, report: Report }
+// A report that an earlier run left has no line number.
+data Job { id: Id, report: Report, line_number: Int? = none }
+
+fn Job.name(self) -> LogLine {
+  if @line_number is some(number) { "line {number}" } else { "a kept report" }
+}
 
 const chunk_bytes = 4096
 
@@ -44,6 +54,8 @@ fn wait_for_stop() {
 }
 
 fn read_and_resolve(settings: Settings, deadline: Duration, leftovers: Leftovers) -> Bool {
+  time_limit = min(settings.patience, deadline)
+
   // The queue is short, so that input which can't be resolved yet waits in its pipe.
   queue.Queue<Job>.new(1).with_handle(jobs => {
     (was_readable, _) = tasks.all(
@@ -54,7 +66,7 @@ fn read_and_resolve(settings: Settings, deadline: Duration, leftovers: Leftovers
       },
       () => tasks.each_index(settings.resolvers, _ => {
         var resolver = Helper.new(settings.resolver)
-        while queue.pop(jobs) is :ok(job) { resolve(edit resolver, job, deadline) }
+        while queue.pop(jobs) is :ok(job) { resolve(edit resolver, job, time_limit) }
         resolver.finish()
       }),
     )
@@ -168,7 +180,7 @@ fn admit(line: [u8], line_number: Int, edit skipper: Skipper, top: Top, enqueue:
   match parsed {
     :report(admitted) => {
       top.end(enqueue)
-      enqueue(Job { id: Desk.admit(admitted), report: admitted })
+      enqueue(Job { id: Desk.admit(admitted), report: admitted, line_number })
     }
     :withdrawal(person) => {
       receipt = Receipt { line_number, count: Desk.withdraw(person, Clock.monotonic()) }
@@ -177,7 +189,7 @@ fn admit(line: [u8], line_number: Int, edit skipper: Skipper, top: Top, enqueue:
   }
 }
 
-fn resolve(edit resolver: Helper, job: Job, deadline: Duration) {
+fn resolve(edit resolver: Helper, job: Job, time_limit: Duration) {
   // The report is either resolved, withheld or cut short, once.
   claim Desk.resolve.calls.size + Desk.withhold.calls.size + Desk.cut_short.calls.size == 1
   claim before Desk.withhold(id, _) { id == job.id }
@@ -199,14 +211,20 @@ fn resolve(edit resolver: Helper, job: Job, deadline: Duration) {
   // The report's time starts here, so that a stuck lookup can't use up that of the ones behind it.
   arrived = Clock.monotonic()
   areas = tasks.cancel_when(
-    () => tasks.limit_waits(deadline, () => look_up_both(edit resolver, origin, destination)),
+    () => tasks.limit_waits(time_limit, () => look_up_both(edit resolver, origin, destination)),
     () => wait_for_withdrawal(job.id),
   )
 
   // If the report was withdrawn, the desk ignores what it's told here.
   match areas {
     none if tasks.is_canceled() => Desk.cut_short(job.id)
-    none => Desk.withhold(job.id, :lookup_failed)
+    none => {
+      is_withdrawn = Desk.is_called_off(job.id)
+      Desk.withhold(job.id, :lookup_failed)
+      if not is_withdrawn {
+        Log.line("moves: {job.name()} is withheld: its lookup failed")
+      }
+    }
     some((from, to)) if from.is_empty() or to.is_empty() => Desk.withhold(job.id, :unknown_address)
     some((from, to)) => {
       household = Household(origin, destination)

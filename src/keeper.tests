@@ -579,6 +579,17 @@ test "a week of nights: a batch that grows, another, and a drain" {
   })
 }
 
+test "an address that crashes the resolver costs only its own report" {
+  with_helpers(() => {
+    input = "{town_line(1, 30)}\n{town_line(2, 31, "621 00 Visby")}{town_line(3, 32)}"
+    options = "--resolvers 1 --state held --deadline 168h --patience 2s"
+    worker =
+      start_command("run --resolver towns --publisher feed {options}", piped_input: input.bytes)
+    expect worker.wait_for_exit(3s) == 1 and tally_in(worker.stdout()).waiting == 2
+    expect worker.stderr().ends_with("moves: line 3 is withheld: its lookup failed\n")
+  })
+}
+
 test "a shorter deadline applies at once to everything that waits" {
   with_helpers(() => {
     ages: List<Age> = [30, 33, 35, 37, 39]

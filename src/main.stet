@@ -35,7 +35,7 @@ data RunOptions {
   max_waiting: Size?,        // how many reports may wait for company at once (remembered, or 10000)
   resolvers: Resolvers = 8,  // how many copies of the resolver to run
   timeout: Period = 10s,     // how long a helper may take to answer before it's restarted
-  patience: Period = 5m,     // how long to keep sending a group before giving up
+  patience: Period = 5m,     // how long to keep trying a lookup, or sending a group
   grace: Period = 30s,       // how long to drain or finish after a signal
   state: cli.File?,          // the folder that remembers reports and limits for the next run
   batch: Text?,              // with --state, name this input, to skip the lines already received
@@ -61,6 +61,7 @@ fn RunOptions.settings(self) -> worker.Settings {
     intake: intake.Settings {
       resolver: helper.Settings { name: "resolver", command: @resolver.text(), timeout: @timeout },
       resolvers: @resolvers,
+      patience: @patience,
       time_to_stop: @grace / 2,  // The other half is kept for publishing.
     },
     publisher: helper.Settings {
@@ -96,8 +97,8 @@ fn run_worker(options: RunOptions) -> u8 {
     settings.resolvers == options.resolvers and settings.time_to_stop == options.grace / 2
   }
 
-  claim before intake.resolve(_, _, deadline) {
-    options.deadline is none or options.deadline == deadline
+  claim before intake.resolve(_, _, time_limit) {
+    if options.deadline is some(deadline) { time_limit == min(deadline, options.patience) }
   }
 
   // No lookup may hold up the run for longer than --patience.

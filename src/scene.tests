@@ -35,7 +35,11 @@ fn fake_helper(_program: Str) -> u8 {
     answer = match "{command}".trim_prefix("verbose-") {
       "atlas" => look_up(line)
       "picky" => if line.contains("Atlantis") { return } else { look_up(line) }
-      "towns" => look_up_town(line)
+      "towns" => if line.contains("Visby") {
+        fail error.other("it crashes")
+      } else {
+        look_up_town(line)
+      }
       "feed" => keep(line)
       "silent" => return
       "garbled" => "no luck with {line.utf8_lossy()}"
@@ -73,7 +77,7 @@ fn look_up(line: [u8]) -> Text {
   json.encode(Answer { address, areas })
 }
 
-// This one knows three towns by their postal addresses, and answers at once.
+// This one knows three towns by their postal addresses, and answers at once. Visby crashes it.
 fn look_up_town(line: [u8]) -> Text {
   Question { address } = json.decode<Question>(line)
   towns: List<Area> = [

@@ -280,6 +280,12 @@ test "withdrawals at the top of the input act before what has come due" {
       and result.stdout
         == tally(received: 8, published: 5, withdrawn: 2, withdrawals: 2, invalid: 1, waiting: 0)
     expect routes() == ["5 people, 5 moves, 30-39, Uppsala län/Uppsala to Skåne län/Lund"]
+
+    // The deadline of 1 ms is remembered, and ends a lookup long before --patience.
+    broken = "run --resolver crashing --publisher feed --state held --batch wed"
+    wednesday = start_command(broken, piped_input: town_line(8, 40).bytes)
+    expect wednesday.wait_for_exit(1s) == 1 and tally_in(wednesday.stdout()).withheld == 4
+    expect wednesday.stderr().contains("moves: line 1 is withheld: its lookup failed")
   })
 }
 

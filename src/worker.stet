@@ -57,8 +57,11 @@ fn run_on_folder(settings: Settings, signals: sockets.SignalQueue, folder: Path)
       or helper_settings.timeout == settings.intake.resolver.timeout
   }
 
-  claim before intake.resolve(_, _, deadline) {
-    settings.limits.deadline is none or settings.limits.deadline == deadline
+  claim before intake.resolve(_, _, time_limit) {
+    time_limit <= settings.intake.patience
+      and if settings.limits.deadline is some(deadline) {
+        time_limit == min(deadline, settings.intake.patience)
+      }
   }
 
   (opened, state, policy) = keeper.resume(folder, settings.limits, settings.batch)

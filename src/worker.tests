@@ -334,12 +334,13 @@ test "--timeout is how long either helper may take to answer" {
   })
 }
 
-test "the worker gives up on a lookup at --deadline, and on the publisher at --patience" {
+test "the worker gives up on a lookup at --deadline if that's sooner, and else at --patience" {
   with_helpers(() => {
     (line, gives_up_at) = each(
       (command_line(resolver: "silent"), 80s),
       ("run --resolver silent --publisher feed --deadline 7s", 7s),
-      ("run --resolver silent --publisher feed --deadline 7m", 7m),
+      ("run --resolver silent --publisher feed --deadline 7m", 5m),
+      ("run --resolver silent --publisher feed --deadline 7m --patience 1h", 7m),
       (command_line("--patience 45s", publisher: "silent"), 47s),
       (command_line("--patience 7m", publisher: "silent"), 7m + 2s),
       (command_line(publisher: "silent"), 5m + 2s),
