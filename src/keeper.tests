@@ -443,6 +443,30 @@ test "each batch has a count of its own, and without one every line is new" {
   })
 }
 
+test "the next batch is refused until one that was cut short has been repeated" {
+  with_helpers(() => {
+    monday = line_for(1, 30) + line_for(2, 90) + withdrawal(3)
+    tuesday = withdrawal(2) + line_for(3, 60)
+    worker = start_command(keeping("--batch mon"))
+    worker.type_text(line_for(1, 30))
+    wait(3s)
+    worker.signal(:term)
+    expect worker.wait_for_exit(1s) == 0
+    expect_refusal(keeping("--batch tue"), "--batch mon is unfinished")
+
+    _ = run_well(keeping("--batch mon"), monday)
+    expect run_command(keeping("--batch tue"), input: tuesday).stderr
+      == "moves: line 1 withdrew 1\n"
+  })
+}
+
+test "an empty or blank name for a batch is refused" {
+  with_helpers(() => {
+    if each(true, false) { _ = run_well(keeping(), line_for(9, 90)) }
+    expect_refusal(keeping("--batch '{each("", " ", "\t \u{b}", "\u{a0}")}'"), "blank")
+  })
+}
+
 test "wherever a signal stops the input, repeating the command receives the rest" {
   set_time_limit(120s)
   with_helpers(() => {
