@@ -42,6 +42,11 @@ pub type Keeper {
 pub fn resume(folder: Path, given: Limits, batch: Text?) -> (Keeper, desk.State, Policy) {
   claim before desk.State.resume(policy, _, _) { last Kept.set_limits(_, given) returned policy }
 
+  // A blank name is most likely an unset variable, which would make one batch of two inputs.
+  claim before Kept.start_run(_, _, named) {
+    if named is some(name) { not name.is_blank() }
+  }
+
   opened = {
     // No folder is made for a run whose limits are refused.
     if journal.is_missing(folder) { _ = given.policy() }

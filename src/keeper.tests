@@ -460,6 +460,63 @@ test "the next batch is refused until one that was cut short has been repeated" 
   })
 }
 
+test "a run is refused just while another batch's latest run didn't reach the end of its input" (
+  seed: u32,
+) {
+  set_time_limit(120s)
+  with_helpers(() => {
+    var rng = random.new(seed), unfinished = ""
+    for _ in 0..8 {
+      batch = ["--batch mon", "--batch tue", ""][rng.below(3)]
+      command = keeping("{batch} {["", "--drain"][rng.below(2)]}", resolver: "towns")
+      if unfinished != "" and batch != unfinished {
+        expect_refusal(command, "{unfinished} is unfinished")
+        continue
+      }
+
+      // An input that ends may be empty, or shorter than what was received.
+      worker = start_command(command)
+      worker.type_text(withdrawal(1).repeat(rng.below(3)) + line_for(1, 30).repeat(rng.below(2)))
+      has_ended = rng.chance(0.5)
+      if has_ended { worker.close_input() }
+      wait(1500ms)
+      match rng.below(5) {
+        0 => worker.signal(:term)
+        1 => worker.signal(:kill)
+        2 => power_loss()
+        3 => if not has_ended {
+          worker.close_input()  // Ctrl-C also ends the program that writes the input.
+          worker.signal(:int)
+        }
+        else => if not has_ended {
+          Stdin.read.answer_next(:failed(:other))
+          worker.type_text("\n")
+        }
+      }
+
+      wait(1s)
+      expect worker.exit_code() != 2
+      unfinished = if has_ended { "" } else { batch }
+    }
+  })
+}
+
+test "whatever fails, no other batch gets in between a batch's lines" {
+  set_time_limit(120s)
+  with_helpers(() => {
+    monday = line_for(1, 30) + "\n".repeat(5000) + line_for(2, 60) + line_for(3, 90)
+    _ = simulate(() => run_command(keeping("--batch mon --resolvers 1"), input: monday))
+    if each(false, true) { power_loss() }
+    tuesday = run_command(keeping("--batch tue"))
+    if tuesday.exit_code == 2 {
+      expect run_well(keeping("--batch mon"), monday).received == 3
+      _ = run_well(keeping("--batch tue"))
+    } else {
+      expect tally_in(tuesday.stdout).received is 0 | 3
+    }
+  })
+}
+
 test "an empty or blank name for a batch is refused" {
   with_helpers(() => {
     if each(true, false) { _ = run_well(keeping(), line_for(9, 90)) }
