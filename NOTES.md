@@ -30,6 +30,7 @@ None.
 14. Leaving an option out never changes a limit that the folder remembers.
 15. With `--state`, a withdrawal at the top of the input takes back all of that person's reports that no
     earlier run sent or withheld.
+16. While a batch is unfinished, no line is received under another name, or under none.
 
 ## Other rules
 - A report's deadline counts from when a resolver takes it up, and includes the lookup. Input is read
@@ -86,6 +87,10 @@ None.
 - With `--state`, a run exits with 1 if it ends with an unconfirmed group, even one that an earlier run
   sent first. The running counts cover every run, like the tally.
 - A batch's name is remembered for good. If the input has fewer lines than were received, all are skipped.
+- A batch is unfinished from its run's first save, which comes before any input is read, until the end of its
+  input is saved. Its lookups and groups needn't be done. So a run that's stopped after its last line, but before
+  it has seen the end, leaves it unfinished, and so does a stopped repeat of a finished batch.
+- A batch's name is blank if it has only white space, by Unicode. Other names are compared as exact text.
 - A worker waits a second for a folder that's in use, since a killed one takes a moment to let go.
 - A worker's folder is made private, even if it was there already. Other files that are put in it later
   are left alone. A folder that can't be read is refused, and one that can't be made is a failure to save.

@@ -26,6 +26,9 @@ remembers how many of its lines were received, including withdrawals and invalid
 ones. A later run with that name skips that many, without comparing them, and logs it. So give each input a
 name of its own. Without `--batch`, every line is new.
 
+- **Unfinished batches.** A batch is unfinished if its latest run, for whatever reason, didn't receive its input
+  to the end. Until it's finished, any run without that `--batch` is refused, with a message that names it. If
+  its file is lost, repeat it with `< /dev/null`, which finishes it too.
 - **Options.** A `--deadline`, `--max-waiting` or `--min-people` that's left out is as in the folder's last
   run, or the default if the folder doesn't say. A folder from an older version only says its `--min-people`,
   so give the other two on its next run. No other option is remembered.
@@ -48,8 +51,9 @@ name of its own. Without `--batch`, every line is new.
 - **Privacy.** Only its owner can read the folder. The number and addresses of a report that's published or
   withheld leave it within a minute, and before the tally is printed.
 - **Refusals.** A run exits with 2, reads no input and leaves the folder alone if another worker is using
-  it, if it's damaged, if it has other things in it and isn't a worker's, or if `--min-people` has changed
-  while any report is kept. So does one with `--drain` or `--batch` and no `--state`.
+  it, if it's damaged, if it has other things in it and isn't a worker's, if another batch is unfinished, or
+  if `--min-people` has changed while any report is kept. So does one with an empty or blank `--batch`, or with
+  `--drain` or `--batch` and no `--state`.
 
 ## Withdrawals and corrections
 A line with a `withdraw` field takes back each of that person's reports, from earlier lines or earlier runs,

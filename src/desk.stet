@@ -27,6 +27,7 @@ pub shared port Desk = State {
   withdraw,
   hold_until_saved,
   end_top,
+  end_input,
   advance,
   stop_reading,
   finish,
@@ -356,6 +357,11 @@ fn State.end_top(edit self, now: MonotonicTime) {
   @is_holding_for_top = false
   @planner.catch_up(now)
   enter_decisions(edit @planner, edit @ledger, edit @diary)
+}
+
+// Call this once the input's last line has been received.
+fn State.end_input(edit self) {
+  if edit @diary is some(diary) { diary.note(:end_input) }
 }
 
 fn State.advance(edit self, now: MonotonicTime) {

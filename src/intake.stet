@@ -99,7 +99,11 @@ fn read_reports(leftovers: Leftovers, enqueue: fn(Job)) -> Bool {
   }
 
   // A stop or a failed read doesn't end the top, since the rest of it may hold withdrawals.
-  if read is :closed { top.end(enqueue) }
+  if read is :closed {
+    Desk.end_input()
+    top.end(enqueue)
+  }
+
   if skipper.left > 0 { skipper.log() }
   if read is :failed(cause) { Log.line("moves: the input can't be read: {cause}") }
   read is not :failed(_) | :malformed

@@ -5,7 +5,7 @@ import io
 import tasks
 import ./desk { Desk }
 import ./journal { Journal, Refusal }
-import ./kept { Kept, Misfit, Time, Update }
+import ./kept { BatchName, Kept, Misfit, Time, Update }
 import ./limits { Limits, NoRoom }
 import ./planner { Policy }
 
@@ -39,13 +39,8 @@ pub type Keeper {
 
 // Returns the keeper, the desk and the limits for a new run. Nothing in the folder changes until
 // `save_all`.
-pub fn resume(folder: Path, given: Limits, batch: Text?) -> (Keeper, desk.State, Policy) {
+pub fn resume(folder: Path, given: Limits, batch: BatchName?) -> (Keeper, desk.State, Policy) {
   claim before desk.State.resume(policy, _, _) { last Kept.set_limits(_, given) returned policy }
-
-  // A blank name is most likely an unset variable, which would make one batch of two inputs.
-  claim before Kept.start_run(_, _, named) {
-    if named is some(name) { not name.is_blank() }
-  }
 
   opened = {
     // No folder is made for a run whose limits are refused.
@@ -61,6 +56,10 @@ pub fn resume(folder: Path, given: Limits, batch: Text?) -> (Keeper, desk.State,
 
   {
     var kept = replay(opened.read()) else Kept.new(limits.defaults.min_people, Clock.now())
+    if kept.unfinished_batch is some(name) and batch != name {
+      fail Refused { reason: "--batch {name} is unfinished, so repeat that first" }
+    }
+
     if kept.has_reports() and given.min_people is some(asked) and asked != kept.min_people {
       fail Refused { reason: "it has reports that were kept with --min-people {kept.min_people}" }
     }

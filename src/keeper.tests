@@ -517,6 +517,33 @@ test "whatever fails, no other batch gets in between a batch's lines" {
   })
 }
 
+test "a batch is unfinished if its run gave up or failed to save, until empty input finishes it" {
+  with_helpers(() => {
+    _ = run_well(keeping("--batch 'last night'"))
+    worker = start_command(keeping("--batch 'last night' --patience 5s", publisher: "silent"))
+    worker.type_text(lookalikes(2))
+    wait(1s)
+    if each(true, false) { set_disk_fault(:error) }
+    expect worker.wait_for_exit(10s) == 1
+    set_disk_fault(:ok)
+
+    expect_refusal(keeping(each("", "--drain", "--batch last")), `"last night" is unfinished`)
+    _ = run_well(keeping("--batch 'last night'"))
+    expect run_well(keeping("--batch tue")).published == 2
+  })
+}
+
+test "a batch is finished once its input has ended, though its lookups were cut short" {
+  with_helpers(() => {
+    command = keeping("--batch mon --grace 1s", resolver: "silent")
+    worker = start_command(command, piped_input: lookalikes(2).bytes)
+    wait(1s)
+    worker.signal(each(:term, :kill))
+    wait(1s)
+    expect run_well(keeping("--batch tue")).published == 2
+  })
+}
+
 test "an empty or blank name for a batch is refused" {
   with_helpers(() => {
     if each(true, false) { _ = run_well(keeping(), line_for(9, 90)) }
@@ -789,5 +816,17 @@ test "reports in a folder from before withdrawals can be withdrawn, unless they 
     tally = tally_in(result.stdout)
     expect tally.withheld_because == Withheld { invalid: 1, no_company: 1, withdrawn: 3 }
     expect tally.waiting == 0 and summaries() == ["2 aged 30-34 from C", "2 aged 70-74 from C"]
+  })
+}
+
+test "an older folder's batches count as finished, and it only remembers --min-people" {
+  with_helpers(() => {
+    write_old_folder()
+    worker = start_command("run --resolver silent --publisher feed --state held --batch wed")
+    worker.close_input()
+
+    // The lookup that it left gets the default deadline.
+    expect worker.wait_for_exit(59s) is none and worker.wait_for_exit(2s) == 1
+    expect Feed.groups().size == 3
   })
 }

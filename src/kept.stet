@@ -32,6 +32,9 @@ pub fn Resolved.move(self, run_started: MonotonicTime) -> Move {
   Move { id: @id, person, household, age, origin: @origin, destination: @destination, arrived }
 }
 
+// A blank one is most likely an unset variable, which would make one batch of different inputs.
+pub type BatchName = Text where not it.is_blank(), "can't be blank"
+
 pub data Formed { level: Level, members: List<Resolved> }
 
 pub data Kept {
@@ -48,6 +51,7 @@ pub data Kept {
   withdrawals: Size = 0,
   batch: Text? = none,  // The name of this run's input.
   lines_by_batch: Map<Text, Size> = Map(),
+  unfinished_batch: Text? = none,  // Its latest run hasn't received its input to the end.
 }
 
 pub type Change =
@@ -61,6 +65,7 @@ pub type Change =
   | count_withdrawal  // What the line took back is in the changes that follow.
   | withdraw_from_group(at: Size, person: Person)
   | break_up(at: Size)
+  | end_input
 
 // Changes that are saved together.
 pub data Update { saved_at: Time, changes: List<Change> }
@@ -126,6 +131,9 @@ fn Kept.apply(edit self, change: Change) {
     @lines_of_batch() == (old self).lines_of_batch() + lines
   }
 
+  // Only the end of its input finishes a batch.
+  claim @unfinished_batch == if change is :end_input { none } else { old @unfinished_batch }
+
   match change {
     :admit(id, admitted) => {
       if @resolving.has(id) { fail Misfit {} }
@@ -184,6 +192,7 @@ fn Kept.apply(edit self, change: Change) {
         @waiting[member.id] = member
       }
     }
+    :end_input => @unfinished_batch = none
   }
 }
 
@@ -197,8 +206,13 @@ fn Kept.count_line(edit self) {
 // Makes this the start of a new run. Its ledger admits the reports again, and numbers them in this
 // order: the ones that are gone, the resolved ones from the oldest, and the resolving ones. So a
 // later id never has an earlier arrival, as the planner needs, even if a group breaks up.
-pub fn Kept.start_run(edit self, date: Moment, batch: Text? = none) {
+pub fn Kept.start_run(edit self, date: Moment, batch: BatchName? = none) {
+  // While a batch is unfinished, no line is received under another name, or under none.
+  proved require @unfinished_batch is none or @unfinished_batch == batch
+  claim @batch == batch and @unfinished_batch == batch
+
   @batch = batch
+  @unfinished_batch = batch
   since_last_start = @saved_at.elapsed + max(date - @saved_at.date, 0s)
   @saved_at = Time { elapsed: 0s, date }
 

@@ -7,6 +7,7 @@ import ./group { MinPeople }
 import ./helper
 import ./intake
 import ./keeper
+import ./kept { BatchName }
 import ./limits { Limits, NoRoom }
 import ./stand_ins/publisher
 import ./stand_ins/register
@@ -38,7 +39,7 @@ data RunOptions {
   patience: Period = 5m,     // how long to keep trying a lookup, or sending a group
   grace: Period = 30s,       // how long to drain or finish after a signal
   state: cli.File?,          // the folder that remembers reports and limits for the next run
-  batch: Text?,              // with --state, name this input, to skip the lines already received
+  batch: BatchName?,         // with --state, name this input, to skip the lines already received
   drain: Bool,               // with --state, still drain at the end of the input
 }
   where state is not none or not drain, "--drain needs --state",

@@ -9,6 +9,7 @@ import ./group { Acknowledgment, Release }
 import ./helper { Helper }
 import ./intake { Leftovers }
 import ./keeper { Keeper, NotSaved }
+import ./kept { BatchName }
 import ./ledger { Tally }
 import ./limits { Limits }
 
@@ -19,7 +20,7 @@ pub data Settings {
   patience: Duration,
   grace: Duration,
   folder: Path?,
-  batch: Text?,
+  batch: BatchName?,
   drains_at_end: Bool,  // A worker with no folder drains however it stops.
 }
 
