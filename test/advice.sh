@@ -1,0 +1,35 @@
+#!/bin/sh
+# Follows README.md's own command for going on after a signal, with the built program, $PROGRAM.
+set -eu
+export PROGRAM
+
+advice=$(sed -n 's/^ *\(.* reports\.jsonl | tail -n +1235\) | .*/\1/p' "$(dirname "$0")/../README.md")
+test -n "$advice"
+
+worker() { exec "$PROGRAM" run --resolver '"$PROGRAM" resolve' --publisher '"$PROGRAM" publish feed'; }
+
+# Prints what the advice leaves of reports.jsonl, given the file tally.
+rest() {
+  lines=$(grep -oE '"(received|withdrawals)":[0-9]*' tally | cut -d: -f2 | paste -sd+)
+  eval "${advice%1235}$(($lines + 1))"
+}
+
+echo "a line with only a vertical tab doesn't make it skip a report"
+"$PROGRAM" sample --count 4 > people
+{ head -n 1 people; printf '\v\n'; tail -n 3 people; } > reports.jsonl
+mkfifo input
+worker < input > tally 2> log &
+running=$!
+trap 'kill $running 2> /dev/null || true' EXIT
+exec 3> input
+head -n 3 reports.jsonl >&3
+for _ in $(seq 300); do
+  if grep -q 'line 2 is withheld' log; then break; fi
+  sleep 0.1
+done
+kill -TERM $running
+wait $running || test $? -eq 1
+trap - EXIT
+grep -q '"received":3,.*"invalid":1,' tally
+rest > left
+tail -n 2 people | cmp - left
