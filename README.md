@@ -163,10 +163,10 @@ and replace the feed with a copy of it.
 
 **After a signal, input that wasn't read isn't received,** so it's in no tally. `received` and any
 `withdrawals` together count the lines that were read, in order, including invalid ones and leaving out blank
-ones. To go on without `--state`, skip that many lines that aren't blank. If `received` was 1200 and
-`withdrawals` was 34:
+ones. A blank line has only spaces, tabs, carriage returns and form feeds. To go on without `--state`, skip that
+many lines that aren't blank. If `received` was 1200 and `withdrawals` was 34:
 
-    LC_ALL=C grep -a '[^[:space:]]' reports.jsonl | tail -n +1235 | ./moves run …
+    LC_ALL=C grep -a "$(printf '[^ \t\r\f]')" reports.jsonl | tail -n +1235 | ./moves run …
 
 Go on from your own copy of the input, and not from what's left in its pipe, since the last line that was
 received may be only half read. That one is withheld as `stopped`, even if it was to be a withdrawal, and the

@@ -110,7 +110,7 @@ kill -TERM $worker
 wait $worker || test "$(count stopped tally1)" -eq 1  # A line may be half read.
 received=$(count received tally1)
 test "$received" -lt 20000
-LC_ALL=C grep -a '[^[:space:]]' spaced | tail -n "+$((received + 1))" |
+LC_ALL=C grep -a "$(printf '[^ \t\r\f]')" spaced | tail -n "+$((received + 1))" |
   "$PROGRAM" run --resolver "$resolver" --publisher '"$PROGRAM" publish resumed' > tally2
 cat tally1 tally2 > tally
 check_run resumed 20000
@@ -128,7 +128,7 @@ kill -TERM $worker
 wait $worker || test "$(count stopped tally1)" -eq 1
 lines=$(($(count received tally1) + $(count withdrawals tally1)))
 test "$lines" -lt 20000
-LC_ALL=C grep -a '[^[:space:]]' corrected | tail -n "+$((lines + 1))" |
+LC_ALL=C grep -a "$(printf '[^ \t\r\f]')" corrected | tail -n "+$((lines + 1))" |
   "$PROGRAM" run --resolver "$resolver" --publisher '"$PROGRAM" publish mended' > tally2 2>> log
 cat tally1 tally2 > tally
 # If the half-read line was a withdrawal, it was received as stopped.
