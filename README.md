@@ -129,16 +129,28 @@ checksum is worked out again, at about 25 ms per 100 MB.
 group went to the same area. The time at which a group appears says something about its newest member,
 `moves` above `people` shows that someone moved twice, and the range 130-130 is an exact age.
 
+**A crowd can be one or two real households,** since addresses are compared as exact text. A family of five whose
+origin is spelled in five ways, even just by its spaces, is published alone. So is a family of four with one
+other person who moved four times.
+
 **A group that's never acknowledged stays `unconfirmed`.** Nobody can tell whether it was published, so the
 tally lists it apart, as neither published nor withheld. A run has at most one. Give it to the publisher
 again to settle it, which you can do while the next worker runs. With `--state`, the next run does that.
 
+**A group that the publisher always refuses holds up every later one.** With `--state`, each run sends it first,
+even with `--drain`, and exits with 1. Its members can't be withdrawn, and it can't be set aside. The only ways
+on are a publisher that acknowledges it, or giving up the folder.
+
 **A withdrawal is too late once its report's group has been sent,** even if that group is `unconfirmed`, since
-it may be in the feed. A correction is then published as well.
+it may be in the feed. A correction is then published as well. A group counts as sent even if no publisher ever
+ran, as after a mistyped `--publisher`.
 
 **A withdrawal below the top of the input may come too late.** It only acts when its line is read. By then the
 run has done what came due, and groups may go out while the line waits behind slow lookups or a backlog. That
 includes one that follows a single new report, or that a slow program writes after the top's second is up.
+
+**Withdrawals are slow among very many unsent reports in groups.** Withdrawing all of one group of 10,000 people
+takes about 20 s. So do 100,000 withdrawals at the top of the input, if an earlier run left 20,000 groups unsent.
 
 **A resolver's outage costs reports once it outlasts `--patience`.** Each of the `--resolvers` then withholds a
 report and takes up the next, so a long input still keeps the run going. Repeating the batch doesn't bring those
@@ -148,18 +160,30 @@ reports back. The log has their line numbers, so you can give them again under a
 and there's no tally. Without `--batch`, a report that's fed in a second time can be published a second time.
 
 **A `--state` folder is the only record of what was received.** If you empty it, or put back an older copy,
-repeating a command can publish its reports again. It isn't encrypted, and erasing a report doesn't wipe
+repeating a command can publish its reports again. An older copy also undoes the withdrawals since then, so
+reports that were logged as withdrawn can be published. It isn't encrypted, and erasing a report doesn't wipe
 the disk's freed blocks or any backup. After a kill or a failed save, the erasing waits for the next run.
-A folder from before withdrawals still works, but once this version has used it, the older one refuses it.
+An older version's folder still works, and its batches count as finished. Once this version has used it, the
+older one refuses it.
+
+**One run with a slow clock can empty the folder.** If a run's clock is 30 days behind, the next run with the true
+time counts 30 days as having passed. All that this makes due is published with less detail, or withheld, with no
+warning.
+
+**A batch's name is trusted.** If you give another file an old name, as many of its lines are skipped as that name
+has received, including withdrawals. The log says how many, and the exit code is still 0.
 
 **A batch's last line is received even with no line ending.** If the program that writes the input dies in
 mid-line, and the worker gets no signal, that half line is counted as `invalid`, and is skipped from then
-on. So feed a batch from a finished file.
+on, even if it was to be a withdrawal. The batch counts as finished, too. So feed a batch from a finished file.
 
 **The feed needs a disk that works.** If a sync fails, its publisher takes its line back and exits. If the
 disk refuses that too, or the line's publisher was killed, the others can't tell that the line isn't safe,
 and a later power cut may lose it and what follows. So if a publisher reports a disk error, stop them all,
 and replace the feed with a copy of it.
+
+**Moving the feed away while a group is unconfirmed can publish it twice.** A publisher only knows the ids in the
+file that now has the feed's name, so the group may end up in both files, under the same id.
 
 **After a signal, input that wasn't read isn't received,** so it's in no tally. `received` and any
 `withdrawals` together count the lines that were read, in order, including invalid ones and leaving out blank
