@@ -150,7 +150,7 @@ run has done what came due, and groups may go out while the line waits behind sl
 includes one that follows a single new report, or that a slow program writes after the top's second is up.
 
 **Withdrawals are slow among very many unsent reports in groups.** Withdrawing all of one group of 10,000 people
-takes about 20 s. So do 100,000 withdrawals at the top of the input, if an earlier run left 20,000 groups unsent.
+takes about 20 s. If an earlier run left 20,000 groups unsent, 100,000 withdrawals at the top take about 40 s.
 
 **A resolver's outage costs reports once it outlasts `--patience`.** Each of the `--resolvers` then withholds a
 report and takes up the next, so a long input still keeps the run going. Repeating the batch doesn't bring those
@@ -218,16 +218,22 @@ exit code is then 1. The signal drained the earlier reports, so the remaining wi
   that id.
 - Saving a change never alters the folder's number of reports, except that receiving one adds one. Each line
   that's saved, including a withdrawal, adds one to its batch's count.
-- No more than `--max-waiting` reports wait for company.
-- The worker's timer is due no later than the next deadline. Acting on it leaves no report waiting past its
-  deadline, and a drain leaves none waiting at all. That supposes that the reports' times are in the order of
-  the input, and not in the future.
-- `--deadline`, `--timeout`, `--patience`, `--grace` and `--resolvers` reach the code that acts on them.
+- Leaving an option out never changes a limit that was read from the folder.
+- No run starts under another name, or under none, on a folder that says that a batch is unfinished. A run marks
+  its own batch as unfinished. That only the input's real end clears the mark is only tested.
+- At the top of the input, no group is sent for the first time, and the timer publishes and withholds nothing.
+  When the top ends, and that lookups, the drain and a broken group's other reports wait for that, is only tested.
+- Past the top, or without `--state`, no more than `--max-waiting` reports wait for company.
+- Past the top, or without `--state`, the worker's timer is due no later than the next deadline. Acting on it
+  leaves no report waiting past its deadline, and a drain leaves none waiting at all. That supposes that the
+  reports' times are in the order of the input, and not in the future.
+- A `--deadline` that's given, `--timeout`, `--patience`, `--grace` and `--resolvers` reach the code that acts on
+  them. No lookup is given longer than `--patience`.
 
-**Each proof is about a single run.** That the next run gets the same reports, withdrawals and group ids from
-the folder is only tested. The proofs also stop at the lines that are read and written, and don't say that
-anything ever finishes or is published. They assume Stet's library, and that one task uses the shared state
-at a time.
+**Each proof is about a single run.** That the next run gets the same reports, withdrawals, group ids, limits
+and unfinished batch from the folder is only tested. The proofs also stop at the lines that are read and written,
+and don't say that anything ever finishes or is published. They assume Stet's library, and that one task uses the
+shared state at a time.
 
 **Checked at run time**
 - That no task resolves or withholds a report twice, and that the group that's acknowledged is still the one
@@ -249,7 +255,10 @@ at a time.
   errors in a simulation, and through real kills.
 - That a withdrawal's line is read correctly and acts in its turn, so that it spares later reports, and that
   it's logged. That a withdrawn report stays withdrawn in later runs, through the same faults, and that a
-  broken group's other reports keep their deadlines. That a folder from before withdrawals still works.
+  broken group's other reports keep their deadlines. That an older version's folder still works.
+- That a withdrawal at the top takes back all of that person's reports that no earlier run sent or withheld.
+- That a failed lookup is given up in time and logged, and that the way to go on after a signal skips just the
+  lines that were read.
 - The folder's privacy and refusals, how soon a change is saved, and when `--drain` drains.
 - That no two groups get the same id, even in different runs.
 - Retries, signals, exit codes, input that can't be read, and that no person or address is in the worker's log.

@@ -7,7 +7,7 @@ import ./group { MinPeople }
 import ./helper
 import ./intake
 import ./keeper
-import ./kept { BatchName }
+import ./kept { BatchName, Kept }
 import ./limits { Limits, NoRoom }
 import ./stand_ins/publisher
 import ./stand_ins/register
@@ -92,6 +92,15 @@ fn run_worker(options: RunOptions) -> u8 {
       and (options.deadline is none or options.deadline == policy.deadline)
       and (options.max_waiting is none or options.max_waiting == policy.max_waiting)
   }
+
+  // A folder is told just what the command line says, with no default filled in.
+  claim before Kept.set_limits(_, given) {
+    given.min_people == options.min_people
+      and given.deadline == options.deadline
+      and given.max_waiting == options.max_waiting
+  }
+
+  claim before Kept.start_run(_, _, batch) { batch == options.batch }
 
   claim before helper.Helper.new(settings) { settings.timeout == options.timeout }
   claim before intake.run(settings, _, _) {
