@@ -1,10 +1,5 @@
 # Notes
 
-## Open questions
-- Should a signal or a failed read end the top of the input? The ticket names three ends, and neither is one. So
-  a run that stops there sends no new group and does nothing that has come due, since the unread rest of the top
-  may hold withdrawals. The cost is that those groups wait for the next run.
-
 ## Rules that must always hold
 1. Every published group has at least the required number of different people, and of different
    households, even in the final drain, and whichever runs its reports came in. Several moves by one
@@ -40,8 +35,8 @@
   read however many there are.
 - The top's second is the time spent waiting for input to come, and not the time that it takes to open the
   folder or to act on lines. Lookups that an earlier run left start when the top ends.
-- A run that a signal or a failed read stops at the top does nothing that has come due, starts no lookup, and
-  only sends an unconfirmed group.
+- A signal or a failed read doesn't end the top of the input, since the unread rest may hold withdrawals. Such a
+  run does nothing that has come due, starts no lookup, and only sends an unconfirmed group.
 - A group takes every lookalike that has reached its level. While it's short of people or of
   households, it adds younger reports, oldest first, which then lose detail sooner than they would have.
 - The drain tries every level from the sharpest, as if all deadlines had come at once.
