@@ -1,18 +1,8 @@
 #!/bin/sh
 # Follows README.md's own command for going on after a signal, with the built program, $PROGRAM.
-set -eu
-export PROGRAM
-
-advice=$(sed -n 's/^ *\(.* reports\.jsonl | tail -n +1235\) | .*/\1/p' "$(dirname "$0")/../README.md")
-test -n "$advice"
+. "$(dirname "$0")/helpers.sh"
 
 worker() { exec "$PROGRAM" run --resolver '"$PROGRAM" resolve' --publisher '"$PROGRAM" publish feed'; }
-
-# Prints what the advice leaves of reports.jsonl, given the file tally.
-rest() {
-  lines=$(grep -oE '"(received|withdrawals)":[0-9]*' tally | cut -d: -f2 | paste -sd+)
-  eval "${advice%1235}$(($lines + 1))"
-}
 
 echo "a line with only a vertical tab doesn't make it skip a report"
 "$PROGRAM" sample --count 4 > people
@@ -23,15 +13,12 @@ running=$!
 trap 'kill $running 2> /dev/null || true' EXIT
 exec 3> input
 head -n 3 reports.jsonl >&3
-for _ in $(seq 300); do
-  if grep -q 'line 2 is withheld' log; then break; fi
-  sleep 0.1
-done
+wait_until grep -q 'line 2 is withheld' log
 kill -TERM $running
 wait $running || test $? -eq 1
 trap - EXIT
 grep -q '"received":3,.*"invalid":1,' tally
-rest > left
+follow_advice reports.jsonl tally > left
 tail -n 2 people | cmp - left
 
 echo "whatever a line holds, it skips just the lines that were read"
@@ -40,7 +27,7 @@ check_line() {
   printf "a\\000$1\nunread\n" > unread
   cat was_read unread > reports.jsonl
   (worker) < was_read > tally 2> log || test $? -eq 1
-  rest > left
+  follow_advice reports.jsonl tally > left
   cmp -s unread left || { printf 'it goes wrong after the line %s\n' "$1"; exit 1; }
 }
 

@@ -1,12 +1,6 @@
 #!/bin/sh
 # Runs the built program, $PROGRAM, with real helpers, pipes and signals, in an empty folder.
-set -eu
-export PROGRAM
-
-resolver='"$PROGRAM" resolve --delay 0s'
-
-# count NAME FILE: adds up a field over the lines of a file.
-count() { grep -o "\"$1\":[0-9]*" "$2" | cut -d: -f2 | awk '{ sum += $1 } END { print sum + 0 }'; }
+. "$(dirname "$0")/helpers.sh"
 
 # check_run FEED RECEIVED: the tally adds up, and agrees with a feed that has no small group.
 check_run() {
@@ -36,9 +30,7 @@ seq 50000 | sed 's/.*/{"person":&,"age":30,"origin":"A 1, 247 00 Lund","destinat
 test "$(count no_company tally)" -eq 50000
 
 echo "input that can't be read"
-code=0
-"$PROGRAM" run --resolver "$resolver" --publisher '"$PROGRAM" publish none' < . > tally || code=$?
-test "$code" -eq 1
+exits_with 1 "$PROGRAM" run --resolver "$resolver" --publisher '"$PROGRAM" publish none' < . > tally
 test "$(count received tally)" -eq 0
 
 echo "a publisher that keeps every fourth group without saying so"
@@ -47,9 +39,7 @@ head -n 100 reports | "$PROGRAM" run --resolver "$resolver" --timeout 1s --publi
 check_run lossy 100
 
 echo "a publisher that doesn't exist"
-code=0
-"$PROGRAM" run --resolver "$resolver" --publisher ./missing --patience 1s < reports > tally || code=$?
-test "$code" -eq 1
+exits_with 1 "$PROGRAM" run --resolver "$resolver" --publisher ./missing --patience 1s < reports > tally
 test "$(count published tally)" -eq 0
 test "$(($(count withheld tally) + $(count moves tally)))" -eq "$(count received tally)"
 
@@ -61,11 +51,7 @@ worker=$!
 trap 'kill $worker 2> /dev/null || true' EXIT
 exec 3> input
 head -n 20 reports >&3
-for _ in $(seq 300); do
-  if test -s live; then break; fi
-  sleep 0.1
-done
-test -s live
+wait_until test -s live
 kill -TERM $worker
 wait $worker
 trap - EXIT
@@ -102,15 +88,11 @@ sed G reports > spaced
 "$PROGRAM" run --resolver '"$PROGRAM" resolve' --publisher '"$PROGRAM" publish resumed' \
   < spaced > tally1 &
 worker=$!
-for _ in $(seq 300); do
-  if test -s resumed; then break; fi
-  sleep 0.1
-done
+wait_until test -s resumed
 kill -TERM $worker
 wait $worker || test "$(count stopped tally1)" -eq 1  # A line may be half read.
-received=$(count received tally1)
-test "$received" -lt 20000
-LC_ALL=C grep -a "$(printf '[^ \t\r\f]')" spaced | tail -n "+$((received + 1))" |
+test "$(lines_read tally1)" -lt 20000
+follow_advice spaced tally1 |
   "$PROGRAM" run --resolver "$resolver" --publisher '"$PROGRAM" publish resumed' > tally2
 cat tally1 tally2 > tally
 check_run resumed 20000
@@ -120,15 +102,12 @@ awk '{ print } NR % 3 == 0 { print "{\"withdraw\":" NR - 1 "}\n" }' reports > co
 "$PROGRAM" run --resolver '"$PROGRAM" resolve' --publisher '"$PROGRAM" publish mended' \
   < corrected > tally1 2> log &
 worker=$!
-for _ in $(seq 300); do
-  if test -s mended; then break; fi
-  sleep 0.1
-done
+wait_until test -s mended
 kill -TERM $worker
 wait $worker || test "$(count stopped tally1)" -eq 1
-lines=$(($(count received tally1) + $(count withdrawals tally1)))
+lines=$(lines_read tally1)
 test "$lines" -lt 20000
-LC_ALL=C grep -a "$(printf '[^ \t\r\f]')" corrected | tail -n "+$((lines + 1))" |
+follow_advice corrected tally1 |
   "$PROGRAM" run --resolver "$resolver" --publisher '"$PROGRAM" publish mended' > tally2 2>> log
 cat tally1 tally2 > tally
 # If the half-read line was a withdrawal, it was received as stopped.

@@ -1,12 +1,6 @@
 #!/bin/sh
 # Runs the built program, $PROGRAM, on --state folders, with real kills, locks and sizes.
-set -eu
-export PROGRAM
-
-resolver='"$PROGRAM" resolve --delay 0s'
-
-# count NAME FILE: adds up a field over the lines of a file.
-count() { grep -o "\"$1\":[0-9]*" "$2" | cut -d: -f2 | awk '{ sum += $1 } END { print sum + 0 }'; }
+. "$(dirname "$0")/helpers.sh"
 
 # worker NAME OPTION...: replaces its shell with a worker on the folder NAME and the feed NAME.feed.
 worker() {
@@ -14,14 +8,6 @@ worker() {
   shift
   exec "$PROGRAM" run --resolver "$resolver" --publisher "\"\$PROGRAM\" publish $name.feed" \
     --state "$name" --deadline 1h "$@"
-}
-
-# exits_with CODE COMMAND...
-exits_with() {
-  expected=$1 code=0
-  shift
-  ("$@") || code=$?
-  test "$code" -eq "$expected"
 }
 
 trap 'kill -KILL $running 2> /dev/null || true' EXIT
@@ -52,10 +38,7 @@ mkfifo input
 running=$!
 exec 3> input
 head -n 1 reports >&3
-for _ in $(seq 300); do
-  if test -e started; then break; fi
-  sleep 0.1
-done
+wait_until test -e started
 { exits_with 2 worker busy > tally; cat > unread; } < reports
 cmp reports unread
 test ! -s tally
