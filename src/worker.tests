@@ -1,14 +1,13 @@
 // These tests run the real main on a simulated machine, with fake helpers as its children.
 import random
-import server/scenarios {
-  CommandResult, HostProcess, becomes_true, run_command, start_command, wait,
-}
 import unix
+import server/scenarios { CommandResult, wait }
 import ./ledger { Withheld }
 import ./report { Age, Person, Report }
+import ./runs { Run, in_memory, no_limits }
 import ./scene {
-  FakeFeed, Feed, command_line, dalby, exact_line, gottsunda, line_for, lookalikes, summaries,
-  tally_in, vaksala, with_helpers,
+  FakeFeed, Feed, dalby, exact_line, gottsunda, line_for, lookalikes, summaries, tally_in, vaksala,
+  with_helpers,
 }
 
 with scenarios, Feed = FakeFeed {}
@@ -22,7 +21,7 @@ test "each report is published or counted, and the end of the input drains the r
       + line_for(4, 57, gottsunda)
       + line_for(5, 90)
       + line_for(6, 30, "Atlantis").trim()
-    expect run_command(command_line(), input: input) == CommandResult {
+    expect in_memory.complete(input) == CommandResult {
       stdout: `{"received":6,"published":4,"withheld":2,"withheld_because":{"invalid":0,`
         + `"unknown_address":1,"lookup_failed":0,"no_company":1,"stopped":0}}`
         + "\n",
@@ -34,7 +33,7 @@ test "each report is published or counted, and the end of the input drains the r
 
 test "while the input is quiet, reports blur on time, and are withheld at their deadline" {
   with_helpers(() => {
-    worker = start_command(command_line())
+    worker = in_memory.start()
     worker.type_text(line_for(1, 52) + line_for(2, 57) + line_for(3, 90))
     wait(19s)
     expect summaries() == []
@@ -55,7 +54,7 @@ test "while the input is quiet, reports blur on time, and are withheld at their 
 
 test "addresses are looked up side by side" {
   with_helpers(() => {
-    worker = start_command(command_line("--resolvers 10"), piped_input: lookalikes(20).bytes)
+    worker = Run { resolvers: 10 }.start(lookalikes(20))
     expect worker.wait_for_exit(3s) is none  // Each resolver has two reports, of 2 s each.
     expect worker.wait_for_exit(3s) == 0 and Feed.groups().size == 10
   })
@@ -63,7 +62,7 @@ test "addresses are looked up side by side" {
 
 test "a long input waits its turn at a slow resolver, and doesn't expire there" {
   with_helpers(() => {
-    result = run_command(command_line("--resolvers 1"), input: lookalikes(60))
+    result = Run { resolvers: 1 }.complete(lookalikes(60))
     expect tally_in(result.stdout).published == 60
   })
 }
@@ -83,7 +82,7 @@ test "a bad line is counted, and logged without its contents" {
       `{"withdraw":"19850101 Hemliga"}`,
       `{"withdraw":19850101,"withdraw":19850101}`,
     )
-    result = run_command(command_line(), input: "{bad_line}\n{lookalikes(2)}")
+    result = in_memory.complete("{bad_line}\n{lookalikes(2)}")
     expect result.exit_code == 1 and result.stderr.starts_with("moves: line 1 is withheld")
     expect not result.stderr.contains("Hemliga") and not result.stderr.contains("985")
     expect tally_in(result.stdout).withheld_because == Withheld { invalid: 1 }
@@ -93,14 +92,14 @@ test "a bad line is counted, and logged without its contents" {
 
 test "a resolver's crash doesn't put the address in the log" {
   with_helpers(() => {
-    result = run_command(command_line(resolver: "crashing"), input: lookalikes(1))
+    result = Run { resolver: "crashing" }.complete(lookalikes(1))
     expect result.stderr.contains("resolver failed") and not result.stderr.contains("Storgatan")
   })
 }
 
 test "the publisher's own errors are in the log, since it only sees what's public" {
   with_helpers(() => {
-    result = run_command(command_line(publisher: "crashing"), input: lookalikes(2))
+    result = Run { publisher: "crashing" }.complete(lookalikes(2))
     expect result.stderr.starts_with("KeyError")
   })
 }
@@ -117,7 +116,7 @@ test "whoever moved, and from whichever street, the feed, the tally and the log 
         + line_for(person + 1, 31, origin)
         + line_for(person + 2, 90, origin)
         + line_for(person + 3, 30, street)
-      result = run_command(command_line("--resolvers 1", resolver, publisher), input: input)
+      result = Run { resolvers: 1, resolver, publisher }.complete(input)
       (result, Feed.groups()[earlier..].map(group => Release { ..group, id: "" }))
     })
 
@@ -128,7 +127,7 @@ test "whoever moved, and from whichever street, the feed, the tally and the log 
 test "the youngest and the oldest are published in their own ranges" {
   with_helpers(() => {
     input = line_for(0, 0) + line_for(1, 4) + line_for(2, 130) + line_for(Int.max_value(), 130)
-    expect run_command(command_line("--resolvers 1"), input: input).exit_code == 0
+    expect Run { resolvers: 1 }.complete(input).exit_code == 0
     expect summaries() == ["2 aged 0-4 from Vaksala", "2 aged 130-130 from Vaksala"]
   })
 }
@@ -137,7 +136,7 @@ test "a move from or to an unknown address is withheld, though it has company" {
   with_helpers(() => {
     (origin, destination) = each(("Atlantis", dalby), (vaksala, "Atlantis"), ("Mu", "Atlantis"))
     input = line_for(1, 30, origin, destination) + line_for(2, 30, origin, destination)
-    result = run_command(command_line(), input: input)
+    result = in_memory.complete(input)
     expect result.exit_code == 0 and Feed.groups().is_empty()
     expect tally_in(result.stdout).withheld_because == Withheld { unknown_address: 2 }
   })
@@ -148,7 +147,7 @@ test "a group has the resolver's areas, if it gives few, and only the first thre
     (short, long) = ("I/Visborgsgatan", "C/Uppsala/Vaksala/Block 4/Storgatan")
     outward = line_for(1, 30, long, short) + line_for(2, 30, long, short)
     homeward = line_for(3, 30, short, long) + line_for(4, 30, short, long)
-    expect run_command(command_line("--resolvers 1"), input: outward + homeward).exit_code == 0
+    expect Run { resolvers: 1 }.complete(outward + homeward).exit_code == 0
     routes = Feed.groups().map(group => "{group.origin.join("/")} to {group.destination.join("/")}")
     expect routes == ["C/Uppsala/Vaksala to I", "I to C/Uppsala/Vaksala"]
   })
@@ -156,22 +155,21 @@ test "a group has the resolver's areas, if it gives few, and only the first thre
 
 test "options that would defeat the purpose are refused" {
   with_helpers(() => {
-    options = each(
-      "--min-people 1",
-      "--max-waiting 4",
-      "--resolvers 0",
-      "--resolvers 999999",
-      "--deadline 0s",
+    run = each(
+      Run { ..no_limits, min_people: 1 },
+      Run { ..no_limits, max_waiting: 4 },
+      Run { ..no_limits, resolvers: 0 },
+      Run { ..no_limits, resolvers: 999999 },
+      Run { ..no_limits, deadline: 0s },
     )
-    expect run_command("run --resolver atlas --publisher feed {options}").exit_code == 2
+    expect run.complete().exit_code == 2
   })
 }
 
 test "--min-people sets the size of a crowd, in the drain too" {
   with_helpers(() => {
     min_people = each(3, 6, 10)
-    result =
-      run_command(command_line(min_people: min_people), input: lookalikes(min_people * 2 - 1))
+    result = Run { min_people }.complete(lookalikes(min_people * 2 - 1))
     expect summaries() == ["{min_people} aged 30-34 from Vaksala"]
     expect tally_in(result.stdout).withheld_because == Withheld { no_company: min_people - 1 }
   })
@@ -186,19 +184,16 @@ fn family() -> Text {
 
 test "a family is no crowd" {
   with_helpers(() => {
-    result = run_command(command_line(min_people: 5), input: family())
+    result = Run { min_people: 5 }.complete(family())
     expect summaries() == [] and result.exit_code == 0
     expect tally_in(result.stdout).withheld_because == Withheld { no_company: 5 }
   })
 }
 
 // Runs the reports in order, and gives each group's counts and ages, and how many found no company.
-fn outcome_of(input: Str, min_people: Int, options: Str = "") -> (List<Text>, Int) {
-  helpers = "--resolver atlas --publisher feed --resolvers 1"
-  line = "run {helpers} --deadline 1h --min-people {min_people} {options}"
-  result = run_command(line, input: input)
-  tally = tally_in(result.stdout)
-  expect result.exit_code == 0 and tally.received == input.lines().size
+fn outcome_of(input: Str, min_people: Int, max_waiting: Int? = none) -> (List<Text>, Int) {
+  tally = Run { resolvers: 1, deadline: 1h, min_people, max_waiting }.complete_well(input)
+  expect tally.received == input.lines().size
   expect tally.published == Feed.groups().sum(group => group.moves)
   expect tally.withheld == tally.withheld_because.no_company
   groups = Feed.groups().map(group => {
@@ -267,13 +262,13 @@ test "addresses are compared as exact text, once the JSON is decoded" {
 test "a report that --max-waiting hurries needs other households too" {
   with_helpers(() => {
     input = local_move(1, 1, 2) + local_move(2, 1, 2) + local_move(3, 1, 2) + local_move(4, 3, 4)
-    expect outcome_of(input, 2, "--max-waiting 2") == (["3 people, 3 moves, 30-34"], 1)
+    expect outcome_of(input, 2, max_waiting: 2) == (["3 people, 3 moves, 30-34"], 1)
   })
 }
 
 test "without options, a crowd is five people, and a report waits for a minute" {
   with_helpers(() => {
-    worker = start_command("run --resolver atlas --publisher feed")
+    worker = no_limits.start()
     worker.type_text(lookalikes(4) + line_for(9, 90, dalby))
     wait(52s)  // The last level is reached at 52.5 s.
     expect summaries() == []
@@ -284,22 +279,22 @@ test "without options, a crowd is five people, and a report waits for a minute" 
 
 test "without options, a helper gets 10 s to answer, and 10,000 reports may wait" {
   with_helpers(() => {
-    worker = start_command(command_line(resolver: "silent"), piped_input: lookalikes(1).bytes)
+    worker = Run { resolver: "silent" }.start(lookalikes(1))
     wait(9500ms)
     expect worker.stderr() == ""
     wait(1s)
     expect worker.stderr().starts_with("moves: the resolver failed")
 
     // A crowd has to fit in the room.
-    expect run_command(command_line(min_people: 10_000)).exit_code == 0
-    expect run_command(command_line(min_people: 10_001)).exit_code == 2
+    expect Run { min_people: 10_000 }.complete().exit_code == 0
+    expect Run { min_people: 10_001 }.complete().exit_code == 2
   })
 }
 
 test "--max-waiting reports may wait, and one more makes the oldest go out at once" {
   with_helpers(() => {
     max_waiting = each(2, 7)
-    worker = start_command(command_line("--max-waiting {max_waiting}"))
+    worker = Run { max_waiting }.start()
     worker.type_text(line_for(1, 30).repeat(max_waiting))
     wait(5s)
     worker.type_text(line_for(1, 30))  // The oldest has no company, so it's withheld.
@@ -318,14 +313,13 @@ test "--max-waiting reports may wait, and one more makes the oldest go out at on
 test "--timeout is how long either helper may take to answer" {
   with_helpers(() => {
     timeout = each(3s, 25s)
-    options = "--timeout {timeout}"
 
     // The publisher is first asked once the lookups are done.
-    (name, line, asked_at) = each(
-      ("resolver", command_line(options, resolver: "silent"), 0s),
-      ("publisher", command_line(options, publisher: "silent"), 2s),
+    (name, run, asked_at) = each(
+      ("resolver", Run { timeout, resolver: "silent" }, 0s),
+      ("publisher", Run { timeout, publisher: "silent" }, 2s),
     )
-    worker = start_command(line)
+    worker = run.start()
     worker.type_text(lookalikes(2))
     wait(asked_at + timeout - 500ms)
     expect worker.stderr() == ""
@@ -336,16 +330,16 @@ test "--timeout is how long either helper may take to answer" {
 
 test "the worker gives up on a lookup at --deadline if that's sooner, and else at --patience" {
   with_helpers(() => {
-    (line, gives_up_at) = each(
-      (command_line(resolver: "silent"), 80s),
-      ("run --resolver silent --publisher feed --deadline 7s", 7s),
-      ("run --resolver silent --publisher feed --deadline 7m", 5m),
-      ("run --resolver silent --publisher feed --deadline 7m --patience 1h", 7m),
-      (command_line("--patience 45s", publisher: "silent"), 47s),
-      (command_line("--patience 7m", publisher: "silent"), 7m + 2s),
-      (command_line(publisher: "silent"), 5m + 2s),
+    (run, gives_up_at) = each(
+      (Run { resolver: "silent" }, 80s),
+      (Run { ..no_limits, resolver: "silent", deadline: 7s }, 7s),
+      (Run { ..no_limits, resolver: "silent", deadline: 7m }, 5m),
+      (Run { ..no_limits, resolver: "silent", deadline: 7m, patience: 1h }, 7m),
+      (Run { patience: 45s, publisher: "silent" }, 47s),
+      (Run { patience: 7m, publisher: "silent" }, 7m + 2s),
+      (Run { publisher: "silent" }, 5m + 2s),
     )
-    worker = start_command(line, piped_input: lookalikes(2).bytes)
+    worker = run.start(lookalikes(2))
     expect worker.wait_for_exit(gives_up_at - 500ms) is none
     expect worker.wait_for_exit(1s) == 1
   })
@@ -354,7 +348,7 @@ test "the worker gives up on a lookup at --deadline if that's sooner, and else a
 test "--grace is how long the publisher gets after a signal" {
   with_helpers(() => {
     grace = each(4s, 50s)
-    worker = start_command(command_line("--grace {grace}", publisher: "silent"))
+    worker = Run { grace, publisher: "silent" }.start()
     worker.type_text(lookalikes(2))
     wait(5s)
     worker.signal(:term)
@@ -365,7 +359,7 @@ test "--grace is how long the publisher gets after a signal" {
 
 test "a signal drains all that was read, and still publishes no small group" {
   with_helpers(() => {
-    worker = start_command(command_line("--resolvers 1"))
+    worker = Run { resolvers: 1 }.start()
     twice = line_for(3, 5, dalby) + line_for(3, 5, "M/Lund/Dalby/Kyrkogatan")
     worker.type_text(line_for(1, 52) + line_for(2, 57) + twice)
     wait(1s)
@@ -378,7 +372,7 @@ test "a signal drains all that was read, and still publishes no small group" {
 
 test "input that comes after a signal isn't read" {
   with_helpers(() => {
-    worker = start_command(command_line("--resolvers 1"))
+    worker = Run { resolvers: 1 }.start()
     worker.type_text(lookalikes(4))
     wait(500ms)
     worker.signal(:term)
@@ -390,7 +384,7 @@ test "input that comes after a signal isn't read" {
 
 test "a blank line that a signal cuts in two isn't received" {
   with_helpers(() => {
-    worker = start_command(command_line())
+    worker = in_memory.start()
     worker.type_text(lookalikes(2) + "\r")
     wait(5s)
     worker.signal(:term)
@@ -401,7 +395,7 @@ test "a blank line that a signal cuts in two isn't received" {
 
 test "after a signal, lookups that take too long leave time to publish the rest" {
   with_helpers(() => {
-    worker = start_command(command_line("--resolvers 1 --grace 10s"))
+    worker = Run { resolvers: 1, grace: 10s }.start()
     worker.type_text(line_for(1, 52) + line_for(2, 57) + lookalikes(10) + `{"person":`)
     wait(500ms)
     worker.signal(:term)
@@ -413,7 +407,7 @@ test "after a signal, lookups that take too long leave time to publish the rest"
 
 test "a second signal, or the end of the grace period, cuts the drain short with a full tally" {
   with_helpers(() => {
-    worker = start_command(command_line(publisher: "silent"))
+    worker = Run { publisher: "silent" }.start()
     worker.type_text(lookalikes(6))
     wait(5s)
     worker.signal(:term)
@@ -430,7 +424,7 @@ test "a second signal, or the end of the grace period, cuts the drain short with
 // The shell passes its own SIGHUP on, and the system sends another when the shell exits.
 test "closing the terminal drains what's waiting" {
   with_helpers(() => {
-    worker = start_command(command_line())
+    worker = in_memory.start()
     worker.type_text(line_for(1, 52) + line_for(2, 57))
     wait(1s)
     worker.signal(:hup)
@@ -446,7 +440,7 @@ test "only a deliberate second signal costs a report, and no signal prolongs the
   with_helpers(() => {
     gap = each(0s, 1ms, 400ms, 600ms, 3s)
     publisher = each("feed", "silent")
-    worker = start_command(command_line("--resolvers 1 --grace 20s", publisher: publisher))
+    worker = Run { resolvers: 1, grace: 20s, publisher }.start()
     worker.type_text(lookalikes(4))  // These take 8 s to look up.
     wait(100ms)
     worker.signal(each(:term, :int, :hup))
@@ -468,7 +462,7 @@ test "only a deliberate second signal costs a report, and no signal prolongs the
 
 test "a group whose acknowledgment is lost or wrong is sent again unchanged" {
   with_helpers(() => {
-    result = run_command(command_line(publisher: "forgetful"), input: lookalikes(4))
+    result = Run { publisher: "forgetful" }.complete(lookalikes(4))
     expect result.exit_code == 0 and tally_in(result.stdout).published == 4
     expect Feed.groups().size == 2 and Feed.deliveries() == 8
   })
@@ -477,7 +471,7 @@ test "a group whose acknowledgment is lost or wrong is sent again unchanged" {
 test "no two groups have the same id, even in different runs into one feed" {
   with_helpers(() => {
     for _ in 0..2 {
-      expect tally_in(run_command(command_line(), input: lookalikes(4)).stdout).published == 4
+      expect tally_in(in_memory.complete(lookalikes(4)).stdout).published == 4
     }
 
     expect Feed.groups().size == 4
@@ -486,7 +480,7 @@ test "no two groups have the same id, even in different runs into one feed" {
 
 test "a run that ends with only an unconfirmed group exits with 1" {
   with_helpers(() => {
-    result = run_command(command_line(publisher: "silent"), input: lookalikes(2))
+    result = Run { publisher: "silent" }.complete(lookalikes(2))
     tally = tally_in(result.stdout)
     expect result.exit_code == 1 and tally.withheld == 0 and tally.unconfirmed?.moves == 2
   })
@@ -494,7 +488,7 @@ test "a run that ends with only an unconfirmed group exits with 1" {
 
 test "an answer about another address is never used" {
   with_helpers(() => {
-    result = run_command(command_line(resolver: each("stuck", "silent")), input: lookalikes(2))
+    result = Run { resolver: each("stuck", "silent") }.complete(lookalikes(2))
     expect result.exit_code == 1 and Feed.groups().is_empty()
     expect tally_in(result.stdout).withheld_because == Withheld { lookup_failed: 2 }
     expect result.stderr.contains("resolver failed") and not result.stderr.contains("Storgatan")
@@ -504,7 +498,7 @@ test "an answer about another address is never used" {
 test "an address that hangs the resolver doesn't use up the time of the reports behind it" {
   with_helpers(() => {
     input = line_for(9, 30, "Atlantis") + lookalikes(4)
-    result = run_command(command_line("--resolvers 1", resolver: "picky"), input: input)
+    result = Run { resolvers: 1, resolver: "picky" }.complete(input)
     expect tally_in(result.stdout).withheld_because == Withheld { lookup_failed: 1 }
     expect Feed.groups().size == 2
   })
@@ -513,7 +507,7 @@ test "an address that hangs the resolver doesn't use up the time of the reports 
 test "a publisher that's down stops the reading, and in the end the worker" {
   set_time_limit(120s)
   with_helpers(() => {
-    result = run_command(command_line(publisher: "silent"), input: lookalikes(600))
+    result = Run { publisher: "silent" }.complete(lookalikes(600))
     tally = tally_in(result.stdout)
     expect result.exit_code == 1 and result.stderr.contains("giving up")
     expect desk.max_backlog * 2 <= tally.received < 300
@@ -525,7 +519,7 @@ test "whatever fails, the tally agrees with the feed" {
   set_time_limit(120s)
   with_helpers(() => {
     input = lookalikes(3) + line_for(7, 57, gottsunda) + line_for(8, 90)
-    result = simulate(() => run_command(command_line("--resolvers 2"), input: input))
+    result = simulate(() => Run { resolvers: 2 }.complete(input))
     in_feed = Feed.groups().sum(group => group.moves)
     expect in_feed <= 5
 
@@ -553,7 +547,7 @@ test "the feed can be explained by the input, using no report twice" (seed: u32)
   set_time_limit(120s)
   with_helpers(() => {
     var rng = random.new(seed), reports = List<Report>()
-    worker = start_command(command_line("--resolvers 3 --max-waiting {rng.between(2, 9)}"))
+    worker = Run { resolvers: 3, max_waiting: rng.between(2, 9) }.start()
     places = [vaksala, gottsunda, dalby]
     for _ in 0..rng.below(16) {
       origin = "{places[rng.below(3)]} {rng.below(2)}"
