@@ -9,7 +9,7 @@ import server/scenarios {
 }
 import ./ledger { Tally, Withheld }
 import ./report { Age }
-import ./runs { Run, in_memory, in_towns, nightly, no_limits, on_folder }
+import ./runs { Run, in_memory, in_towns, towns_on_folder, repeated, no_limits, on_folder }
 import ./scene {
   FakeFeed, Feed, dalby, exact_line, line_for, lookalikes, routes, summaries, tally_in, town_line,
   withdrawal, vaksala, with_helpers,
@@ -84,9 +84,9 @@ test "a lookup that starts again has a new deadline, and doesn't prolong a later
 
 test "one address that the resolver always fails on doesn't hold up a nightly run" {
   with_helpers(() => {
-    command = Run { ..on_folder, resolvers: 1, patience: 3s, resolver: "picky", deadline: 168h }
+    run = Run { ..on_folder, resolvers: 1, patience: 3s, resolver: "picky", deadline: 168h }
     input = "{line_for(1, 30)}\n{line_for(2, 30, "Atlantis")}{line_for(3, 90)}"
-    worker = command.start(input)
+    worker = run.start(input)
     expect worker.wait_for_exit(8s) == 1
     expect worker.stderr() == "moves: line 3 is withheld: its lookup failed\n"
     tally = tally_in(worker.stdout())
@@ -100,15 +100,15 @@ test "however a lookup fails, it's given up at --patience or --deadline, and log
     resolver = each("silent", "garbled", "stuck", "crashing")
     (deadline, patience, limit) = each((168h, 25s, 25s), (7s, 25s, 7s), (7s, 7s, 7s))
     (base, name) = each((in_memory, "line 2"), (on_folder, "line 2"), (on_folder, "a kept report"))
-    command = Run { ..base, resolver, deadline, patience }
+    run = Run { ..base, resolver, deadline, patience }
     var input = "\n{line_for(1, 30)}"
     if name == "a kept report" {
-      killed = command.start(replace(edit input, ""))
+      killed = run.start(replace(edit input, ""))
       wait(1s)
       killed.signal(:kill)
     }
 
-    worker = command.start(input)
+    worker = run.start(input)
     expect worker.wait_for_exit(limit - 500ms) is none and worker.wait_for_exit(1s) == 1
     expect tally_in(worker.stdout()).withheld_because == Withheld { lookup_failed: 1 }
     expect worker.stderr().lines().filter(line => line.contains("withheld"))
@@ -251,10 +251,10 @@ test "an address leaves the folder within a minute of its report, and before the
   })
 }
 
-fn expect_refusal(command: Run, reason: Str) {
+fn expect_refusal(run: Run, reason: Str) {
   files = main_host().edit_disk(disk => copy disk.files)
   reads = Stdin.read.calls.size
-  result = command.complete(lookalikes(2))
+  result = run.complete(lookalikes(2))
   expect result.exit_code == 2 and result.stdout == "" and result.stderr.contains(reason)
   expect main_host().edit_disk(disk => copy disk.files) == files and Stdin.read.calls.size == reads
 }
@@ -330,19 +330,19 @@ test "--min-people may change only while no report is kept" {
 
 test "a crowd has to fit in the room, whether the limits are given, remembered or the defaults" {
   with_helpers(() => {
-    command = Run { ..no_limits, state: "held" }
+    run = Run { ..no_limits, state: "held" }
     no_room = "--max-waiting is below --min-people"
-    too_tight = each(Run { ..command, max_waiting: 4 }, Run { ..command, min_people: 10_001 })
+    too_tight = each(Run { ..run, max_waiting: 4 }, Run { ..run, min_people: 10_001 })
     expect_refusal(too_tight, no_room)
     expect main_host().run_function(() => not io.exists("held"))
 
-    _ = Run { ..command, min_people: 2 }.complete_well()
-    _ = Run { ..command, max_waiting: 3 }.complete_well()
-    expect_refusal(Run { ..command, min_people: 4 }, no_room)
+    _ = Run { ..run, min_people: 2 }.complete_well()
+    _ = Run { ..run, max_waiting: 3 }.complete_well()
+    expect_refusal(Run { ..run, min_people: 4 }, no_room)
 
-    _ = Run { ..command, max_waiting: 20_000 }.complete_well()
-    _ = Run { ..command, min_people: 20_000 }.complete_well()
-    expect_refusal(Run { ..command, max_waiting: 19_999 }, no_room)
+    _ = Run { ..run, max_waiting: 20_000 }.complete_well()
+    _ = Run { ..run, min_people: 20_000 }.complete_well()
+    expect_refusal(Run { ..run, max_waiting: 19_999 }, no_room)
   })
 }
 
@@ -352,8 +352,8 @@ test "a run's limits are remembered though it's killed, and apply to lookups too
     worker = Run { ..on_folder, deadline: 7s }.start()
     wait(1s)
     worker.signal(:kill)
-    command = Run { ..no_limits, resolver: "silent", state: "held" }
-    next = command.start(lookalikes(1))
+    run = Run { ..no_limits, resolver: "silent", state: "held" }
+    next = run.start(lookalikes(1))
     expect next.wait_for_exit(6500ms) is none and next.wait_for_exit(1s) == 1
   })
 }
@@ -397,8 +397,8 @@ test "with --drain, a worker that gives up on its publisher or its input doesn't
 
 test "--drain and --batch are refused without --state" {
   with_helpers(() => {
-    (command, name) = each((Run { drain: true }, "--drain"), (Run { batch: "mon" }, "--batch"))
-    expect_refusal(command, "{name} needs --state")
+    (run, name) = each((Run { drain: true }, "--drain"), (Run { batch: "mon" }, "--batch"))
+    expect_refusal(run, "{name} needs --state")
   })
 }
 
@@ -455,14 +455,14 @@ test "a run is refused just while another batch's latest run didn't reach the en
     batches: List<Text?> = ["mon", "tue", none]
     for _ in 0..8 {
       batch = batches[rng.below(3)]
-      command = Run { ..on_folder, resolver: "towns", batch, drain: rng.below(2) == 1 }
+      run = Run { ..on_folder, resolver: "towns", batch, drain: rng.below(2) == 1 }
       if unfinished is some(name) and batch != name {
-        expect_refusal(command, "--batch {name} is unfinished")
+        expect_refusal(run, "--batch {name} is unfinished")
         continue
       }
 
       // An input that ends may be empty, or shorter than what was received.
-      worker = command.start()
+      worker = run.start()
       worker.type_text(withdrawal(1).repeat(rng.below(3)) + line_for(1, 30).repeat(rng.below(2)))
       has_ended = rng.chance(0.5)
       if has_ended { worker.close_input() }
@@ -523,8 +523,8 @@ test "a batch is unfinished if its run gave up or failed to save, until empty in
 
 test "a batch is finished once its input has ended, though its lookups were cut short" {
   with_helpers(() => {
-    command = Run { ..on_folder, batch: "mon", grace: 1s, resolver: "silent" }
-    worker = command.start(lookalikes(2))
+    run = Run { ..on_folder, batch: "mon", grace: 1s, resolver: "silent" }
+    worker = run.start(lookalikes(2))
     wait(1s)
     worker.signal(each(:term, :kill))
     wait(1s)
@@ -561,7 +561,7 @@ fn pairs(count: Size) -> Text {
 
 // Repeats the command, which has to leave each pair in the feed once, and none in the folder.
 fn expect_each_pair_once(count: Size) {
-  result = nightly.complete(pairs(count))
+  result = repeated.complete(pairs(count))
   expect tally_in(result.stdout) == Tally {
     received: count * 2 + 2,
     published: count * 2,
@@ -579,8 +579,8 @@ fn expect_each_pair_once(count: Size) {
 test "whatever fails, repeating the command publishes each report once" {
   set_time_limit(120s)
   with_helpers(() => {
-    if each(false, true) { _ = nightly.complete_well(pairs(2).lines()[0]) }
-    _ = simulate(() => nightly.complete(pairs(2)))
+    if each(false, true) { _ = repeated.complete_well(pairs(2).lines()[0]) }
+    _ = simulate(() => repeated.complete(pairs(2)))
     if each(false, true) { power_loss() }
     expect_each_pair_once(2)
   })
@@ -593,12 +593,12 @@ test "a worker may be killed at any file operation, and lose power after the nex
     (_, killed) = sim.pause_at_file_operation(
       operation,
       1m,
-      () => nightly.complete(pairs(2)),
+      () => repeated.complete(pairs(2)),
       caller => sim.kill(caller),
     )
     if operation == 90 { expect killed is none }  // So no operation was left out.
 
-    _ = nightly.start(pairs(2))
+    _ = repeated.start(pairs(2))
     wait(each(10ms, 2100ms))
     power_loss()
     expect_each_pair_once(2)
@@ -614,7 +614,7 @@ test "however often a worker is stopped, repeating the command publishes each re
     input = pairs(5)
     for _ in 0..rng.between(1, 8) {
       publisher = ["feed", "forgetful", "silent"][rng.below(3)]
-      worker = Run { ..nightly, publisher, grace: 3s }.start()
+      worker = Run { ..repeated, publisher, grace: 3s }.start()
       worker.type_text(input[..min(rng.below(input.size * 2), input.size)])
       wait(100ms * rng.below(if rng.chance(0.1) { 400 } else { 50 }))
       match rng.below(3) {
@@ -634,11 +634,9 @@ test "however often a worker is stopped, repeating the command publishes each re
 
 const kiruna = "981 00 Kiruna"
 
-const night = Run { ..in_towns, state: "held" }
-
 // Gives the exit code, and the tally's received, published, invalid, no_company and waiting.
-fn counts_after(command: Run, input: Str) -> (Int, List<Int>) {
-  result = command.complete(input)
+fn counts_after(run: Run, input: Str) -> (Int, List<Int>) {
+  result = run.complete(input)
   if result.stdout.is_empty() { return (result.exit_code, []) }
   Tally { received, withdrawals, published, withheld, withheld_because, waiting, unconfirmed } =
     tally_in(result.stdout)
@@ -650,20 +648,20 @@ fn counts_after(command: Run, input: Str) -> (Int, List<Int>) {
 test "a week of nights: a batch that grows, another, and a drain" {
   with_helpers(() => {
     monday = "{town_line(1, 30)}\n{town_line(2, 31)}not a report\n{town_line(3, 32)}"
-    expect counts_after(Run { ..night, batch: "mon" }, monday) == (1, [4, 0, 1, 0, 3])
+    expect counts_after(Run { ..towns_on_folder, batch: "mon" }, monday) == (1, [4, 0, 1, 0, 3])
     longer = monday + town_line(4, 33, house: 1)
-    expect counts_after(Run { ..night, batch: "mon" }, longer) == (0, [5, 0, 1, 0, 4])
+    expect counts_after(Run { ..towns_on_folder, batch: "mon" }, longer) == (0, [5, 0, 1, 0, 4])
 
     tuesday = town_line(5, 34) + town_line(6, 30) + town_line(7, 70, kiruna)
-    expect counts_after(Run { ..night, batch: "tue", min_people: 3 }, tuesday) == (2, [])
-    expect counts_after(Run { ..night, batch: "tue" }, tuesday) == (0, [8, 6, 1, 0, 1])
+    expect counts_after(Run { ..towns_on_folder, batch: "tue", min_people: 3 }, tuesday) == (2, [])
+    expect counts_after(Run { ..towns_on_folder, batch: "tue" }, tuesday) == (0, [8, 6, 1, 0, 1])
 
     last = town_line(8, 41, kiruna)
       + town_line(9, 50, kiruna)
       + town_line(10, 60, kiruna)
       + town_line(11, 79, kiruna)
       + exact_line(12, 20, "Storgatan 12, 247 00 Lund", "Skolgatan 12, 754 00 Uppsala")
-    expect counts_after(Run { ..night, drain: true }, last) == (0, [13, 11, 1, 1, 0])
+    expect counts_after(Run { ..towns_on_folder, drain: true }, last) == (0, [13, 11, 1, 1, 0])
     expect routes() == [
       "6 people, 6 moves, 30-34, Uppsala län/Uppsala/Vaksala to Skåne län/Lund/Dalby",
       "5 people, 5 moves, 40-79, Norrbottens län to Skåne län",
@@ -674,7 +672,7 @@ test "a week of nights: a batch that grows, another, and a drain" {
 test "an address that crashes the resolver costs only its own report" {
   with_helpers(() => {
     input = "{town_line(1, 30)}\n{town_line(2, 31, "621 00 Visby")}{town_line(3, 32)}"
-    worker = Run { ..night, deadline: 168h, patience: 2s }.start(input)
+    worker = Run { ..towns_on_folder, deadline: 168h, patience: 2s }.start(input)
     expect worker.wait_for_exit(3s) == 1 and tally_in(worker.stdout()).waiting == 2
     expect worker.stderr().ends_with("moves: line 3 is withheld: its lookup failed\n")
   })
@@ -684,8 +682,8 @@ test "a shorter deadline applies at once to everything that waits" {
   with_helpers(() => {
     ages: List<Age> = [30, 33, 35, 37, 39]
     input = List.filled_by(5, at => town_line(at + 1, ages[at])).join("") + town_line(6, 70, kiruna)
-    expect counts_after(night, input) == (0, [6, 0, 0, 0, 6])
-    expect counts_after(Run { ..night, deadline: 1ms }, "") == (0, [6, 5, 0, 1, 0])
+    expect counts_after(towns_on_folder, input) == (0, [6, 0, 0, 0, 6])
+    expect counts_after(Run { ..towns_on_folder, deadline: 1ms }, "") == (0, [6, 5, 0, 1, 0])
     expect routes() == ["5 people, 5 moves, 30-39, Uppsala län/Uppsala to Skåne län/Lund"]
   })
 }
@@ -693,7 +691,7 @@ test "a shorter deadline applies at once to everything that waits" {
 test "a run that leaves out the nightly options keeps the reports waiting" {
   with_helpers(() => {
     input = List.filled_by(5, at => town_line(at, 20 * at)).join("")
-    expect counts_after(Run { ..night, deadline: 168h }, input) == (0, [5, 0, 0, 0, 5])
+    expect counts_after(Run { ..towns_on_folder, deadline: 168h }, input) == (0, [5, 0, 0, 0, 5])
     wait(1m)
     by_hand = Run { ..no_limits, resolver: "towns", state: "held" }.complete_well(withdrawal(1))
     expect routes() == [] and by_hand.waiting == 4
@@ -703,9 +701,9 @@ test "a run that leaves out the nightly options keeps the reports waiting" {
 test "--min-people and --max-waiting are as in the last run, if they're left out" {
   with_helpers(() => {
     input = town_line(1, 30) + town_line(2, 37)
-    expect counts_after(Run { ..night, min_people: 2, max_waiting: 2 }, input)
+    expect counts_after(Run { ..towns_on_folder, min_people: 2, max_waiting: 2 }, input)
       == (0, [2, 0, 0, 0, 2])
-    expect counts_after(Run { ..night, deadline: none }, town_line(3, 70, kiruna))
+    expect counts_after(Run { ..towns_on_folder, deadline: none }, town_line(3, 70, kiruna))
       == (0, [3, 2, 0, 0, 1])
     expect routes() == ["2 people, 2 moves, 30-39, Uppsala län/Uppsala to Skåne län/Lund"]
   })
@@ -742,9 +740,9 @@ test "leaving a limit out is the same as giving it as in the last run that wasn'
       }
 
       input = List.filled_by(rng.below(5), at => town_line(day * 5 + at, rng.below(131))).join("")
-      results = [full, brief].map(command => {
+      results = [full, brief].map(run => {
         earlier = routes().size
-        result = command.complete(input)
+        result = run.complete(input)
         (result.exit_code, result.stdout, copy routes()[earlier..])
       })
 

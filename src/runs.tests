@@ -27,9 +27,11 @@ pub const no_limits = Run { min_people: none, deadline: none }
 
 // The tickets' cases run like this. Each report is resolved at once, in the order of the input.
 pub const in_towns = Run { ..no_limits, resolver: "towns", resolvers: 1, deadline: 1h }
+pub const towns_on_folder = Run { ..in_towns, state: "held" }
 
-// Nothing comes due, so a report can only go out with others of its age.
-pub const nightly = Run { ..on_folder, batch: "mon", resolvers: 2, deadline: 100000h }
+// This is for repeating after a fault. Nothing comes due, so a report can only go out with others
+// of its age.
+pub const repeated = Run { ..on_folder, batch: "mon", resolvers: 2, deadline: 100000h }
 
 fn Run.arguments(self) -> Text {
   "run --resolver {@resolver} --publisher {@publisher}"

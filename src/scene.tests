@@ -101,17 +101,6 @@ pub fn with_helpers(scene: fn()) {
   scenarios.run(main.main, autostart: false, other_programs: fake_helper, scene)
 }
 
-// With this deadline, a report reaches another level every 10 s.
-pub fn command_line(
-  options: Str = "",
-  resolver: Str = "atlas",
-  publisher: Str = "feed",
-  min_people: Int = 2,
-) -> Text {
-  helpers = "--resolver {resolver} --publisher {publisher}"
-  "run {helpers} --min-people {min_people} --deadline 80s {options}"
-}
-
 pub const vaksala = "C/Uppsala/Vaksala/Storgatan"
 pub const gottsunda = "C/Uppsala/Gottsunda/Storgatan"
 pub const dalby = "M/Lund/Dalby/Skolgatan"

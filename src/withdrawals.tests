@@ -1,22 +1,17 @@
 // These tests give withdrawals to the real main, on a simulated machine.
 import random
 import server/scenarios {
-  CommandResult, HostProcess, count_files_containing, move_clock, power_loss, run_command,
-  set_disk_fault, start_command, wait,
+  CommandResult, count_files_containing, move_clock, power_loss, set_disk_fault, wait,
 }
 import ./report { Age }
+import ./runs { Run, in_memory, in_towns, towns_on_folder, repeated, no_limits, on_folder }
 import ./scene {
-  FakeFeed, Feed, command_line, exact_line, line_for, lookalikes, routes, summaries, tally_in,
-  town_line, with_helpers, withdrawal,
+  FakeFeed, Feed, exact_line, line_for, lookalikes, routes, summaries, tally_in, town_line,
+  with_helpers, withdrawal,
 }
 import ./desk
 
 with scenarios, Feed = FakeFeed {}
-
-fn run_in_towns(input: Str, options: Str = "") -> CommandResult {
-  helpers = "--resolver towns --publisher feed --resolvers 1"
-  run_command("run {helpers} --deadline 1h {options}", input: input)
-}
 
 // These people all look alike, and live apart.
 fn neighbors(people: [Size]) -> Text {
@@ -46,7 +41,8 @@ const kiruna = "981 00 Kiruna"
 
 test "a withdrawn report is no company for others" {
   with_helpers(() => {
-    expect run_in_towns(neighbors([1, 2, 3, 4]) + withdrawal(4) + neighbors([5])) == CommandResult {
+    input = neighbors([1, 2, 3, 4]) + withdrawal(4) + neighbors([5])
+    expect in_towns.complete(input) == CommandResult {
       stdout: tally(received: 5, published: 0, withdrawn: 1, no_company: 4),
       stderr: "moves: line 5 withdrew 1\n",
     }
@@ -58,7 +54,7 @@ test "a withdrawn report is no company for others" {
 test "the rest of the household isn't withdrawn" {
   with_helpers(() => {
     input = neighbors([1]) + town_line(2, 31, house: 1) + neighbors([3, 4])
-    result = run_in_towns(input + withdrawal(1) + neighbors([5, 6]))
+    result = in_towns.complete(input + withdrawal(1) + neighbors([5, 6]))
     expect result.exit_code == 0 and result.stdout == tally(received: 6, published: 5, withdrawn: 1)
     expect routes() == [five]
   })
@@ -68,7 +64,7 @@ test "a withdrawal takes all of a person's earlier reports, and not the correcti
   with_helpers(() => {
     onward = exact_line(1, 30, "Storgatan 1, 247 00 Lund", "Skolgatan 1, {kiruna}")
     mistaken = town_line(1, 30, kiruna) + neighbors([2]) + onward + neighbors([3])
-    expect run_in_towns("{mistaken}\n{withdrawal(1)}{neighbors([1, 4, 5])}") == CommandResult {
+    expect in_towns.complete("{mistaken}\n{withdrawal(1)}{neighbors([1, 4, 5])}") == CommandResult {
       stdout: tally(received: 7, published: 5, withdrawn: 2),
       stderr: "moves: line 6 withdrew 2\n",
     }
@@ -79,7 +75,7 @@ test "a withdrawal takes all of a person's earlier reports, and not the correcti
 
 test "a withdrawal that matches nobody is counted, and spares a later report" {
   with_helpers(() => {
-    expect run_in_towns(withdrawal(5) + neighbors([1, 2, 3, 4, 5])) == CommandResult {
+    expect in_towns.complete(withdrawal(5) + neighbors([1, 2, 3, 4, 5])) == CommandResult {
       stdout: tally(received: 5, published: 5, withdrawn: 0),
       stderr: "moves: line 1 withdrew 0\n",
     }
@@ -90,7 +86,7 @@ test "a bad withdrawal is invalid, and a good one's other fields are ignored" {
   with_helpers(() => {
     bad = [`{"withdraw":"1"}`, `{"withdraw":-1}`, `{"withdraw":null}`].join("\n")
     mixed = neighbors([1]).replace("}", `,"withdraw":2}`)
-    result = run_in_towns("{neighbors([1, 2])}{bad}\n{mixed}")
+    result = in_towns.complete("{neighbors([1, 2])}{bad}\n{mixed}")
     expect result.stdout
       == tally(received: 5, published: 0, withdrawn: 1, invalid: 3, no_company: 1)
     expect result.exit_code == 1 and result.stderr.ends_with("moves: line 6 withdrew 1\n")
@@ -102,7 +98,7 @@ test "a withdrawal reaches earlier runs, and a batch that's repeated doesn't rep
     monday = neighbors([1, 2, 3, 4, 5])
       + town_line(6, 70, kiruna)
       + exact_line(7, 20, "Storgatan 7, 247 00 Lund", "Skolgatan 7, 754 00 Uppsala")
-    expect run_in_towns(monday, "--state held --batch mon") == CommandResult {
+    expect Run { ..towns_on_folder, batch: "mon" }.complete(monday) == CommandResult {
       stdout: `{"received":7,"published":5,"withheld":0,"withheld_because":{"invalid":0,`
         + `"unknown_address":0,"lookup_failed":0,"no_company":0,"stopped":0},"waiting":2}`
         + "\n",
@@ -110,22 +106,22 @@ test "a withdrawal reaches earlier runs, and a batch that's repeated doesn't rep
 
     correction = exact_line(6, 70, "Storgatan 6, {kiruna}", "Skolgatan 6, 754 00 Uppsala")
     tuesday = withdrawal(1) + withdrawal(6) + correction
-    expect run_in_towns(tuesday, "--state held --batch tue") == CommandResult {
+    expect Run { ..towns_on_folder, batch: "tue" }.complete(tuesday) == CommandResult {
       stdout: tally(received: 8, published: 5, withdrawn: 1, withdrawals: 2, waiting: 2),
       stderr: "moves: line 1 withdrew 0\nmoves: line 2 withdrew 1\n",
     }
 
-    longer = run_in_towns(tuesday + withdrawal(7), "--state held --batch tue")
+    longer = Run { ..towns_on_folder, batch: "tue" }.complete(tuesday + withdrawal(7))
     expect longer.stdout
       == tally(received: 8, published: 5, withdrawn: 2, withdrawals: 3, waiting: 1)
     expect longer.exit_code == 0 and longer.stderr.lines()[1..] == ["moves: line 4 withdrew 1"]
-    expect run_in_towns("", "--state held").stdout == longer.stdout and routes() == [five]
+    expect towns_on_folder.complete().stdout == longer.stdout and routes() == [five]
   })
 }
 
 test "a report that's withdrawn during its lookup doesn't hold up the ones behind it" {
   with_helpers(() => {
-    worker = start_command(command_line("--resolvers 1", resolver: "picky"))
+    worker = Run { resolvers: 1, resolver: "picky" }.start()
     worker.type_text(line_for(9, 30, each("Atlantis", scene.gottsunda)) + line_for(1, 30))
     wait(each(0s, 500ms, 1500ms))
     worker.type_text(withdrawal(9) + line_for(2, 30))
@@ -138,7 +134,7 @@ test "a report that's withdrawn during its lookup doesn't hold up the ones behin
 
 test "a report that's withdrawn before its turn isn't looked up, and no other lookup is cut short" {
   with_helpers(() => {
-    worker = start_command(command_line("--resolvers 2"))
+    worker = Run { resolvers: 2 }.start()
     worker.type_text(lookalikes(2) + line_for(9, 30))
     wait(1500ms)
     worker.type_text(withdrawal(9))
@@ -150,7 +146,7 @@ test "a report that's withdrawn before its turn isn't looked up, and no other lo
 
 test "a resolver that's about to answer isn't restarted for a withdrawal" {
   with_helpers(() => {
-    worker = start_command(command_line("--resolvers 1"))
+    worker = Run { resolvers: 1 }.start()
     worker.type_text(line_for(9, 30))
     wait(1500ms)
     worker.type_text(withdrawal(9) + line_for(9, 31))
@@ -162,13 +158,13 @@ test "a resolver that's about to answer isn't restarted for a withdrawal" {
 
 test "a lookup that an earlier run left unfinished can be withdrawn" {
   with_helpers(() => {
-    command = command_line("--state held --grace 1s", resolver: "silent")
-    worker = start_command(command)
+    run = Run { ..on_folder, grace: 1s, resolver: "silent" }
+    worker = run.start()
     worker.type_text(line_for(9, 30))
     wait(2s)
     worker.signal(each(:term, :kill))
     wait(2s)
-    next = start_command(command, piped_input: withdrawal(9).bytes)
+    next = run.start(withdrawal(9))
     expect next.wait_for_exit(1500ms) == 0
     expect next.stdout() == tally(received: 1, published: 0, withdrawn: 1, waiting: 0)
   })
@@ -176,7 +172,7 @@ test "a lookup that an earlier run left unfinished can be withdrawn" {
 
 test "once a withdrawal is logged, no kill or power cut lets its report be published" {
   with_helpers(() => {
-    worker = start_command(command_line("--state held"))
+    worker = on_folder.start()
     worker.type_text(line_for(1, 52) + line_for(2, 57))  // They look alike at 20 s.
     wait(5s)
     worker.type_text(withdrawal(1))
@@ -187,14 +183,14 @@ test "once a withdrawal is logged, no kill or power cut lets its report be publi
     expect worker.stderr() == "moves: line 3 withdrew 1\n"
     if each(true, false) { worker.signal(:kill) } else { power_loss() }
     wait(1h)
-    expect run_command(command_line("--state held")).stdout
+    expect on_folder.complete().stdout
       == tally(received: 2, published: 0, withdrawn: 1, no_company: 1, waiting: 0)
   })
 }
 
 test "a withdrawal that comes during a slow save waits for its own" {
   with_helpers(() => {
-    worker = start_command(command_line("--state held"))
+    worker = on_folder.start()
     wait(1s)
     set_disk_fault(:slow(5s))
     for person in 0..2 {
@@ -212,7 +208,7 @@ test "a withdrawal that comes during a slow save waits for its own" {
 
 test "a withdrawal that can't be saved isn't logged" {
   with_helpers(() => {
-    worker = start_command(command_line("--state held"))
+    worker = on_folder.start()
     wait(1s)
     set_disk_fault(:error)
     worker.type_text(withdrawal(1))
@@ -222,15 +218,14 @@ test "a withdrawal that can't be saved isn't logged" {
 
 // Leaves a group of people 0 and 1 unconfirmed, and the reports in `behind` in the folder.
 fn stall_with(behind: Str) {
-  stalled = command_line("--state held --resolvers 1 --patience 9s", publisher: "silent")
-  expect tally_in(run_command(stalled, input: lookalikes(2) + behind).stdout).unconfirmed?.moves
-    == 2
+  stalled = Run { ..on_folder, resolvers: 1, patience: 9s, publisher: "silent" }
+  expect tally_in(stalled.complete(lookalikes(2) + behind).stdout).unconfirmed?.moves == 2
 }
 
 test "a withdrawal is too late for an unconfirmed group, which is sent again unchanged" {
   with_helpers(() => {
     stall_with("")
-    expect run_command(command_line("--state held"), input: withdrawal(0)) == CommandResult {
+    expect on_folder.complete(withdrawal(0)) == CommandResult {
       stdout: tally(received: 2, published: 2, withdrawn: 0, waiting: 0),
       stderr: "moves: line 1 withdrew 0\n",
     }
@@ -239,7 +234,7 @@ test "a withdrawal is too late for an unconfirmed group, which is sent again unc
 
 test "a group that's waiting its turn breaks up, and the rest go out with the correction" {
   with_helpers(() => {
-    worker = start_command(command_line(each("", "--state held"), publisher: "forgetful"))
+    worker = Run { ..each(in_memory, on_folder), publisher: "forgetful" }.start()
     worker.type_text(lookalikes(2))
     wait(3s)
     worker.type_text(line_for(7, 50) + line_for(8, 50))
@@ -256,11 +251,11 @@ test "a kept group goes out without a withdrawn report, but only if it's still a
     couple = line_for(7, 50) + exact_line(8, 50, "{scene.vaksala} 7", scene.dalby)
     stall_with(couple + line_for(9, 50))
     (person, moves, waiting) = each<(Size, List<Int>, Int)>((7, [2, 2], 0), (9, [2], 2))
-    worker = start_command(command_line("--state held", publisher: "forgetful"))
+    worker = Run { ..on_folder, publisher: "forgetful" }.start()
     worker.type_text(withdrawal(person))
     wait(1s)
     worker.signal(:kill)
-    expect run_command(command_line("--state held")).stdout
+    expect on_folder.complete().stdout
       == tally(received: 5, published: moves.sum(), withdrawn: 1, waiting: waiting)
     expect Feed.groups().map(group => Int(group.moves)) == moves
   })
@@ -271,19 +266,18 @@ test "withdrawals at the top of the input act before what has come due" {
     ages: List<Age> = [30, 31, 33, 35, 37, 39]
     monday =
       List.filled_by(6, at => town_line(at + 1, ages[at])).join("") + town_line(7, 70, kiruna)
-    expect tally_in(run_in_towns(monday, "--state held --batch mon").stdout).waiting == 7
+    expect Run { ..towns_on_folder, batch: "mon" }.complete_well(monday).waiting == 7
 
-    helpers = "--resolver towns --publisher feed --resolvers 1"
     tuesday = "{withdrawal(1)}\nnot a report\n{withdrawal(7)}"
-    result = run_command("run {helpers} --state held --deadline 1ms --batch tue", input: tuesday)
+    result = Run { ..towns_on_folder, deadline: 1ms, batch: "tue" }.complete(tuesday)
     expect result.exit_code == 1
       and result.stdout
         == tally(received: 8, published: 5, withdrawn: 2, withdrawals: 2, invalid: 1, waiting: 0)
     expect routes() == ["5 people, 5 moves, 30-39, Uppsala län/Uppsala to Skåne län/Lund"]
 
     // The deadline of 1 ms is remembered, and ends a lookup long before --patience.
-    broken = "run --resolver crashing --publisher feed --state held --batch wed"
-    wednesday = start_command(broken, piped_input: town_line(8, 40).bytes)
+    broken = Run { ..no_limits, resolver: "crashing", state: "held", batch: "wed" }
+    wednesday = broken.start(town_line(8, 40))
     expect wednesday.wait_for_exit(1s) == 1 and tally_in(wednesday.stdout()).withheld == 4
     expect wednesday.stderr().contains("moves: line 1 is withheld: its lookup failed")
   })
@@ -293,10 +287,10 @@ test "no canceled move is published, though more crowds have come due than the b
   set_time_limit(120s)
   with_helpers(() => {
     pairs = List.filled_by(220, at => line_for(at, 50 + 5 * (at % 2), "County {at / 2}/U/V/S"))
-    command = command_line("--state held --resolvers 50").replace("80s", "168h")
-    expect tally_in(run_command(command, input: pairs.join("")).stdout).waiting == 220
+    run = Run { ..on_folder, resolvers: 50, deadline: 168h }
+    expect tally_in(run.complete(pairs.join("")).stdout).waiting == 220
     move_clock(48h)
-    result = run_command(command, input: List.filled_by(110, at => withdrawal(2 * at)).join(""))
+    result = run.complete(List.filled_by(110, at => withdrawal(2 * at)).join(""))
     expect Feed.groups().size == 0
     expect result.stdout
       == tally(received: 220, published: 0, withdrawn: 110, withdrawals: 110, waiting: 110)
@@ -311,10 +305,15 @@ test "a withdrawal at the top takes back every report that no earlier run sent o
   set_time_limit(120s)
   with_helpers(() => {
     var rng = random.new(seed), open = List.filled(8, 0), earlier = ""
-    first = start_command(
-      command_line("--state held --batch mon --resolvers 20", "picky", "silent")
-        .replace("80s", "1h")
-    )
+    first = Run {
+      ..on_folder,
+      batch: "mon",
+      resolvers: 20,
+      resolver: "picky",
+      publisher: "silent",
+      deadline: 1h,
+    }.start()
+
     first.type_text(lookalikes(2))
     wait(3s)
     for house in 0..rng.below(16) {
@@ -329,8 +328,9 @@ test "a withdrawal at the top takes back every report that no earlier run sent o
     first.signal(:kill)
     move_clock(20m * rng.below(5))
 
-    limit = ["", "--max-waiting 2", "--deadline 1ms"][rng.below(3)]
-    next = start_command("run --resolver towns --publisher feed --state held --batch mon {limit}")
+    again = Run { ..no_limits, resolver: "towns", state: "held", batch: "mon" }
+    choices = [again, Run { ..again, max_waiting: 2 }, Run { ..again, deadline: 1ms }]
+    next = choices[rng.below(3)].start()
     next.type_text(lookalikes(2) + earlier)
     var line_number = 2 + earlier.lines().size, receipts = List<Text>()
     for _ in 0..rng.below(8) {
@@ -352,14 +352,14 @@ test "a withdrawal at the top takes back every report that no earlier run sent o
 
 // Leaves the reports of people 1 and 2 in the folder, overdue.
 fn leave_overdue_pair() {
-  _ = run_command(command_line("--state held"), input: line_for(1, 52) + line_for(2, 57))
+  _ = on_folder.complete(line_for(1, 52) + line_for(2, 57))
   move_clock(1h)
 }
 
 test "the top ends at a new report, at the input's end, or after a second of waiting in all" {
   with_helpers(() => {
     leave_overdue_pair()
-    worker = start_command(command_line("--state held"))
+    worker = on_folder.start()
     for _ in 0..3 {
       wait(200ms)
       worker.type_text(withdrawal(9) + "\nnonsense\n")
@@ -386,14 +386,14 @@ test "a withdrawal is at the top even with no line ending, but not after a new r
   with_helpers(() => {
     leave_overdue_pair()
     (earlier, withdrawn) = each(("", 1), (line_for(9, 90), 0))
-    result = run_command(command_line("--state held"), input: earlier + withdrawal(1).trim())
+    result = on_folder.complete(earlier + withdrawal(1).trim())
     expect result.stderr.ends_with("withdrew {withdrawn}\n")
   })
 }
 
 test "a line that's half read when the top's time is up is still read whole" {
   with_helpers(() => {
-    worker = start_command(command_line("--state held"))
+    worker = on_folder.start()
     worker.type_text(withdrawal(1)[..5])
     wait(2s)
     worker.type_text(withdrawal(1)[5..])
@@ -405,8 +405,8 @@ test "a line that's half read when the top's time is up is still read whole" {
 test "a run that's stopped at the top leaves the reports for the withdrawals that it didn't read" {
   with_helpers(() => {
     leave_overdue_pair()
-    command = command_line("--state held --batch tue")
-    worker = start_command(command)
+    run = Run { ..on_folder, batch: "tue" }
+    worker = run.start()
     worker.type_text(withdrawal(9))
     wait(500ms)
     match each("signal", "signal and end", "failed read") {
@@ -423,7 +423,7 @@ test "a run that's stopped at the top leaves the reports for the withdrawals tha
     }
 
     expect worker.wait_for_exit(200ms) is not none and tally_in(worker.stdout()).waiting == 2
-    expect run_command(command, input: withdrawal(9) + withdrawal(1)).stdout
+    expect run.complete(withdrawal(9) + withdrawal(1)).stdout
       == tally(received: 2, published: 0, withdrawn: 1, withdrawals: 2, no_company: 1, waiting: 0)
   })
 }
@@ -431,7 +431,7 @@ test "a run that's stopped at the top leaves the reports for the withdrawals tha
 test "at the top, an unconfirmed group is sent again at once, and the one behind it waits" {
   with_helpers(() => {
     stall_with(line_for(7, 50) + line_for(8, 50))
-    worker = start_command(command_line("--state held"))
+    worker = on_folder.start()
     wait(800ms)
     expect summaries() == ["2 aged 30-34 from Vaksala"]
     if each(true, false) {
@@ -447,19 +447,13 @@ test "at the top, an unconfirmed group is sent again at once, and the one behind
 test "the top is read however many groups an earlier run left" {
   set_time_limit(120s)
   with_helpers(() => {
-    stalled = command_line("--state held --patience 2m", publisher: "silent")
-    earlier = tally_in(run_command(stalled, input: lookalikes(300)).stdout)
+    stalled = Run { ..on_folder, patience: 2m, publisher: "silent" }
+    earlier = tally_in(stalled.complete(lookalikes(300)).stdout)
     expect (earlier.waiting else 0) >= desk.max_backlog * 2
-    result = run_command(stalled, input: List.filled_by(300, at => withdrawal(at)).join(""))
+    result = stalled.complete(List.filled_by(300, at => withdrawal(at)).join(""))
     later = tally_in(result.stdout)
     expect later.waiting == 0 and later.withheld_because.withdrawn == earlier.waiting
   })
-}
-
-// Nothing comes due, so a report can only go out with others of its age.
-fn nightly(publisher: Str = "feed") -> Text {
-  command_line("--state held --batch mon --resolvers 2", publisher: publisher)
-    .replace("80s", "100000h")
 }
 
 // For each age there's a mistaken report, its correction and a lookalike. Then come pairs whose
@@ -476,7 +470,7 @@ fn corrections(count: Size) -> Text {
 
 // Repeats the command. `logs` is what the earlier tries logged.
 fn expect_no_withdrawn_report_in_feed(count: Size, logs: Str) {
-  result = run_command(nightly(), input: corrections(count))
+  result = repeated.complete(corrections(count))
   ages = Feed.groups().map(group => Int(group.min_age))
   expect Feed.groups().all(group => group.moves == 2) and Set.of(ages).size == ages.size
   expect every at in 0..count { ages.has(5 * at) }
@@ -501,7 +495,7 @@ fn expect_no_withdrawn_report_in_feed(count: Size, logs: Str) {
 test "whatever fails, repeating the command withdraws once, and publishes nothing withdrawn" {
   set_time_limit(120s)
   with_helpers(() => {
-    first = simulate(() => run_command(nightly(), input: corrections(1)))
+    first = simulate(() => repeated.complete(corrections(1)))
     if each(false, true) { power_loss() }
     expect_no_withdrawn_report_in_feed(1, first.stderr)
   })
@@ -513,7 +507,8 @@ test "however often a worker is stopped, nothing that's withdrawn is published" 
     var rng = random.new(seed), logs = ""
     input = corrections(3)
     for _ in 0..rng.between(1, 8) {
-      worker = start_command(nightly(["feed", "forgetful", "silent"][rng.below(3)]) + " --grace 3s")
+      publisher = ["feed", "forgetful", "silent"][rng.below(3)]
+      worker = Run { ..repeated, publisher, grace: 3s }.start()
       worker.type_text(input[..min(rng.below(input.size * 2), input.size)])
       wait(100ms * rng.below(150))
       match rng.below(3) {
