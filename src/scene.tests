@@ -97,6 +97,9 @@ fn keep(line: [u8]) -> Text {
   json.encode(Acknowledgment { ack: release.id })
 }
 
+// This is for the commands that run no helpers.
+pub fn with_tool(scene: fn()) { scenarios.run(main.main, autostart: false, scene) }
+
 pub fn with_helpers(scene: fn()) {
   scenarios.run(main.main, autostart: false, other_programs: fake_helper, scene)
 }
