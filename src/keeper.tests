@@ -9,10 +9,12 @@ import server/scenarios {
 }
 import ./ledger { Tally, Withheld }
 import ./report { Age }
-import ./runs { Run, in_memory, in_towns, towns_on_folder, repeated, no_limits, on_folder }
-import ./scene {
-  FakeFeed, Feed, dalby, exact_line, line_for, lookalikes, routes, summaries, tally_in, town_line,
-  withdrawal, vaksala, with_helpers,
+import ./scenarios/helpers/runs {
+  Run, in_memory, in_towns, towns_on_folder, repeated, no_limits, on_folder,
+}
+import ./scenarios/helpers/scene { FakeFeed, Feed, routes, summaries, tally_in, with_helpers }
+import ./scenarios/helpers/lines {
+  dalby, exact_line, kiruna, line_for, lookalikes, town_line, vaksala, withdrawal,
 }
 
 with scenarios, Feed = FakeFeed {}
@@ -631,8 +633,6 @@ test "however often a worker is stopped, repeating the command publishes each re
     expect_each_pair_once(5)
   })
 }
-
-const kiruna = "981 00 Kiruna"
 
 // Gives the exit code, and the tally's received, published, invalid, no_company and waiting.
 fn counts_after(run: Run, input: Str) -> (Int, List<Int>) {

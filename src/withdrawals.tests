@@ -4,10 +4,12 @@ import server/scenarios {
   CommandResult, count_files_containing, move_clock, power_loss, set_disk_fault, wait,
 }
 import ./report { Age }
-import ./runs { Run, in_memory, in_towns, towns_on_folder, repeated, no_limits, on_folder }
-import ./scene {
-  FakeFeed, Feed, exact_line, line_for, lookalikes, routes, summaries, tally_in, town_line,
-  with_helpers, withdrawal,
+import ./scenarios/helpers/runs {
+  Run, in_memory, in_towns, towns_on_folder, repeated, no_limits, on_folder,
+}
+import ./scenarios/helpers/scene { FakeFeed, Feed, routes, summaries, tally_in, with_helpers }
+import ./scenarios/helpers/lines {
+  dalby, exact_line, gottsunda, kiruna, line_for, lookalikes, town_line, vaksala, withdrawal,
 }
 import ./desk
 
@@ -37,7 +39,6 @@ fn tally(
 }
 
 const five = "5 people, 5 moves, 30-34, Uppsala län/Uppsala/Vaksala to Skåne län/Lund/Dalby"
-const kiruna = "981 00 Kiruna"
 
 test "a withdrawn report is no company for others" {
   with_helpers(() => {
@@ -122,7 +123,7 @@ test "a withdrawal reaches earlier runs, and a batch that's repeated doesn't rep
 test "a report that's withdrawn during its lookup doesn't hold up the ones behind it" {
   with_helpers(() => {
     worker = Run { resolvers: 1, resolver: "picky" }.start()
-    worker.type_text(line_for(9, 30, each("Atlantis", scene.gottsunda)) + line_for(1, 30))
+    worker.type_text(line_for(9, 30, each("Atlantis", gottsunda)) + line_for(1, 30))
     wait(each(0s, 500ms, 1500ms))
     worker.type_text(withdrawal(9) + line_for(2, 30))
     worker.close_input()
@@ -248,7 +249,7 @@ test "a group that's waiting its turn breaks up, and the rest go out with the co
 
 test "a kept group goes out without a withdrawn report, but only if it's still a crowd" {
   with_helpers(() => {
-    couple = line_for(7, 50) + exact_line(8, 50, "{scene.vaksala} 7", scene.dalby)
+    couple = line_for(7, 50) + exact_line(8, 50, "{vaksala} 7", dalby)
     stall_with(couple + line_for(9, 50))
     (person, moves, waiting) = each<(Size, List<Int>, Int)>((7, [2, 2], 0), (9, [2], 2))
     worker = Run { ..on_folder, publisher: "forgetful" }.start()
@@ -318,8 +319,8 @@ test "a withdrawal at the top takes back every report that no earlier run sent o
     wait(3s)
     for house in 0..rng.below(16) {
       person = rng.between(2, 7)
-      origin = if rng.chance(0.2) { "Atlantis" } else { "{scene.vaksala} {house}" }
-      earlier += exact_line(person, rng.between(40, 69), origin, scene.dalby)
+      origin = if rng.chance(0.2) { "Atlantis" } else { "{vaksala} {house}" }
+      earlier += exact_line(person, rng.between(40, 69), origin, dalby)
       open[person] += 1
     }
 

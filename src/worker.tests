@@ -4,10 +4,10 @@ import unix
 import server/scenarios { CommandResult, wait }
 import ./ledger { Withheld }
 import ./report { Age, Person, Report }
-import ./runs { Run, in_memory, no_limits }
-import ./scene {
-  FakeFeed, Feed, dalby, exact_line, gottsunda, line_for, lookalikes, summaries, tally_in, vaksala,
-  with_helpers,
+import ./scenarios/helpers/runs { Run, in_memory, no_limits }
+import ./scenarios/helpers/scene { FakeFeed, Feed, routes, summaries, tally_in, with_helpers }
+import ./scenarios/helpers/lines {
+  dalby, exact_line, gottsunda, jukkasjarvi, line_for, lookalikes, vaksala,
 }
 
 with scenarios, Feed = FakeFeed {}
@@ -175,11 +175,9 @@ test "--min-people sets the size of a crowd, in the drain too" {
   })
 }
 
-const kiruna = "BD/Kiruna/Jukkasjärvi/Storgatan"
-
 fn family() -> Text {
   ages: List<Age> = [38, 36, 9, 7, 3]
-  List.filled_by(ages.size, at => exact_line(at + 1, ages[at], "{kiruna} 1", dalby)).join("")
+  List.filled_by(ages.size, at => exact_line(at + 1, ages[at], "{jukkasjarvi} 1", dalby)).join("")
 }
 
 test "a family is no crowd" {
@@ -203,26 +201,27 @@ fn outcome_of(input: Str, min_people: Int, max_waiting: Int? = none) -> (List<Te
   (groups, tally.withheld)
 }
 
-fn neighbors(ages: [Age]) -> Text {
-  List.filled_by(ages.size, at => line_for(10 + at, ages[at], kiruna)).join("")
+// These people make the same move as the family, each from a house of their own.
+fn singles_aged(ages: [Age]) -> Text {
+  List.filled_by(ages.size, at => line_for(10 + at, ages[at], jukkasjarvi)).join("")
 }
 
 test "a family and three other households are no crowd of five" {
   with_helpers(() => {
-    expect outcome_of(family() + neighbors([25, 31, 33]), 5) == ([], 8)
+    expect outcome_of(family() + singles_aged([25, 31, 33]), 5) == ([], 8)
   })
 }
 
 test "a family goes out whole with four other households" {
   with_helpers(() => {
-    input = family() + neighbors([19, 25, 31, 33])
+    input = family() + singles_aged([19, 25, 31, 33])
     expect outcome_of(input, 5) == (["9 people, 9 moves, 0-39"], 0)
   })
 }
 
 test "parents may be published while their children are withheld" {
   with_helpers(() => {
-    input = family() + neighbors([22, 25, 31, 33])
+    input = family() + singles_aged([22, 25, 31, 33])
     expect outcome_of(input, 5) == (["6 people, 6 moves, 20-39"], 3)
   })
 }

@@ -5,7 +5,7 @@ import server/scenarios {
   CommandResult, HostProcess, becomes_true, check_concurrent, main_host, wait, power_loss,
   read_file, read_file_bytes, run_command, start_command, write_file,
 }
-import ../scene { with_tool }
+import ../scenarios/helpers/scene { with_tool }
 
 with scenarios
 

@@ -1,6 +1,6 @@
 import server/scenarios { run_command }
 import ../report
-import ../scene { with_tool }
+import ../scenarios/helpers/scene { with_tool }
 
 with scenarios
 

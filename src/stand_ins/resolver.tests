@@ -1,5 +1,5 @@
 import server/scenarios { run_command }
-import ../scene { with_tool }
+import ../scenarios/helpers/scene { with_tool }
 
 with scenarios
 

@@ -1,6 +1,6 @@
 // How the scenarios run `moves run`.
 import server/scenarios { CommandResult, HostProcess, run_command, start_command }
-import ./ledger { Tally }
+import ../../ledger { Tally }
 import ./scene { tally_in }
 
 // A command line. An option that's none is left out of it.

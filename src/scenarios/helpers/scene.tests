@@ -4,11 +4,11 @@ import io
 import json
 import tasks
 import server/scenarios
-import ./group { Acknowledgment, Release }
-import ./ledger { Tally }
-import ./lookup { Answer, Question }
-import ./main
-import ./report { Age, Area, Person, Report }
+import ../../group { Acknowledgment, Release }
+import ../../ledger { Tally }
+import ../../lookup { Answer, Question }
+import ../../main
+import ../../report { Area }
 
 // The planners' side of things.
 pub shared port Feed = FakeFeed { receive, groups, deliveries }
@@ -104,45 +104,16 @@ pub fn with_helpers(scene: fn()) {
   scenarios.run(main.main, autostart: false, other_programs: fake_helper, scene)
 }
 
-pub const vaksala = "C/Uppsala/Vaksala/Storgatan"
-pub const gottsunda = "C/Uppsala/Gottsunda/Storgatan"
-pub const dalby = "M/Lund/Dalby/Skolgatan"
-
-pub fn exact_line(person: Person, age: Age, origin: Str, destination: Str) -> Text {
-  json.encode(Report { person, age, origin, destination }) + "\n"
-}
-
-// A report of someone who lives alone, in a house of their own on the street `origin`.
-pub fn line_for(person: Person, age: Age, origin: Str = vaksala, destination: Str = dalby) -> Text {
-  exact_line(person, age, "{origin} {person}", destination)
-}
-
-// Someone moves from their own house in a town, to one in Lund.
-pub fn town_line(
-  person: Person,
-  age: Age,
-  town: Str = "754 00 Uppsala",
-  house: Int? = none,
-) -> Text {
-  number = house else person
-  exact_line(person, age, "Storgatan {number}, {town}", "Skolgatan {number}, 247 00 Lund")
-}
-
-pub fn withdrawal(person: Person) -> Text { `{"withdraw":` + "{person}}\n" }
-
-// Reports that pair off at once.
-pub fn lookalikes(count: Size) -> Text {
-  List.filled_by(count, person => line_for(person, 30)).join("")
-}
-
 pub fn tally_in(stdout: Str) -> Tally { json.decode<Tally>(stdout) }
 
+// Each group in the feed, in short.
 pub fn summaries() -> List<Text> {
   Feed.groups().map(group => {
     "{group.people} aged {group.min_age}-{group.max_age} from {group.origin.last() else "Sweden"}"
   })
 }
 
+// Each group in the feed, in full.
 pub fn routes() -> List<Text> {
   Feed.groups().map(group => {
     counts = "{group.people} people, {group.moves} moves, {group.min_age}-{group.max_age}"
