@@ -12,6 +12,7 @@ import ./report { Age }
 import ./scenarios/helpers/runs {
   Run, in_memory, in_towns, towns_on_folder, repeated, no_limits, on_folder,
 }
+import ./scenarios/helpers/checks { counts_after, expect_refusal, skipped }
 import ./scenarios/helpers/scene { FakeFeed, Feed, routes, summaries, tally_in, with_helpers }
 import ./scenarios/helpers/lines {
   dalby, exact_line, kiruna, line_for, lookalikes, town_line, vaksala, withdrawal,
@@ -253,14 +254,6 @@ test "an address leaves the folder within a minute of its report, and before the
   })
 }
 
-fn expect_refusal(run: Run, reason: Str) {
-  files = main_host().edit_disk(disk => copy disk.files)
-  reads = Stdin.read.calls.size
-  result = run.complete(lookalikes(2))
-  expect result.exit_code == 2 and result.stdout == "" and result.stderr.contains(reason)
-  expect main_host().edit_disk(disk => copy disk.files) == files and Stdin.read.calls.size == reads
-}
-
 test "a folder that another worker is using is refused, unless that one was killed" {
   with_helpers(() => {
     first = on_folder.start()
@@ -402,10 +395,6 @@ test "--drain and --batch are refused without --state" {
     (run, name) = each((Run { drain: true }, "--drain"), (Run { batch: "mon" }, "--batch"))
     expect_refusal(run, "{name} needs --state")
   })
-}
-
-fn skipped(count: Int) -> Text {
-  "moves: skipped {count} of the batch's lines, which an earlier run received\n"
 }
 
 test "a batch skips as many lines as were received, whatever they say, and not blank ones" {
@@ -632,17 +621,6 @@ test "however often a worker is stopped, repeating the command publishes each re
 
     expect_each_pair_once(5)
   })
-}
-
-// Gives the exit code, and the tally's received, published, invalid, no_company and waiting.
-fn counts_after(run: Run, input: Str) -> (Int, List<Int>) {
-  result = run.complete(input)
-  if result.stdout.is_empty() { return (result.exit_code, []) }
-  Tally { received, withdrawals, published, withheld, withheld_because, waiting, unconfirmed } =
-    tally_in(result.stdout)
-  Withheld { invalid, no_company, .. } = withheld_because
-  expect withheld == invalid + no_company and unconfirmed is none and withdrawals is none
-  (result.exit_code, [received, published, invalid, no_company, waiting else panic("it's kept")])
 }
 
 test "a week of nights: a batch that grows, another, and a drain" {

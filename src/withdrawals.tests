@@ -5,8 +5,9 @@ import server/scenarios {
 }
 import ./report { Age }
 import ./scenarios/helpers/runs {
-  Run, in_memory, in_towns, towns_on_folder, repeated, no_limits, on_folder,
+  Run, in_memory, in_towns, towns_on_folder, repeated, stall_with, no_limits, on_folder,
 }
+import ./scenarios/helpers/checks { tally_line }
 import ./scenarios/helpers/scene { FakeFeed, Feed, routes, summaries, tally_in, with_helpers }
 import ./scenarios/helpers/lines {
   dalby, exact_line, gottsunda, kiruna, line_for, lookalikes, town_line, vaksala, withdrawal,
@@ -20,31 +21,13 @@ fn neighbors(people: [Size]) -> Text {
   people.map(person => town_line(person, 30 + (person + 4) % 5)).join("")
 }
 
-// The exact line of a tally that has had a withdrawal.
-fn tally(
-  received: Int,
-  published: Int,
-  withdrawn: Int,
-  withdrawals: Int = 1,
-  invalid: Int = 0,
-  no_company: Int = 0,
-  waiting: Int? = none,
-) -> Text {
-  counts = "\"received\":{received},\"withdrawals\":{withdrawals},\"published\":{published}"
-  withheld = "\"withheld\":{invalid + no_company + withdrawn}"
-  reasons = "\"invalid\":{invalid},\"unknown_address\":0,\"lookup_failed\":0,"
-    + "\"no_company\":{no_company},\"stopped\":0,\"withdrawn\":{withdrawn}"
-  kept = waiting.map(count => ",\"waiting\":{count}") else ""
-  "\{{counts},{withheld},\"withheld_because\":\{{reasons}}{kept}}\n"
-}
-
 const five = "5 people, 5 moves, 30-34, Uppsala län/Uppsala/Vaksala to Skåne län/Lund/Dalby"
 
 test "a withdrawn report is no company for others" {
   with_helpers(() => {
     input = neighbors([1, 2, 3, 4]) + withdrawal(4) + neighbors([5])
     expect in_towns.complete(input) == CommandResult {
-      stdout: tally(received: 5, published: 0, withdrawn: 1, no_company: 4),
+      stdout: tally_line(received: 5, published: 0, withdrawn: 1, no_company: 4),
       stderr: "moves: line 5 withdrew 1\n",
     }
 
@@ -56,7 +39,8 @@ test "the rest of the household isn't withdrawn" {
   with_helpers(() => {
     input = neighbors([1]) + town_line(2, 31, house: 1) + neighbors([3, 4])
     result = in_towns.complete(input + withdrawal(1) + neighbors([5, 6]))
-    expect result.exit_code == 0 and result.stdout == tally(received: 6, published: 5, withdrawn: 1)
+    expect result.exit_code == 0
+      and result.stdout == tally_line(received: 6, published: 5, withdrawn: 1)
     expect routes() == [five]
   })
 }
@@ -66,7 +50,7 @@ test "a withdrawal takes all of a person's earlier reports, and not the correcti
     onward = exact_line(1, 30, "Storgatan 1, 247 00 Lund", "Skolgatan 1, {kiruna}")
     mistaken = town_line(1, 30, kiruna) + neighbors([2]) + onward + neighbors([3])
     expect in_towns.complete("{mistaken}\n{withdrawal(1)}{neighbors([1, 4, 5])}") == CommandResult {
-      stdout: tally(received: 7, published: 5, withdrawn: 2),
+      stdout: tally_line(received: 7, published: 5, withdrawn: 2),
       stderr: "moves: line 6 withdrew 2\n",
     }
 
@@ -77,7 +61,7 @@ test "a withdrawal takes all of a person's earlier reports, and not the correcti
 test "a withdrawal that matches nobody is counted, and spares a later report" {
   with_helpers(() => {
     expect in_towns.complete(withdrawal(5) + neighbors([1, 2, 3, 4, 5])) == CommandResult {
-      stdout: tally(received: 5, published: 5, withdrawn: 0),
+      stdout: tally_line(received: 5, published: 5, withdrawn: 0),
       stderr: "moves: line 1 withdrew 0\n",
     }
   })
@@ -89,7 +73,7 @@ test "a bad withdrawal is invalid, and a good one's other fields are ignored" {
     mixed = neighbors([1]).replace("}", `,"withdraw":2}`)
     result = in_towns.complete("{neighbors([1, 2])}{bad}\n{mixed}")
     expect result.stdout
-      == tally(received: 5, published: 0, withdrawn: 1, invalid: 3, no_company: 1)
+      == tally_line(received: 5, published: 0, withdrawn: 1, invalid: 3, no_company: 1)
     expect result.exit_code == 1 and result.stderr.ends_with("moves: line 6 withdrew 1\n")
   })
 }
@@ -108,13 +92,13 @@ test "a withdrawal reaches earlier runs, and a batch that's repeated doesn't rep
     correction = exact_line(6, 70, "Storgatan 6, {kiruna}", "Skolgatan 6, 754 00 Uppsala")
     tuesday = withdrawal(1) + withdrawal(6) + correction
     expect Run { ..towns_on_folder, batch: "tue" }.complete(tuesday) == CommandResult {
-      stdout: tally(received: 8, published: 5, withdrawn: 1, withdrawals: 2, waiting: 2),
+      stdout: tally_line(received: 8, published: 5, withdrawn: 1, withdrawals: 2, waiting: 2),
       stderr: "moves: line 1 withdrew 0\nmoves: line 2 withdrew 1\n",
     }
 
     longer = Run { ..towns_on_folder, batch: "tue" }.complete(tuesday + withdrawal(7))
     expect longer.stdout
-      == tally(received: 8, published: 5, withdrawn: 2, withdrawals: 3, waiting: 1)
+      == tally_line(received: 8, published: 5, withdrawn: 2, withdrawals: 3, waiting: 1)
     expect longer.exit_code == 0 and longer.stderr.lines()[1..] == ["moves: line 4 withdrew 1"]
     expect towns_on_folder.complete().stdout == longer.stdout and routes() == [five]
   })
@@ -128,7 +112,7 @@ test "a report that's withdrawn during its lookup doesn't hold up the ones behin
     worker.type_text(withdrawal(9) + line_for(2, 30))
     worker.close_input()
     expect worker.wait_for_exit(5500ms) == 0 and worker.stderr() == "moves: line 3 withdrew 1\n"
-    expect worker.stdout() == tally(received: 3, published: 2, withdrawn: 1)
+    expect worker.stdout() == tally_line(received: 3, published: 2, withdrawn: 1)
     expect summaries() == ["2 aged 30-34 from Vaksala"]
   })
 }
@@ -141,7 +125,7 @@ test "a report that's withdrawn before its turn isn't looked up, and no other lo
     worker.type_text(withdrawal(9))
     worker.close_input()
     expect worker.wait_for_exit(1s) == 0
-    expect worker.stdout() == tally(received: 3, published: 2, withdrawn: 1)
+    expect worker.stdout() == tally_line(received: 3, published: 2, withdrawn: 1)
   })
 }
 
@@ -153,7 +137,7 @@ test "a resolver that's about to answer isn't restarted for a withdrawal" {
     worker.type_text(withdrawal(9) + line_for(9, 31))
     worker.close_input()
     expect worker.wait_for_exit(3s) == 0 and Exec.start_settings.size == 1
-    expect worker.stdout() == tally(received: 2, published: 0, withdrawn: 1, no_company: 1)
+    expect worker.stdout() == tally_line(received: 2, published: 0, withdrawn: 1, no_company: 1)
   })
 }
 
@@ -167,7 +151,7 @@ test "a lookup that an earlier run left unfinished can be withdrawn" {
     wait(2s)
     next = run.start(withdrawal(9))
     expect next.wait_for_exit(1500ms) == 0
-    expect next.stdout() == tally(received: 1, published: 0, withdrawn: 1, waiting: 0)
+    expect next.stdout() == tally_line(received: 1, published: 0, withdrawn: 1, waiting: 0)
   })
 }
 
@@ -185,7 +169,7 @@ test "once a withdrawal is logged, no kill or power cut lets its report be publi
     if each(true, false) { worker.signal(:kill) } else { power_loss() }
     wait(1h)
     expect on_folder.complete().stdout
-      == tally(received: 2, published: 0, withdrawn: 1, no_company: 1, waiting: 0)
+      == tally_line(received: 2, published: 0, withdrawn: 1, no_company: 1, waiting: 0)
   })
 }
 
@@ -217,17 +201,11 @@ test "a withdrawal that can't be saved isn't logged" {
   })
 }
 
-// Leaves a group of people 0 and 1 unconfirmed, and the reports in `behind` in the folder.
-fn stall_with(behind: Str) {
-  stalled = Run { ..on_folder, resolvers: 1, patience: 9s, publisher: "silent" }
-  expect tally_in(stalled.complete(lookalikes(2) + behind).stdout).unconfirmed?.moves == 2
-}
-
 test "a withdrawal is too late for an unconfirmed group, which is sent again unchanged" {
   with_helpers(() => {
     stall_with("")
     expect on_folder.complete(withdrawal(0)) == CommandResult {
-      stdout: tally(received: 2, published: 2, withdrawn: 0, waiting: 0),
+      stdout: tally_line(received: 2, published: 2, withdrawn: 0, waiting: 0),
       stderr: "moves: line 1 withdrew 0\n",
     }
   })
@@ -257,7 +235,7 @@ test "a kept group goes out without a withdrawn report, but only if it's still a
     wait(1s)
     worker.signal(:kill)
     expect on_folder.complete().stdout
-      == tally(received: 5, published: moves.sum(), withdrawn: 1, waiting: waiting)
+      == tally_line(received: 5, published: moves.sum(), withdrawn: 1, waiting: waiting)
     expect Feed.groups().map(group => Int(group.moves)) == moves
   })
 }
@@ -272,8 +250,14 @@ test "withdrawals at the top of the input act before what has come due" {
     tuesday = "{withdrawal(1)}\nnot a report\n{withdrawal(7)}"
     result = Run { ..towns_on_folder, deadline: 1ms, batch: "tue" }.complete(tuesday)
     expect result.exit_code == 1
-      and result.stdout
-        == tally(received: 8, published: 5, withdrawn: 2, withdrawals: 2, invalid: 1, waiting: 0)
+      and result.stdout == tally_line(
+        received: 8,
+        published: 5,
+        withdrawn: 2,
+        withdrawals: 2,
+        invalid: 1,
+        waiting: 0,
+      )
     expect routes() == ["5 people, 5 moves, 30-39, Uppsala län/Uppsala to Skåne län/Lund"]
 
     // The deadline of 1 ms is remembered, and ends a lookup long before --patience.
@@ -294,7 +278,7 @@ test "no canceled move is published, though more crowds have come due than the b
     result = run.complete(List.filled_by(110, at => withdrawal(2 * at)).join(""))
     expect Feed.groups().size == 0
     expect result.stdout
-      == tally(received: 220, published: 0, withdrawn: 110, withdrawals: 110, waiting: 110)
+      == tally_line(received: 220, published: 0, withdrawn: 110, withdrawals: 110, waiting: 110)
   })
 }
 
@@ -424,8 +408,14 @@ test "a run that's stopped at the top leaves the reports for the withdrawals tha
     }
 
     expect worker.wait_for_exit(200ms) is not none and tally_in(worker.stdout()).waiting == 2
-    expect run.complete(withdrawal(9) + withdrawal(1)).stdout
-      == tally(received: 2, published: 0, withdrawn: 1, withdrawals: 2, no_company: 1, waiting: 0)
+    expect run.complete(withdrawal(9) + withdrawal(1)).stdout == tally_line(
+      received: 2,
+      published: 0,
+      withdrawn: 1,
+      withdrawals: 2,
+      no_company: 1,
+      waiting: 0,
+    )
   })
 }
 
@@ -477,7 +467,7 @@ fn expect_no_withdrawn_report_in_feed(count: Size, logs: Str) {
   expect every at in 0..count { ages.has(5 * at) }
 
   in_time = count * 2 - ages.size
-  expect result.stdout == tally(
+  expect result.stdout == tally_line(
     received: count * 5,
     published: ages.size * 2,
     withdrawn: count + in_time,

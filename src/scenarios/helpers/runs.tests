@@ -1,6 +1,7 @@
 // How the scenarios run `moves run`.
 import server/scenarios { CommandResult, HostProcess, run_command, start_command }
 import ../../ledger { Tally }
+import ./lines { lookalikes }
 import ./scene { tally_in }
 
 // A command line. An option that's none is left out of it.
@@ -65,4 +66,10 @@ pub fn Run.complete_well(self, input: Str = "") -> Tally {
   result = @complete(input)
   expect result.exit_code == 0
   tally_in(result.stdout)
+}
+
+// Leaves a group of people 0 and 1 unconfirmed, and the reports in `behind` in the folder.
+pub fn stall_with(behind: Str) {
+  stalled = Run { ..on_folder, resolvers: 1, patience: 9s, publisher: "silent" }
+  expect tally_in(stalled.complete(lookalikes(2) + behind).stdout).unconfirmed?.moves == 2
 }
