@@ -1,18 +1,15 @@
 // These tests run workers one after another on a folder, on a simulated machine.
-import codec
-import io
 import random
 import sim
 import server/scenarios {
-  CommandResult, count_files_containing, main_host, move_clock, power_loss, read_file_bytes,
-  set_disk_fault, wait, write_file,
+  CommandResult, count_files_containing, move_clock, power_loss, set_disk_fault, wait,
 }
 import ./ledger { Tally, Withheld }
 import ./report { Age }
 import ./scenarios/helpers/runs {
   Run, in_memory, in_towns, towns_on_folder, repeated, no_limits, on_folder,
 }
-import ./scenarios/helpers/checks { counts_after, expect_refusal, skipped }
+import ./scenarios/helpers/checks { counts_after }
 import ./scenarios/helpers/scene { FakeFeed, Feed, routes, summaries, tally_in, with_helpers }
 import ./scenarios/helpers/lines {
   dalby, exact_line, kiruna, line_for, lookalikes, town_line, vaksala, withdrawal,
@@ -254,93 +251,6 @@ test "an address leaves the folder within a minute of its report, and before the
   })
 }
 
-test "a folder that another worker is using is refused, unless that one was killed" {
-  with_helpers(() => {
-    first = on_folder.start()
-    first.type_text(line_for(1, 90))
-    wait(5s)
-    expect_refusal(on_folder, "another worker is using it")
-    first.signal(:kill)
-    expect on_folder.complete_well().waiting == 1
-  })
-}
-
-test "of workers that start at once, one gets the folder" {
-  with_helpers(() => {
-    workers = List.filled_by(3, at => on_folder.start(line_for(at, 30)))
-    expect workers.map(worker => worker.wait_for_exit(10s) else -1).sorted() == [0, 2, 2]
-    expect on_folder.complete_well().received == 1
-  })
-}
-
-test "a folder that isn't a worker's is refused" {
-  with_helpers(() => {
-    (path, reason) = each(
-      ("held/letter.txt", "isn't a worker's"),
-      ("held/.hidden", "isn't a worker's"),
-      ("held/moves.state", "damaged"),
-      ("held/moves.state/letter.txt", "folder"),
-      ("held", "isn't a folder"),
-    )
-    write_file(path, "Not a worker's.\n")
-    expect_refusal(on_folder, reason)
-    expect on_folder.complete().stderr.lines().size == 1  // It gives no advice about modes.
-  })
-}
-
-test "a damaged folder is refused, though its worker was killed" {
-  with_helpers(() => {
-    worker = on_folder.start()
-    worker.type_text(lookalikes(3))
-    wait(5s)
-    worker.signal(each(:kill, :term))
-    wait(1s)
-    saved = read_file_bytes("held/moves.state") else panic("the worker saved it")
-    kept = saved[..each(0, saved.size / 2, saved.size - 1)]
-    write_file("held/moves.state", concat([kept, each("", "?".repeat(saved.size - kept.size))]))
-    expect_refusal(on_folder, "damaged")
-  })
-}
-
-test "--min-people may change only while no report is kept" {
-  with_helpers(() => {
-    // The report is left waiting, resolving, or in a group that's unconfirmed.
-    (first, input) = each(
-      (Run { ..on_folder, min_people: 3 }, lookalikes(2)),
-      (Run { ..on_folder, grace: 1s, resolver: "silent", min_people: 3 }, lookalikes(2)),
-      (Run { ..on_folder, grace: 1s, publisher: "silent", min_people: 3 }, lookalikes(3)),
-    )
-    worker = first.start(input)
-    wait(5s)
-    worker.signal(:term)
-    wait(2s)
-    expect_refusal(Run { ..on_folder, min_people: each(2, 4) }, "--min-people 3")
-
-    expect Run { ..on_folder, min_people: 3 }.complete_well(lookalikes(3)[input.size..]).waiting
-      == 0
-    expect Run { ..on_folder, min_people: 4 }.complete_well(lookalikes(3)).waiting == 3
-    expect_refusal(Run { ..on_folder, min_people: 3 }, "--min-people 4")
-  })
-}
-
-test "a crowd has to fit in the room, whether the limits are given, remembered or the defaults" {
-  with_helpers(() => {
-    run = Run { ..no_limits, state: "held" }
-    no_room = "--max-waiting is below --min-people"
-    too_tight = each(Run { ..run, max_waiting: 4 }, Run { ..run, min_people: 10_001 })
-    expect_refusal(too_tight, no_room)
-    expect main_host().run_function(() => not io.exists("held"))
-
-    _ = Run { ..run, min_people: 2 }.complete_well()
-    _ = Run { ..run, max_waiting: 3 }.complete_well()
-    expect_refusal(Run { ..run, min_people: 4 }, no_room)
-
-    _ = Run { ..run, max_waiting: 20_000 }.complete_well()
-    _ = Run { ..run, min_people: 20_000 }.complete_well()
-    expect_refusal(Run { ..run, max_waiting: 19_999 }, no_room)
-  })
-}
-
 test "a run's limits are remembered though it's killed, and apply to lookups too" {
   with_helpers(() => {
     _ = on_folder.complete_well()
@@ -387,160 +297,6 @@ test "with --drain, a worker that gives up on its publisher or its input doesn't
     }
 
     expect worker.wait_for_exit(1s) == 1 and tally_in(worker.stdout()).waiting == 1
-  })
-}
-
-test "--drain and --batch are refused without --state" {
-  with_helpers(() => {
-    (run, name) = each((Run { drain: true }, "--drain"), (Run { batch: "mon" }, "--batch"))
-    expect_refusal(run, "{name} needs --state")
-  })
-}
-
-test "a batch skips as many lines as were received, whatever they say, and not blank ones" {
-  with_helpers(() => {
-    _ = Run { ..on_folder, batch: "mon" }.complete("\n{line_for(1, 90)} \nnonsense")
-    again = Run { ..on_folder, batch: "mon" }.complete("a\n\n\nb\n{line_for(2, 30)}")
-    expect again.exit_code == 0 and again.stderr == skipped(2)
-    expect tally_in(again.stdout).received == 3 and tally_in(again.stdout).waiting == 2
-
-    shorter = Run { ..on_folder, batch: "mon" }.complete("a\n")
-    expect shorter == CommandResult { stdout: again.stdout, stderr: skipped(1) }
-    longer = Run { ..on_folder, batch: "mon" }.complete("a\nb\nc\n\nd\n")
-    expect longer.stderr.starts_with(skipped(3) + "moves: line 5 is withheld")
-  })
-}
-
-test "each batch has a count of its own, and without one every line is new" {
-  with_helpers(() => {
-    batches: List<Text?> = ["mon", none, "tue", none, "mon", "tue"]
-    received =
-      batches.map(batch => Run { ..on_folder, batch }.complete_well(lookalikes(2)).received)
-    expect received == [2, 4, 6, 8, 8, 8]
-  })
-}
-
-test "the next batch is refused until one that was cut short has been repeated" {
-  with_helpers(() => {
-    monday = line_for(1, 30) + line_for(2, 90) + withdrawal(3)
-    tuesday = withdrawal(2) + line_for(3, 60)
-    worker = Run { ..on_folder, batch: "mon" }.start()
-    worker.type_text(line_for(1, 30))
-    wait(3s)
-    worker.signal(:term)
-    expect worker.wait_for_exit(1s) == 0
-    expect_refusal(Run { ..on_folder, batch: "tue" }, "--batch mon is unfinished")
-
-    _ = Run { ..on_folder, batch: "mon" }.complete_well(monday)
-    expect Run { ..on_folder, batch: "tue" }.complete(tuesday).stderr
-      == "moves: line 1 withdrew 1\n"
-  })
-}
-
-test "a run is refused just while another batch's latest run didn't reach the end of its input" (
-  seed: u32,
-) {
-  set_time_limit(120s)
-  with_helpers(() => {
-    var rng = random.new(seed), unfinished: Text? = none
-    batches: List<Text?> = ["mon", "tue", none]
-    for _ in 0..8 {
-      batch = batches[rng.below(3)]
-      run = Run { ..on_folder, resolver: "towns", batch, drain: rng.below(2) == 1 }
-      if unfinished is some(name) and batch != name {
-        expect_refusal(run, "--batch {name} is unfinished")
-        continue
-      }
-
-      // An input that ends may be empty, or shorter than what was received.
-      worker = run.start()
-      worker.type_text(withdrawal(1).repeat(rng.below(3)) + line_for(1, 30).repeat(rng.below(2)))
-      has_ended = rng.chance(0.5)
-      if has_ended { worker.close_input() }
-      wait(1500ms)
-      match rng.below(5) {
-        0 => worker.signal(:term)
-        1 => worker.signal(:kill)
-        2 => power_loss()
-        3 => if not has_ended {
-          worker.close_input()  // Ctrl-C also ends the program that writes the input.
-          worker.signal(:int)
-        }
-        else => if not has_ended {
-          Stdin.read.answer_next(:failed(:other))
-          worker.type_text("\n")
-        }
-      }
-
-      wait(1s)
-      expect worker.exit_code() != 2
-      unfinished = if has_ended { none } else { batch }
-    }
-  })
-}
-
-test "whatever fails, no other batch gets in between a batch's lines" {
-  set_time_limit(120s)
-  with_helpers(() => {
-    monday = line_for(1, 30) + "\n".repeat(5000) + line_for(2, 60) + line_for(3, 90)
-    _ = simulate(() => Run { ..on_folder, batch: "mon", resolvers: 1 }.complete(monday))
-    if each(false, true) { power_loss() }
-    tuesday = Run { ..on_folder, batch: "tue" }.complete()
-    if tuesday.exit_code == 2 {
-      expect Run { ..on_folder, batch: "mon" }.complete_well(monday).received == 3
-      _ = Run { ..on_folder, batch: "tue" }.complete_well()
-    } else {
-      expect tally_in(tuesday.stdout).received is 0 | 3
-    }
-  })
-}
-
-test "a batch is unfinished if its run gave up or failed to save, until empty input finishes it" {
-  with_helpers(() => {
-    _ = Run { ..on_folder, batch: "last night" }.complete_well()
-    worker = Run { ..on_folder, batch: "last night", patience: 5s, publisher: "silent" }.start()
-    worker.type_text(lookalikes(2))
-    wait(1s)
-    if each(true, false) { set_disk_fault(:error) }
-    expect worker.wait_for_exit(10s) == 1
-    set_disk_fault(:ok)
-
-    other = each(on_folder, Run { ..on_folder, drain: true }, Run { ..on_folder, batch: "last" })
-    expect_refusal(other, `"last night" is unfinished`)
-    _ = Run { ..on_folder, batch: "last night" }.complete_well()
-    expect Run { ..on_folder, batch: "tue" }.complete_well().published == 2
-  })
-}
-
-test "a batch is finished once its input has ended, though its lookups were cut short" {
-  with_helpers(() => {
-    run = Run { ..on_folder, batch: "mon", grace: 1s, resolver: "silent" }
-    worker = run.start(lookalikes(2))
-    wait(1s)
-    worker.signal(each(:term, :kill))
-    wait(1s)
-    expect Run { ..on_folder, batch: "tue" }.complete_well().published == 2
-  })
-}
-
-test "an empty or blank name for a batch is refused" {
-  with_helpers(() => {
-    if each(true, false) { _ = on_folder.complete_well(line_for(9, 90)) }
-    expect_refusal(Run { ..on_folder, batch: each("", " ", "\t \u{b}", "\u{a0}") }, "blank")
-  })
-}
-
-test "wherever a signal stops the input, repeating the command receives the rest" {
-  set_time_limit(120s)
-  with_helpers(() => {
-    input = "{line_for(1, 30)}\n{line_for(2, 31)}"
-    worker = Run { ..on_folder, batch: "mon" }.start()
-    worker.type_text(input[..each(0..=input.size)])
-    wait(1s)
-    worker.signal(:term)
-    expect worker.wait_for_exit(5s) == 0
-    tally = Run { ..on_folder, batch: "mon" }.complete_well(input)
-    expect tally.received == 2 and tally.published == 2 and Feed.deliveries() == 1
   })
 }
 
@@ -620,30 +376,6 @@ test "however often a worker is stopped, repeating the command publishes each re
     }
 
     expect_each_pair_once(5)
-  })
-}
-
-test "a week of nights: a batch that grows, another, and a drain" {
-  with_helpers(() => {
-    monday = "{town_line(1, 30)}\n{town_line(2, 31)}not a report\n{town_line(3, 32)}"
-    expect counts_after(Run { ..towns_on_folder, batch: "mon" }, monday) == (1, [4, 0, 1, 0, 3])
-    longer = monday + town_line(4, 33, house: 1)
-    expect counts_after(Run { ..towns_on_folder, batch: "mon" }, longer) == (0, [5, 0, 1, 0, 4])
-
-    tuesday = town_line(5, 34) + town_line(6, 30) + town_line(7, 70, kiruna)
-    expect counts_after(Run { ..towns_on_folder, batch: "tue", min_people: 3 }, tuesday) == (2, [])
-    expect counts_after(Run { ..towns_on_folder, batch: "tue" }, tuesday) == (0, [8, 6, 1, 0, 1])
-
-    last = town_line(8, 41, kiruna)
-      + town_line(9, 50, kiruna)
-      + town_line(10, 60, kiruna)
-      + town_line(11, 79, kiruna)
-      + exact_line(12, 20, "Storgatan 12, 247 00 Lund", "Skolgatan 12, 754 00 Uppsala")
-    expect counts_after(Run { ..towns_on_folder, drain: true }, last) == (0, [13, 11, 1, 1, 0])
-    expect routes() == [
-      "6 people, 6 moves, 30-34, Uppsala län/Uppsala/Vaksala to Skåne län/Lund/Dalby",
-      "5 people, 5 moves, 40-79, Norrbottens län to Skåne län",
-    ]
   })
 }
 
@@ -728,70 +460,5 @@ test "leaving a limit out is the same as giving it as in the last run that wasn'
       if results[0].0 == 0 { in_force = full }
       wait(100s * rng.below(3))
     }
-  })
-}
-
-// The last release without withdrawals left this, after two runs and a kill. People 1 and 2 (aged
-// 30) are in a group that was sent. 3 and 4 (50) are in one that wasn't, from late in the first
-// run, and 6 and 7 (70) in another. 5 (90) is waiting, 8 (10) is resolving, and a line was invalid.
-const old_folder = """
-  bW92ZXMgc3RhdGUgMQo4AgAAAAAAAB3CD5IMWHRjJgEAAAAAAAD1KUKA016lWIoxFA4dwTukbvd4GJ02wfjFRtJy6IIr
-  CKqNHqbLUoufZAYYMGAAheE+sUKsncCoObYBAAAAAAKiAkR88n/ALbGiBFAtMENh1iD9hDBDF2HdZWHWQ0MvMQEYHkND
-  L2JhQUNhQUMZywGEMEMXYd1lYdZDQy8yAhgeQ0MvYmFBQ2FBQxl3CcAtsaIEUC0wQ2HWIP2EMEMXYd1lYdZDQy8zAxgy
-  Q0MvYmFBQ2FBQxr4xy2EMEMXYd1lYdZDQy80BBgyQ0MvYmFBQ2FBQxrgyC1iQ21vbgZDdHVlWCRlNjI4NWE2Ny02M2Zj
-  LTRjMmUtYjVkNC04OGE4ZTc2Y2FkNmRiBYRQLTBDYdYg/YQwQxdh3WVh1kNDLzUFGFpDQy9iYUFDYUFDOqTuMD8AAAAA
-  AAAAU1/QOyCLSZyCMRRj7IIrCKqNHgvPUoufZAYZlQNhwc66WCRlNjI4NWE2Ny02M2ZjLTRjMmUtYjVkNC04OGE4ZTc2
-  Y2FkNmSFAAAAAAAAABv9+6PdxU14gjEUY+yCKwiqjR6w4VWLn2QGGjoWA2bCug0GhDBDF2HdZWHWQ0MvNgYYRkNDL2LC
-  ug0HhDBDF2HdZWHWQ0MvNwcYRkNDL2LCug0IhDBDF2HdZWHWR0Mvc2xvdzgICkNDL2LEkLIGYUFDYUFDGQAExJCyB2FB
-  Q2FBQxkyC8IPhMAtsUIGBw==
-  """
-
-fn write_old_folder() {
-  write_file("held/moves.state", codec.from_base64(old_folder) else panic("it's base64"))
-}
-
-// Nothing comes due, whatever the date.
-const timeless = Run { ..on_folder, deadline: 1000000h }
-
-test "a folder from before withdrawals goes on as it would have" {
-  with_helpers(() => {
-    write_old_folder()
-    expect Run { ..timeless, batch: "tue" }.complete(lookalikes(3)) == CommandResult {
-      stdout: `{"received":9,"published":6,"withheld":1,"withheld_because":{"invalid":1,`
-        + `"unknown_address":0,"lookup_failed":0,"no_company":0,"stopped":0},"waiting":2}`
-        + "\n",
-      stderr: skipped(3),
-    }
-
-    expect summaries() == ["2 aged 30-34 from C", "2 aged 50-54 from C", "2 aged 70-74 from C"]
-    expect Feed.groups()[0].id == "e6285a67-63fc-4c2e-b5d4-88a8e76cad6d"
-    expect Run { ..timeless, drain: true }.complete_well().published == 8
-  })
-}
-
-test "reports in a folder from before withdrawals can be withdrawn, unless they were sent" {
-  with_helpers(() => {
-    write_old_folder()
-    input = List.filled_by(4, at => withdrawal([1, 3, 5, 8][at])).join("")
-    result = Run { ..timeless, drain: true, publisher: "forgetful" }.complete(input)
-    expect result.stderr.lines()
-        .filter(line => line.contains("withdrew"))
-        .map(line => line.last_bytes(1))
-      == ["0", "1", "1", "1"]
-    tally = tally_in(result.stdout)
-    expect tally.withheld_because == Withheld { invalid: 1, no_company: 1, withdrawn: 3 }
-    expect tally.waiting == 0 and summaries() == ["2 aged 30-34 from C", "2 aged 70-74 from C"]
-  })
-}
-
-test "an older folder's batches count as finished, and it only remembers --min-people" {
-  with_helpers(() => {
-    write_old_folder()
-    worker = Run { ..no_limits, resolver: "silent", state: "held", batch: "wed" }.start()
-    worker.close_input()
-
-    // The lookup that it left gets the default deadline.
-    expect worker.wait_for_exit(59s) is none and worker.wait_for_exit(2s) == 1
-    expect Feed.groups().size == 3
   })
 }

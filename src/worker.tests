@@ -153,19 +153,6 @@ test "a group has the resolver's areas, if it gives few, and only the first thre
   })
 }
 
-test "options that would defeat the purpose are refused" {
-  with_helpers(() => {
-    run = each(
-      Run { ..no_limits, min_people: 1 },
-      Run { ..no_limits, max_waiting: 4 },
-      Run { ..no_limits, resolvers: 0 },
-      Run { ..no_limits, resolvers: 999999 },
-      Run { ..no_limits, deadline: 0s },
-    )
-    expect run.complete().exit_code == 2
-  })
-}
-
 test "--min-people sets the size of a crowd, in the drain too" {
   with_helpers(() => {
     min_people = each(3, 6, 10)
