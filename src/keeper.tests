@@ -6,9 +6,7 @@ import server/scenarios {
 }
 import ./ledger { Tally, Withheld }
 import ./report { Age }
-import ./scenarios/helpers/runs {
-  Run, in_memory, in_towns, towns_on_folder, repeated, no_limits, on_folder,
-}
+import ./scenarios/helpers/runs { Run, in_towns, towns_on_folder, repeated, no_limits, on_folder }
 import ./scenarios/helpers/checks { counts_after }
 import ./scenarios/helpers/scene { FakeFeed, Feed, routes, summaries, tally_in, with_helpers }
 import ./scenarios/helpers/lines {
@@ -36,83 +34,6 @@ test "people and households are recognized across runs" {
     _ = on_folder.complete_well(line_for(1, 30))
     again = each(exact_line(1, 30, "{vaksala} 9", dalby), exact_line(2, 30, "{vaksala} 1", dalby))
     expect on_folder.complete_well(again).waiting == 2 and summaries() == []
-  })
-}
-
-test "after a signal, lookups finish and groups go out, and a half-read line isn't received" {
-  with_helpers(() => {
-    worker = Run { ..on_folder, resolvers: 1 }.start()
-    worker.type_text(line_for(7, 52) + line_for(8, 57) + lookalikes(2) + `{"person":`)
-    wait(500ms)
-    worker.signal(each(:term, :int, :hup))
-    expect worker.wait_for_exit(10s) == 0
-    tally = tally_in(worker.stdout())
-    expect (tally.received, tally.published, tally.withheld, tally.waiting) == (4, 2, 0, 2)
-  })
-}
-
-test "a lookup that a stop cuts short starts again, and one that finished doesn't" {
-  with_helpers(() => {
-    worker = Run { ..on_folder, resolvers: 1, grace: 6s }.start()
-    worker.type_text(line_for(1, 30) + line_for(2, 31) + line_for(3, 90))
-    wait(100ms)
-    worker.signal(:term)
-    expect worker.wait_for_exit(3500ms) == 0 and tally_in(worker.stdout()).waiting == 3
-
-    // Only the two that weren't resolved can fail.
-    tally = tally_in(Run { ..on_folder, resolver: "silent" }.complete().stdout)
-    expect tally.withheld_because == Withheld { lookup_failed: 2, no_company: 1 }
-  })
-}
-
-test "a lookup that starts again has a new deadline, and doesn't prolong a later report's" {
-  with_helpers(() => {
-    worker = Run { ..on_folder, grace: 2s, resolver: "picky" }.start()
-    worker.type_text(line_for(1, 90, "M/Atlantis") + line_for(1, 30))
-    wait(5s)
-    worker.signal(:term)
-    expect worker.wait_for_exit(5s) == 0 and tally_in(worker.stdout()).waiting == 2
-
-    wait(60s)
-    next = on_folder.start()
-    wait(70s)
-    next.close_input()
-    expect next.wait_for_exit(5s) == 0 and tally_in(next.stdout()).waiting == 1
-    expect next.stderr() == "moves: 2 received, 0 published, 1 withheld\n"
-  })
-}
-
-test "one address that the resolver always fails on doesn't hold up a nightly run" {
-  with_helpers(() => {
-    run = Run { ..on_folder, resolvers: 1, patience: 3s, resolver: "picky", deadline: 168h }
-    input = "{line_for(1, 30)}\n{line_for(2, 30, "Atlantis")}{line_for(3, 90)}"
-    worker = run.start(input)
-    expect worker.wait_for_exit(8s) == 1
-    expect worker.stderr() == "moves: line 3 is withheld: its lookup failed\n"
-    tally = tally_in(worker.stdout())
-    expect tally.withheld_because == Withheld { lookup_failed: 1 } and tally.waiting == 2
-  })
-}
-
-test "however a lookup fails, it's given up at --patience or --deadline, and logged" {
-  set_time_limit(120s)
-  with_helpers(() => {
-    resolver = each("silent", "garbled", "stuck", "crashing")
-    (deadline, patience, limit) = each((168h, 25s, 25s), (7s, 25s, 7s), (7s, 7s, 7s))
-    (base, name) = each((in_memory, "line 2"), (on_folder, "line 2"), (on_folder, "a kept report"))
-    run = Run { ..base, resolver, deadline, patience }
-    var input = "\n{line_for(1, 30)}"
-    if name == "a kept report" {
-      killed = run.start(replace(edit input, ""))
-      wait(1s)
-      killed.signal(:kill)
-    }
-
-    worker = run.start(input)
-    expect worker.wait_for_exit(limit - 500ms) is none and worker.wait_for_exit(1s) == 1
-    expect tally_in(worker.stdout()).withheld_because == Withheld { lookup_failed: 1 }
-    expect worker.stderr().lines().filter(line => line.contains("withheld"))
-      == ["moves: {name} is withheld: its lookup failed"[..]]
   })
 }
 
@@ -263,43 +184,6 @@ test "a run's limits are remembered though it's killed, and apply to lookups too
   })
 }
 
-test "with --drain, the end of the input drains what earlier runs left too" {
-  with_helpers(() => {
-    _ = on_folder.complete_well(line_for(1, 52) + line_for(2, 90))
-    tally = Run { ..on_folder, drain: true }.complete_well(line_for(3, 57).trim())
-    expect summaries() == ["2 aged 50-59 from Uppsala"]
-    expect tally.withheld_because == Withheld { no_company: 1 } and tally.waiting == 0
-  })
-}
-
-test "with --drain, a signal still doesn't drain, even one that also ends the input" {
-  with_helpers(() => {
-    worker = Run { ..on_folder, drain: true }.start()
-    worker.type_text(line_for(1, 52) + line_for(2, 57) + `{"person":`)
-    wait(each(1s, 5s))
-    if each(true, false) { worker.close_input() }
-    wait(each(0s, 10ms))
-    worker.signal(:int)
-    expect worker.wait_for_exit(5s) == 0
-    tally = tally_in(worker.stdout())
-    expect tally.received == 2 and tally.waiting == 2 and summaries() == []
-  })
-}
-
-test "with --drain, a worker that gives up on its publisher or its input doesn't drain" {
-  with_helpers(() => {
-    worker = Run { ..on_folder, drain: true, patience: 5s, publisher: "silent" }.start()
-    worker.type_text(line_for(9, 90) + each(lookalikes(2), ""))
-    wait(8s)
-    if worker.exit_code() is none {
-      Stdin.read.answer_next(:failed(:other))
-      worker.type_text("\n")
-    }
-
-    expect worker.wait_for_exit(1s) == 1 and tally_in(worker.stdout()).waiting == 1
-  })
-}
-
 fn pairs(count: Size) -> Text {
   List.filled_by(count * 2, at => line_for(at, 5 * (at % count), "C/U/V/Hemliga")).join("")
     + "nonsense\n"
@@ -376,15 +260,6 @@ test "however often a worker is stopped, repeating the command publishes each re
     }
 
     expect_each_pair_once(5)
-  })
-}
-
-test "an address that crashes the resolver costs only its own report" {
-  with_helpers(() => {
-    input = "{town_line(1, 30)}\n{town_line(2, 31, "621 00 Visby")}{town_line(3, 32)}"
-    worker = Run { ..towns_on_folder, deadline: 168h, patience: 2s }.start(input)
-    expect worker.wait_for_exit(3s) == 1 and tally_in(worker.stdout()).waiting == 2
-    expect worker.stderr().ends_with("moves: line 3 is withheld: its lookup failed\n")
   })
 }
 

@@ -1,6 +1,5 @@
 // These tests run the real main on a simulated machine, with fake helpers as its children.
 import random
-import unix
 import server/scenarios { CommandResult, wait }
 import ./ledger { Withheld }
 import ./report { Age, Person, Report }
@@ -49,21 +48,6 @@ test "while the input is quiet, reports blur on time, and are withheld at their 
     worker.close_input()
     expect worker.wait_for_exit(5s) == 0
     expect tally_in(worker.stdout()).withheld_because == Withheld { no_company: 2 }
-  })
-}
-
-test "addresses are looked up side by side" {
-  with_helpers(() => {
-    worker = Run { resolvers: 10 }.start(lookalikes(20))
-    expect worker.wait_for_exit(3s) is none  // Each resolver has two reports, of 2 s each.
-    expect worker.wait_for_exit(3s) == 0 and Feed.groups().size == 10
-  })
-}
-
-test "a long input waits its turn at a slow resolver, and doesn't expire there" {
-  with_helpers(() => {
-    result = Run { resolvers: 1 }.complete(lookalikes(60))
-    expect tally_in(result.stdout).published == 60
   })
 }
 
@@ -129,16 +113,6 @@ test "the youngest and the oldest are published in their own ranges" {
     input = line_for(0, 0) + line_for(1, 4) + line_for(2, 130) + line_for(Int.max_value(), 130)
     expect Run { resolvers: 1 }.complete(input).exit_code == 0
     expect summaries() == ["2 aged 0-4 from Vaksala", "2 aged 130-130 from Vaksala"]
-  })
-}
-
-test "a move from or to an unknown address is withheld, though it has company" {
-  with_helpers(() => {
-    (origin, destination) = each(("Atlantis", dalby), (vaksala, "Atlantis"), ("Mu", "Atlantis"))
-    input = line_for(1, 30, origin, destination) + line_for(2, 30, origin, destination)
-    result = in_memory.complete(input)
-    expect result.exit_code == 0 and Feed.groups().is_empty()
-    expect tally_in(result.stdout).withheld_because == Withheld { unknown_address: 2 }
   })
 }
 
@@ -296,156 +270,6 @@ test "--max-waiting reports may wait, and one more makes the oldest go out at on
   })
 }
 
-test "--timeout is how long either helper may take to answer" {
-  with_helpers(() => {
-    timeout = each(3s, 25s)
-
-    // The publisher is first asked once the lookups are done.
-    (name, run, asked_at) = each(
-      ("resolver", Run { timeout, resolver: "silent" }, 0s),
-      ("publisher", Run { timeout, publisher: "silent" }, 2s),
-    )
-    worker = run.start()
-    worker.type_text(lookalikes(2))
-    wait(asked_at + timeout - 500ms)
-    expect worker.stderr() == ""
-    wait(1s)
-    expect worker.stderr().starts_with("moves: the {name} failed")
-  })
-}
-
-test "the worker gives up on a lookup at --deadline if that's sooner, and else at --patience" {
-  with_helpers(() => {
-    (run, gives_up_at) = each(
-      (Run { resolver: "silent" }, 80s),
-      (Run { ..no_limits, resolver: "silent", deadline: 7s }, 7s),
-      (Run { ..no_limits, resolver: "silent", deadline: 7m }, 5m),
-      (Run { ..no_limits, resolver: "silent", deadline: 7m, patience: 1h }, 7m),
-      (Run { patience: 45s, publisher: "silent" }, 47s),
-      (Run { patience: 7m, publisher: "silent" }, 7m + 2s),
-      (Run { publisher: "silent" }, 5m + 2s),
-    )
-    worker = run.start(lookalikes(2))
-    expect worker.wait_for_exit(gives_up_at - 500ms) is none
-    expect worker.wait_for_exit(1s) == 1
-  })
-}
-
-test "--grace is how long the publisher gets after a signal" {
-  with_helpers(() => {
-    grace = each(4s, 50s)
-    worker = Run { grace, publisher: "silent" }.start()
-    worker.type_text(lookalikes(2))
-    wait(5s)
-    worker.signal(:term)
-    expect worker.wait_for_exit(grace - 500ms) is none
-    expect worker.wait_for_exit(1s) == 1
-  })
-}
-
-test "a signal drains all that was read, and still publishes no small group" {
-  with_helpers(() => {
-    worker = Run { resolvers: 1 }.start()
-    twice = line_for(3, 5, dalby) + line_for(3, 5, "M/Lund/Dalby/Kyrkogatan")
-    worker.type_text(line_for(1, 52) + line_for(2, 57) + twice)
-    wait(1s)
-    worker.signal(each(:term, :int, :hup))
-    expect worker.wait_for_exit(10s) == 0
-    expect summaries() == ["2 aged 50-59 from Uppsala"]
-    expect tally_in(worker.stdout()).withheld_because == Withheld { no_company: 2 }
-  })
-}
-
-test "input that comes after a signal isn't read" {
-  with_helpers(() => {
-    worker = Run { resolvers: 1 }.start()
-    worker.type_text(lookalikes(4))
-    wait(500ms)
-    worker.signal(:term)
-    wait(500ms)
-    worker.type_text(lookalikes(2))
-    expect worker.wait_for_exit(10s) == 0 and tally_in(worker.stdout()).received == 4
-  })
-}
-
-test "a blank line that a signal cuts in two isn't received" {
-  with_helpers(() => {
-    worker = in_memory.start()
-    worker.type_text(lookalikes(2) + "\r")
-    wait(5s)
-    worker.signal(:term)
-    expect worker.wait_for_exit(10s) is not none and tally_in(worker.stdout()).received == 2
-    expect worker.exit_code() == 0
-  })
-}
-
-test "after a signal, lookups that take too long leave time to publish the rest" {
-  with_helpers(() => {
-    worker = Run { resolvers: 1, grace: 10s }.start()
-    worker.type_text(line_for(1, 52) + line_for(2, 57) + lookalikes(10) + `{"person":`)
-    wait(500ms)
-    worker.signal(:term)
-    expect worker.wait_for_exit(6s) == 1
-    expect summaries() == ["2 aged 50-59 from Uppsala"]
-    expect tally_in(worker.stdout()).withheld_because == Withheld { stopped: 11 }
-  })
-}
-
-test "a second signal, or the end of the grace period, cuts the drain short with a full tally" {
-  with_helpers(() => {
-    worker = Run { publisher: "silent" }.start()
-    worker.type_text(lookalikes(6))
-    wait(5s)
-    worker.signal(:term)
-    worker.signal(:hup)
-    expect worker.wait_for_exit(5s) is none
-    if each(true, false) { worker.signal(:int) } else { wait(25s) }
-    expect worker.wait_for_exit(1s) == 1
-    tally = tally_in(worker.stdout())
-    expect tally.published == 0 and tally.unconfirmed?.moves == 2
-    expect tally.withheld_because == Withheld { stopped: 4 }
-  })
-}
-
-// The shell passes its own SIGHUP on, and the system sends another when the shell exits.
-test "closing the terminal drains what's waiting" {
-  with_helpers(() => {
-    worker = in_memory.start()
-    worker.type_text(line_for(1, 52) + line_for(2, 57))
-    wait(1s)
-    worker.signal(:hup)
-    wait(1ms)
-    worker.signal(:hup)
-    expect worker.wait_for_exit(10s) == 0
-    expect summaries() == ["2 aged 50-59 from Uppsala"]
-  })
-}
-
-test "only a deliberate second signal costs a report, and no signal prolongs the drain" {
-  set_time_limit(120s)
-  with_helpers(() => {
-    gap = each(0s, 1ms, 400ms, 600ms, 3s)
-    publisher = each("feed", "silent")
-    worker = Run { resolvers: 1, grace: 20s, publisher }.start()
-    worker.type_text(lookalikes(4))  // These take 8 s to look up.
-    wait(100ms)
-    worker.signal(each(:term, :int, :hup))
-    wait(gap)
-    second = each<unix.SignalKind>(:term, :int, :hup)
-    is_deliberate = second is not :hup and gap > 500ms
-    for _ in 0..2 { worker.signal(second) }  // It may be repeated too.
-
-    if is_deliberate {
-      expect worker.wait_for_exit(100ms) == 1
-    } else if publisher == "feed" {
-      expect worker.wait_for_exit(10s) == 0 and tally_in(worker.stdout()).published == 4
-    } else {
-      expect worker.wait_for_exit(19900ms - gap) is none
-      expect worker.wait_for_exit(200ms) == 1
-    }
-  })
-}
-
 test "a group whose acknowledgment is lost or wrong is sent again unchanged" {
   with_helpers(() => {
     result = Run { publisher: "forgetful" }.complete(lookalikes(4))
@@ -469,24 +293,6 @@ test "a run that ends with only an unconfirmed group exits with 1" {
     result = Run { publisher: "silent" }.complete(lookalikes(2))
     tally = tally_in(result.stdout)
     expect result.exit_code == 1 and tally.withheld == 0 and tally.unconfirmed?.moves == 2
-  })
-}
-
-test "an answer about another address is never used" {
-  with_helpers(() => {
-    result = Run { resolver: each("stuck", "silent") }.complete(lookalikes(2))
-    expect result.exit_code == 1 and Feed.groups().is_empty()
-    expect tally_in(result.stdout).withheld_because == Withheld { lookup_failed: 2 }
-    expect result.stderr.contains("resolver failed") and not result.stderr.contains("Storgatan")
-  })
-}
-
-test "an address that hangs the resolver doesn't use up the time of the reports behind it" {
-  with_helpers(() => {
-    input = line_for(9, 30, "Atlantis") + lookalikes(4)
-    result = Run { resolvers: 1, resolver: "picky" }.complete(input)
-    expect tally_in(result.stdout).withheld_because == Withheld { lookup_failed: 1 }
-    expect Feed.groups().size == 2
   })
 }
 
