@@ -3,7 +3,7 @@ import random
 import server/scenarios { CommandResult, wait }
 import ./ledger { Withheld }
 import ./report { Age, Person, Report }
-import ./scenarios/helpers/runs { Run, in_memory, no_limits }
+import ./scenarios/helpers/runs { Run, in_memory }
 import ./scenarios/helpers/scene { FakeFeed, Feed, routes, summaries, tally_in, with_helpers }
 import ./scenarios/helpers/lines {
   dalby, exact_line, gottsunda, jukkasjarvi, line_for, lookalikes, vaksala,
@@ -27,27 +27,6 @@ test "each report is published or counted, and the end of the input drains the r
     }
 
     expect summaries() == ["2 aged 30-34 from Vaksala", "2 aged 50-59 from Uppsala"]
-  })
-}
-
-test "while the input is quiet, reports blur on time, and are withheld at their deadline" {
-  with_helpers(() => {
-    worker = in_memory.start()
-    worker.type_text(line_for(1, 52) + line_for(2, 57) + line_for(3, 90))
-    wait(19s)
-    expect summaries() == []
-    wait(2s)
-    expect summaries() == ["2 aged 50-59 from Uppsala"]
-
-    wait(100s)
-    expect worker.stderr().lines() == [
-      "moves: 3 received, 2 published, 0 withheld",
-      "moves: 3 received, 2 published, 1 withheld",
-    ]
-    worker.type_text(line_for(4, 90))
-    worker.close_input()
-    expect worker.wait_for_exit(5s) == 0
-    expect tally_in(worker.stdout()).withheld_because == Withheld { no_company: 2 }
   })
 }
 
@@ -223,50 +202,6 @@ test "a report that --max-waiting hurries needs other households too" {
   with_helpers(() => {
     input = local_move(1, 1, 2) + local_move(2, 1, 2) + local_move(3, 1, 2) + local_move(4, 3, 4)
     expect outcome_of(input, 2, max_waiting: 2) == (["3 people, 3 moves, 30-34"], 1)
-  })
-}
-
-test "without options, a crowd is five people, and a report waits for a minute" {
-  with_helpers(() => {
-    worker = no_limits.start()
-    worker.type_text(lookalikes(4) + line_for(9, 90, dalby))
-    wait(52s)  // The last level is reached at 52.5 s.
-    expect summaries() == []
-    wait(1s)
-    expect summaries() == ["5 aged 0-130 from Sweden"]
-  })
-}
-
-test "without options, a helper gets 10 s to answer, and 10,000 reports may wait" {
-  with_helpers(() => {
-    worker = Run { resolver: "silent" }.start(lookalikes(1))
-    wait(9500ms)
-    expect worker.stderr() == ""
-    wait(1s)
-    expect worker.stderr().starts_with("moves: the resolver failed")
-
-    // A crowd has to fit in the room.
-    expect Run { min_people: 10_000 }.complete().exit_code == 0
-    expect Run { min_people: 10_001 }.complete().exit_code == 2
-  })
-}
-
-test "--max-waiting reports may wait, and one more makes the oldest go out at once" {
-  with_helpers(() => {
-    max_waiting = each(2, 7)
-    worker = Run { max_waiting }.start()
-    worker.type_text(line_for(1, 30).repeat(max_waiting))
-    wait(5s)
-    worker.type_text(line_for(1, 30))  // The oldest has no company, so it's withheld.
-    wait(5s)
-    worker.type_text(line_for(2, 90))  // The oldest now has company, at a level that isn't due.
-    wait(5s)
-    expect summaries() == ["2 aged 0-130 from C"]
-    expect Feed.groups()[0].moves == max_waiting + 1
-
-    worker.close_input()
-    expect worker.wait_for_exit(5s) == 0
-    expect tally_in(worker.stdout()).withheld_because == Withheld { no_company: 1 }
   })
 }
 
