@@ -5,8 +5,10 @@ import server/scenarios { wait }
 import ../group { Release }
 import ../ledger { Withheld }
 import ../report { Age, Person, Report }
-import ./helpers/lines { dalby, exact_line, gottsunda, jukkasjarvi, line_for, lookalikes, vaksala }
-import ./helpers/runs { Run, on_folder }
+import ./helpers/lines {
+  dalby, exact_line, gottsunda, jukkasjarvi, line_for, lookalikes, town_line, vaksala,
+}
+import ./helpers/runs { Run, in_towns, on_folder }
 import ./helpers/scene { FakeFeed, Feed, routes, summaries, tally_in, with_helpers }
 
 with scenarios, Feed = FakeFeed {}
@@ -177,5 +179,18 @@ test "the feed can be explained by the input, using no report twice" (seed: u32)
     }
 
     expect unused.size == tally.withheld
+  })
+}
+
+test "someone who moves twice is one of a group's people, and two of its moves" {
+  with_helpers(() => {
+    input = town_line(1, 130)
+      + town_line(1, 130, house: 9)
+      + town_line(3, 130, "000 00 Atlantis")
+      + town_line(2, 130)
+    tally = Run { ..in_towns, min_people: 2 }.complete_well(input)
+    expect tally.published == 3 and tally.withheld_because == Withheld { unknown_address: 1 }
+    expect routes()
+      == ["2 people, 3 moves, 130-130, Uppsala län/Uppsala/Vaksala to Skåne län/Lund/Dalby"]
   })
 }

@@ -1,9 +1,9 @@
 // The limits' defaults, what --max-waiting does, and how a folder remembers the limits.
 import random
-import server/scenarios { wait }
+import server/scenarios { CommandResult, wait }
 import ../ledger { Withheld }
 import ../report { Age }
-import ./helpers/checks { counts_after }
+import ./helpers/checks { counts_after, expect_refusal, tally_line }
 import ./helpers/lines { dalby, kiruna, line_for, lookalikes, town_line, withdrawal }
 import ./helpers/runs { Run, in_towns, no_limits, on_folder, towns_on_folder }
 import ./helpers/scene { FakeFeed, Feed, routes, summaries, tally_in, with_helpers }
@@ -138,5 +138,24 @@ test "leaving a limit out is the same as giving it as in the last run that wasn'
       if results[0].0 == 0 { in_force = full }
       wait(100s * rng.below(3))
     }
+  })
+}
+
+test "a folder keeps its limits through a withdrawal and a drain, and a run has to fit them" {
+  with_helpers(() => {
+    input = town_line(1, 30) + town_line(2, 37) + town_line(3, 70, kiruna)
+    expect counts_after(Run { ..towns_on_folder, min_people: 2 }, input) == (0, [3, 0, 0, 0, 3])
+
+    later = Run { ..towns_on_folder, deadline: none }
+    expect Run { ..later, max_waiting: 2 }.complete(withdrawal(1)) == CommandResult {
+      stdout: tally_line(received: 3, published: 0, withdrawn: 1, waiting: 2),
+      stderr: "moves: line 1 withdrew 1\n",
+    }
+
+    expect Run { ..later, drain: true }.complete()
+      == CommandResult { stdout: tally_line(received: 3, published: 2, withdrawn: 1, waiting: 0) }
+
+    expect summaries() == ["2 aged 0-130 from Sweden"]
+    expect_refusal(Run { ..later, min_people: 3 }, "--max-waiting is below --min-people")
   })
 }

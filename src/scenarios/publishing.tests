@@ -12,6 +12,9 @@ test "a group whose acknowledgment is lost or wrong is sent again unchanged" {
     result = Run { publisher: "forgetful" }.complete(lookalikes(4))
     expect result.exit_code == 0 and tally_in(result.stdout).published == 4
     expect Feed.groups().size == 2 and Feed.deliveries() == 8
+    expect result.stderr.contains(
+      "moves: the publisher failed: its answer doesn't fit the question"
+    )
   })
 }
 
