@@ -5,9 +5,10 @@ must only panic explicitly
 import tasks
 import ./group { Group, MinPeople, Release }
 import ./kept { Change, Kept, Misfit }
-import ./ledger { Ledger, Reason, Tally, are_added, are_waiting, moves_of }
+import ./ledger { Ledger, are_added, moves_of }
 import ./planner { Decision, Planner, Policy, times_in }
 import ./report { Id, Move, Person, Report }
+import ./tally { Reason, Tally }
 
 // With this many groups unacknowledged, no more input is read.
 pub const max_backlog = 100

@@ -5,10 +5,10 @@ must only panic explicitly
 import bytes { Bytes }
 import ./blur { Level }
 import ./group { MinPeople }
-import ./ledger { Reason, Withheld }
 import ./limits { Limits }
 import ./planner { Policy }
 import ./report { Area, Household, Id, Move, Person, Report }
+import ./tally { Reason, Withheld }
 
 // Times are counted from the start of the run, so that a clock that's set during it changes none.
 pub data Time { elapsed: Duration, date: Moment }

@@ -10,8 +10,8 @@ import ./helper { Helper }
 import ./intake { Leftovers }
 import ./keeper { Keeper, NotSaved }
 import ./kept { BatchName }
-import ./ledger { Tally }
 import ./limits { Limits }
+import ./tally { Tally }
 
 pub data Settings {
   limits: Limits,

@@ -3,8 +3,8 @@ import json
 import random
 import server/scenarios { wait }
 import ../group { Release }
-import ../ledger { Withheld }
 import ../report { Age, Person, Report }
+import ../tally { Withheld }
 import ./helpers/lines {
   dalby, exact_line, gottsunda, jukkasjarvi, line_for, lookalikes, town_line, vaksala,
 }

@@ -1,7 +1,7 @@
 // What comes due and when, within a run and between runs.
 import server/scenarios { move_clock, wait }
-import ../ledger { Withheld }
 import ../report { Age }
+import ../tally { Withheld }
 import ./helpers/checks { counts_after }
 import ./helpers/lines { kiruna, line_for, lookalikes, town_line }
 import ./helpers/runs { Run, in_memory, on_folder, towns_on_folder }

@@ -1,8 +1,8 @@
 // The limits' defaults, what --max-waiting does, and how a folder remembers the limits.
 import random
 import server/scenarios { CommandResult, wait }
-import ../ledger { Withheld }
 import ../report { Age }
+import ../tally { Withheld }
 import ./helpers/checks { counts_after, expect_refusal, tally_line }
 import ./helpers/lines { dalby, kiruna, line_for, lookalikes, town_line, withdrawal }
 import ./helpers/runs { Run, in_towns, no_limits, on_folder, towns_on_folder }

@@ -1,6 +1,6 @@
 // How addresses are looked up, and when a lookup is given up or started again.
 import server/scenarios { wait }
-import ../ledger { Withheld }
+import ../tally { Withheld }
 import ./helpers/lines { dalby, line_for, lookalikes, town_line, vaksala }
 import ./helpers/runs { Run, in_memory, no_limits, on_folder, towns_on_folder }
 import ./helpers/scene { FakeFeed, Feed, tally_in, with_helpers }

@@ -1,7 +1,7 @@
 // A folder that an older version left still works.
 import codec
 import server/scenarios { CommandResult, write_file }
-import ../ledger { Withheld }
+import ../tally { Withheld }
 import ./helpers/checks { skipped }
 import ./helpers/lines { lookalikes, withdrawal }
 import ./helpers/runs { Run, no_limits, on_folder }

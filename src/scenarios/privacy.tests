@@ -1,7 +1,7 @@
 // Nobody's number or address gets into the feed or the log, or stays in the folder.
 import server/scenarios { count_files_containing, wait }
 import ../group { Release }
-import ../ledger { Withheld }
+import ../tally { Withheld }
 import ./helpers/lines { line_for, lookalikes }
 import ./helpers/runs { Run, in_memory, on_folder }
 import ./helpers/scene { FakeFeed, Feed, tally_in, with_helpers }

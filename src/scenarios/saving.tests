@@ -5,7 +5,7 @@ import server/scenarios {
   CommandResult, count_files_containing, move_clock, power_loss, set_disk_fault, wait,
 }
 import ../group
-import ../ledger { Tally, Withheld }
+import ../tally { Tally, Withheld }
 import ./helpers/lines { line_for, lookalikes }
 import ./helpers/runs { Run, on_folder, repeated }
 import ./helpers/scene { FakeFeed, Feed, summaries, tally_in, with_helpers }

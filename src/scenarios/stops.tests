@@ -1,7 +1,7 @@
 // What a signal or the end of the input does, with and without --state and --drain.
 import unix
 import server/scenarios { wait }
-import ../ledger { Withheld }
+import ../tally { Withheld }
 import ./helpers/lines { dalby, line_for, lookalikes }
 import ./helpers/runs { Run, in_memory, on_folder }
 import ./helpers/scene { FakeFeed, Feed, summaries, tally_in, with_helpers }

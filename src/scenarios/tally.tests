@@ -1,7 +1,7 @@
 // What the tally and the exit code say.
 import server/scenarios { CommandResult }
 import ../group
-import ../ledger { Withheld }
+import ../tally { Withheld }
 import ./helpers/lines { gottsunda, line_for, lookalikes }
 import ./helpers/runs { Run, in_memory, on_folder }
 import ./helpers/scene { FakeFeed, Feed, summaries, tally_in, with_helpers }

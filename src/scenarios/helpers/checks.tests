@@ -1,6 +1,6 @@
 // What several scenarios expect of a run.
 import server/scenarios { main_host }
-import ../../ledger { Tally, Withheld }
+import ../../tally { Tally, Withheld }
 import ./lines { lookalikes }
 import ./runs { Run }
 import ./scene { tally_in }

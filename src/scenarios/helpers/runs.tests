@@ -1,6 +1,6 @@
 // How the scenarios run `moves run`.
 import server/scenarios { CommandResult, HostProcess, run_command, start_command }
-import ../../ledger { Tally }
+import ../../tally { Tally }
 import ./lines { lookalikes }
 import ./scene { tally_in }
 

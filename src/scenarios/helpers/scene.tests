@@ -5,10 +5,10 @@ import json
 import tasks
 import server/scenarios
 import ../../group { Acknowledgment, Release }
-import ../../ledger { Tally }
 import ../../lookup { Answer, Question }
 import ../../main
 import ../../report { Area }
+import ../../tally { Tally }
 
 // The planners' side of things.
 pub shared port Feed = FakeFeed { receive, groups, deliveries }
