@@ -215,7 +215,7 @@ fn handled_twice() -> never { panic("each report is handled once, by one task") 
 // Takes back each of the person's reports that hasn't been sent or withheld, and returns how many.
 fn State.withdraw(edit self, person: Person, now: MonotonicTime) -> Int {
   claim @ledger.is_clear_of(person)
-  claim result == (@ledger.withheld.withdrawn else 0) - (old @ledger.withheld.withdrawn else 0)
+  claim result == @ledger.withheld.withdrawn - old @ledger.withheld.withdrawn
   claim @ledger.received == old @ledger.received
     and @ledger.withdrawals == old @ledger.withdrawals + 1
 
@@ -229,7 +229,7 @@ fn State.withdraw(edit self, person: Person, now: MonotonicTime) -> Int {
   claim before withdraw_waiting(_, _, _, whose) { whose == person }
   claim before withdraw_from_groups(_, _, whose) { whose == person }
 
-  earlier = @ledger.withheld.withdrawn else 0
+  earlier = @ledger.withheld.withdrawn
   @ledger.count_withdrawal()
   if edit @diary is some(diary) { diary.note(:count_withdrawal) }
   withdraw_lookups(edit @ledger, edit @diary, edit @called_off, person)
@@ -251,7 +251,7 @@ fn State.withdraw(edit self, person: Person, now: MonotonicTime) -> Int {
   }
 
   enter_decisions(edit @planner, edit @ledger, edit @diary)
-  (@ledger.withheld.withdrawn else 0) - earlier
+  @ledger.withheld.withdrawn - earlier
 }
 
 fn withdraw_lookups(

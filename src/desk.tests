@@ -1,7 +1,7 @@
 import random
 import ./kept { Resolved, Time, Update }
 import ./report { Age, Person }
-import ./tally
+import ./tally { Counts }
 
 const start = MonotonicTime.distant_past() + 1000h
 
@@ -119,7 +119,7 @@ test "however a withdrawn report's lookup ends, the report stays withdrawn" {
   }
 
   expect not state.has_group_to_send() and state.called_off.is_empty()
-  expect state.ledger.withheld == tally.Withheld { withdrawn: 1 }
+  expect state.ledger.withheld == Counts { withdrawn: 1 }
 }
 
 test "a withdrawal is too late for a group that has been sent, but not for the one behind it" {
@@ -140,7 +140,7 @@ test "the rest of a broken group keep their deadlines, through any number of run
   state.advance(start + 84s)
   expect state.ledger.waiting.size == 1
   state.advance(start + 85s)
-  expect state.ledger.withheld == tally.Withheld { no_company: 1, withdrawn: 2 }
+  expect state.ledger.withheld == Counts { no_company: 1, withdrawn: 2 }
 }
 
 // The person's reports that are resolving, waiting or in a group that hasn't been sent.
@@ -188,7 +188,7 @@ test "a withdrawal takes just that person's unsent reports, and none of them is 
       }
     }
 
-    expect (state.ledger.withheld.withdrawn else 0) == withdrawn.size
+    expect state.ledger.withheld.withdrawn == withdrawn.size
     expect state.ledger.waiting.size <= limits.max_waiting
     expect state.ledger.waiting.all((_, move) => now - move.arrived < limits.deadline)
   }

@@ -8,7 +8,7 @@ import ./group { MinPeople }
 import ./limits { Limits }
 import ./planner { Policy }
 import ./report { Area, Household, Id, Move, Person, Report }
-import ./tally { Reason, Withheld }
+import ./tally { Counts, Reason }
 
 // Times are counted from the start of the run, so that a clock that's set during it changes none.
 pub data Time { elapsed: Duration, date: Moment }
@@ -47,7 +47,7 @@ pub data Kept {
   outbox: Deque<Formed> = Deque(),
   sent_as: Text? = none,  // The public id of the first group in the outbox.
   published: Size = 0,
-  withheld: Withheld = Withheld {},
+  withheld: Counts = Counts {},
   withdrawals: Size = 0,
   batch: Text? = none,  // The name of this run's input.
   lines_by_batch: Map<Text, Size> = Map(),

@@ -1,3 +1,4 @@
+import codec
 import ./report { Person }
 
 const monday = Moment.from_seconds(1_800_000_000)
@@ -37,7 +38,7 @@ test "a report is kept until it's published or withheld" {
     kept.apply(change)
   }
 
-  withheld = Withheld { invalid: 1, lookup_failed: 1, no_company: 2 }
+  withheld = Counts { invalid: 1, lookup_failed: 1, no_company: 2 }
   expect kept == Kept { min_people: 2, saved_at: kept.saved_at, published: 2, withheld }
   expect not kept.has_reports()
 }
@@ -87,4 +88,15 @@ test "a withdrawal is a line of the batch, and the rest of a broken group are ke
   for change in changes { kept.apply(change) }
   expect kept.withdrawals == 1 and kept.lines_of_batch() == 1 and kept.withheld.withdrawn == 1
   expect kept.waiting.values() == [busy().waiting[1]] and kept.outbox == busy().outbox
+}
+
+// These are the bytes that the last version wrote, when `withdrawn` was optional everywhere.
+test "the withheld counts are saved and read as they always were" {
+  (withheld, saved) =
+    each((Counts {}, "0000e0000000"), (Counts { invalid: 1, withdrawn: 3 }, "010003000000"))
+  kept = Kept { ..Kept.new(2, Moment.epoch()), withheld }
+  start = "8e31140e1d6c21c13b894ba46ef7785493189d36c1f8c546d272e87af6822b08aa8d000060e000e0"
+  hex = "{start}86e13eb1429661ac9dc0a839b6{saved}02006060e0e060e0"
+  expect codec.hex(bytes.encode(kept)) == hex
+  expect bytes.try_decode<Kept>(codec.from_hex(hex) else panic("it's hex")) == kept
 }

@@ -5,7 +5,7 @@ must only panic explicitly
 import ./blur { Level }
 import ./group { Group, MinPeople, Release, is_crowd }
 import ./report { Id, Move, Person }
-import ./tally { Reason, Tally, Withheld }
+import ./tally { Counts, Reason, Tally }
 
 pub type Ledger {
   pub readonly min_people: MinPeople,
@@ -18,7 +18,7 @@ pub type Ledger {
   // The public id of the first group in the outbox, once it has been sent.
   sent_as: Text? = none,
   pub readonly published: Size = 0,
-  pub readonly withheld: Withheld = Withheld {},
+  pub readonly withheld: Counts = Counts {},
   published_ids: ProofOnly<List<Id>> = proof_only([]),
   withheld_ids: ProofOnly<List<Id>> = proof_only([]),
 }
@@ -81,7 +81,7 @@ pub fn Ledger.new(min_people: MinPeople) -> Ledger {
 pub fn Ledger.after(
   min_people: MinPeople,
   published: Size,
-  withheld: Withheld,
+  withheld: Counts,
   withdrawals: Size,
 ) -> Ledger {
   claim result.min_people == min_people and result.received == published + withheld.total()
@@ -229,8 +229,7 @@ pub fn Ledger.withdraw_from_group(edit self, at: Size, person: Person) -> List<M
   // Just that person's reports are withheld, and the other groups stay as they are.
   spec members = (old @outbox)[at].members
   claim @withheld_ids == old @withheld_ids + ids_of(members.filter(move => move.person == person))
-  claim (@withheld.withdrawn else 0) - (old @withheld.withdrawn else 0)
-    == @withheld.total() - old @withheld.total()
+  claim @withheld.withdrawn - old @withheld.withdrawn == @withheld.total() - old @withheld.total()
   claim identical(@resolving, old @resolving) and @sent_as == old @sent_as
   claim if result is some(rest) {
     rest == members.filter(move => move.person != person)
@@ -346,11 +345,8 @@ pub fn Ledger.final_tally(self, is_kept: Bool = false) -> Tally {
       + (result.waiting else 0)
       + (result.unconfirmed?.moves else 0)
   claim (result.waiting is not none) == is_kept
-  claim if is_kept {
-    Withheld { ..result.withheld_because, withdrawn: @withheld.withdrawn } == @withheld
-  }
-
-  claim (result.withheld_because.withdrawn else 0) == (@withheld.withdrawn else 0)
+  claim if is_kept { result.withheld_because.counts() == @withheld }
+  claim (result.withheld_because.withdrawn else 0) == @withheld.withdrawn
   claim (result.withdrawals else 0) == @withdrawals
   claim (result.unconfirmed is none) == (@sent_as is none)
   claim if @sent_as is some(id) { result.unconfirmed == @outbox[0].release(id) }
@@ -366,14 +362,13 @@ pub fn Ledger.final_tally(self, is_kept: Bool = false) -> Tally {
   unsent = @resolving.size + @waiting.size + @moves_in_outbox() - (unconfirmed?.moves else 0)
   var withheld = @withheld
   if not is_kept { withheld.stopped += unsent }
-  if @withdrawals > 0 and withheld.withdrawn is none { withheld.withdrawn = 0 }
 
   Tally {
     received: @received,
     withdrawals: if @withdrawals > 0 { @withdrawals } else { none },
     published: @published,
     withheld: withheld.total(),
-    withheld_because: withheld,
+    withheld_because: withheld.written(shows_zero_withdrawn: @withdrawals > 0),
     waiting: if is_kept { unsent } else { none },
     unconfirmed,
   }

@@ -1,5 +1,6 @@
 import json
 import ./report { Household }
+import ./tally { Withheld }
 
 // Two groups of two are in the outbox, one report is waiting and one is resolving.
 fn busy_ledger() -> Ledger {
@@ -66,7 +67,7 @@ test "a group that loses a report goes on if it's still a crowd, and otherwise b
 
   expect ledger.withdraw_from_group(1, person: 2)?.map(move => move.id) == [4]
   expect ledger.waiting.keys() == [4] and ledger.outbox.size == 2
-  expect ledger.withheld == Withheld { withdrawn: 2 }
+  expect ledger.withheld == Counts { withdrawn: 2 }
 }
 
 test "the tally mentions withdrawals once there has been one, even if it took nothing" {

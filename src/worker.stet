@@ -92,7 +92,7 @@ fn save_until_canceled(edit saver: Keeper) -> NotSaved? {
 
 fn outcome(was_input_readable: Bool, earlier_faults: Int) -> Outcome {
   tally = Desk.final_tally()
-  has_lost_any = tally.withheld_because.faults() > earlier_faults
+  has_lost_any = tally.withheld_because.counts().faults() > earlier_faults
   had_fault = not was_input_readable or has_lost_any or tally.unconfirmed is not none
   Outcome { tally, had_fault }
 }
