@@ -8,6 +8,7 @@ import ./kept { Change, Kept, Misfit }
 import ./ledger { Ledger, are_added, moves_of }
 import ./planner { Decision, Planner, Policy, times_in }
 import ./report { Id, Move, Person, Report }
+import ./saves
 import ./tally { Reason, Tally }
 
 // With this many groups unacknowledged, no more input is read.
@@ -26,7 +27,6 @@ pub shared port Desk = State {
   cut_short,
   resolve,
   withdraw,
-  hold_until_saved,
   end_top,
   end_input,
   advance,
@@ -36,9 +36,7 @@ pub shared port Desk = State {
   send,
   acknowledge,
   take_unsaved,
-  mark_saved,
   has_unsaved,
-  is_send_saved,
   is_kept,
   is_at_top,
   is_called_off,
@@ -87,26 +85,12 @@ pub type State {
 type Phase = reading | stopping | finished
 
 // If reports are kept between runs, each change to the ledger is noted here until it's saved.
-type Diary {
-  started: MonotonicTime,
-  unsaved: List<Change> = [],
-  last_send: Saving = :saved,
-  unsaved_receipts: List<Receipt> = [],
-  receipts_being_saved: List<Receipt> = [],
-}
-
-type Saving = unsaved | being_saved | saved
+type Diary { started: MonotonicTime, unsaved: List<Change> = [] }
 
 fn Diary.note(edit self, take change: Change) {
-  if @unsaved.is_empty() or change is :send(_) { changed.wake_all() }
-  if change is :send(_) { @last_send = :unsaved }
+  if @unsaved.is_empty() { saves.changed.wake_all() }
   @unsaved.push(change)
 }
-
-// How many reports a withdrawal took back.
-pub data Receipt { line_number: Int, count: Int }
-
-pub fn Receipt.log(self) { Log.line("moves: line {@line_number} withdrew {@count}") }
 
 pub data Progress { received: Size, published: Size, withheld: Int }
 
@@ -481,36 +465,12 @@ fn State.acknowledge(edit self, id: Text) -> Bool {
   true
 }
 
-// If reports are kept, a kill undoes a withdrawal that isn't saved, and its reports may then be
-// published. So its receipt waits here, and `mark_saved` gives it back.
-fn State.hold_until_saved(edit self, receipt: Receipt) -> Bool {
-  edit diary = @diary else return false
-  diary.unsaved_receipts.push(receipt)
-  true
-}
-
-// Call `mark_saved` once these are on the disk.
 fn State.take_unsaved(edit self) -> List<Change> {
   edit diary = @diary else return []
-  if diary.last_send is :unsaved { diary.last_send = :being_saved }
-  diary.receipts_being_saved.append(replace(edit diary.unsaved_receipts, []))
   replace(edit diary.unsaved, [])
 }
 
-fn State.mark_saved(edit self) -> List<Receipt> {
-  edit diary = @diary else return []
-  if diary.last_send is :being_saved {
-    diary.last_send = :saved
-    changed.wake_all()
-  }
-
-  replace(edit diary.receipts_being_saved, [])
-}
-
 fn State.has_unsaved(self) -> Bool { @diary is some(diary) and not diary.unsaved.is_empty() }
-
-// Whether the group that `send` last gave may go out.
-fn State.is_send_saved(self) -> Bool { @diary is none or @diary?.last_send == :saved }
 
 fn State.is_kept(self) -> Bool { @diary is not none }
 

@@ -46,16 +46,12 @@ fn State.next_run(edit self, edit kept: Kept, now: MonotonicTime) -> State {
   running(policy, kept, now)
 }
 
-test "a group may go out only once a save that began after it was named has ended" {
+test "a group's id is among the changes to save, as soon as it's named" {
   var state = running(policy, Kept.new(2, Moment.epoch()), start)
   for person in 0..2 { state.arrive(report_of(person)) }
   _ = state.take_unsaved()
   _ = state.send("a")
-  _ = state.mark_saved()
-  expect not state.is_send_saved()
-  expect state.take_unsaved() == [:send("a")] and not state.is_send_saved()
-  _ = state.mark_saved()
-  expect state.is_send_saved() and not state.has_unsaved()
+  expect state.take_unsaved() == [:send("a")] and not state.has_unsaved()
 }
 
 test "a kept group that isn't a crowd is refused" {

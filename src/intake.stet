@@ -4,10 +4,11 @@ import queue
 import streams
 import system
 import tasks
-import ./desk { Desk, Receipt }
+import ./desk { Desk }
 import ./helper { Helper }
 import ./lookup { Answer, Question }
 import ./report { Area, Household, Id, Move, Report }
+import ./saves { Receipt }
 
 pub data Settings {
   resolver: helper.Settings,
@@ -187,8 +188,8 @@ fn admit(line: [u8], line_number: Int, edit skipper: Skipper, top: Top, enqueue:
       enqueue(Job { id: Desk.admit(admitted), report: admitted, line_number })
     }
     :withdrawal(person) => {
-      receipt = Receipt { line_number, count: Desk.withdraw(person, Clock.monotonic()) }
-      if not Desk.hold_until_saved(receipt) { receipt.log() }
+      count = Desk.withdraw(person, Clock.monotonic())
+      saves.log_once_saved(Receipt { line_number, count })
     }
   }
 }

@@ -8,6 +8,7 @@ import ./journal { Journal, Refusal }
 import ./kept { BatchName, Kept, Misfit, Time, Update }
 import ./limits { Limits, NoRoom }
 import ./planner { Policy }
+import ./saves { Saves }
 
 // A change waits this long for others to share its sync, unless a group is waiting to be sent.
 const gathering_time = 200ms
@@ -94,8 +95,8 @@ fn replay(records: [List<u8>]) -> Kept? {
 pub fn Keeper.run(edit self) {
   loop {
     time_left = @erase_at.map(time => time - Clock.monotonic()) else forever
-    if desk.changed.wait_until(time_left, () => Desk.has_unsaved()) {
-      _ = desk.changed.wait_until(gathering_time, () => not Desk.is_send_saved())
+    if saves.changed.wait_until(time_left, () => Desk.has_unsaved()) {
+      _ = saves.changed.wait_until(gathering_time, () => Saves.is_holding_group())
     }
 
     if tasks.is_canceled() { return }
@@ -115,7 +116,7 @@ fn Keeper.save_changes(edit self) {
   update = @take_update()
   if @erase_at is none { @erase_at = Clock.monotonic() + erasing_time }
   @journal.add(bytes.encode(update)) catch cause { fail NotSaved { cause } }
-  for receipt in Desk.mark_saved() { receipt.log() }
+  for receipt in Saves.end() { receipt.log() }
 }
 
 // Leaves the folder with just what the desk holds now.
@@ -123,12 +124,13 @@ pub fn Keeper.save_all(edit self) {
   _ = @take_update()
   @erase_at = none
   @journal.start_over(bytes.encode(@kept)) catch cause { fail NotSaved { cause } }
-  for receipt in Desk.mark_saved() { receipt.log() }
+  for receipt in Saves.end() { receipt.log() }
 }
 
 // An update is applied before it's written, so that none is saved that a later run would refuse.
 fn Keeper.take_update(edit self) -> Update {
   saved_at = Time { elapsed: Clock.monotonic() - @started, date: Clock.now() }
+  Saves.begin()
   update = Update { saved_at, changes: Desk.take_unsaved() }
   @kept.update(update) catch _ { panic("what's kept follows the ledger") }
   update

@@ -11,6 +11,7 @@ import ./intake { Leftovers }
 import ./keeper { Keeper, NotSaved }
 import ./kept { BatchName }
 import ./limits { Limits }
+import ./saves { Saves }
 import ./tally { Tally }
 
 pub data Settings {
@@ -41,13 +42,15 @@ pub fn run(settings: Settings) -> Outcome {
   claim never uses Desk.resolve except [intake.resolve]
 
   sockets.receive_signals([:int, :term, :hup], signals => {
-    if settings.folder is some(folder) { return run_on_folder(settings, signals, folder) }
-    policy = settings.limits.policy()
-    with Desk = desk.State.new(policy) {
-      outcome(
-        work_until_stopped(settings, signals, policy.deadline, Leftovers {}),
-        earlier_faults: 0,
-      )
+    with Saves = saves.Waiters {} {
+      if settings.folder is some(folder) { return run_on_folder(settings, signals, folder) }
+      policy = settings.limits.policy()
+      with Desk = desk.State.new(policy) {
+        outcome(
+          work_until_stopped(settings, signals, policy.deadline, Leftovers {}),
+          earlier_faults: 0,
+        )
+      }
     }
   })
 }
@@ -167,7 +170,10 @@ fn watch_deadlines() {
 fn publish_groups(settings: helper.Settings, patience: Duration) {
   // Only the ledger's groups are sent, and none counts as published before it's acknowledged.
   claim before deliver(_, outgoing) { last Desk.send returned some(outgoing) }
-  claim before deliver(_, _) { last Desk.is_send_saved returned true }
+  claim before deliver(_, _) {
+    after Desk.send returned _ { saves.wait_until_group_is_saved returned true }
+  }
+
   claim before Desk.acknowledge(acknowledged) { last deliver returned some(acknowledged) }
 
   var publisher = Helper.new(settings)
@@ -176,7 +182,7 @@ fn publish_groups(settings: helper.Settings, patience: Duration) {
 
     // A random id can't collide with another run's, and says nothing about the order of arrival.
     release = Desk.send("{uuid.v4(Random.bytes(16))}") else break
-    if not desk.changed.wait_until(forever, () => Desk.is_send_saved()) { break }
+    if not saves.wait_until_group_is_saved() { break }
     ack = tasks.limit_waits(patience, () => deliver(edit publisher, release))
     if ack is some(id) {
       if not Desk.acknowledge(id) { panic("only this task sends groups") }
