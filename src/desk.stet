@@ -8,7 +8,6 @@ import ./kept { Change, Kept, Misfit }
 import ./ledger { Ledger, are_added, moves_of }
 import ./planner { Decision, Planner, Policy, times_in }
 import ./report { Id, Move, Person, Report }
-import ./saves
 import ./tally { Reason, Tally }
 
 // With this many groups unacknowledged, no more input is read.
@@ -53,7 +52,6 @@ pub type State {
   ledger: Ledger,
   planner: Planner,
   phase: Phase = :reading,
-  diary: Diary? = none,
   // A run on a folder starts at the top of its input, where it leaves what's kept as it is, so that
   // withdrawals can still take it back.
   is_holding_for_top: Bool = false,
@@ -83,14 +81,6 @@ pub type State {
   claim every method except [drain] { @planner.policy.deadline == old @planner.policy.deadline }
 
 type Phase = reading | stopping | finished
-
-// If reports are kept between runs, each change to the ledger is noted here until it's saved.
-type Diary { started: MonotonicTime, unsaved: List<Change> = [] }
-
-fn Diary.note(edit self, take change: Change) {
-  if @unsaved.is_empty() { saves.changed.wake_all() }
-  @unsaved.push(change)
-}
 
 pub data Progress { received: Size, published: Size, withheld: Int }
 
@@ -122,7 +112,8 @@ pub fn State.resume(policy: Policy, kept: Kept, now: MonotonicTime) -> State {
     ledger.resolve(move)
   }
 
-  State { ledger, planner, diary: Diary { started: now }, is_holding_for_top: true }
+  ledger.start_diary(now)
+  State { ledger, planner, is_holding_for_top: true }
 }
 
 // Admits every report that's kept, and takes over the groups. Each group is checked again, so a
@@ -138,7 +129,7 @@ fn ledger_with_groups(min_people: MinPeople, kept: Kept, now: MonotonicTime) -> 
 
   var ledger = Ledger.after(min_people, kept.published, kept.withheld, kept.withdrawals)
   for (id, person) in kept.people() {
-    if ledger.admit(person) != id { misnumbered() }
+    if ledger.admit_kept(person) != id { misnumbered() }
   }
 
   for formed in kept.outbox {
@@ -152,17 +143,10 @@ fn ledger_with_groups(min_people: MinPeople, kept: Kept, now: MonotonicTime) -> 
 
 fn misnumbered() -> never { panic("what's kept is numbered as the ledger admits it") }
 
-fn State.admit(edit self, admitted: Report) -> Id {
-  id = @ledger.admit(admitted.person)
-  if edit @diary is some(diary) { diary.note(:admit(id, admitted)) }
-  id
-}
+fn State.admit(edit self, admitted: Report) -> Id { @ledger.admit(admitted) }
 
 // Receives a line that holds no report.
-fn State.reject(edit self, reason: Reason) {
-  @ledger.reject(reason)
-  if edit @diary is some(diary) { diary.note(:reject(reason)) }
-}
+fn State.reject(edit self, reason: Reason) { @ledger.reject(reason) }
 
 // This is for a report that hasn't been resolved. After that, only the planner or a withdrawal may
 // withhold it.
@@ -170,7 +154,6 @@ fn State.withhold(edit self, id: Id, reason: Reason) {
   if @called_off.swap_remove(id) { return }
   if not @ledger.resolving.has(id) { handled_twice() }
   @ledger.withhold(id, reason)
-  if edit @diary is some(diary) { diary.note(:withhold(id, reason)) }
 }
 
 // A stop has interrupted this report's lookup. If reports are kept, the next run starts it again.
@@ -186,12 +169,8 @@ fn State.resolve(edit self, move: Move, now: MonotonicTime) {
   if @called_off.swap_remove(move.id) { return }
   if not @ledger.resolving.has(move.id) { handled_twice() }
   @ledger.resolve(move)
-  if edit @diary is some(diary) {
-    diary.note(:resolve(move.id, move.origin, move.destination, move.arrived - diary.started))
-  }
-
   @planner.add(move, now)
-  enter_decisions(edit @planner, edit @ledger, edit @diary)
+  enter_decisions(edit @planner, edit @ledger)
 }
 
 fn handled_twice() -> never { panic("each report is handled once, by one task") }
@@ -209,20 +188,19 @@ fn State.withdraw(edit self, person: Person, now: MonotonicTime) -> Int {
   // Nobody else's report is withdrawn. The planner's decisions withdraw none.
   claim never uses Ledger.withhold except [withdraw_lookups, withdraw_waiting, enter_decisions]
   claim never uses Ledger.withdraw_from_group except [withdraw_from_groups]
-  claim before withdraw_lookups(_, _, _, whose) { whose == person }
-  claim before withdraw_waiting(_, _, _, whose) { whose == person }
-  claim before withdraw_from_groups(_, _, whose) { whose == person }
+  claim before withdraw_lookups(_, _, whose) { whose == person }
+  claim before withdraw_waiting(_, _, whose) { whose == person }
+  claim before withdraw_from_groups(_, whose) { whose == person }
 
   earlier = @ledger.withheld.withdrawn
   @ledger.count_withdrawal()
-  if edit @diary is some(diary) { diary.note(:count_withdrawal) }
-  withdraw_lookups(edit @ledger, edit @diary, edit @called_off, person)
-  withdraw_waiting(edit @planner, edit @ledger, edit @diary, person)
+  withdraw_lookups(edit @ledger, edit @called_off, person)
+  withdraw_waiting(edit @planner, edit @ledger, person)
   prove every move: Move {
     @planner.times_held(move) == Int(@ledger.waiting.get(move.id) == move)
   }
 
-  ungrouped = withdraw_from_groups(edit @ledger, edit @diary, person)
+  ungrouped = withdraw_from_groups(edit @ledger, person)
   prove every move: Move {
     @planner.times_held(move) + ungrouped.count_of(move)
       == Int(@ledger.waiting.get(move.id) == move)
@@ -234,16 +212,11 @@ fn State.withdraw(edit self, person: Person, now: MonotonicTime) -> Int {
     @planner.wait_again(ungrouped, now)
   }
 
-  enter_decisions(edit @planner, edit @ledger, edit @diary)
+  enter_decisions(edit @planner, edit @ledger)
   @ledger.withheld.withdrawn - earlier
 }
 
-fn withdraw_lookups(
-  edit ledger: Ledger,
-  edit diary: Diary?,
-  edit called_off: Set<Id>,
-  person: Person,
-) {
+fn withdraw_lookups(edit ledger: Ledger, edit called_off: Set<Id>, person: Person) {
   claim before Ledger.withhold(open, id, reason) {
     open.resolving.get(id) == person and reason == :withdrawn
   }
@@ -260,18 +233,12 @@ fn withdraw_lookups(
     invariant every other: Id { ledger.waiting.get(other) == (old ledger.waiting).get(other) }
 
     ledger.withhold(id, :withdrawn)
-    if edit diary is some(open) { open.note(:withhold(id, :withdrawn)) }
     called_off.add(id)
     lookup_called_off.wake_all()
   }
 }
 
-fn withdraw_waiting(
-  edit planner: Planner,
-  edit ledger: Ledger,
-  edit diary: Diary?,
-  person: Person,
-) {
+fn withdraw_waiting(edit planner: Planner, edit ledger: Ledger, person: Person) {
   proved require every id: Id { planner.room.get(id) == ledger.waiting.get(id) }
   claim every id: Id { planner.room.get(id) == ledger.waiting.get(id) }
   claim before Ledger.withhold(open, id, reason) {
@@ -297,13 +264,12 @@ fn withdraw_waiting(
 
     planner.withdraw(id)
     ledger.withhold(id, :withdrawn)
-    if edit diary is some(open) { open.note(:withhold(id, :withdrawn)) }
   }
 }
 
 // Returns the other people's moves from the groups that broke up. A search is quick enough, since
 // only the top of the input is read while the outbox is long.
-fn withdraw_from_groups(edit ledger: Ledger, edit diary: Diary?, person: Person) -> List<Move> {
+fn withdraw_from_groups(edit ledger: Ledger, person: Person) -> List<Move> {
   proved require every id: Id {
     ledger.resolving.get(id) != person and ledger.waiting.get(id)?.person != person
   }
@@ -325,11 +291,7 @@ fn withdraw_from_groups(edit ledger: Ledger, edit diary: Diary?, person: Person)
     }
 
     if not ledger.outbox[at].members.any(move => move.person == person) { continue }
-    if edit diary is some(open) { open.note(:withdraw_from_group(at: at, person: person)) }
-    if ledger.withdraw_from_group(at, person) is some(rest) {
-      if edit diary is some(open) { open.note(:break_up(at: at)) }
-      ungrouped.extend(rest)
-    }
+    if ledger.withdraw_from_group(at, person) is some(rest) { ungrouped.extend(rest) }
   }
 
   ungrouped
@@ -341,20 +303,18 @@ fn State.end_top(edit self, now: MonotonicTime) {
 
   @is_holding_for_top = false
   @planner.catch_up(now)
-  enter_decisions(edit @planner, edit @ledger, edit @diary)
+  enter_decisions(edit @planner, edit @ledger)
 }
 
 // Call this once the input's last line has been received.
-fn State.end_input(edit self) {
-  if edit @diary is some(diary) { diary.note(:end_input) }
-}
+fn State.end_input(edit self) { @ledger.end_input() }
 
 fn State.advance(edit self, now: MonotonicTime) {
   claim never panics
 
   if @is_holding_for_top { return }
   @planner.advance(now)
-  enter_decisions(edit @planner, edit @ledger, edit @diary)
+  enter_decisions(edit @planner, edit @ledger)
 }
 
 fn State.stop_reading(edit self) {
@@ -373,10 +333,10 @@ fn State.drain(edit self, now: MonotonicTime) {
 
   @planner.drain(now)
   @phase = :finished
-  enter_decisions(edit @planner, edit @ledger, edit @diary)
+  enter_decisions(edit @planner, edit @ledger)
 }
 
-fn enter_decisions(edit planner: Planner, edit ledger: Ledger, edit diary: Diary?) {
+fn enter_decisions(edit planner: Planner, edit ledger: Ledger) {
   proved require planner.policy.min_people == ledger.min_people
   proved require every move: Move {
     planner.times_held(move) == Int(ledger.waiting.get(move.id) == move)
@@ -424,12 +384,8 @@ fn enter_decisions(edit planner: Planner, edit ledger: Ledger, edit diary: Diary
       :gather(level, ids) => {
         prove moves_of(ledger.waiting, ids) == moves
         ledger.gather(level, ids)
-        if edit diary is some(open) { open.note(:gather(level, ids)) }
       }
-      :withhold(id) => {
-        ledger.withhold(id, :no_company)
-        if edit diary is some(open) { open.note(:withhold(id, :no_company)) }
-      }
+      :withhold(id) => ledger.withhold(id, :no_company)
     }
   }
 
@@ -451,28 +407,21 @@ fn State.send(edit self, new_id: Text) -> Release? {
   }
 
   if not @has_group_to_send() { return none }
-  release = try @ledger.send(new_id)
-  if edit @diary is some(diary) { diary.note(:send(release.id)) }
-  release
+  @ledger.send(new_id)
 }
 
 fn State.acknowledge(edit self, id: Text) -> Bool {
   claim before Ledger.acknowledge(_, entered) { entered == id }
 
   changed.wake_all()
-  if not @ledger.acknowledge(id) { return false }
-  if edit @diary is some(diary) { diary.note(:acknowledge) }
-  true
+  @ledger.acknowledge(id)
 }
 
-fn State.take_unsaved(edit self) -> List<Change> {
-  edit diary = @diary else return []
-  replace(edit diary.unsaved, [])
-}
+fn State.take_unsaved(edit self) -> List<Change> { @ledger.take_unsaved() }
 
-fn State.has_unsaved(self) -> Bool { @diary is some(diary) and not diary.unsaved.is_empty() }
+fn State.has_unsaved(self) -> Bool { @ledger.diary.has_unsaved() }
 
-fn State.is_kept(self) -> Bool { @diary is not none }
+fn State.is_kept(self) -> Bool { @ledger.diary.is_kept }
 
 fn State.is_at_top(self) -> Bool { @is_holding_for_top }
 

@@ -40,7 +40,7 @@ fn running(limits: Policy, kept: Kept, now: MonotonicTime) -> State {
 
 // Saves the desk's changes, and returns the desk of a run that starts at that moment.
 fn State.next_run(edit self, edit kept: Kept, now: MonotonicTime) -> State {
-  elapsed = now - (@diary?.started else panic("it's kept"))
+  elapsed = now - @ledger.diary.started
   kept.update(Update { saved_at: Time { elapsed, date: Moment.epoch() }, changes: @take_unsaved() })
   kept.start_run(Moment.epoch())
   running(policy, kept, now)

@@ -1,10 +1,13 @@
 // Where each report is: resolving, waiting for company, in a group that's on its way out, published
-// or withheld. The ledger decides nothing about timing, but no report moves except through it.
+// or withheld. The ledger decides nothing about timing, but no report moves except through it,
+// and it notes each change in its diary.
 must only panic explicitly
 
 import ./blur { Level }
+import ./diary { Diary }
 import ./group { Group, MinPeople, Release, is_crowd }
-import ./report { Id, Move, Person }
+import ./kept { Change }
+import ./report { Id, Move, Person, Report }
 import ./tally { Counts, Reason, Tally }
 
 pub type Ledger {
@@ -19,6 +22,7 @@ pub type Ledger {
   sent_as: Text? = none,
   pub readonly published: Size = 0,
   pub readonly withheld: Counts = Counts {},
+  pub readonly diary: Diary = Diary.unkept(),
   published_ids: ProofOnly<List<Id>> = proof_only([]),
   withheld_ids: ProofOnly<List<Id>> = proof_only([]),
 }
@@ -50,6 +54,10 @@ pub type Ledger {
       and if old @sent_as is not none {
         @sent_as == old @sent_as and @outbox[0] == (old @outbox)[0]
       }
+  }
+  // No change goes without a note, apart from taking over what a folder has already.
+  claim every method except [admit_kept, admit_group, start_diary, take_unsaved] {
+    identical(self, old self) or @diary.notes.count > old @diary.notes.count
   }
 
 spec fn ids_of(moves: [Move]) -> [Id] { moves.map(move => move.id) }
@@ -116,12 +124,27 @@ pub fn Ledger.admit_group(edit self, take group: Group) {
   @outbox.push_back(group)
 }
 
-pub fn Ledger.admit(edit self, person: Person) -> Id {
+// Takes over a report that an earlier run received.
+pub fn Ledger.admit_kept(edit self, person: Person) -> Id {
   claim result == old @received and @received == result + 1 and @resolving.get(result) == person
 
   id = @received
   @resolving[id] = person
   @received += 1
+  id
+}
+
+// Call this once the ledger has all that's kept.
+pub fn Ledger.start_diary(edit self, now: MonotonicTime) { @diary = Diary.kept_from(now) }
+
+pub fn Ledger.take_unsaved(edit self) -> List<Change> { @diary.take_unsaved() }
+
+pub fn Ledger.admit(edit self, admitted: Report) -> Id {
+  claim result == old @received and @received == result + 1
+  claim @resolving.get(result) == admitted.person
+
+  id = @admit_kept(admitted.person)
+  @diary.note(() => :admit(id, admitted))
   id
 }
 
@@ -132,13 +155,18 @@ pub fn Ledger.reject(edit self, reason: Reason) {
   @withheld.add(reason)
   @withheld_ids = proof_only(@withheld_ids + [@received])
   @received += 1
+  @diary.note(() => :reject(reason))
 }
+
+pub fn Ledger.end_input(edit self) { @diary.note(() => :end_input) }
 
 pub fn Ledger.resolve(edit self, take move: Move) {
   require @resolving.has(move.id)
   claim never panics
   claim @waiting.get(old move.id) == old move
 
+  started = @diary.started
+  @diary.note(() => :resolve(move.id, move.origin, move.destination, move.arrived - started))
   @resolving.swap_remove(move.id)
   @waiting[move.id] = move
 }
@@ -151,6 +179,7 @@ pub fn Ledger.withhold(edit self, id: Id, reason: Reason) {
   @waiting.swap_remove(id)
   @withheld.add(reason)
   @withheld_ids = proof_only(@withheld_ids + [id])
+  @diary.note(() => :withhold(id, reason))
 }
 
 // Moves waiting reports to the outbox, as one group.
@@ -166,6 +195,7 @@ pub fn Ledger.gather(edit self, level: Level, ids: [Id]) {
 
   members = take_out(edit @waiting, ids)
   @outbox.push_back(Group.form(@min_people, level, members) else never)
+  @diary.note(() => :gather(level, ids))
 }
 
 fn take_out(edit waiting: Map<Id, Move>, ids: [Id]) -> List<Move> {
@@ -195,7 +225,10 @@ fn take_out(edit waiting: Map<Id, Move>, ids: [Id]) -> List<Move> {
   moves
 }
 
-pub fn Ledger.count_withdrawal(edit self) { @withdrawals += 1 }
+pub fn Ledger.count_withdrawal(edit self) {
+  @withdrawals += 1
+  @diary.note(() => :count_withdrawal)
+}
 
 // A search is quick enough, since there are hardly more lookups than resolvers.
 pub fn Ledger.lookups_of(self, person: Person) -> List<Id> {
@@ -260,12 +293,14 @@ pub fn Ledger.withdraw_from_group(edit self, at: Size, person: Person) -> List<M
   proof split_by_person(group.members, person)
   @withheld.add_withdrawn(own.size)
   @withheld_ids = proof_only(@withheld_ids + ids_of(own))
+  @diary.note(() => :withdraw_from_group(at: at, person: person))
   if Group.form(@min_people, group.level, rest) is some(smaller) {
     @outbox.insert(at, smaller)
     return none
   }
 
   put_in(edit @waiting, rest)
+  @diary.note(() => :break_up(at: at))
   rest
 }
 
@@ -313,6 +348,7 @@ pub fn Ledger.send(edit self, new_id: Str) -> Release? {
   group = try @outbox.first()
   id: Text = @sent_as else new_id
   @sent_as = id
+  @diary.note(() => :send(id))
   group.release(id)
 }
 
@@ -332,12 +368,13 @@ pub fn Ledger.acknowledge(edit self, id: Str) -> Bool {
   @sent_as = none
   @published += group.members.size
   @published_ids = proof_only(@published_ids + ids_of(group.members))
+  @diary.note(() => :acknowledge)
   true
 }
 
 // The tally for a run that ends now. The reports that haven't been sent are either kept or
 // withheld.
-pub fn Ledger.final_tally(self, is_kept: Bool = false) -> Tally {
+pub fn Ledger.final_tally(self, is_kept: Bool) -> Tally {
   claim result.received == @received and result.published == @published
   claim result.received
     == result.published

@@ -7,11 +7,11 @@ fn busy_ledger() -> Ledger {
   var ledger = Ledger.new(2)
   arrived = MonotonicTime.distant_past()
   for person in 0..5 {
-    (id, household) = (ledger.admit(person), Household("a {person}", "b"))
+    (id, household) = (ledger.admit_kept(person), Household("a {person}", "b"))
     ledger.resolve(Move { id, person, household, age: 30, origin: [], destination: [], arrived })
   }
 
-  _ = ledger.admit(5)
+  _ = ledger.admit_kept(5)
   ledger.gather(:country, [0, 1])
   ledger.gather(:county_10, [2, 4])
   ledger
@@ -32,7 +32,7 @@ test "a group is sent unchanged until its own id is acknowledged" {
 test "the final tally withholds all that wasn't sent" {
   var ledger = busy_ledger()
   ledger.withhold(3, :no_company)
-  expect ledger.final_tally() == Tally {
+  expect ledger.final_tally(is_kept: false) == Tally {
     received: 6,
     published: 0,
     withheld: 6,
@@ -44,7 +44,7 @@ test "the final tally withholds all that wasn't sent" {
 test "a group that may have been published isn't called withheld" {
   var ledger = busy_ledger()
   sent = ledger.send("a")
-  tally = ledger.final_tally()
+  tally = ledger.final_tally(is_kept: false)
   expect tally.unconfirmed == sent and tally.withheld == 4 and tally.published == 0
 }
 
@@ -59,7 +59,7 @@ test "if reports are kept, all that wasn't sent is waiting" {
 test "a group that loses a report goes on if it's still a crowd, and otherwise breaks up" {
   var ledger = busy_ledger()
   ledger.resolve(Move { ..ledger.waiting[3], id: 5, person: 5, household: Household("c", "d") })
-  id = ledger.admit(6)
+  id = ledger.admit_kept(6)
   ledger.resolve(Move { ..ledger.waiting[3], id, person: 6 })
   ledger.gather(:county_20, [3, 5, 6])
   expect ledger.withdraw_from_group(2, person: 3) is none
@@ -72,9 +72,9 @@ test "a group that loses a report goes on if it's still a crowd, and otherwise b
 
 test "the tally mentions withdrawals once there has been one, even if it took nothing" {
   var ledger = Ledger.new(2)
-  expect not json.encode(ledger.final_tally()).contains("withdraw")
+  expect not json.encode(ledger.final_tally(is_kept: false)).contains("withdraw")
   ledger.count_withdrawal()
-  tally = json.encode(ledger.final_tally())
+  tally = json.encode(ledger.final_tally(is_kept: false))
   expect tally.starts_with(`{"received":0,"withdrawals":1,`)
   expect tally.ends_with(`"stopped":0,"withdrawn":0}}`)
 }
