@@ -5,10 +5,11 @@ must only panic explicitly
 import tasks
 import ./group { Group, MinPeople, Release }
 import ./kept { Change, Kept, Misfit }
-import ./ledger { Ledger, are_added, moves_of }
+import ./ledger { Ledger, moves_of }
 import ./planner { Decision, Planner, Policy, times_in }
 import ./report { Id, Move, Person, Report }
 import ./tally { Reason, Tally }
+import ./withdrawal
 
 // With this many groups unacknowledged, no more input is read.
 pub const max_backlog = 100
@@ -186,26 +187,15 @@ fn State.withdraw(edit self, person: Person, now: MonotonicTime) -> Int {
   claim if old @is_holding_for_top { @is_holding_for_top and Planner.wait_again never called }
 
   // Nobody else's report is withdrawn. The planner's decisions withdraw none.
-  claim never uses Ledger.withhold except [withdraw_lookups, withdraw_waiting, enter_decisions]
-  claim never uses Ledger.withdraw_from_group except [withdraw_from_groups]
-  claim before withdraw_lookups(_, _, whose) { whose == person }
-  claim before withdraw_waiting(_, _, whose) { whose == person }
-  claim before withdraw_from_groups(_, whose) { whose == person }
+  claim never uses Ledger.withhold except [withdrawal.take_back, enter_decisions]
+  claim never uses Ledger.withdraw_from_group except [withdrawal.take_back]
+  claim before withdrawal.take_back(_, _, whose) { whose == person }
 
   earlier = @ledger.withheld.withdrawn
-  @ledger.count_withdrawal()
-  withdraw_lookups(edit @ledger, edit @called_off, person)
-  withdraw_waiting(edit @planner, edit @ledger, person)
-  prove every move: Move {
-    @planner.times_held(move) == Int(@ledger.waiting.get(move.id) == move)
-  }
-
-  ungrouped = withdraw_from_groups(edit @ledger, person)
-  prove every move: Move {
-    @planner.times_held(move) + ungrouped.count_of(move)
-      == Int(@ledger.waiting.get(move.id) == move)
-  }
-
+  withdrawal.LooseEnds { lookups, ungrouped } =
+    withdrawal.take_back(edit @planner, edit @ledger, person)
+  @called_off.extend(lookups)
+  if not lookups.is_empty() { lookup_called_off.wake_all() }
   if @is_holding_for_top {
     @planner.put_all_back(ungrouped)
   } else {
@@ -214,87 +204,6 @@ fn State.withdraw(edit self, person: Person, now: MonotonicTime) -> Int {
 
   enter_decisions(edit @planner, edit @ledger)
   @ledger.withheld.withdrawn - earlier
-}
-
-fn withdraw_lookups(edit ledger: Ledger, edit called_off: Set<Id>, person: Person) {
-  claim before Ledger.withhold(open, id, reason) {
-    open.resolving.get(id) == person and reason == :withdrawn
-  }
-
-  claim every id: Id { ledger.resolving.get(id) != person }
-  claim every id: Id { ledger.waiting.get(id) == (old ledger.waiting).get(id) }
-
-  ids = ledger.lookups_of(person)
-  for at, id in ids {
-    invariant every other: Id {
-      (ledger.resolving.get(other) == person) == ids[at..].has(other)
-    }
-
-    invariant every other: Id { ledger.waiting.get(other) == (old ledger.waiting).get(other) }
-
-    ledger.withhold(id, :withdrawn)
-    called_off.add(id)
-    lookup_called_off.wake_all()
-  }
-}
-
-fn withdraw_waiting(edit planner: Planner, edit ledger: Ledger, person: Person) {
-  proved require every id: Id { planner.room.get(id) == ledger.waiting.get(id) }
-  claim every id: Id { planner.room.get(id) == ledger.waiting.get(id) }
-  claim before Ledger.withhold(open, id, reason) {
-    open.waiting.get(id)?.person == person and reason == :withdrawn
-  }
-
-  claim every id: Id { ledger.waiting.get(id)?.person != person }
-  claim every id: Id { ledger.resolving.get(id) == (old ledger.resolving).get(id) }
-  claim planner.decisions == old planner.decisions
-
-  ids = planner.room.ids_of(person)
-  for at, id in ids {
-    invariant every other: Id { planner.room.get(other) == ledger.waiting.get(other) }
-    invariant every other: Id {
-      (ledger.waiting.get(other)?.person == person) == ids[at..].has(other)
-    }
-
-    invariant every other: Id {
-      ledger.resolving.get(other) == (old ledger.resolving).get(other)
-    }
-
-    invariant planner.decisions == old planner.decisions
-
-    planner.withdraw(id)
-    ledger.withhold(id, :withdrawn)
-  }
-}
-
-// Returns the other people's moves from the groups that broke up. A search is quick enough, since
-// only the top of the input is read while the outbox is long.
-fn withdraw_from_groups(edit ledger: Ledger, person: Person) -> List<Move> {
-  proved require every id: Id {
-    ledger.resolving.get(id) != person and ledger.waiting.get(id)?.person != person
-  }
-
-  claim before Ledger.withdraw_from_group(_, _, whose) { whose == person }
-  claim ledger.is_clear_of(person) and are_added(old ledger.waiting, result, ledger.waiting)
-
-  var ungrouped = List<Move>()
-  first = ledger.first_unsent()
-  for at in reverse first..ledger.outbox.size {
-    invariant at <= ledger.outbox.size and ledger.first_unsent() == first
-    invariant are_added(old ledger.waiting, ungrouped, ledger.waiting)
-    invariant every id: Id {
-      ledger.resolving.get(id) != person and ledger.waiting.get(id)?.person != person
-    }
-
-    invariant every later in at..ledger.outbox.size {
-      every move in ledger.outbox[later].members { move.person != person }
-    }
-
-    if not ledger.outbox[at].members.any(move => move.person == person) { continue }
-    if ledger.withdraw_from_group(at, person) is some(rest) { ungrouped.extend(rest) }
-  }
-
-  ungrouped
 }
 
 // Does all that has come due under this run's limits, and lets groups go out.
