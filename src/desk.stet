@@ -3,11 +3,12 @@
 must only panic explicitly
 
 import tasks
-import ./group { Group, MinPeople, Release }
-import ./kept { Change, Kept, Misfit }
+import ./group { Release }
+import ./kept { Change, Kept }
 import ./ledger { Ledger, moves_of }
 import ./planner { Decision, Planner, Policy, times_in }
 import ./report { Id, Move, Person, Report }
+import ./restore
 import ./tally { Reason, Tally }
 import ./withdrawal
 
@@ -102,47 +103,9 @@ pub fn State.resume(policy: Policy, kept: Kept, now: MonotonicTime) -> State {
     result.ledger.published == kept.published and result.is_holding_for_top
   }
 
-  var ledger = ledger_with_groups(policy.min_people, kept, now)
-  var planner = Planner.new(policy)
-  for _, resolved in kept.waiting {
-    invariant every other: Id { planner.room.get(other) == ledger.waiting.get(other) }
-
-    move = resolved.move(now)
-    if not ledger.resolving.has(move.id) { misnumbered() }
-    planner.put_back(move)
-    ledger.resolve(move)
-  }
-
-  ledger.start_diary(now)
+  (ledger, planner) = restore.ledger_and_planner(policy, kept, now)
   State { ledger, planner, is_holding_for_top: true }
 }
-
-// Admits every report that's kept, and takes over the groups. Each group is checked again, so a
-// folder can't get one out that isn't a crowd.
-fn ledger_with_groups(min_people: MinPeople, kept: Kept, now: MonotonicTime) -> Ledger {
-  claim if succeeds {
-    result.min_people == min_people and result.published == kept.published
-  }
-
-  claim if succeeds {
-    every id: Id { not result.waiting.has(id) }
-  }
-
-  var ledger = Ledger.after(min_people, kept.published, kept.withheld, kept.withdrawals)
-  for (id, person) in kept.people() {
-    if ledger.admit_kept(person) != id { misnumbered() }
-  }
-
-  for formed in kept.outbox {
-    members = formed.members.map(member => member.move(now))
-    ledger.admit_group(Group.form(min_people, formed.level, members) else fail Misfit {})
-  }
-
-  if kept.sent_as is some(id) and ledger.send(id) is none { fail Misfit {} }
-  ledger
-}
-
-fn misnumbered() -> never { panic("what's kept is numbered as the ledger admits it") }
 
 fn State.admit(edit self, admitted: Report) -> Id { @ledger.admit(admitted) }
 

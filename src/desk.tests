@@ -1,5 +1,5 @@
 import random
-import ./kept { Resolved, Time, Update }
+import ./kept { Misfit, Resolved, Time, Update }
 import ./report { Age, Person }
 import ./tally { Counts }
 
