@@ -15,7 +15,7 @@ import ./withdrawal
 // With this many groups unacknowledged, no more input is read.
 pub const max_backlog = 100
 
-// Woken at each change that a task may be waiting for.
+// Woken at each change to the desk or the run's phase that a task may be waiting for.
 pub const changed = tasks.Notify.new()
 
 // Woken when a lookup is called off. Every lookup waits for this, so it's apart from `changed`.
@@ -31,8 +31,6 @@ pub shared port Desk = State {
   end_top,
   end_input,
   advance,
-  stop_reading,
-  finish,
   drain,
   send,
   acknowledge,
@@ -44,8 +42,6 @@ pub shared port Desk = State {
   next_due,
   is_backed_up,
   has_group_to_send,
-  is_reading,
-  is_done,
   progress,
   final_tally,
 }
@@ -53,7 +49,6 @@ pub shared port Desk = State {
 pub type State {
   ledger: Ledger,
   planner: Planner,
-  phase: Phase = :reading,
   // A run on a folder starts at the top of its input, where it leaves what's kept as it is, so that
   // withdrawals can still take it back.
   is_holding_for_top: Bool = false,
@@ -81,8 +76,6 @@ pub type State {
   }
   claim every method except [acknowledge] { @ledger.published == old @ledger.published }
   claim every method except [drain] { @planner.policy.deadline == old @planner.policy.deadline }
-
-type Phase = reading | stopping | finished
 
 pub data Progress { received: Size, published: Size, withheld: Int }
 
@@ -189,22 +182,11 @@ fn State.advance(edit self, now: MonotonicTime) {
   enter_decisions(edit @planner, edit @ledger)
 }
 
-fn State.stop_reading(edit self) {
-  if @phase is :reading { @phase = :stopping }
-  changed.wake_all()
-}
-
-// Call this or `drain` once no more moves will come.
-fn State.finish(edit self) {
-  @phase = :finished
-  changed.wake_all()
-}
-
+// Call this once no more moves will come.
 fn State.drain(edit self, now: MonotonicTime) {
   claim never panics
 
   @planner.drain(now)
-  @phase = :finished
   enter_decisions(edit @planner, edit @ledger)
 }
 
@@ -311,10 +293,6 @@ fn State.is_backed_up(self) -> Bool { @ledger.outbox.size >= max_backlog }
 fn State.has_group_to_send(self) -> Bool {
   if @is_holding_for_top { @ledger.first_unsent() > 0 } else { not @ledger.outbox.is_empty() }
 }
-
-fn State.is_reading(self) -> Bool { @phase is :reading }
-
-fn State.is_done(self) -> Bool { @phase is :finished and not @has_group_to_send() }
 
 fn State.progress(self) -> Progress {
   Progress {

@@ -7,6 +7,7 @@ import tasks
 import ./desk { Desk }
 import ./helper { Helper }
 import ./lookup { Answer, Question }
+import ./phase { Phase }
 import ./report { Area, Household, Id, Move, Report }
 import ./saves { Receipt }
 
@@ -38,20 +39,16 @@ const time_to_finish_lookup = 1s
 // The top of the input ends once the run has waited this long for it, in all.
 const longest_wait_at_top = 1s
 
-// Returns once every report that was read is resolved, or `time_to_stop` after the desk says to
-// stop reading. The result says whether the input could be read.
+// Returns once every report that was read is resolved, or `time_to_stop` after the reading is
+// stopped. The result says whether the input could be read.
 pub fn run(settings: Settings, deadline: Duration, leftovers: Leftovers = Leftovers {}) -> Bool {
   tasks.cancel_when(
     () => read_and_resolve(settings, deadline, leftovers),
     () => {
-      wait_for_stop()
+      phase.wait_for_stop()
       _ = tasks.sleep(settings.time_to_stop)
     },
   )
-}
-
-fn wait_for_stop() {
-  _ = desk.changed.wait_until(forever, () => not Desk.is_reading())
 }
 
 fn read_and_resolve(settings: Settings, deadline: Duration, leftovers: Leftovers) -> Bool {
@@ -117,21 +114,21 @@ fn next_line(edit lines: streams.LineReader, edit bytes: List<u8>, ended: Bool) 
 fn read_chunk(edit top: Top, enqueue: fn(Job)) -> Stdin.read {
   read = top.read() else {
     top.end(enqueue)
-    _ = desk.changed.wait_until(forever, () => not Desk.is_backed_up() or not Desk.is_reading())
+    _ = desk.changed.wait_until(forever, () => not Desk.is_backed_up() or not Phase.is_reading())
     read_unless_stopped()
   }
 
   // If a signal passed for the end of the input, it would drain, or use up a half-written line.
   if read is :closed and Desk.is_kept() {
-    if desk.changed.wait_until(signal_lag, () => not Desk.is_reading()) { return :canceled }
+    if desk.changed.wait_until(signal_lag, () => not Phase.is_reading()) { return :canceled }
   }
 
   read
 }
 
 fn read_unless_stopped() -> Stdin.read {
-  if not Desk.is_reading() { return :canceled }
-  tasks.cancel_when(() => Stdin.read(chunk_bytes), wait_for_stop)
+  if not Phase.is_reading() { return :canceled }
+  tasks.cancel_when(() => Stdin.read(chunk_bytes), phase.wait_for_stop)
 }
 
 // The input up to its first new report. The lookups that earlier runs left wait for its end, since
@@ -148,7 +145,7 @@ fn Top.read(edit self) -> Stdin.read? {
   asked_at = Clock.monotonic()
   read = tasks.limit_waits(@time_left, read_unless_stopped)
   @time_left = max(@time_left - (Clock.monotonic() - asked_at), 0s)
-  is_stopped = not Desk.is_reading() or tasks.is_canceled()
+  is_stopped = not Phase.is_reading() or tasks.is_canceled()
   if read is :timed_out | :canceled and not is_stopped { none } else { read }
 }
 

@@ -1,10 +1,11 @@
 import exec { FakeExec, FakeStreams, Script, Scripts }
 import system { FakeLog, FakeStdin }
+import ./phase { Phase }
 import ./planner { Policy }
 import ./saves { Saves, Waiters }
 
 with Exec, Scripts = FakeExec.new(), Net = FakeStreams.new(), Log = FakeLog.new()
-with Stdin = FakeStdin.new([]), Saves = Waiters {}
+with Stdin = FakeStdin.new([]), Phase = phase.Current {}, Saves = Waiters {}
 with Desk = desk.State.new(Policy { min_people: 2, deadline: 1m, max_waiting: 10 })
 
 const line = `{"person":1,"age":30,"origin":"a","destination":"b"}`

@@ -11,6 +11,7 @@ import ./intake { Leftovers }
 import ./keeper { Keeper, NotSaved }
 import ./kept { BatchName }
 import ./limits { Limits }
+import ./phase { Phase }
 import ./saves { Saves }
 import ./tally { Tally }
 
@@ -42,7 +43,7 @@ pub fn run(settings: Settings) -> Outcome {
   claim never uses Desk.resolve except [intake.resolve]
 
   sockets.receive_signals([:int, :term, :hup], signals => {
-    with Saves = saves.Waiters {} {
+    with Phase = phase.Current {}, Saves = saves.Waiters {} {
       if settings.folder is some(folder) { return run_on_folder(settings, signals, folder) }
       policy = settings.limits.policy()
       with Desk = desk.State.new(policy) {
@@ -120,9 +121,10 @@ fn work(settings: Settings, deadline: Duration, leftovers: Leftovers) -> Bool {
   _ = tasks.all(
     () => {
       was_input_readable = intake.run(settings.intake, deadline, leftovers)
-      has_ended = was_input_readable and Desk.is_reading() and not tasks.is_canceled()
+      has_ended = was_input_readable and Phase.is_reading() and not tasks.is_canceled()
       should_drain = not Desk.is_kept() or (settings.drains_at_end and has_ended)
-      if should_drain { Desk.drain(Clock.monotonic()) } else { Desk.finish() }
+      if should_drain { Desk.drain(Clock.monotonic()) }
+      Phase.finish()
     },
     watch_deadlines,
     () => publish_groups(settings.publisher, settings.patience),
@@ -139,7 +141,7 @@ fn stop_on_signal(signals: sockets.SignalQueue, grace: Duration) {
   asked_at = Clock.monotonic()
   activity: LogLine = if Desk.is_kept() { "finishing" } else { "draining" }
   Log.line("moves: {activity} for up to {grace}; another Ctrl-C or SIGTERM stops at once")
-  Desk.stop_reading()
+  Phase.stop_reading()
   tasks.limit_waits(grace, () => {
     while signals.next() is some(signal) {
       // A hangup says that the terminal is gone, and not that anyone is in a hurry.
@@ -155,14 +157,16 @@ fn log_progress() {
   }
 }
 
+fn is_done() -> Bool { Phase.is_finished() and not Desk.has_group_to_send() }
+
 fn watch_deadlines() {
   loop {
     due = Desk.next_due()
     time_left = due.map(time => time - Clock.monotonic()) else forever
-    _ = desk.changed.wait_until(time_left, () => Desk.is_done() or Desk.next_due() != due)
+    _ = desk.changed.wait_until(time_left, () => is_done() or Desk.next_due() != due)
 
     // A group that formed after this would have nobody to send it.
-    if Desk.is_done() or tasks.is_canceled() { return }
+    if is_done() or tasks.is_canceled() { return }
     Desk.advance(Clock.monotonic())
   }
 }
@@ -177,7 +181,7 @@ fn publish_groups(settings: helper.Settings, patience: Duration) {
   claim before Desk.acknowledge(acknowledged) { last deliver returned some(acknowledged) }
 
   var publisher = Helper.new(settings)
-  while desk.changed.wait_until(forever, () => Desk.has_group_to_send() or Desk.is_done()) {
+  while desk.changed.wait_until(forever, () => Desk.has_group_to_send() or is_done()) {
     if tasks.is_canceled() { break }
 
     // A random id can't collide with another run's, and says nothing about the order of arrival.
