@@ -1,14 +1,13 @@
 // Reads reports and withdrawals, and has several resolvers look up their addresses at once.
-import json
 import queue
 import streams
 import system
 import tasks
 import ./desk { Desk }
-import ./helper { Helper }
-import ./lookup { Answer, Question }
+import ./helper
 import ./phase { Phase }
-import ./report { Area, Household, Id, Move, Report }
+import ./report { Id, Report }
+import ./resolvers { Job }
 import ./saves { Receipt }
 
 pub data Settings {
@@ -21,20 +20,10 @@ pub data Settings {
 // What earlier runs have left for this one.
 pub data Leftovers { lookups: Map<Id, Report> = Map(), lines_to_skip: Size = 0 }
 
-// A report that an earlier run left has no line number.
-data Job { id: Id, report: Report, line_number: Int? = none }
-
-fn Job.name(self) -> LogLine {
-  if @line_number is some(number) { "line {number}" } else { "a kept report" }
-}
-
 const chunk_bytes = 4096
 
 // Ctrl-C also ends the program that writes the input, and that may be noticed this much earlier.
 const signal_lag = 100ms
-
-// A withdrawn report's lookup gets this long, since giving it up means restarting its resolver.
-const time_to_finish_lookup = 1s
 
 // The top of the input ends once the run has waited this long for it, in all.
 const longest_wait_at_top = 1s
@@ -62,10 +51,8 @@ fn read_and_resolve(settings: Settings, deadline: Duration, leftovers: Leftovers
         queue.close(jobs)
         was_read
       },
-      () => tasks.each_index(settings.resolvers, _ => {
-        var resolver = Helper.new(settings.resolver)
-        while queue.pop(jobs) is :ok(job) { resolve(edit resolver, job, time_limit) }
-        resolver.finish()
+      () => resolvers.run(settings.resolvers, settings.resolver, time_limit, () => {
+        if queue.pop(jobs) is :ok(job) { job } else { none }
       }),
     )
     was_readable
@@ -189,75 +176,4 @@ fn admit(line: [u8], line_number: Int, edit skipper: Skipper, top: Top, enqueue:
       saves.log_once_saved(Receipt { line_number, count })
     }
   }
-}
-
-fn resolve(edit resolver: Helper, job: Job, time_limit: Duration) {
-  // The report is either resolved, withheld or cut short, once.
-  claim Desk.resolve.calls.size + Desk.withhold.calls.size + Desk.cut_short.calls.size == 1
-  claim before Desk.withhold(id, _) { id == job.id }
-  claim before Desk.cut_short(id) { id == job.id }
-
-  // A move has its own report's person, household and age, and known areas for both of its own
-  // addresses.
-  claim before Desk.resolve(move, _) {
-    move.id == job.id
-      and move.person == job.report.person
-      and move.household == Household(job.report.origin, job.report.destination)
-      and move.age == job.report.age
-      and was_found(job.report.origin, move.origin)
-      and was_found(job.report.destination, move.destination)
-  }
-
-  Report { person, age, origin, destination } = job.report
-
-  // The report's time starts here, so that a stuck lookup can't use up that of the ones behind it.
-  arrived = Clock.monotonic()
-  areas = tasks.cancel_when(
-    () => tasks.limit_waits(time_limit, () => look_up_both(edit resolver, origin, destination)),
-    () => wait_for_withdrawal(job.id),
-  )
-
-  // If the report was withdrawn, the desk ignores what it's told here.
-  match areas {
-    none if tasks.is_canceled() => Desk.cut_short(job.id)
-    none => {
-      is_withdrawn = Desk.is_called_off(job.id)
-      Desk.withhold(job.id, :lookup_failed)
-      if not is_withdrawn {
-        Log.line("moves: {job.name()} is withheld: its lookup failed")
-      }
-    }
-    some((from, to)) if from.is_empty() or to.is_empty() => Desk.withhold(job.id, :unknown_address)
-    some((from, to)) => {
-      household = Household(origin, destination)
-      move = Move { id: job.id, person, household, age, origin: from, destination: to, arrived }
-      Desk.resolve(move, Clock.monotonic())
-    }
-  }
-}
-
-// Returns when the lookup should be given up, which is at once if it hasn't begun.
-fn wait_for_withdrawal(id: Id) {
-  if Desk.is_called_off(id) { return }
-  if desk.lookup_called_off.wait_until(forever, () => Desk.is_called_off(id)) {
-    _ = tasks.sleep(time_to_finish_lookup)
-  }
-}
-
-// The resolver has answered that the address is known, and is in this area.
-spec fn was_found(address: Str, area: Area) -> Bool {
-  not area.is_empty() and any json.try_decode<Answer>(_) returned some(answer) {
-    answer.address == address and answer.areas == area
-  }
-}
-
-fn look_up_both(edit resolver: Helper, origin: Str, destination: Str) -> (Area, Area)? {
-  (try look_up(edit resolver, origin), try look_up(edit resolver, destination))
-}
-
-fn look_up(edit resolver: Helper, address: Str) -> Area? {
-  resolver.ask(json.encode(Question { address }), line => {
-    answer = try json.try_decode<Answer>(try line.utf8())
-    if answer.address == address { answer.areas } else { none }
-  })
 }

@@ -9,6 +9,7 @@ import ./intake
 import ./keeper
 import ./kept { BatchName, Kept }
 import ./limits { Limits, NoRoom }
+import ./resolvers
 import ./stand_ins/publisher
 import ./stand_ins/register
 import ./stand_ins/resolver
@@ -107,12 +108,13 @@ fn run_worker(options: RunOptions) -> u8 {
     settings.resolvers == options.resolvers and settings.time_to_stop == options.grace / 2
   }
 
-  claim before intake.resolve(_, _, time_limit) {
+  claim before resolvers.run(count, _, _, _) { count == options.resolvers }
+  claim before resolvers.resolve(_, _, time_limit) {
     if options.deadline is some(deadline) { time_limit == min(deadline, options.patience) }
   }
 
   // No lookup may hold up the run for longer than --patience.
-  claim before intake.resolve(_, _, time_limit) { time_limit <= options.patience }
+  claim before resolvers.resolve(_, _, time_limit) { time_limit <= options.patience }
 
   claim before worker.publish_groups(_, patience) { patience == options.patience }
   claim before worker.stop_on_signal(_, grace) { grace == options.grace }

@@ -12,6 +12,7 @@ import ./keeper { Keeper, NotSaved }
 import ./kept { BatchName }
 import ./limits { Limits }
 import ./phase { Phase }
+import ./resolvers
 import ./saves { Saves }
 import ./tally { Tally }
 
@@ -37,10 +38,10 @@ const echo_time = 500ms
 
 pub fn run(settings: Settings) -> Outcome {
   // The claims of these functions can't be gone around.
-  claim never uses Helper.ask except [deliver, intake.look_up]
+  claim never uses Helper.ask except [deliver, resolvers.look_up]
   claim never uses deliver except [publish_groups]
   claim never uses Desk.acknowledge except [publish_groups]
-  claim never uses Desk.resolve except [intake.resolve]
+  claim never uses Desk.resolve except [resolvers.resolve]
 
   sockets.receive_signals([:int, :term, :hup], signals => {
     with Phase = phase.Current {}, Saves = saves.Waiters {} {
@@ -62,7 +63,7 @@ fn run_on_folder(settings: Settings, signals: sockets.SignalQueue, folder: Path)
       or helper_settings.timeout == settings.intake.resolver.timeout
   }
 
-  claim before intake.resolve(_, _, time_limit) {
+  claim before resolvers.resolve(_, _, time_limit) {
     time_limit <= settings.intake.patience
       and if settings.limits.deadline is some(deadline) {
         time_limit == min(deadline, settings.intake.patience)
