@@ -12,7 +12,7 @@ import ./restore
 import ./tally { Reason, Tally }
 import ./withdrawal
 
-// With this many groups unacknowledged, no more input is read.
+// With this many groups unacknowledged, no more input is read, once its top has ended.
 pub const max_backlog = 100
 
 // Woken at each change to the desk or the run's phase that a task may be waiting for.
@@ -37,7 +37,6 @@ pub shared port Desk = State {
   take_unsaved,
   has_unsaved,
   is_kept,
-  is_at_top,
   is_called_off,
   next_due,
   is_backed_up,
@@ -49,9 +48,7 @@ pub shared port Desk = State {
 pub type State {
   ledger: Ledger,
   planner: Planner,
-  // A run on a folder starts at the top of its input, where it leaves what's kept as it is, so that
-  // withdrawals can still take it back.
-  is_holding_for_top: Bool = false,
+  is_at_top: Bool = false,  // top.stet says when this ends, and what waits for that.
   // The reports that were withdrawn during their lookups, until those end.
   called_off: Set<Id> = Set(),
 }
@@ -60,12 +57,12 @@ pub type State {
   claim every id: Id { @planner.room.get(id) == @ledger.waiting.get(id) }
   claim @planner.policy.min_people == @ledger.min_people
   // Once the top has ended, no more reports wait than the limit allows.
-  claim @is_holding_for_top or @planner.room.size() <= @planner.policy.max_waiting
+  claim @is_at_top or @planner.room.size() <= @planner.policy.max_waiting
   // Until then, nothing comes due and no group is sent for the first time. Lookups and the drain
   // only come after it.
   claim every method except [end_top, withhold, cut_short, resolve, drain, withdraw] {
-    if old @is_holding_for_top {
-      @is_holding_for_top
+    if old @is_at_top {
+      @is_at_top
         and identical(@ledger.waiting, old @ledger.waiting)
         and @ledger.first_unsent() <= (old @ledger).first_unsent()
     }
@@ -93,11 +90,11 @@ pub fn State.resume(policy: Policy, kept: Kept, now: MonotonicTime) -> State {
   }
 
   claim if succeeds {
-    result.ledger.published == kept.published and result.is_holding_for_top
+    result.ledger.published == kept.published and result.is_at_top
   }
 
   (ledger, planner) = restore.ledger_and_planner(policy, kept, now)
-  State { ledger, planner, is_holding_for_top: true }
+  State { ledger, planner, is_at_top: true }
 }
 
 fn State.admit(edit self, admitted: Report) -> Id { @ledger.admit(admitted) }
@@ -140,7 +137,7 @@ fn State.withdraw(edit self, person: Person, now: MonotonicTime) -> Int {
     and @ledger.withdrawals == old @ledger.withdrawals + 1
 
   // At the top, it decides nothing about the others, whose own withdrawals may be next.
-  claim if old @is_holding_for_top { @is_holding_for_top and Planner.wait_again never called }
+  claim if old @is_at_top { @is_at_top and Planner.wait_again never called }
 
   // Nobody else's report is withdrawn. The planner's decisions withdraw none.
   claim never uses Ledger.withhold except [withdrawal.take_back, enter_decisions]
@@ -152,11 +149,7 @@ fn State.withdraw(edit self, person: Person, now: MonotonicTime) -> Int {
     withdrawal.take_back(edit @planner, edit @ledger, person)
   @called_off.extend(lookups)
   if not lookups.is_empty() { lookup_called_off.wake_all() }
-  if @is_holding_for_top {
-    @planner.put_all_back(ungrouped)
-  } else {
-    @planner.wait_again(ungrouped, now)
-  }
+  if @is_at_top { @planner.put_all_back(ungrouped) } else { @planner.wait_again(ungrouped, now) }
 
   enter_decisions(edit @planner, edit @ledger)
   @ledger.withheld.withdrawn - earlier
@@ -164,9 +157,9 @@ fn State.withdraw(edit self, person: Person, now: MonotonicTime) -> Int {
 
 // Does all that has come due under this run's limits, and lets groups go out.
 fn State.end_top(edit self, now: MonotonicTime) {
-  claim not @is_holding_for_top
+  claim not @is_at_top
 
-  @is_holding_for_top = false
+  @is_at_top = false
   @planner.catch_up(now)
   enter_decisions(edit @planner, edit @ledger)
 }
@@ -177,7 +170,7 @@ fn State.end_input(edit self) { @ledger.end_input() }
 fn State.advance(edit self, now: MonotonicTime) {
   claim never panics
 
-  if @is_holding_for_top { return }
+  if @is_at_top { return }
   @planner.advance(now)
   enter_decisions(edit @planner, edit @ledger)
 }
@@ -277,21 +270,19 @@ fn State.has_unsaved(self) -> Bool { @ledger.diary.has_unsaved() }
 
 fn State.is_kept(self) -> Bool { @ledger.diary.is_kept }
 
-fn State.is_at_top(self) -> Bool { @is_holding_for_top }
-
 fn State.is_called_off(self, id: Id) -> Bool { @called_off.has(id) }
 
 fn State.next_due(self) -> MonotonicTime? {
   claim never panics
 
-  if @is_holding_for_top { none } else { @planner.next_due() }
+  if @is_at_top { none } else { @planner.next_due() }
 }
 
 fn State.is_backed_up(self) -> Bool { @ledger.outbox.size >= max_backlog }
 
 // At the top, only a group that an earlier run sent may go out.
 fn State.has_group_to_send(self) -> Bool {
-  if @is_holding_for_top { @ledger.first_unsent() > 0 } else { not @ledger.outbox.is_empty() }
+  if @is_at_top { @ledger.first_unsent() > 0 } else { not @ledger.outbox.is_empty() }
 }
 
 fn State.progress(self) -> Progress {

@@ -15,6 +15,7 @@ import ./phase { Phase }
 import ./resolvers
 import ./saves { Saves }
 import ./tally { Tally }
+import ./top
 
 pub data Settings {
   limits: Limits,
@@ -42,6 +43,7 @@ pub fn run(settings: Settings) -> Outcome {
   claim never uses deliver except [publish_groups]
   claim never uses Desk.acknowledge except [publish_groups]
   claim never uses Desk.resolve except [resolvers.resolve]
+  claim never uses Desk.end_top except [top.read]
 
   sockets.receive_signals([:int, :term, :hup], signals => {
     with Phase = phase.Current {}, Saves = saves.Waiters {} {
