@@ -1,5 +1,6 @@
 import random
-import ./kept { Misfit, Resolved, Time, Update }
+import ./kept { Resolved, Time, Update }
+import ./refusal { Refusal }
 import ./report { Age, Person }
 import ./tally { Counts }
 
@@ -42,7 +43,7 @@ fn running(limits: Policy, kept: Kept, now: MonotonicTime) -> State {
 fn State.next_run(edit self, edit kept: Kept, now: MonotonicTime) -> State {
   elapsed = now - @ledger.diary.started
   kept.update(Update { saved_at: Time { elapsed, date: Moment.epoch() }, changes: @take_unsaved() })
-  kept.start_run(Moment.epoch())
+  kept.start_run(Moment.epoch(), batch: none)
   running(policy, kept, now)
 }
 
@@ -63,7 +64,7 @@ test "a kept group that isn't a crowd is refused" {
     Report { ..report_of(0), person: 1 },
     report_of(1, age: 90),
   )
-  expect State.resume(policy, kept, start) fails Misfit {}
+  expect State.resume(policy, kept, start) fails Refusal.damaged
 }
 
 test "a desk that's stopped and resumed at any time does the same as one that isn't" (seed: u32) {

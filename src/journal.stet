@@ -7,6 +7,7 @@
 import file_details
 import io
 import xxh
+import ./refusal { Refusal }
 
 const file_name = "moves.state"
 const draft_name = "moves.state.new"
@@ -16,13 +17,6 @@ const record_head_size = 16
 
 // A killed worker keeps its lock until the system has freed its memory.
 const time_to_let_go = 1s
-
-pub table Refusal | reason: LogLine {
-  in_use          | "another worker is using it"
-  not_a_folder    | "it isn't a folder"
-  not_ours        | "it has other things in it, and isn't a worker's"
-  damaged         | "it's damaged"
-}
 
 pub type Journal {
   path: Path,

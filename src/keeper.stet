@@ -4,10 +4,9 @@ import bytes
 import io
 import tasks
 import ./desk { Desk }
-import ./journal { Journal, Refusal }
-import ./kept { BatchName, Kept, Misfit, Time, Update }
-import ./limits { Limits, NoRoom }
-import ./planner { Policy }
+import ./journal { Journal }
+import ./kept { Kept, Time, Update }
+import ./refusal { Refusal }
 import ./saves { Saves }
 
 // A change waits this long for others to share its sync, unless a group is waiting to be sent.
@@ -18,12 +17,6 @@ const erasing_time = 30s
 
 // It starts over sooner if its updates outgrow this and its first record, to stay quick to read.
 const small_journal_bytes = 8_000_000
-
-pub data Refused { reason: LogLine }
-
-pub Refused is Shown {
-  fn text(self) -> LogLine { "the --state folder can't be used: {@reason}" }
-}
 
 pub data NotSaved { cause: io.Error }
 
@@ -38,54 +31,18 @@ pub type Keeper {
   erase_at: MonotonicTime? = none,
 }
 
-// Returns the keeper, the desk and the limits for a new run. Nothing in the folder changes until
-// `save_all`.
-pub fn resume(folder: Path, given: Limits, batch: BatchName?) -> (Keeper, desk.State, Policy) {
-  claim before desk.State.resume(policy, _, _) { last Kept.set_limits(_, given) returned policy }
-
-  opened = {
-    // No folder is made for a run whose limits are refused.
-    if journal.is_missing(folder) { _ = given.policy() }
-    Journal.open(folder)
-  } catch e {
-    match e {
-      NoRoom(no_room) => fail no_room
-      Refusal(refusal) => fail Refused { reason: refusal.reason }
-      io.Error(cause) => fail NotSaved { cause }
-    }
-  }
-
-  {
-    var kept = replay(opened.read()) else Kept.new(limits.defaults.min_people, Clock.now())
-    if kept.unfinished_batch is some(name) and batch != name {
-      fail Refused { reason: "--batch {name} is unfinished, so repeat that first" }
-    }
-
-    if kept.has_reports() and given.min_people is some(asked) and asked != kept.min_people {
-      fail Refused { reason: "it has reports that were kept with --min-people {kept.min_people}" }
-    }
-
-    policy = kept.set_limits(given)
-    started = Clock.monotonic()
-    kept.start_run(Clock.now(), batch)
-    state = desk.State.resume(policy, kept, started)
-    (Keeper { journal: opened, kept, started }, state, policy)
-  } catch e {
-    match e {
-      Refused(refused) => fail refused
-      NoRoom(no_room) => fail no_room
-      Refusal(refusal) => fail Refused { reason: refusal.reason }
-      Misfit(_) => fail Refused { reason: Refusal.damaged.reason }
-      io.Error(cause) => fail Refused { reason: "{cause}" }
-    }
-  }
+// `kept` is what the journal holds, made ready for a run that began at `started`.
+pub fn Keeper.new(take journal: Journal, take kept: Kept, started: MonotonicTime) -> Keeper {
+  Keeper { journal, kept, started }
 }
 
-// Returns none if there are no records.
-fn replay(records: [List<u8>]) -> Kept? {
-  var kept = bytes.try_decode<Kept>(try records.first()) else fail Misfit {}
+// Returns none if the folder is new.
+pub fn read_back(journal: Journal) -> Kept? {
+  records = journal.read() catch io.Error(cause) { fail Refusal.unreadable(cause) }
+  var kept = bytes.try_decode<Kept>(try records.first()) else fail Refusal.damaged
   for record in records[1..] {
-    kept.update(bytes.try_decode<Update>(record) else fail Misfit {})
+    update = bytes.try_decode<Update>(record) else fail Refusal.damaged
+    kept.update(update) catch _ { fail Refusal.damaged }
   }
 
   kept

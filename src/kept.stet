@@ -206,7 +206,7 @@ fn Kept.count_line(edit self) {
 // Makes this the start of a new run. Its ledger admits the reports again, and numbers them in this
 // order: the ones that are gone, the resolved ones from the oldest, and the resolving ones. So a
 // later id never has an earlier arrival, as the planner needs, even if a group breaks up.
-pub fn Kept.start_run(edit self, date: Moment, batch: BatchName? = none) {
+pub fn Kept.start_run(edit self, date: Moment, batch: BatchName?) {
   // While a batch is unfinished, no line is received under another name, or under none.
   proved require @unfinished_batch is none or @unfinished_batch == batch
   claim @batch == batch and @unfinished_batch == batch

@@ -62,7 +62,7 @@ test "a change that would lose a report, use one twice or rename a group doesn't
 
 test "a new run numbers grouped and waiting reports oldest first, and lookups after them" {
   var kept = busy()
-  kept.start_run(monday + 1m)
+  kept.start_run(monday + 1m, batch: none)
   expect kept.waiting.map((id, resolved) => (id, resolved.report.person)) == [(1, 1), (4, 4)]
   expect kept.outbox[0].members.map(member => (member.id, member.report.person)) == [(2, 2), (3, 3)]
   expect kept.resolving.map((id, report) => (id, report.person)) == [(5, 0)]
@@ -71,8 +71,8 @@ test "a new run numbers grouped and waiting reports oldest first, and lookups af
 test "the time between runs counts, unless the clock went back" {
   var kept = busy()
   (gap, counted) = each((0s, 0s), (24h, 24h), (-1s, 0s), (-24h, 0s))
-  kept.start_run(monday + 1m + gap)
-  kept.start_run(monday + 1m + gap + 5s)
+  kept.start_run(monday + 1m + gap, batch: none)
+  kept.start_run(monday + 1m + gap + 5s, batch: none)
   expect kept.waiting.map((_, resolved) => -resolved.arrived) == [55s + counted, 25s + counted]
   expect kept.outbox[0].members.map(member => -member.arrived) == [45s + counted, 35s + counted]
 }

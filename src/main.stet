@@ -9,6 +9,7 @@ import ./intake
 import ./keeper
 import ./kept { BatchName, Kept }
 import ./limits { Limits, NoRoom }
+import ./refusal { Refusal }
 import ./resolvers
 import ./stand_ins/publisher
 import ./stand_ins/register
@@ -122,7 +123,7 @@ fn run_worker(options: RunOptions) -> u8 {
   worker.Outcome { tally, had_fault } = worker.run(options.settings()) catch e {
     return match e {
       NoRoom(_) => cli.report(cli.invalid("moves", "--max-waiting is below --min-people"))
-      keeper.Refused(refused) => io.report(2, "moves: {refused}")
+      Refusal(refused) => io.report(2, "moves: {refused}")
       keeper.NotSaved(not_saved) => fail not_saved
     }
   }

@@ -2,9 +2,10 @@
 must only panic explicitly
 
 import ./group { Group, MinPeople }
-import ./kept { Kept, Misfit }
+import ./kept { Kept }
 import ./ledger { Ledger }
 import ./planner { Planner, Policy }
+import ./refusal { Refusal }
 import ./report { Id }
 
 // This takes what's kept as `Kept.start_run` has just left it, and decides nothing.
@@ -51,10 +52,10 @@ fn ledger_with_groups(min_people: MinPeople, kept: Kept, now: MonotonicTime) -> 
 
   for formed in kept.outbox {
     members = formed.members.map(member => member.move(now))
-    ledger.admit_group(Group.form(min_people, formed.level, members) else fail Misfit {})
+    ledger.admit_group(Group.form(min_people, formed.level, members) else fail Refusal.damaged)
   }
 
-  if kept.sent_as is some(id) and ledger.send(id) is none { fail Misfit {} }
+  if kept.sent_as is some(id) and ledger.send(id) is none { fail Refusal.damaged }
   ledger
 }
 

@@ -14,6 +14,7 @@ import ./limits { Limits }
 import ./phase { Phase }
 import ./resolvers
 import ./saves { Saves }
+import ./startup
 import ./tally { Tally }
 import ./top
 
@@ -72,7 +73,7 @@ fn run_on_folder(settings: Settings, signals: sockets.SignalQueue, folder: Path)
       }
   }
 
-  (opened, state, policy) = keeper.resume(folder, settings.limits, settings.batch)
+  (opened, state, policy) = startup.resume(folder, settings.limits, settings.batch)
   var saver = opened
   leftovers = Leftovers {
     lookups: saver.kept.resolving,
