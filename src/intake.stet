@@ -12,8 +12,9 @@ import ./top
 pub data Settings {
   resolver: helper.Settings,
   resolvers: Size,
-  patience: Duration,
+  time_to_look_up: Duration,
   time_to_stop: Duration,
+  leftovers: Leftovers,
 }
 
 // What earlier runs have left for this one.
@@ -21,9 +22,13 @@ pub data Leftovers { lookups: Map<Id, Report> = Map(), lines_to_skip: Size = 0 }
 
 // Returns once every report that was read is resolved, or `time_to_stop` after the reading is
 // stopped. The result says whether the input could be read.
-pub fn run(settings: Settings, deadline: Duration, leftovers: Leftovers = Leftovers {}) -> Bool {
+pub fn run(settings: Settings) -> Bool {
+  // `run_worker`'s claims about the options need these, since the prover doesn't look this deep.
+  claim before helper.Helper.new(given) { given.timeout == settings.resolver.timeout }
+  claim before resolvers.resolve(_, _, time_limit) { time_limit == settings.time_to_look_up }
+
   tasks.cancel_when(
-    () => read_and_resolve(settings, deadline, leftovers),
+    () => read_and_resolve(settings),
     () => {
       phase.wait_for_stop()
       _ = tasks.sleep(settings.time_to_stop)
@@ -31,18 +36,16 @@ pub fn run(settings: Settings, deadline: Duration, leftovers: Leftovers = Leftov
   )
 }
 
-fn read_and_resolve(settings: Settings, deadline: Duration, leftovers: Leftovers) -> Bool {
-  time_limit = min(settings.patience, deadline)
-
+fn read_and_resolve(settings: Settings) -> Bool {
   // The queue is short, so that input which can't be resolved yet waits in its pipe.
   queue.Queue<Job>.new(1).with_handle(jobs => {
     (was_readable, _) = tasks.all(
       () => {
-        was_read = read_reports(leftovers, job => { _ = queue.put(jobs, job) })
+        was_read = read_reports(settings.leftovers, job => { _ = queue.put(jobs, job) })
         queue.close(jobs)
         was_read
       },
-      () => resolvers.run(settings.resolvers, settings.resolver, time_limit, () => {
+      () => resolvers.run(settings.resolvers, settings.resolver, settings.time_to_look_up, () => {
         if queue.pop(jobs) is :ok(job) { job } else { none }
       }),
     )

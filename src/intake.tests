@@ -33,8 +33,15 @@ test "however the resolvers take turns, a later report never has an earlier arri
   Stdin.after(1s, "{line}\n".repeat(4))
   Stdin.after(2s, "{line}\n".repeat(4))
   resolver = helper.Settings { name: "resolver", command: "atlas", timeout: 10s }
-  settings = Settings { resolver, resolvers: 3, patience: 5m, time_to_stop: 1s }
-  expect simulate(only: [], () => run(settings, 1m))
+  settings = Settings {
+    resolver,
+    resolvers: 3,
+    time_to_look_up: 1m,
+    time_to_stop: 1s,
+    leftovers: Leftovers {},
+  }
+
+  expect simulate(only: [], () => run(settings))
 
   arrivals = Desk.resolve.calls.map(call => (call.args.move.id, call.args.move.arrived))
   expect arrivals.size == 8 and not arrivals.is_sorted()

@@ -61,12 +61,8 @@ RunOptions is cli.Cli {
 fn RunOptions.settings(self) -> worker.Settings {
   worker.Settings {
     limits: Limits { min_people: @min_people, deadline: @deadline, max_waiting: @max_waiting },
-    intake: intake.Settings {
-      resolver: helper.Settings { name: "resolver", command: @resolver.text(), timeout: @timeout },
-      resolvers: @resolvers,
-      patience: @patience,
-      time_to_stop: @grace / 2,  // The other half is kept for publishing.
-    },
+    resolver: helper.Settings { name: "resolver", command: @resolver.text(), timeout: @timeout },
+    resolvers: @resolvers,
     publisher: helper.Settings {
       name: "publisher",
       command: @publisher.text(),
@@ -105,7 +101,7 @@ fn run_worker(options: RunOptions) -> u8 {
   claim before Kept.start_run(_, _, batch) { batch == options.batch }
 
   claim before helper.Helper.new(settings) { settings.timeout == options.timeout }
-  claim before intake.run(settings, _, _) {
+  claim before intake.run(settings) {
     settings.resolvers == options.resolvers and settings.time_to_stop == options.grace / 2
   }
 

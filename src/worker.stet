@@ -12,6 +12,7 @@ import ./keeper { Keeper, NotSaved }
 import ./kept { BatchName }
 import ./limits { Limits }
 import ./phase { Phase }
+import ./planner { Policy }
 import ./resolvers
 import ./saves { Saves }
 import ./startup
@@ -20,13 +21,25 @@ import ./top
 
 pub data Settings {
   limits: Limits,
-  intake: intake.Settings,
+  resolver: helper.Settings,
+  resolvers: Size,
   publisher: helper.Settings,
   patience: Duration,
   grace: Duration,
   folder: Path?,
   batch: BatchName?,
   drains_at_end: Bool,  // A worker with no folder drains however it stops.
+}
+
+// These have to wait for the run's policy, since a folder may remember the deadline.
+fn Settings.for_intake(self, policy: Policy, leftovers: Leftovers) -> intake.Settings {
+  intake.Settings {
+    resolver: @resolver,
+    resolvers: @resolvers,
+    time_to_look_up: min(@patience, policy.deadline),
+    time_to_stop: @grace / 2,  // The other half is kept for publishing.
+    leftovers,
+  }
 }
 
 // The tally covers every run on the folder, and `had_fault` only this one.
@@ -48,31 +61,24 @@ pub fn run(settings: Settings) -> Outcome {
 
   sockets.receive_signals([:int, :term, :hup], signals => {
     with Phase = phase.Current {}, Saves = saves.Waiters {} {
-      if settings.folder is some(folder) { return run_on_folder(settings, signals, folder) }
-      policy = settings.limits.policy()
-      with Desk = desk.State.new(policy) {
-        outcome(
-          work_until_stopped(settings, signals, policy.deadline, Leftovers {}),
-          earlier_faults: 0,
-        )
+      if settings.folder is some(folder) {
+        run_on_folder(settings, signals, folder)
+      } else {
+        run_in_memory(settings, signals)
       }
     }
   })
 }
 
+fn run_in_memory(settings: Settings, signals: sockets.SignalQueue) -> Outcome {
+  policy = settings.limits.policy()
+  intake_settings = settings.for_intake(policy, Leftovers {})
+  with Desk = desk.State.new(policy) {
+    outcome(work_until_stopped(settings, intake_settings, signals), earlier_faults: 0)
+  }
+}
+
 fn run_on_folder(settings: Settings, signals: sockets.SignalQueue, folder: Path) -> Outcome {
-  claim before Helper.new(helper_settings) {
-    helper_settings.timeout == settings.publisher.timeout
-      or helper_settings.timeout == settings.intake.resolver.timeout
-  }
-
-  claim before resolvers.resolve(_, _, time_limit) {
-    time_limit <= settings.intake.patience
-      and if settings.limits.deadline is some(deadline) {
-        time_limit == min(deadline, settings.intake.patience)
-      }
-  }
-
   (opened, state, policy) = startup.resume(folder, settings.limits, settings.batch)
   var saver = opened
   leftovers = Leftovers {
@@ -80,12 +86,13 @@ fn run_on_folder(settings: Settings, signals: sockets.SignalQueue, folder: Path)
     lines_to_skip: saver.kept.lines_of_batch(),
   }
 
+  intake_settings = settings.for_intake(policy, leftovers)
   earlier_faults = saver.kept.withheld.faults()
   with Desk = take state {
     saver.save_all()
     (failure, was_input_readable) = tasks.race(
       () => save_until_canceled(edit saver),
-      () => work_until_stopped(settings, signals, policy.deadline, leftovers),
+      () => work_until_stopped(settings, intake_settings, signals),
     )
     if failure is some(not_saved) { fail not_saved }
     saver.save_all()
@@ -108,23 +115,22 @@ fn outcome(was_input_readable: Bool, earlier_faults: Int) -> Outcome {
 // Returns whether the input could be read.
 fn work_until_stopped(
   settings: Settings,
+  intake_settings: intake.Settings,
   signals: sockets.SignalQueue,
-  deadline: Duration,
-  leftovers: Leftovers,
 ) -> Bool {
   (was_input_readable, _, _) = tasks.race(
-    () => work(settings, deadline, leftovers),
+    () => work(settings, intake_settings),
     () => stop_on_signal(signals, settings.grace),
     log_progress,
   )
   was_input_readable
 }
 
-fn work(settings: Settings, deadline: Duration, leftovers: Leftovers) -> Bool {
+fn work(settings: Settings, intake_settings: intake.Settings) -> Bool {
   var was_input_readable = true
   _ = tasks.all(
     () => {
-      was_input_readable = intake.run(settings.intake, deadline, leftovers)
+      was_input_readable = intake.run(intake_settings)
       has_ended = was_input_readable and Phase.is_reading() and not tasks.is_canceled()
       should_drain = not Desk.is_kept() or (settings.drains_at_end and has_ended)
       if should_drain { Desk.drain(Clock.monotonic()) }
