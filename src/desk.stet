@@ -6,7 +6,7 @@ import tasks
 import ./group { Release }
 import ./kept { Change, Kept }
 import ./ledger { Ledger, moves_of }
-import ./planner { Decision, Planner, Policy, times_in }
+import ./planner { Planner, Policy, times_in }
 import ./report { Id, Move, Person, Report }
 import ./restore
 import ./tally { Reason, Tally }

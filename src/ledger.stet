@@ -124,7 +124,7 @@ pub fn Ledger.admit_group(edit self, take group: Group) {
   @outbox.push_back(group)
 }
 
-// Takes over a report that an earlier run received.
+// Admits a report without a note, as for one that the folder has already.
 pub fn Ledger.admit_kept(edit self, person: Person) -> Id {
   claim result == old @received and @received == result + 1 and @resolving.get(result) == person
 

@@ -83,8 +83,8 @@ pub fn Planner.add(edit self, move: Move, now: MonotonicTime) {
   if @room.size() > @policy.max_waiting { @hurry_oldest(now) }
 }
 
-// Brings in a move that an earlier run left waiting. Nothing is decided until `catch_up`, since its
-// closest lookalikes may not be back yet.
+// Brings in a move that an earlier run left waiting, or whose group has broken up. It decides
+// nothing, since the move's closest lookalikes may not be back yet.
 pub fn Planner.put_back(edit self, move: Move) {
   require @room.get(move.id) is none
   claim every other: Move {

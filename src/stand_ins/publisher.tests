@@ -2,8 +2,8 @@
 import sim
 import tasks
 import server/scenarios {
-  CommandResult, HostProcess, becomes_true, check_concurrent, main_host, wait, power_loss,
-  read_file, read_file_bytes, run_command, start_command, write_file,
+  HostProcess, becomes_true, check_concurrent, main_host, wait, power_loss, read_file,
+  read_file_bytes, run_command, start_command, write_file,
 }
 import ../scenarios/helpers/scene { with_tool }
 
