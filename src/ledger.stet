@@ -382,7 +382,14 @@ pub fn Ledger.final_tally(self, is_kept: Bool) -> Tally {
       + (result.waiting else 0)
       + (result.unconfirmed?.moves else 0)
   claim (result.waiting is not none) == is_kept
-  claim if is_kept { result.withheld_because.counts() == @withheld }
+  claim if is_kept {
+    result.withheld_because.invalid == @withheld.invalid
+      and result.withheld_because.unknown_address == @withheld.unknown_address
+      and result.withheld_because.lookup_failed == @withheld.lookup_failed
+      and result.withheld_because.no_company == @withheld.no_company
+      and result.withheld_because.stopped == @withheld.stopped
+  }
+
   claim (result.withheld_because.withdrawn else 0) == @withheld.withdrawn
   claim (result.withdrawals else 0) == @withdrawals
   claim (result.unconfirmed is none) == (@sent_as is none)
